@@ -1,0 +1,53 @@
+// These tests run the real main on a simulated network and clock.
+import server/scenarios { checkpoint, send_sigterm, wait, write_bytes }
+
+fn with_server(scenario: fn()) {
+  scenarios.run(main, settings: ["--listen", "127.0.0.1:8090"], scenario)
+}
+
+// Sends text on the named connection, which stays open, and returns the lines that arrive.
+fn send(connection: Str, text: Str) -> List<Text> {
+  write_bytes(connection, text, 1s).bytes().utf8_lossy().lines().map(line => "{line}")
+}
+
+test "a bad picture is refused, and the next one is still answered" with scenarios {
+  with_server(() => {
+    expect send("a", "solve bad 800 600 900,1\r\nsolve dark 800 600\n")
+      == ["refused bad star 1 is outside the picture", "unsolved dark"]
+  })
+}
+
+test "a line that isn't a command closes the connection" with scenarios {
+  with_server(() => {
+    reply = write_bytes("a", "hello there\nsolve dark 800 600\n", 1s)
+    expect reply.bytes() == "bye that isn't a command\n"
+    expect reply.is_closed()
+  })
+}
+
+test "a line that's too long closes the connection" with scenarios {
+  with_server(() => {
+    expect send("a", "solve big 800 600{" 1,1".repeat(1 << 16)}\n") == ["bye that line is too long"]
+  })
+}
+
+test "a silent client is sent away after a minute" with scenarios {
+  with_server(() => {
+    expect send("a", "solve dark 800 600\n").last() == "unsolved dark"
+    wait(55s)
+    expect send("a", "").is_empty()
+    wait(10s)
+    expect send("a", "") == ["bye you were silent for too long"]
+  })
+}
+
+test "a shutdown doesn't wait for an idle client" with scenarios {
+  with_server(() => {
+    expect send("a", "solve dark 800 600\n").last() == "unsolved dark"
+    since = checkpoint()
+    send_sigterm()
+    expect since.exit_codes() == [0]
+    expect checkpoint().at - since.at < 1000
+    expect send("a", "") == ["bye the server is shutting down"]
+  })
+}

@@ -1,0 +1,46 @@
+// What's known of a photograph: its size, and where its stars are. A picture's stars are called
+// spots, to tell them from the catalog's.
+import vectors { Vec2, vec2 }
+
+// Fainter spots add little evidence, and make chance alignments likelier.
+const max_spots = 100
+
+// The length of a picture's side, in pixels.
+pub type Side = Int where 1 <= it <= 1_000_000
+
+// Pixels count right and down from the top left corner. `number` is the spot's place in the list
+// that the client sent, from 1.
+pub data Spot { number: Int, pixel: Vec2<F64> }
+
+pub type Picture {
+  pub readonly size: Vec2<F64>,
+  // How far a spot may be from where a catalog star should appear and still line up, in pixels.
+  pub readonly tolerance: F64,
+  pub readonly spots: List<Spot> = [],  // brightest first
+}
+
+pub data OutsideFrame { number: Int }
+
+// Keeps the brightest spots. One that's very near a brighter one is left out, since it may be the
+// same star measured twice, which mustn't count as more evidence.
+pub fn Picture.new(width: Side, height: Side, pixels: [Vec2<F64>]) -> Picture fails OutsideFrame {
+  size = vec2(F64(width), F64(height))
+  var picture = Picture { size, tolerance: max(size.length() / 400.0, 1.5) }
+  for index, pixel in pixels {
+    number = index + 1
+    if not picture.contains(pixel) { fail OutsideFrame { number } }
+    if picture.spots.size < max_spots and not picture.is_blended(pixel) {
+      picture.spots.push(Spot { number, pixel })
+    }
+  }
+
+  picture
+}
+
+pub fn Picture.contains(self, pixel: Vec2<F64>) -> Bool {
+  0.0 <= pixel.x <= @size.x and 0.0 <= pixel.y <= @size.y
+}
+
+fn Picture.is_blended(self, pixel: Vec2<F64>) -> Bool {
+  @spots.any(spot => (spot.pixel - pixel).length() <= 2.0 * @tolerance)
+}

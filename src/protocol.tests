@@ -1,0 +1,40 @@
+// Returns what a client is told about a line that can't be run.
+fn complaint(line: [u8]) -> Text {
+  _ = parse_request(line) catch e {
+    return match e {
+      :not_a_command => "not a command"
+      :bad_values(notice) => notice.line().trim_end()
+    }
+  }
+
+  "none"
+}
+
+test "a picture is read with its size and its stars" {
+  :solve(name, picture) = parse_request("solve m45.jpg 800 600 10.5,20 700,1e2")
+  expect name == "m45.jpg" and picture.size == vec2(800.0, 600.0)
+  expect picture.spots.map(spot => spot.pixel) == [vec2(10.5, 20.0), vec2(700.0, 100.0)]
+}
+
+test "a bad size is refused" {
+  size = each("", "800", "0 600", "800 -1", "800.5 600", "800 1000001")
+  expect complaint("solve a {size}")
+    == "refused a the width and height must be whole numbers from 1 to 1000000"
+}
+
+test "a bad star is refused by its number" {
+  star = each("5", "5,", ",5", "5,5,5", "NaN,5", "5,inf", "1e999,5")
+  expect complaint("solve a 800 600 1,1 {star}") == "refused a star 2 isn't written as X,Y"
+  expect complaint("solve a 800 600 1,1 801,1") == "refused a star 2 is outside the picture"
+}
+
+test "a line with no known verb or no usable name isn't a command" {
+  line =
+    each("", "solve", "guess a 800 600", "solve a\u{1b}b 800 600", "solve {"a".repeat(256)} 1 1")
+  expect complaint(line) == "not a command"
+  expect complaint([0xff, ' ', 'a']) == "not a command"
+}
+
+test "no values can make the parser panic or add a line" (values: List<u8>) {
+  expect not complaint(concat(["solve a ", values])).has('\n')
+}
