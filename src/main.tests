@@ -10,10 +10,24 @@ fn send(connection: Str, text: Str) -> List<Text> {
   write_bytes(connection, text, 1s).bytes().utf8_lossy().lines().map(line => "{line}")
 }
 
+fn without_progress(lines: [Text]) -> List<Text> {
+  lines.filter(line => not line.starts_with("tried "))
+}
+
+test "a search reports each region of the sky before it gives up" with scenarios {
+  with_server(() => {
+    lines = send("a", "solve dark 800 600\n")
+    expect lines[..2] == ["searching dark", "tried dark 1/412 ra=60.0 dec=85.0"]
+    expect lines[412..] == ["tried dark 412/412 ra=300.0 dec=-85.0", "unsolved dark"]
+    expect Set.of(lines[1..413].map(line => "{line.cut('=').1 else ""}")).size == 412
+  })
+}
+
 test "a bad picture is refused, and the next one is still answered" with scenarios {
   with_server(() => {
-    expect send("a", "solve bad 800 600 900,1\r\nsolve dark 800 600\n")
-      == ["refused bad star 1 is outside the picture", "unsolved dark"]
+    lines = send("a", "solve bad 800 600 900,1\r\nsolve dark 800 600\n")
+    expect without_progress(lines)
+      == ["refused bad star 1 is outside the picture", "searching dark", "unsolved dark"]
   })
 }
 

@@ -1,13 +1,18 @@
 // The lines that a client and the server send each other. README.md describes them.
 import vectors { Vec2, vec2 }
 import ./picture { OutsideFrame, Picture, Side }
+import ./regions { Region, region_count }
 
 // The name that a client gives a picture. It's echoed, so it can't hold a space or a control byte.
 pub type Name = Text where 1 <= it.size <= 255, it.bytes.all(byte => byte > ' ' and byte != 0x7f)
 
 pub type Request = solve(name: Name, picture: Picture)
 
-pub type Notice = unsolved(name: Name) | refused(name: Name, reason: Text)
+pub type Notice =
+  | searching(name: Name)
+  | tried(name: Name, count: Int, region: Region)
+  | unsolved(name: Name)
+  | refused(name: Name, reason: Text)
 
 // A command with bad values gets a notice, and the connection carries on.
 pub type BadLine = not_a_command | bad_values(Notice)
@@ -50,6 +55,11 @@ fn parse_pixel(word: Str) -> Vec2<F64>? {
 
 pub fn Notice.line(self) -> Text {
   match self {
+    :searching(name) => "searching {name}\n"
+    :tried(name, count, region) => {
+      center = regions.centers[region]
+      "tried {name} {count}/{region_count} ra={center.ra.to_fixed(1)} dec={center.dec.to_fixed(1)}\n"
+    }
     :unsolved(name) => "unsolved {name}\n"
     :refused(name, reason) => "refused {name} {reason}\n"
   }

@@ -1,9 +1,12 @@
-// Handles one connection: it reads each line, and sends the replies.
+// Handles one connection. It answers the lines that have arrived, tries one region, and repeats.
 import net
+import tasks
 import server/listener
 import ./protocol { Notice }
+import ./session { Session }
 
 const max_line_size = 256 << 10  // Over ten thousand stars fit.
+const never_woken = tasks.Notify.new()
 
 pub const options: listener.Options = listener.Options {
   shutdown_timeout: 4s,
@@ -12,18 +15,35 @@ pub const options: listener.Options = listener.Options {
 }
 
 pub fn handle_connection(edit connection: listener.Connection) {
+  var session = Session()
   loop {
     connection.mark_idle()
-    line = connection.read_line(max_line_size)
-    :solve(name, _) = protocol.parse_request(line) catch e {
+    if next_line(edit connection, session.is_busy()) is some(line) {
       // The client may be speaking some other protocol, so anything but a command ends the talk.
-      :bad_values(notice) = e else return connection.send("bye that isn't a command\n")
-      connection.send(notice.line())
-      continue
+      reply = answer(edit session, line) else return connection.send("bye that isn't a command\n")
+      connection.send(reply.line())
+    } else {
+      connection.send(session.finish_turn().map(notice => notice.line()).join(""))
     }
-
-    connection.send(Notice.unsolved(name).line())
   }
+}
+
+// While there's searching to do, this doesn't wait, and returns none if no line has arrived.
+fn next_line(edit connection: listener.Connection, is_busy: Bool) -> List<u8>? {
+  if not is_busy { return connection.read_line(max_line_size) }
+  connection.read_line_or(max_line_size, never_woken, () => true)
+}
+
+// Returns none if the line isn't a command.
+fn answer(edit session: Session, line: [u8]) -> Notice? {
+  request = protocol.parse_request(line) catch e {
+    return match e {
+      :bad_values(notice) => notice
+      :not_a_command => none
+    }
+  }
+
+  session.handle(request)
 }
 
 // The listener calls this whenever a connection ends, unless handle_connection returned normally.
