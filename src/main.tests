@@ -1,8 +1,15 @@
 // These tests run the real main on a simulated network and clock.
-import server/scenarios { checkpoint, send_sigterm, wait, write_bytes }
+import server/scenarios { checkpoint, run_command, send_sigterm, wait, write_bytes }
+
+const pleiades: [u8] = embed "../sample/pleiades.csv"
 
 fn with_server(scenario: fn()) {
-  scenarios.run(main, settings: ["--listen", "127.0.0.1:8090"], scenario)
+  scenarios.run(
+    main,
+    settings: ["--listen", "127.0.0.1:8090", "--catalog", "stars.csv"],
+    files: [("stars.csv", pleiades)],
+    scenario,
+  )
 }
 
 // Sends text on the named connection, which stays open, and returns the lines that arrive.
@@ -63,5 +70,13 @@ test "a shutdown doesn't wait for an idle client" with scenarios {
     expect since.exit_codes() == [0]
     expect checkpoint().at - since.at < 1000
     expect send("a", "") == ["bye the server is shutting down"]
+  })
+}
+
+test "the server doesn't start with a bad catalog" with scenarios {
+  scenarios.run(main, autostart: false, files: [("bad.csv", "name,ra,dec,mag\na,1,99,1\n")], () => {
+    bad = run_command("--listen 127.0.0.1:8090 --catalog bad.csv")
+    expect bad.exit_code == 1 and bad.stderr.contains("line 2: ra must be")
+    expect run_command("--listen 127.0.0.1:8090 --catalog missing.csv").exit_code == 1
   })
 }

@@ -1,0 +1,58 @@
+// The stars that pictures are compared with. It's read once, and never changes.
+import csv
+import ./sky { Direction, Place }
+import ./star_tree { StarTree }
+
+pub data Star { name: Text, direction: Direction, magnitude: F64 }
+
+pub type Catalog {
+  pub readonly stars: List<Star>,  // brightest first
+  pub readonly tree: StarTree,
+}
+
+pub fn Catalog.new(take stars: List<Star>) -> Catalog {
+  stars.sort_by(star => star.magnitude)
+  Catalog { tree: StarTree(stars.map(star => star.direction)), stars }
+}
+
+type Magnitude = F64 where it.is_finite(), "must be a finite number"
+
+data Row { name: Text, ra: F64, dec: F64, mag: Magnitude }
+Row is csv.Csv
+
+pub type BadCatalog =
+  | no_stars
+  | bad_name(line: Int)
+  | repeated_name(line: Int)
+  | bad_place(line: Int)
+
+BadCatalog is Shown {
+  fn text(self) -> LogLine {
+    match self {
+      :no_stars => "the catalog has no stars"
+      :bad_name(line) => "line {line}: a name can't be blank or hold a control character"
+      :repeated_name(line) => "line {line}: an earlier star has the same name"
+      :bad_place(line) => "line {line}: ra must be from 0 to 360, and dec from -90 to 90"
+    }
+  }
+}
+
+// Reads CSV with the columns name, ra, dec and mag.
+pub fn parse(text: Str) -> Catalog {
+  var reader = csv.named_reader(text, ','), stars = List<Star>(), names = Set<Text>()
+  while reader.next() {
+    row = reader.decode<Row>(csv.RecordOptions { trim_cells: true })
+    place = Place.checked(row.ra, row.dec) else fail BadCatalog.bad_place(reader.line)
+
+    // Clients know a star only by its name, which is sent as the end of a line.
+    if row.name.is_blank() or row.name.chars.any(char => char.is_unsafe_to_print()) {
+      fail BadCatalog.bad_name(reader.line)
+    }
+
+    if not names.add(row.name) { fail BadCatalog.repeated_name(reader.line) }
+    stars.push(Star { name: row.name, direction: place.direction(), magnitude: row.mag })
+  }
+
+  if stars.is_empty() { fail BadCatalog.no_stars }
+  Catalog(stars)
+}

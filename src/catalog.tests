@@ -1,0 +1,21 @@
+const header = "name,ra,dec,mag\n"
+
+test "stars are sorted brightest first, whatever the order of the rows and columns" {
+  catalog =
+    parse("mag,name,color,dec,ra\n0.1, Rigel ,blue,-8.2,78.6\n-1.5,Sirius,white,-16.7,101.3\n")
+  expect catalog.stars.map(star => star.name) == ["Sirius", "Rigel"]
+  expect sky.place_of(catalog.stars[1].direction).ra.is_near(78.6, 1e-9)
+}
+
+test "a bad star is reported with its line" {
+  expect parse(header) fails BadCatalog.no_stars
+  expect parse("{header}a,1,1,1\nb,{each("361,0", "-1,0", "0,91")},1\n") fails BadCatalog.bad_place(
+    3
+  )
+  expect parse("{header}a,1,1,1\na,2,2,2\n") fails BadCatalog.repeated_name(3)
+  expect parse("{header}{each(" ", "\"a\nb\"", "a\tb")},1,1,1\n") fails BadCatalog.bad_name(2)
+}
+
+test "a cell that isn't a finite number is refused" {
+  expect parse("{header}a,1,1,{each("", "bright", "NaN", "inf")}\n") fails csv.RecordError { .. }
+}
