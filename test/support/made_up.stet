@@ -1,0 +1,69 @@
+// Made-up skies, and a camera to photograph them. It works in right ascension and declination, by
+// the textbook's formulas, and shares no code with the server.
+import random { Rng }
+
+pub data Star { name: Text, ra: F64, dec: F64, magnitude: F64 }
+
+// Scatters stars evenly within `radius` degrees of a place. As in the real sky, each magnitude has
+// about three times as many as the one before. They come brightest first.
+pub fn scatter(edit rng: Rng, count: Size, ra: F64, dec: F64, radius: F64) -> List<Star> {
+  var stars = List<Star>()
+  from = dec.to_radians()
+  for n in 1..=count {
+    away = (1.0 - rng.float() * (1.0 - radius.to_radians().cos())).acos()
+    bearing = (360.0 * rng.float()).to_radians()
+    up = from.sin() * away.cos() + from.cos() * away.sin() * bearing.cos()
+    out = from.cos() * away.cos() - from.sin() * away.sin() * bearing.cos()
+    east = away.sin() * bearing.sin()
+    stars.push(Star {
+      name: "S {n}",
+      ra: (ra + east.atan2(out).to_degrees()).floor_mod(360.0),
+      dec: up.atan2(out.hypot(east)).to_degrees(),
+      magnitude: 2.0 * F64(n).log10(),
+    })
+  }
+
+  stars
+}
+
+pub fn catalog_text(stars: [Star]) -> Text {
+  var text = "name,ra,dec,mag\n"
+  for star in stars {
+    text.add("{star.name},{star.ra},{star.dec},{star.magnitude}\n")
+  }
+
+  text
+}
+
+pub data Camera {
+  ra: F64,
+  dec: F64,
+  scale: F64,           // arcseconds for each pixel
+  rotation: F64 = 0.0,  // of the top of the picture, in degrees east of north
+  is_mirrored: Bool = false,
+  width: Int = 1200,
+  height: Int = 900,
+}
+
+// Returns none for a star that's out of the frame.
+pub fn Camera.pixel_of(self, star: Star) -> (F64, F64)? {
+  apart = (star.ra - @ra).to_radians()
+  dec = star.dec.to_radians()
+  center = @dec.to_radians()
+  depth = center.sin() * dec.sin() + center.cos() * dec.cos() * apart.cos()
+  if depth <= 0.0 { return none }
+
+  pixels = depth * (@scale / 3600.0).to_radians()
+  east = dec.cos() * apart.sin() / pixels
+  north = (center.cos() * dec.sin() - center.sin() * dec.cos() * apart.cos()) / pixels
+  turn = @rotation.to_radians()
+  up = east * turn.sin() + north * turn.cos()
+  left = east * turn.cos() - north * turn.sin()
+  x = F64(@width) / 2.0 + if @is_mirrored { left } else { -left }
+  y = F64(@height) / 2.0 - up
+  if @contains(x, y) { (x, y) } else { none }
+}
+
+fn Camera.contains(self, x: F64, y: F64) -> Bool {
+  0.0 <= x <= F64(@width) and 0.0 <= y <= F64(@height)
+}
