@@ -12,7 +12,7 @@ pub type Rank = Size
 type Node { direction: Direction, rank: Rank, axis: vectors.Axis = 0, split: F64 = 0.0 }
 
 // A subtree's nodes are side by side: its root, and then each half.
-type Subtree { start: Size, end: Size }
+type Subtree { start: Size, end: Size } where start <= end
 
 fn Subtree.is_empty(self) -> Bool { @start == @end }
 
@@ -28,7 +28,10 @@ pub fn StarTree.new(directions: [Direction]) -> StarTree {
   StarTree { nodes }
 }
 
+// allow(deep-input): each level has half as many nodes as the one above
 fn arrange(edit nodes: [Node]) {
+  claim terminates
+
   if nodes.size < 2 { return }
   nodes.swap(0, nodes.find_min_by(node => node.rank) else panic("there are nodes"))
 
@@ -74,6 +77,9 @@ fn Nearest.has_room_at(self, distance_squared: F64) -> Bool {
 }
 
 fn StarTree.gather(self, subtree: Subtree, edit nearest: Nearest) {
+  claim terminates
+  decreases subtree.end - subtree.start
+
   if subtree.is_empty() { return }
   node = @nodes[subtree.start]
   if node.rank >= nearest.rank { return }

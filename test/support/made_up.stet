@@ -67,3 +67,43 @@ pub fn Camera.pixel_of(self, star: Star) -> (F64, F64)? {
 fn Camera.contains(self, x: F64, y: F64) -> Bool {
   0.0 <= x <= F64(@width) and 0.0 <= y <= F64(@height)
 }
+
+// A star as a picture's measurements give it. One that's no star has no name.
+pub data Speck { name: Text, x: F64, y: F64 }
+
+// The default is a perfect picture.
+pub data Flaws {
+  position_error: F64 = 0.0,   // the standard deviation, in pixels
+  magnitude_error: F64 = 0.0,  // the same, in magnitudes
+  missed: F64 = 0.0,           // the share of the stars that aren't seen
+  false_stars: Size = 0,       // hot pixels and the like, of any brightness
+}
+
+// Returns at most `count` specks, brightest first.
+pub fn Camera.photograph(
+  self,
+  edit rng: Rng,
+  stars: [Star],
+  count: Size,
+  flaws: Flaws = Flaws {},
+) -> List<Speck> {
+  var seen = List<(F64, Speck)>()
+  for star in stars {
+    (true_x, true_y) = @pixel_of(star) else continue
+    x = true_x + flaws.position_error * rng.normal()
+    y = true_y + flaws.position_error * rng.normal()
+    if rng.chance(flaws.missed) or not @contains(x, y) { continue }
+    seen.push(
+      (star.magnitude + flaws.magnitude_error * rng.normal(), Speck { name: star.name, x, y })
+    )
+  }
+
+  seen.sort_by(entry => entry.0)
+  var specks = seen.first_items(count).map(entry => entry.1)
+  for _ in 0..flaws.false_stars {
+    speck = Speck { name: "", x: rng.float() * F64(@width), y: rng.float() * F64(@height) }
+    specks.insert(rng.below(specks.size + 1), speck)
+  }
+
+  specks
+}

@@ -1,0 +1,70 @@
+// Lays the catalog over a picture in one pose, and pairs the stars that line up.
+import math
+import vectors { Vec2 }
+import ./catalog { Catalog, Star }
+import ./picture { Picture, Spot }
+import ./pose { Pose }
+
+pub data Pair { star: Star, spot: Spot }
+
+pub spec fn is_one_to_one(pairs: [Pair]) -> Bool {
+  every i in 0..pairs.size {
+    every j in 0..i {
+      pairs[i].star.name != pairs[j].star.name and pairs[i].spot.number != pairs[j].spot.number
+    }
+  }
+}
+
+pub spec fn lines_up(pair: Pair, pose: Pose, tolerance: F64) -> Bool {
+  pose.pixel_of(pair.star.direction) is some(pixel)
+    and (pair.spot.pixel - pixel).length() <= tolerance
+}
+
+pub type Alignment {
+  pub readonly pose: Pose,
+  pub readonly tolerance: F64,
+  pub readonly pairs: List<Pair> = [],  // brightest star first
+  // For each catalog star in the frame, how likely it would be to line up if the pose were wrong.
+  pub readonly chances: List<F64> = [],
+}
+  claim is_one_to_one(@pairs)
+  claim every pair in @pairs { lines_up(pair, @pose, @tolerance) }
+
+pub fn Alignment.new(catalog: Catalog, picture: Picture, pose: Pose) -> Alignment {
+  claim identical(result.tolerance, picture.tolerance)
+
+  // Either may go much fainter than the other. Its faint stars could then only line up by chance,
+  // so neither gets over twice as many as the other has.
+  ranks = catalog.tree.brightest_within(
+    pose.center(),
+    picture.size.length() / 2.0 * pose.radians_per_pixel(),
+    2 * picture.spots.size,
+    direction => pose.pixel_of(direction) is some(pixel) and picture.contains(pixel),
+  )
+  spots = picture.spots.first_items(2 * ranks.size)
+
+  // The brighter of a double star is the one that a spot shows, so it chooses first.
+  var alignment = Alignment { pose, tolerance: picture.tolerance }
+  for rank in ranks { alignment.offer(catalog.stars[rank], spots, picture.size) }
+  alignment
+}
+
+// Pairs the star with a spot that lines up with it, unless one of the two is already paired.
+fn Alignment.offer(edit self, star: Star, spots: [Spot], frame: Vec2<F64>) {
+  pixel = @pose.pixel_of(star.direction) else return
+  @chances.push(chance_of_a_spot(pixel, spots, frame, @tolerance))
+
+  spot = spots.first_where(spot => (spot.pixel - pixel).length() <= @tolerance) else return
+  if @pairs.all(pair => pair.star.name != star.name and pair.spot.number != spot.number) {
+    @pairs.push(Pair { star, spot })
+  }
+}
+
+// Estimates how likely it is that some spot lines up with a pixel by accident. Stars come in
+// clusters, so this counts the crowd around the pixel as well as the whole frame's.
+fn chance_of_a_spot(pixel: Vec2<F64>, spots: [Spot], frame: Vec2<F64>, tolerance: F64) -> F64 {
+  reach = 8.0
+  crowd = spots.count(spot => tolerance < (spot.pixel - pixel).length() <= reach * tolerance)
+  target = math.pi * tolerance * tolerance
+  F64(spots.size) * target / (frame.x * frame.y) + F64(crowd) / (reach * reach)
+}

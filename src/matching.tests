@@ -1,0 +1,90 @@
+import random
+import vectors { vec2 }
+import /test/support/made_up { Camera, Flaws, Speck, Star }
+import ./fixtures { catalog_of, direction_of, picture_of }
+
+const camera = Camera { ra: 120.0, dec: 30.0, scale: 10.0, rotation: 70.0 }
+
+// These are all in the camera's frame.
+fn stars(count: Size) -> List<Star> {
+  var rng = random.new(3)
+  made_up.scatter(edit rng, count, camera.ra, camera.dec, 1.2)
+}
+
+fn photograph(sky: [Star], flaws: Flaws = Flaws {}) -> List<Speck> {
+  var rng = random.new(4)
+  camera.photograph(edit rng, sky, 100, flaws)
+}
+
+// Guesses that the first three specks are the first three stars.
+fn confirm_first_three(sky: [Star], specks: [Speck], frame: Camera = camera) -> Match? {
+  sightings = List.filled_by(3, i => Sighting {
+    direction: direction_of(sky[i]),
+    pixel: vec2(specks[i].x, specks[i].y),
+  })
+
+  guess = Guess { triangle: [1, 2, 3], sightings, is_mirrored: false }
+  confirm(catalog_of(sky), picture_of(frame, specks), guess)
+}
+
+fn names(found: Match?) -> List<Text> {
+  (found else return []).alignment.pairs.map(pair => "{pair.spot.number}={pair.star.name}")
+}
+
+test "five stars beyond the triangle are enough, and four aren't" {
+  expect names(confirm_first_three(stars(8), photograph(stars(8))))
+    == List.filled_by(8, i => "{i + 1}=S {i + 1}")
+  expect confirm_first_three(stars(8), photograph(stars(7))) is none
+  expect confirm_first_three(stars(7), photograph(stars(8))) is none
+}
+
+test "a star lines up only within the tolerance" {
+  var specks = photograph(stars(8))
+  specks[7].x += 3.0
+  expect confirm_first_three(stars(8), specks) is not none
+  specks[7].x += 1.0
+  expect confirm_first_three(stars(8), specks) is none
+}
+
+test "five aren't enough among a hundred, where they could be an accident" {
+  var rng = random.new(5)
+  strangers = made_up.scatter(edit rng, 92, camera.ra, camera.dec, 1.2)
+  expect confirm_first_three(stars(100), photograph(stars(8)) + photograph(strangers)) is none
+  expect confirm_first_three(stars(100), photograph(stars(30)) + photograph(strangers)) is not none
+}
+
+test "one cluster isn't taken for another" (seed: u8) {
+  var rng = random.new(seed)
+  cluster = made_up.scatter(edit rng, 200, camera.ra, camera.dec, 0.12)
+  another = made_up.scatter(edit rng, 200, camera.ra, camera.dec, 0.12)
+  sky = stars(3) + cluster.map(star => Star { ..star, name: "C{star.name}", magnitude: 9.0 })
+  expect confirm_first_three(sky, photograph(stars(3)) + photograph(another)) is none
+}
+
+test "a double star that's measured twice counts once, under its brighter name" {
+  doubled = stars(8) + stars(8)
+    .map(star => Star { ..star, name: "B{star.name}", dec: star.dec + 0.002, magnitude: 9.0 })
+  expect names(confirm_first_three(doubled, photograph(doubled)))
+    == List.filled_by(8, i => "{i + 1}=S {i + 1}")
+  expect confirm_first_three(doubled, photograph(doubled[..7] + doubled[8..15])) is none
+}
+
+test "a fit to all the stars corrects a rough triangle" {
+  found = confirm_first_three(stars(60), photograph(stars(60), Flaws { position_error: 1.0 }))
+    else panic("no match")
+  expect found.alignment.pairs.size >= 55
+  expect found.alignment.pose.arcseconds_per_pixel().is_near(10.0, 0.02)
+  expect found.alignment.pose.rotation().is_near(70.0, 0.1)
+}
+
+test "a picture can reach 30 degrees from its center, and no further" {
+  var rng = random.new(6)
+  sky = made_up.scatter(edit rng, 20, camera.ra, camera.dec, 15.0)
+  (scale, is_flat) = each((158.0, true), (160.0, false))
+  wide = Camera { ..camera, scale }
+  expect (confirm_first_three(sky, wide.photograph(edit rng, sky, 20), wide) is not none) == is_flat
+}
+
+test "the chance of an accident adds up each way that it could happen" {
+  expect chance_of_accident([0.5, 0.25, 0.125], 2) == 0.5 * 0.25 + 0.5 * 0.125 + 0.25 * 0.125
+}
