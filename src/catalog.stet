@@ -1,18 +1,46 @@
 // The stars that pictures are compared with. It's read once, and never changes.
 import csv
+import parallel
+import vectors { Vec2 }
+import ./flat { Plane }
+import ./regions { region_count }
 import ./sky { Direction, Place }
-import ./star_tree { StarTree }
+import ./star_tree { Rank, StarTree }
+
+const neighbors_per_star = 8
 
 pub data Star { name: Text, direction: Direction, magnitude: F64 }
+
+// A star, and the nearest that are brighter than it, nearest first. They're points in the plane
+// that touches the sky at the star, and may be in other regions.
+pub data Anchor { rank: Rank, neighbors: List<Vec2<F32>> }
 
 pub type Catalog {
   pub readonly stars: List<Star>,  // brightest first
   pub readonly tree: StarTree,
-}
+  pub readonly anchors: List<List<Anchor>>,  // for each region, brightest first
+} where anchors.size == region_count
 
 pub fn Catalog.new(take stars: List<Star>) -> Catalog {
   stars.sort_by(star => star.magnitude)
-  Catalog { tree: StarTree(stars.map(star => star.direction)), stars }
+  tree = StarTree(stars.map(star => star.direction))
+
+  var members = List.filled(region_count, List<Rank>())
+  for rank, star in stars {
+    members[regions.region_at(sky.place_of(star.direction))].push(rank)
+  }
+
+  anchors = parallel.map(members, ranks => ranks.map(rank => anchor_of(stars, tree, rank)))
+  Catalog { stars, tree, anchors }
+}
+
+fn anchor_of(stars: [Star], tree: StarTree, rank: Rank) -> Anchor {
+  plane = Plane(stars[rank].direction)
+  nearest = tree.nearest_brighter(plane.center, rank, neighbors_per_star)
+  Anchor {
+    rank,
+    neighbors: nearest.filter_map(other => plane.flatten(stars[other].direction)?.to_f32()),
+  }
 }
 
 type Magnitude = F64 where it.is_finite(), "must be a finite number"

@@ -1,0 +1,77 @@
+import random
+import /test/support/made_up { Camera, Flaws, Speck, Star }
+import ./fixtures { catalog_of, picture_of }
+import ./regions { region_count }
+import ./sky { Place }
+
+const ordinary = Flaws { position_error: 0.6, magnitude_error: 0.25, missed: 0.1, false_stars: 4 }
+
+fn search_sky(catalog: Catalog, camera: Camera, specks: [Speck]) -> Match? {
+  target = Target(picture_of(camera, specks))
+  for region in 0..region_count {
+    if target.search_region(catalog, region) is some(found) { return found }
+  }
+
+  none
+}
+
+// Photographs the stars, and expects the camera's own pose back, with the stars rightly named.
+fn expect_solved(edit rng: random.Rng, stars: [Star], camera: Camera, count: Size, flaws: Flaws) {
+  specks = camera.photograph(edit rng, stars, count, flaws)
+  found = search_sky(catalog_of(stars), camera, specks) else panic("the picture wasn't solved")
+  pose = found.alignment.pose
+  error = sky.degrees_between(pose.center(), Place { ra: camera.ra, dec: camera.dec }.direction())
+  expect error * 3600.0 / camera.scale < 1.0
+  expect (pose.arcseconds_per_pixel() / camera.scale).is_near(1.0, 0.002)
+  expect (pose.rotation() - camera.rotation).to_radians().cos() > 0.2.to_radians().cos()
+  expect pose.is_mirrored() == camera.is_mirrored
+
+  // A spot can be a blend of two stars, so its name may be either's.
+  for pair in found.alignment.pairs {
+    star = stars.first_where(star => star.name == pair.star.name) else panic("no such star")
+    speck = specks[pair.spot.number - 1]
+    expect camera.pixel_of(star) is some((x, y)) and (x - speck.x).hypot(y - speck.y) < 5.0
+  }
+}
+
+test "a flawed picture is solved at any scale, either way round, even where regions meet" {
+  (ra, dec) = each((83.8, -5.4), (0.0, 0.0), (200.0, 88.0))
+  scale = each(0.4, 8.0, 100.0)
+  camera = Camera { ra, dec, scale, rotation: ra + scale, is_mirrored: each(false, true) }
+  var rng = random.new(1)
+  stars = made_up.scatter(edit rng, 1500, ra, dec, scale / 2.0)
+  expect_solved(edit rng, stars, camera, 40, ordinary)
+}
+
+test "a picture is solved when it goes much deeper than the catalog, or much less deep" {
+  camera = Camera { ra: 10.0, dec: -60.0, scale: 5.0 }
+  var rng = random.new(2)
+  stars = made_up.scatter(edit rng, 3000, camera.ra, camera.dec, 2.0)
+  expect_solved(edit rng, stars, camera, 12, Flaws { position_error: 0.3 })
+  expect search_sky(catalog_of(stars[..100]), camera, camera.photograph(edit rng, stars, 500))
+    is not none
+}
+
+test "a picture of some other sky isn't solved" (seed: u8) {
+  camera = Camera { ra: 10.0, dec: 20.0, scale: 5.0 }
+  var rng = random.new(seed)
+  known = made_up.scatter(edit rng, 300, camera.ra, camera.dec, 1.5)
+  unknown = made_up.scatter(edit rng, 300, camera.ra, camera.dec, 1.5)
+  expect search_sky(catalog_of(known), camera, camera.photograph(edit rng, unknown, Size(seed)))
+    is none
+}
+
+test "stars in a row, in a lattice or all in one place don't confuse it" {
+  camera = Camera { ra: 10.0, dec: 20.0, scale: 5.0 }
+  var rng = random.new(3)
+  stars = made_up.scatter(edit rng, 300, camera.ra, camera.dec, 1.5)
+  twins = stars[..20].map(star => Star { ..star, name: "B{star.name}", ra: 10.0, dec: 20.0 })
+  (columns, step) = each((100, 12.0), (10, 90.0), (10, 0.0))
+  specks = List.filled_by(100, i => Speck {
+    name: "",
+    x: F64(i % columns) * step,
+    y: F64(i / columns) * step,
+  })
+
+  expect search_sky(catalog_of(stars + twins), camera, specks) is none
+}
