@@ -21,6 +21,22 @@ pub fn Itinerary.advance(edit self) {
   @tried.push(@waiting.remove(0))
 }
 
+// Moves these regions to the front, in this order, and returns how many were still waiting.
+pub fn Itinerary.promote(edit self, likely: [Region]) -> Int {
+  claim @tried == old @tried
+  claim every region in old @waiting { @waiting.has(region) }
+  claim if likely.first() is some(best) and not @tried.has(best) { @waiting.first() == best }
+
+  var moved = 0
+  for region in reverse likely {
+    at = @waiting.find(region) else continue
+    @waiting.insert(0, @waiting.remove(at))
+    moved += 1
+  }
+
+  moved
+}
+
 pub fn Itinerary.is_finished(self) -> Bool {
   claim if result {
     every region in 0..region_count { @tried.has(region) }

@@ -22,7 +22,7 @@ fn main() {
     address.port,
     talk.options,
     port => Console.line("listening on {address.line_with_port(port)}"),
-    connection => talk.handle_connection(edit connection),
+    connection => talk.handle_connection(edit connection, known),
     talk.send_goodbye,
   )
   if not has_listened { tasks.quit(1) }

@@ -1,7 +1,15 @@
 // These tests run the real main on a simulated network and clock.
-import server/scenarios { checkpoint, run_command, send_sigterm, wait, write_bytes }
+import tasks
+import server/scenarios { Reply, checkpoint, run_command, send_sigterm, wait, write_bytes }
 
 const pleiades: [u8] = embed "../sample/pleiades.csv"
+
+// This was worked out for 56.75, +24.12, at 6 arcseconds a pixel and turned by 30 degrees, and then
+// rounded to whole pixels. Its fifth star is a hot pixel.
+const solve_m45: [u8] = embed "../sample/picture.txt"
+
+const m45_solved =
+  "solved m45 ra=56.74990 dec=24.12007 scale=6.00055 rotation=30.009 mirrored=no stars=13"
 
 fn with_server(scenario: fn()) {
   scenarios.run(
@@ -12,13 +20,61 @@ fn with_server(scenario: fn()) {
   )
 }
 
-// Sends text on the named connection, which stays open, and returns the lines that arrive.
-fn send(connection: Str, text: Str) -> List<Text> {
-  write_bytes(connection, text, 1s).bytes().utf8_lossy().lines().map(line => "{line}")
-}
+// Sends text on the named connection, which stays open, and returns the lines that arrive until
+// the server pauses. A simulation delays each of a search's notices, so they can take seconds.
+fn send(connection: Str, text: [u8]) -> List<Text> { lines_of(write_bytes(connection, text, 10s)) }
+
+fn receive(connection: Str) -> List<Text> { lines_of(write_bytes(connection, "", 1s)) }
+
+fn lines_of(reply: Reply) -> List<Text> { reply.bytes().utf8_lossy().lines().map(line => "{line}") }
 
 fn without_progress(lines: [Text]) -> List<Text> {
   lines.filter(line => not line.starts_with("tried "))
+}
+
+test "the Pleiades are recognized and named" with scenarios {
+  with_server(() => {
+    lines = without_progress(send("a", solve_m45))
+    expect lines[..3] == ["searching m45", "star m45 1 Alcyone", "star m45 2 Atlas"]
+    expect lines[4..6] == ["star m45 4 Maia", "star m45 6 Merope"]
+    expect lines[13..] == ["star m45 14 22 Tauri", m45_solved]
+  })
+}
+
+test "pictures with the same name on different connections each get their own answer"
+    with scenarios {
+  with_server(() => {
+    answers = simulate(only: [], () => tasks.map_index(3, i => {
+      lines = send("client-{i}", if i == 1 { "solve m45 800 600\n".bytes } else { solve_m45 })
+      lines.filter(line => line.contains("solved "))
+    }))
+
+    expect answers == [[m45_solved], ["unsolved m45"], [m45_solved]]
+  })
+}
+
+test "a hopeless picture doesn't hold up the one after it" with scenarios {
+  with_server(() => {
+    lines = send("a", concat(["solve dark 800 600\n", solve_m45]))
+    expect lines.filter(line => line.contains("solved ")) == [m45_solved, "unsolved dark"]
+  })
+}
+
+test "a good hint finds the picture at once, and a wrong one only delays it" with scenarios {
+  with_server(() => {
+    tries = [
+      "",
+      "hint m45 57 24\n",
+      "hint m45 240 -60\n",
+      "hint m45 57 24\nhint m45 240 -60\n",
+    ].map(hints => {
+      lines = send("a", concat([solve_m45, hints]))
+      expect lines.last() == m45_solved
+      lines.count(line => line.starts_with("tried "))
+    })
+
+    expect tries == [108, 1, 108 + 6, 1 + 6]  // The wrong hint moves six regions.
+  })
 }
 
 test "a search reports each region of the sky before it gives up" with scenarios {
@@ -56,9 +112,9 @@ test "a silent client is sent away after a minute" with scenarios {
   with_server(() => {
     expect send("a", "solve dark 800 600\n").last() == "unsolved dark"
     wait(55s)
-    expect send("a", "").is_empty()
+    expect receive("a").is_empty()
     wait(10s)
-    expect send("a", "") == ["bye you were silent for too long"]
+    expect receive("a") == ["bye you were silent for too long"]
   })
 }
 
@@ -69,7 +125,7 @@ test "a shutdown doesn't wait for an idle client" with scenarios {
     send_sigterm()
     expect since.exit_codes() == [0]
     expect checkpoint().at - since.at < 1000
-    expect send("a", "") == ["bye the server is shutting down"]
+    expect receive("a") == ["bye the server is shutting down"]
   })
 }
 

@@ -3,7 +3,7 @@ fn complaint(line: [u8]) -> Text {
   _ = parse_request(line) catch e {
     return match e {
       :not_a_command => "not a command"
-      :bad_values(notice) => notice.line().trim_end()
+      :bad_values(notice) => notice.text().trim_end()
     }
   }
 
@@ -11,7 +11,8 @@ fn complaint(line: [u8]) -> Text {
 }
 
 test "a picture is read with its size and its stars" {
-  :solve(name, picture) = parse_request("solve m45.jpg 800 600 10.5,20 700,1e2")
+  :solve(name, picture) =
+    parse_request("solve m45.jpg 800 600 10.5,20 700,1e2") else panic("not a picture")
   expect name == "m45.jpg" and picture.size == vec2(800.0, 600.0)
   expect picture.spots.map(spot => spot.pixel) == [vec2(10.5, 20.0), vec2(700.0, 100.0)]
 }
@@ -28,6 +29,13 @@ test "a bad star is refused by its number" {
   expect complaint("solve a 800 600 1,1 801,1") == "refused a star 2 is outside the picture"
 }
 
+test "a hint has to be a place on the sky" {
+  expect parse_request("hint a 83.8 -5.4") is :hint(_, place)
+    and place == Place { ra: 83.8, dec: -5.4 }
+  expect complaint("hint a {each("", "10", "10 20 30", "361 0", "0 -91", "NaN 0", "5h 20")}")
+    == "ignored a a hint is an RA from 0 to 360 and a DEC from -90 to 90"
+}
+
 test "a line with no known verb or no usable name isn't a command" {
   line =
     each("", "solve", "guess a 800 600", "solve a\u{1b}b 800 600", "solve {"a".repeat(256)} 1 1")
@@ -36,5 +44,10 @@ test "a line with no known verb or no usable name isn't a command" {
 }
 
 test "no values can make the parser panic or add a line" (values: List<u8>) {
-  expect not complaint(concat(["solve a ", values])).has('\n')
+  expect not complaint(concat([each("solve a ", "solve a 9 9 ", "hint a "), values])).has('\n')
+}
+
+test "a bearing is written from 0 to just under 360" {
+  expect [0.0, 12.3456, 359.9994, 359.9996].map(degrees => bearing_text(degrees, 3))
+    == ["0.000", "12.346", "359.999", "0.000"]
 }

@@ -1,7 +1,9 @@
 // Handles one connection. It answers the lines that have arrived, tries one region, and repeats.
+import cores
 import net
 import tasks
 import server/listener
+import ./catalog { Catalog }
 import ./protocol { Notice }
 import ./session { Session }
 
@@ -14,16 +16,21 @@ pub const options: listener.Options = listener.Options {
   memory_per_connection: 16 * max_line_size,
 }
 
-pub fn handle_connection(edit connection: listener.Connection) {
+pub fn handle_connection(edit connection: listener.Connection, catalog: Catalog) {
   var session = Session()
   loop {
     connection.mark_idle()
     if next_line(edit connection, session.is_busy()) is some(line) {
       // The client may be speaking some other protocol, so anything but a command ends the talk.
       reply = answer(edit session, line) else return connection.send("bye that isn't a command\n")
-      connection.send(reply.line())
+      connection.send(reply.text())
     } else {
-      connection.send(session.finish_turn().map(notice => notice.line()).join(""))
+      notices = session.take_turn((target, region) => {
+        cores.compute(() => target.search_region(catalog, region))
+          else fail listener.EndReason.aborted
+      })
+
+      connection.send(notices.map(notice => notice.text()).join(""))
     }
   }
 }
