@@ -86,6 +86,64 @@ test "a search reports each region of the sky before it gives up" with scenarios
   })
 }
 
+// Sends text and doesn't read the replies, so the server stops once 64 KB of them are waiting.
+// That's how a scene, where work takes no time, catches searches while they're under way.
+fn send_without_reading(connection: Str, text: [u8]) {
+  expect write_bytes(connection, text, 1ms).bytes().is_empty()
+  wait(1s)
+}
+
+fn many_dark_pictures() -> Text { List.filled_by(50, n => "solve dark-{n} 800 600\n").join("") }
+
+test "a late hint redirects a search that's under way" with scenarios {
+  with_server(() => {
+    send_without_reading("a", concat([solve_m45, many_dark_pictures()]))
+    lines = send("a", "hint m45 57 24\n").filter(line => line.contains(" m45 "))
+    at = lines.find("hinted m45 moved=8") else panic("the hint wasn't taken")
+    expect lines[..at].has("tried m45 10/412 ra=260.0 dec=75.0")
+    expect lines[at + 1].ends_with("/412 ra=60.0 dec=25.0")
+    expect lines[at + 2] == "star m45 1 Alcyone" and lines.last() == m45_solved
+  })
+}
+
+test "a slow reader holds up nobody else, and loses no answers" with scenarios {
+  with_server(() => {
+    send_without_reading("a", many_dark_pictures())
+    expect send("b", solve_m45).last() == m45_solved
+    expect without_progress(receive("a"))[50..] == List.filled_by(50, n => "unsolved dark-{n}")
+  })
+}
+
+// This is the server with more patience for a slow reader, so that its searches can last minutes.
+fn patient_main() -> u8 {
+  known = catalog.parse(pleiades.utf8_lossy()) catch _ { panic("the sample is a catalog") }
+  _ = listener.serve(
+    "127.0.0.1",
+    8090,
+    listener.Options { ..talk.options, write_timeout: 1h },
+    _ => {},
+    connection => talk.handle_connection(edit connection, known),
+    talk.send_goodbye,
+  )
+  0
+}
+
+test "a client isn't idle while it waits for answers, however long they take" with scenarios {
+  scenarios.run(patient_main, settings: ["--listen", "127.0.0.1:8090"], () => {
+    send_without_reading("a", many_dark_pictures())
+    wait(3m)
+    expect receive("a").last() == "unsolved dark-49"
+    expect send("a", "hint dark-0 1 1\n") == ["ignored dark-0 no such search is under way"]
+  })
+}
+
+test "a search goes on while half of a line has arrived" with scenarios {
+  with_server(() => {
+    expect send("a", concat([solve_m45, "hint m4"])).last() == m45_solved
+    expect send("a", "5 57 24\n") == ["ignored m45 no such search is under way"]
+  })
+}
+
 test "a bad picture is refused, and the next one is still answered" with scenarios {
   with_server(() => {
     lines = send("a", "solve bad 800 600 900,1\r\nsolve dark 800 600\n")

@@ -8,9 +8,11 @@ import ./protocol { Notice }
 import ./session { Session }
 
 const max_line_size = 256 << 10  // Over ten thousand stars fit.
+const max_silence = 60s
 const never_woken = tasks.Notify.new()
 
 pub const options: listener.Options = listener.Options {
+  read_timeout: max_silence,
   shutdown_timeout: 4s,
   files_per_connection: 0,
   memory_per_connection: 16 * max_line_size,
@@ -20,23 +22,39 @@ pub fn handle_connection(edit connection: listener.Connection, catalog: Catalog)
   var session = Session()
   loop {
     connection.mark_idle()
-    if next_line(edit connection, session.is_busy()) is some(line) {
+    arrived = next_line(edit connection, session.is_busy()) catch :closed { break }
+    if arrived is some(line) {
       // The client may be speaking some other protocol, so anything but a command ends the talk.
       reply = answer(edit session, line) else return connection.send("bye that isn't a command\n")
       connection.send(reply.text())
     } else {
-      notices = session.take_turn((target, region) => {
-        cores.compute(() => target.search_region(catalog, region))
-          else fail listener.EndReason.aborted
-      })
-
-      connection.send(notices.map(notice => notice.text()).join(""))
+      try_one_region(edit connection, edit session, catalog)
     }
   }
+
+  // A client that has finished sending may still be listening. If it has gone, a notice fails.
+  while session.is_busy() {
+    connection.mark_idle()
+    if listener.is_draining() { fail listener.EndReason.draining }
+    try_one_region(edit connection, edit session, catalog)
+  }
+}
+
+fn try_one_region(edit connection: listener.Connection, edit session: Session, catalog: Catalog) {
+  notices = session.take_turn((target, region) => {
+    cores.compute(() => target.search_region(catalog, region)) else fail listener.EndReason.aborted
+  })
+
+  connection.send(notices.map(notice => notice.text()).join(""))
+
+  // `send` holds its bytes back while part of the next line has arrived.
+  connection.flush()
 }
 
 // While there's searching to do, this doesn't wait, and returns none if no line has arrived.
 fn next_line(edit connection: listener.Connection, is_busy: Bool) -> List<u8>? {
+  // A client that's waiting for its answers isn't idle, however long they take.
+  connection.idle_timeout = if is_busy { forever } else { max_silence }
   if not is_busy { return connection.read_line(max_line_size) }
   connection.read_line_or(max_line_size, never_woken, () => true)
 }
