@@ -1,0 +1,153 @@
+// Tries the built server on real sockets, with a catalog of the whole sky.
+//
+// It's run in an empty folder, with the program's path in PROGRAM and a free port in PORT.
+import exec
+import io
+import net
+import random { Rng }
+import settings
+import streams
+import ./support/made_up { Camera, Flaws, Speck, Star }
+
+const catalog_size = 40_000
+const flaws = Flaws { position_error: 0.6, magnitude_error: 0.25, missed: 0.1, false_stars: 4 }
+
+fn main() {
+  program = Env.get("PROGRAM") else panic("PROGRAM isn't set")
+  port = settings.port("PORT") else panic("PORT isn't set")
+  var rng = random.new(1)
+  stars = made_up.scatter(edit rng, catalog_size, 0.0, 0.0, 180.0)
+  io.save("stars.csv", made_up.catalog_text(stars))
+
+  command = exec.any_program(program, ["--listen", "127.0.0.1:{port}", "--catalog", "stars.csv"])
+  :started(server) = exec.start(command, exec.Start { output: :pipe, error: :inherit })
+    else panic("the server didn't start")
+  if Exec.stream(server, :output)?.next() is none { panic("the server didn't start") }
+
+  check_full_batch(port, edit rng, stars)
+  check_late_hint(port, edit rng, stars)
+  check_longest_line(port, edit rng, stars)
+
+  // A shutdown doesn't wait for searches, even those of a client that has finished sending.
+  var client = Client(port)
+  for n in 0..100 { client.solve("noise-{n}", noise(edit rng)) }
+  Net.shutdown(client.socket)
+  _ = client.read_until("tried noise-99 ")
+  if exec.stop(server, :term, 10s) is not :exited(0) { panic("the server didn't stop cleanly") }
+  if client.read_until("bye ") != "bye the server is shutting down" { panic("no goodbye") }
+}
+
+// Sends as many pictures as may be under way, from 10 to 30 degrees wide, and then stops sending.
+// Every eighth is noise.
+fn check_full_batch(port: net.Port, edit rng: Rng, stars: [Star]) {
+  var pictures = List<List<Speck>>(), cameras = Map<Text, Camera?>()
+  for n in 0..256 {
+    camera = Camera {
+      ra: 360.0 * rng.float(),
+      dec: (2.0 * rng.float() - 1.0).asin().to_degrees(),
+      scale: 30.0 + 60.0 * rng.float(),
+      rotation: 360.0 * rng.float(),
+      is_mirrored: rng.chance(0.5),
+    }
+
+    is_noise = n % 8 == 0
+    cameras["p{n}"] = if is_noise { none } else { camera }
+    pictures.push(
+      if is_noise { noise(edit rng) } else { camera.photograph(edit rng, stars, 60, flaws) }
+    )
+  }
+
+  var client = Client(port)
+  for n, specks in pictures { client.solve("p{n}", specks) }
+  Net.shutdown(client.socket)
+  while client.read_line() is some(line) {
+    [verb, name, ..] = line.words().list() else panic("that's no notice: {line}")
+    if verb is "searching" | "tried" | "star" { continue }
+    match cameras.swap_remove(name) else panic("a second answer: {line}") {
+      some(camera) => check_solution(line, camera)
+      none => if verb != "unsolved" { panic("noise was taken for stars: {line}") }
+    }
+  }
+
+  if not cameras.is_empty() { panic("{cameras.size} pictures got no answer") }
+}
+
+// The picture is in one of the last regions, and the noise slows its search, so the hint is in
+// time.
+fn check_late_hint(port: net.Port, edit rng: Rng, stars: [Star]) {
+  camera = Camera { ra: 100.0, dec: -75.0, scale: 25.0 }
+  var client = Client(port)
+  client.solve("south", camera.photograph(edit rng, stars, 60, flaws))
+  for n in 0..100 { client.solve("noise-{n}", noise(edit rng)) }
+  _ = client.read_until("tried south 20/")
+
+  client.socket.add("hint south 101 -74\n".bytes)
+  _ = client.read_until("hinted south ")
+  next = client.read_until("tried south ")
+  if not next.ends_with(" ra=100.0 dec=-75.0") { panic("the hint wasn't followed: {next}") }
+  check_solution(client.read_until("solved south "), camera)
+}
+
+fn check_longest_line(port: net.Port, edit rng: Rng, stars: [Star]) {
+  camera = Camera { ra: 300.0, dec: 40.0, scale: 150.0 }
+  var specks = camera.photograph(edit rng, stars, catalog_size, flaws)
+  while specks.size < 18_000 { specks.append(noise(edit rng)) }
+
+  var client = Client(port)
+  client.socket.add("{solve_line("deep", specks).pad_end(256 << 10)}\n".bytes)
+  check_solution(client.read_until("solved deep "), camera)
+}
+
+fn noise(edit rng: Rng) -> List<Speck> {
+  Camera { ra: 0.0, dec: 0.0, scale: 1.0 }.photograph(edit rng, [], 0, Flaws { false_stars: 100 })
+}
+
+// The center has to be right to within a pixel.
+fn check_solution(line: Str, camera: Camera) {
+  center = Star { name: "", ra: number_in(line, "ra"), dec: number_in(line, "dec"), magnitude: 0.0 }
+  is_right = camera.pixel_of(center) is some((x, y))
+    and (x - 600.0).hypot(y - 450.0) < 1.0
+    and (number_in(line, "scale") / camera.scale).is_near(1.0, 0.002)
+    and top_error(number_in(line, "rotation"), center, camera) < 0.2
+    and line.contains("mirrored=yes") == camera.is_mirrored
+  if not is_right { panic("wrong solution for {camera}: {line}") }
+}
+
+// Returns how far off a rotation is, in degrees. Near a pole, north itself turns with a small error
+// in the center, so that's allowed for.
+fn top_error(rotation: F64, center: Star, camera: Camera) -> F64 {
+  turn_of_north = half_turn(center.ra - camera.ra) * camera.dec.to_radians().sin()
+  half_turn(rotation - camera.rotation - turn_of_north).abs()
+}
+
+fn half_turn(degrees: F64) -> F64 { (degrees + 180.0).floor_mod(360.0) - 180.0 }
+
+fn number_in(line: Str, field: Str) -> F64 {
+  word = line.words().filter_map(word => word.strip_prefix("{field}=")).first()
+  word?.to_float() else panic("no {field} in: {line}")
+}
+
+fn solve_line(name: Str, specks: [Speck]) -> Text {
+  "solve {name} 1200 900 {specks.map(speck => "{speck.x.to_fixed(2)},{speck.y.to_fixed(2)}").join(" ")}"
+}
+
+unique type Client { socket: net.Conn, lines: streams.LineReader }
+
+fn Client.new(port: net.Port) -> Client {
+  Client { socket: net.connect("127.0.0.1", port), lines: streams.LineReader.new_fail_fast(1024) }
+}
+
+fn Client.solve(self, name: Str, specks: [Speck]) {
+  @socket.add("{solve_line(name, specks)}\n".bytes)
+}
+
+fn Client.read_line(edit self) -> Text? {
+  if @socket.next_line(edit @lines) { @lines.line().utf8_lossy() } else { none }
+}
+
+fn Client.read_until(edit self, start: Str) -> Text {
+  loop {
+    line = @read_line() else panic("the connection closed before: {start}")
+    if line.starts_with(start) { return line }
+  }
+}
