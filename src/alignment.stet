@@ -20,6 +20,13 @@ pub spec fn lines_up(pair: Pair, pose: Pose, tolerance: F64) -> Bool {
     and (pair.spot.pixel - pixel).length() <= tolerance
 }
 
+pub spec fn is_drawn_from(pairs: [Pair], stars: [Star], spots: [Spot]) -> Bool {
+  every pair in pairs {
+    (any star in stars { identical(star, pair.star) })
+      and (any spot in spots { identical(spot, pair.spot) })
+  }
+}
+
 pub type Alignment {
   pub readonly pose: Pose,
   pub readonly tolerance: F64,
@@ -32,6 +39,7 @@ pub type Alignment {
 
 pub fn Alignment.new(catalog: Catalog, picture: Picture, pose: Pose) -> Alignment {
   claim identical(result.tolerance, picture.tolerance)
+  claim is_drawn_from(result.pairs, catalog.stars, picture.spots)
 
   // Either may go much fainter than the other. Its faint stars could then only line up by chance,
   // so neither gets over twice as many as the other has.

@@ -1,5 +1,5 @@
 // Decides whether a guess, which comes from one triangle, is good enough to announce.
-import ./alignment { Alignment }
+import ./alignment { Alignment, is_drawn_from }
 import ./catalog { Catalog }
 import ./picture { Picture }
 import ./pose { Pose, Sighting }
@@ -17,7 +17,7 @@ pub data Guess {
   triangle: [Int; 3],  // the numbers of its spots
   sightings: List<Sighting>,
   is_mirrored: Bool,
-}
+} where triangle[0] != triangle[1], triangle[1] != triangle[2], triangle[2] != triangle[0]
 
 // Only `confirm` makes one of these, and it takes one to announce a solution.
 pub type Match { pub readonly alignment: Alignment, pub readonly triangle: [Int; 3] }
@@ -25,9 +25,15 @@ pub type Match { pub readonly alignment: Alignment, pub readonly triangle: [Int;
     any pair in @alignment.pairs { pair.spot.number == corner }
   }
   claim @alignment.pairs.count(pair => not @triangle.has(pair.spot.number)) >= 5
+  claim @alignment.pairs.size >= 8
 
 pub fn confirm(catalog: Catalog, picture: Picture, guess: Guess) -> Match? {
   claim if result is some(found) { identical(found.alignment.tolerance, picture.tolerance) }
+  claim if result is some(found) {
+    is_drawn_from(found.alignment.pairs, catalog.stars, picture.spots)
+  }
+
+  claim if result is some(found) { found.triangle == guess.triangle }
 
   // A small triangle places only the stars near it. Each fit to those reaches further out.
   var alignment = try align(catalog, picture, guess.sightings, guess.is_mirrored)

@@ -13,12 +13,23 @@ pub const max_searches = 256
 type Search { name: Name, target: Target, itinerary: Itinerary }
 
 pub type Session { searches: List<Search> = [] }  // The first has the next turn.
+  claim @searches.size <= max_searches
+  claim @searches.all_distinct(search => search.name)
+  claim every search in @searches { not search.itinerary.waiting.is_empty() }
 
 pub fn Session.new() -> Session { Session {} }
 
 pub fn Session.is_busy(self) -> Bool { not @searches.is_empty() }
 
 pub fn Session.handle(edit self, take request: Request) -> Notice {
+  // No request ends a search, changes its picture or takes a region out of it.
+  claim @searches.size >= (old @searches).size
+  claim every at, before in old @searches {
+    @searches[at].name == before.name
+      and identical(@searches[at].target, before.target)
+      and @searches[at].itinerary.tried == before.itinerary.tried
+  }
+
   match take request {
     :solve(name, picture) => @start(name, picture)
     :hint(name, place) => @hint(name, place)
@@ -26,6 +37,12 @@ pub fn Session.handle(edit self, take request: Request) -> Notice {
 }
 
 fn Session.start(edit self, name: Name, take picture: Picture) -> Notice {
+  claim if result is :searching(_) {
+    @searches.last() is some(search) and search.name == name and search.itinerary.tried.is_empty()
+  } else {
+    identical(@searches, old @searches)
+  }
+
   if @searches.any(search => search.name == name) { return :refused(name, "that name is in use") }
 
   if @searches.size >= max_searches { return :refused(name, "too many searches are under way") }
@@ -34,6 +51,13 @@ fn Session.start(edit self, name: Name, take picture: Picture) -> Notice {
 }
 
 fn Session.hint(edit self, name: Name, place: Place) -> Notice {
+  // The hinted region is the next that this search tries, unless it has been tried already.
+  claim every search in @searches {
+    if search.name == name and not search.itinerary.tried.has(regions.region_at(place)) {
+      search.itinerary.waiting.first() == regions.region_at(place)
+    }
+  }
+
   at = @searches.find_where(search => search.name == name)
     else return :ignored(name, "no such search is under way")
   :hinted(name, @searches[at].itinerary.promote(regions.likely_near(place)))
@@ -45,6 +69,31 @@ pub fn Session.take_turn<E>(
   search_region: fn(Target, Region) -> Match? fails E,
 ) -> List<Notice> fails E {
   require @is_busy()
+  spec first = old @searches[0]
+  spec others = (old @searches)[1..]
+
+  // A search ends just when its answer is given, and the others move up.
+  claim if succeeds {
+    @searches.size >= others.size and identical(@searches[..others.size], others)
+  }
+
+  claim if succeeds {
+    if result.last() is some(:solved(name, _) | :unsolved(name)) {
+      name == first.name and @searches.size == others.size
+    } else {
+      @searches.size == others.size + 1
+        and @searches[others.size].name == first.name
+        and @searches[others.size].itinerary.tried
+          == first.itinerary.tried + [first.itinerary.waiting[0]]
+    }
+  }
+
+  // It gives up only when this turn's region was the last of the whole sky.
+  claim if succeeds and result.last() is some(:unsolved(_)) {
+    every region in 0..regions.region_count {
+      first.itinerary.tried.has(region) or region == first.itinerary.waiting[0]
+    }
+  }
 
   region = @searches[0].itinerary.waiting[0]
   outcome = search_region(@searches[0].target, region)
