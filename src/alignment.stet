@@ -70,7 +70,7 @@ fn Alignment.offer(edit self, star: Star, spots: [Spot], frame: Vec2<F64>) {
 
 // Estimates how likely it is that some spot lines up with a pixel by accident. Stars come in
 // clusters, so this counts the crowd around the pixel as well as the whole frame's.
-fn chance_of_a_spot(pixel: Vec2<F64>, spots: [Spot], frame: Vec2<F64>, tolerance: F64) -> F64 {
+pub fn chance_of_a_spot(pixel: Vec2<F64>, spots: [Spot], frame: Vec2<F64>, tolerance: F64) -> F64 {
   reach = 8.0
   crowd = spots.count(spot => tolerance < (spot.pixel - pixel).length() <= reach * tolerance)
   target = math.pi * tolerance * tolerance

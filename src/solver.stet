@@ -5,6 +5,7 @@
 // picture is of a constellation or a cluster. Two triangles with the same shape make a guess.
 import arrays
 import vectors { Vec2, vec2 }
+import ./alignment
 import ./catalog { Anchor, Catalog }
 import ./disc_grid { Disc, DiscGrid }
 import ./flat { Plane, Similarity, quotient, reflect_if }
@@ -24,8 +25,10 @@ const corners_in_picture = 7
 // up.
 const min_triangle_length = 16.0
 
-// How many of an anchor's other neighbors have to land on spots before a guess gets a full check.
+// Before a guess gets a full check, this many of the anchor's other neighbors have to land on
+// spots. That's easy in a crowd, where it takes as many as make an accident this unlikely.
 const min_witnesses = 2
+const max_chance_of_witnesses = 1e-3
 
 // These are indexes of spots. `near` is no further from the anchor than `far` is.
 type Triangle { anchor: Size, near: Size, far: Size }
@@ -36,6 +39,7 @@ pub type Target {
   triangles: List<Triangle>,
   shapes: DiscGrid,
   spots: DiscGrid,
+  chances: List<F64>,  // for each spot, how easily a star could line up near it by accident
 }
 
 pub fn Target.new(take picture: Picture) -> Target {
@@ -58,6 +62,9 @@ pub fn Target.new(take picture: Picture) -> Target {
     triangles,
     shapes: DiscGrid(shapes, vec2(-1.0, -1.0), vec2(1.0, 1.0)),
     spots: DiscGrid(spots, vec2(0.0, 0.0), picture.size),
+    chances: picture.spots.map(spot => {
+      alignment.chance_of_a_spot(spot.pixel, picture.spots, picture.size, picture.tolerance)
+    }),
     picture,
   }
 }
@@ -119,11 +126,7 @@ fn Target.guess(
   triangle: Triangle,
   similarity: Similarity,
 ) -> Guess? {
-  witnesses = anchor.neighbors.count(point => {
-    @spot_at(similarity, point.to_f64()) is some(index) and not triangle.corners().has(index)
-  })
-
-  if witnesses < min_witnesses { return none }
+  if not @has_witnesses(anchor, triangle, similarity) { return none }
 
   plane = Plane(catalog.stars[anchor.rank].direction)
   var sightings: List<Sighting> = [Sighting { direction: plane.center, pixel: similarity.origin }]
@@ -137,6 +140,18 @@ fn Target.guess(
 
   numbers = arrays.map(triangle.corners(), index => @picture.spots[index].number)
   Guess { triangle: numbers, sightings, is_mirrored: similarity.is_mirrored }
+}
+
+fn Target.has_witnesses(self, anchor: Anchor, triangle: Triangle, similarity: Similarity) -> Bool {
+  var witnesses = List<Size>(), chance = 1.0
+  for point in anchor.neighbors {
+    index = @spot_at(similarity, point.to_f64()) else continue
+    if triangle.corners().has(index) or witnesses.has(index) { continue }
+    witnesses.push(index)
+    chance *= @chances[index]
+  }
+
+  witnesses.size >= min_witnesses and chance <= max_chance_of_witnesses
 }
 
 fn Target.spot_at(self, similarity: Similarity, point: Vec2<F64>) -> Size? {

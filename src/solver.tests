@@ -75,3 +75,12 @@ test "stars in a row, in a lattice or all in one place don't confuse it" {
 
   expect search_sky(catalog_of(stars + twins), camera, specks) is none
 }
+
+test "a picture of nothing but a crowded cluster is solved" {
+  camera = Camera { ra: 250.4, dec: 36.5, scale: 2.0, rotation: 200.0 }
+  var rng = random.new(each(0..5))
+  stars = made_up.scatter(edit rng, 300, camera.ra, camera.dec, 0.06)
+  expect search_sky(catalog_of(stars), camera, camera.photograph(edit rng, stars, 200, ordinary))
+      is some(found)
+    and found.alignment.pose.rotation().is_near(200.0, 0.5)
+}
