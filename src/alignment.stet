@@ -4,8 +4,13 @@ import vectors { Vec2 }
 import ./catalog { Catalog, Star }
 import ./picture { Picture, Spot }
 import ./pose { Pose }
+import ./star_tree { Rank }
 
 pub data Pair { star: Star, spot: Spot }
+
+// How likely a catalog star would be to line up if the pose were wrong, and the number of the spot
+// that it did line up with.
+pub data Trial { chance: F64, spot: Int? }
 
 pub spec fn is_one_to_one(pairs: [Pair]) -> Bool {
   every i in 0..pairs.size {
@@ -30,9 +35,8 @@ pub spec fn is_drawn_from(pairs: [Pair], stars: [Star], spots: [Spot]) -> Bool {
 pub type Alignment {
   pub readonly pose: Pose,
   pub readonly tolerance: F64,
-  pub readonly pairs: List<Pair> = [],  // brightest star first
-  // For each catalog star in the frame, how likely it would be to line up if the pose were wrong.
-  pub readonly chances: List<F64> = [],
+  pub readonly pairs: List<Pair> = [],    // brightest star first
+  pub readonly trials: List<Trial> = [],  // one for each catalog star that could have lined up
 }
   claim is_one_to_one(@pairs)
   claim every pair in @pairs { lines_up(pair, @pose, @tolerance) }
@@ -43,29 +47,41 @@ pub fn Alignment.new(catalog: Catalog, picture: Picture, pose: Pose) -> Alignmen
 
   // Either may go much fainter than the other. Its faint stars could then only line up by chance,
   // so neither gets over twice as many as the other has.
-  ranks = catalog.tree.brightest_within(
-    pose.center(),
-    picture.size.length() / 2.0 * pose.radians_per_pixel(),
-    2 * picture.spots.size,
-    direction => pose.pixel_of(direction) is some(pixel) and picture.contains(pixel),
-  )
+  ranks = visible_stars(catalog, picture, pose, 2 * picture.spots.size)
   spots = picture.spots.first_items(2 * ranks.size)
 
-  // The brighter of a double star is the one that a spot shows, so it chooses first.
   var alignment = Alignment { pose, tolerance: picture.tolerance }
   for rank in ranks { alignment.offer(catalog.stars[rank], spots, picture.size) }
   alignment
 }
 
+// Returns the brightest stars in the frame. Like the picture, it leaves out any that would blend
+// with a brighter one, so a double star goes by the brighter's name.
+fn visible_stars(catalog: Catalog, picture: Picture, pose: Pose, count: Size) -> List<Rank> {
+  radius = picture.size.length() / 2.0 * pose.radians_per_pixel()
+  var taken = List<Vec2<F64>>()
+  catalog.tree.brightest_within(pose.center(), radius, count, direction => {
+    pixel = pose.pixel_of(direction) else return false
+    if not picture.contains(pixel) or taken.any(other => picture.blends(other, pixel)) {
+      return false
+    }
+
+    taken.push(pixel)
+    true
+  })
+}
+
 // Pairs the star with a spot that lines up with it, unless one of the two is already paired.
 fn Alignment.offer(edit self, star: Star, spots: [Spot], frame: Vec2<F64>) {
   pixel = @pose.pixel_of(star.direction) else return
-  @chances.push(chance_of_a_spot(pixel, spots, frame, @tolerance))
-
-  spot = spots.first_where(spot => (spot.pixel - pixel).length() <= @tolerance) else return
-  if @pairs.all(pair => pair.star.name != star.name and pair.spot.number != spot.number) {
+  var trial = Trial { chance: chance_of_a_spot(pixel, spots, frame, @tolerance), spot: none }
+  if spots.first_where(spot => (spot.pixel - pixel).length() <= @tolerance) is some(spot)
+      and @pairs.all(pair => pair.star.name != star.name and pair.spot.number != spot.number) {
     @pairs.push(Pair { star, spot })
+    trial.spot = spot.number
   }
+
+  @trials.push(trial)
 }
 
 // Estimates how likely it is that some spot lines up with a pixel by accident. Stars come in

@@ -1,14 +1,14 @@
 // Decides whether a guess, which comes from one triangle, is good enough to announce.
-import ./alignment { Alignment, is_drawn_from }
+import ./alignment { Alignment, Trial, is_drawn_from }
 import ./catalog { Catalog }
 import ./picture { Picture }
 import ./pose { Pose, Sighting }
 
 const min_extra_stars = 5
 
-// A search of the whole sky weighs millions of wrong guesses, so each has to be far less likely
-// than that to pass.
-const max_chance_of_accident = 1e-12
+// A wrong guess reaches odds of n to 1 at most once in n times, and a search of the whole sky
+// weighs millions of them.
+const min_odds = 1e12
 
 // A picture that reaches further than this from its center is no small, flat patch.
 const max_corner_degrees = 30.0
@@ -51,7 +51,7 @@ pub fn confirm(catalog: Catalog, picture: Picture, guess: Guess) -> Match? {
   if not has_triangle(alignment, guess.triangle) { return none }
   extra = alignment.pairs.count(pair => not guess.triangle.has(pair.spot.number))
   if extra < min_extra_stars { return none }
-  if not (chance_of_accident(alignment.chances, extra) <= max_chance_of_accident) { return none }
+  if not (odds_of_match(alignment.trials, guess.triangle) >= min_odds) { return none }
   Match { alignment, triangle: guess.triangle }
 }
 
@@ -70,14 +70,25 @@ fn align(
   if corner <= max_corner_degrees { Alignment(catalog, picture, pose) } else { none }
 }
 
-// Returns an upper bound on the chance that `count` of the stars line up by accident: the sum, over
-// every way to choose that many, of the chance that they all do.
-fn chance_of_accident(chances: [F64], count: Size) -> F64 {
-  var by_count = List.filled(count + 1, 0.0)
-  by_count[0] = 1.0
-  for chance in chances {
-    for n in reverse 1..count + 1 { by_count[n] += by_count[n - 1] * chance }
+// Returns how much likelier the trials are if the pose is right than if it's wrong. A star that
+// lines up counts for more the emptier its surroundings are, and one that doesn't counts against.
+// The triangle's own stars prove nothing, since they made the guess.
+fn odds_of_match(trials: [Trial], triangle: [Int; 3]) -> F64 {
+  // Nobody knows what share of the catalog's stars the picture caught, so average over a few.
+  shares = [0.15, 0.5, 0.9]
+  var total = 0.0
+  for share in shares {
+    var log_odds = 0.0
+    for trial in trials {
+      log_odds += match trial.spot {
+        some(number) if triangle.has(number) => 0.0
+        some(_) => (share / trial.chance + 1.0 - share).ln()
+        none => (1.0 - share).ln()
+      }
+    }
+
+    total += log_odds.exp()
   }
 
-  by_count[count]
+  total / F64(shares.size)
 }

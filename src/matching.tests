@@ -85,6 +85,19 @@ test "a picture can reach 30 degrees from its center, and no further" {
   expect (confirm_first_three(sky, wide.photograph(edit rng, sky, 20), wide) is not none) == is_flat
 }
 
-test "the chance of an accident adds up each way that it could happen" {
-  expect chance_of_accident([0.5, 0.25, 0.125], 2) == 0.5 * 0.25 + 0.5 * 0.125 + 0.25 * 0.125
+test "a wrong pose has even odds on average, which is what makes long odds rare" {
+  var average = 0.0
+  for first in [false, true] {
+    for second in [false, true] {
+      trials = [
+        Trial { chance: 0.25, spot: if first { 4 } else { none } },
+        Trial { chance: 0.001, spot: if second { 5 } else { none } },
+        Trial { chance: 0.001, spot: 2 },
+      ]
+      likelihood = (if first { 0.25 } else { 0.75 }) * (if second { 0.001 } else { 0.999 })
+      average += likelihood * odds_of_match(trials, [1, 2, 3])
+    }
+  }
+
+  expect average.is_near(1.0, 1e-9)
 }

@@ -29,7 +29,8 @@ pub fn Picture.new(width: Side, height: Side, pixels: [Vec2<F64>]) -> Picture fa
   for index, pixel in pixels {
     number = index + 1
     if not picture.contains(pixel) { fail OutsideFrame { number } }
-    if picture.spots.size < max_spots and not picture.is_blended(pixel) {
+    if picture.spots.size < max_spots
+        and not picture.spots.any(spot => picture.blends(spot.pixel, pixel)) {
       picture.spots.push(Spot { number, pixel })
     }
   }
@@ -41,6 +42,7 @@ pub fn Picture.contains(self, pixel: Vec2<F64>) -> Bool {
   0.0 <= pixel.x <= @size.x and 0.0 <= pixel.y <= @size.y
 }
 
-fn Picture.is_blended(self, pixel: Vec2<F64>) -> Bool {
-  @spots.any(spot => (spot.pixel - pixel).length() <= 2.0 * @tolerance)
+// Whether two stars are so close that they count as one.
+pub fn Picture.blends(self, a: Vec2<F64>, b: Vec2<F64>) -> Bool {
+  (a - b).length() <= 2.0 * @tolerance
 }

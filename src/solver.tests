@@ -84,3 +84,14 @@ test "a picture of nothing but a crowded cluster is solved" {
       is some(found)
     and found.alignment.pose.rotation().is_near(200.0, 0.5)
 }
+
+test "a tight knot of bright stars doesn't drown out the few around it" {
+  camera = Camera { ra: 250.4, dec: 36.5, scale: 9.0 }
+  var rng = random.new(each(0..5))
+  knot = made_up.scatter(edit rng, 100, camera.ra, camera.dec, 0.05)
+  field = made_up.scatter(edit rng, 20, camera.ra, camera.dec, 1.1)
+  stars =
+    knot + field.map(star => Star { ..star, name: "F{star.name}", magnitude: star.magnitude + 2.0 })
+  expect search_sky(catalog_of(stars), camera, camera.photograph(edit rng, stars, 200, ordinary))
+    is not none
+}
