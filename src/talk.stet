@@ -7,7 +7,8 @@ import ./catalog { Catalog }
 import ./protocol { Notice }
 import ./session { Session }
 
-const max_line_size = 256 << 10  // Over ten thousand stars fit.
+const max_line_size = 256 << 10     // Over ten thousand stars fit.
+const bytes_per_search = 150 << 10  // as measured, with a hundred stars
 const max_silence = 60s
 const never_woken = tasks.Notify.new()
 
@@ -15,7 +16,7 @@ pub const options: listener.Options = listener.Options {
   read_timeout: max_silence,
   shutdown_timeout: 4s,
   files_per_connection: 0,
-  memory_per_connection: 16 * max_line_size,
+  memory_per_connection: session.max_searches * bytes_per_search + 16 * max_line_size,
 }
 
 pub fn handle_connection(edit connection: listener.Connection, catalog: Catalog) {
