@@ -2,8 +2,8 @@
 
 ## Open questions
 - **How many stars are "enough"?** SPEC.md gives no number. We ask for five beyond the first
-  triangle, and for more where the stars are so crowded that five could line up by chance. So a
-  picture that shows fewer than eight catalog stars is never solved.
+  triangle, and for odds of a trillion to one against an accident, which takes more where stars are
+  crowded or many are missing. So a picture that shows fewer than eight catalog stars is never solved.
 - **Which catalog?** SPEC.md names no format and none was supplied. We read a CSV file at startup.
 - **Who may connect?** SPEC.md has no accounts, so anyone who can reach the port may search.
 
@@ -17,3 +17,26 @@
 5. While I stay connected, each picture that the server accepts gets exactly one answer, under its
    own name, whatever else I or anyone else sends.
 6. The center, scale and rotation that I'm given are where my telescope really pointed.
+
+## Other rules
+- A star lines up if it's within a 400th of the picture's diagonal, or 1.5 pixels if that's more.
+  Lens distortion isn't modeled, so only the part of a picture that's that true can line up.
+- A star within twice that distance of a brighter one is left out, in the picture and the catalog.
+- Only a picture's 100 brightest stars are used, so only they can be named.
+- A picture whose corners are over 30 degrees from its center isn't a flat patch, and is unsolved. So
+  is one whose stars all lie within about a 25th of its diagonal, until it's cropped.
+- Regions are about 10 degrees square. Without a hint, they're tried from north to south.
+- A hint moves the region that holds it, and then those whose centers are within 15 degrees, nearest
+  first. The latest hint goes first. It doesn't interrupt the region that's being searched.
+- A connection's searches take turns, a region each, so answers can come in any order.
+- A picture's name has up to 255 bytes, with no space or ASCII control character. It's private to its
+  connection, and free again once it's answered.
+- A picture's sides are whole numbers from 1 to 1,000,000. A star outside it gets it refused.
+- A line that isn't a command, or is over 256 KB, closes the connection.
+- A client that closes its sending side still gets its answers. A last line with no newline is
+  dropped, since it may have been cut short.
+- A client is disconnected after a minute of silence with no search under way, a minute's pause in
+  the middle of a line, or a minute of not reading.
+- Nothing is saved. A shutdown drops the searches under way, and clients have to send them again.
+- The server doesn't start if the catalog is empty, or has a bad number, a place that's off the sky,
+  or a name that's blank, repeated or holds a control character. Other columns are ignored.
