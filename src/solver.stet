@@ -3,7 +3,6 @@
 // A triangle is a star, called its anchor, and two of the nearest stars that are brighter than it.
 // That rule has no scale in it, so the picture and the catalog make the same triangles whether the
 // picture is of a constellation or a cluster. Two triangles with the same shape make a guess.
-import arrays
 import vectors { Vec2, vec2 }
 import ./alignment
 import ./catalog { Anchor, Catalog }
@@ -138,7 +137,8 @@ fn Target.guess(
     })
   }
 
-  numbers = arrays.map(triangle.corners(), index => @picture.spots[index].number)
+  spots = @picture.spots
+  numbers = [spots[triangle.anchor].number, spots[triangle.near].number, spots[triangle.far].number]
   Guess { triangle: numbers, sightings, is_mirrored: similarity.is_mirrored }
 }
 
