@@ -1,5 +1,5 @@
 import random
-import /test/support/made_up { Camera, Flaws, Speck, Star }
+import /test/support/made_up { Camera, Flaws, Hidden, Speck, Star }
 import ./fixtures { catalog_of, picture_of }
 import ./regions { region_count }
 import ./sky { Place }
@@ -50,6 +50,44 @@ test "a picture is solved when it goes much deeper than the catalog, or much les
   expect_solved(edit rng, stars, camera, 12, Flaws { position_error: 0.3 })
   expect search_sky(catalog_of(stars[..100]), camera, camera.photograph(edit rng, stars, 500))
     is not none
+}
+
+test "a picture is solved with part of its frame hidden" {
+  camera = Camera { ra: 83.0, dec: -20.0, scale: 30.0, rotation: 40.0 }
+  var rng = random.new(each(0..3))
+  stars = made_up.scatter(edit rng, 600, camera.ra, camera.dec, 7.5)
+  expect_solved(edit rng, stars, camera, 60, Flaws { ..ordinary, hidden: each(Hidden.all) })
+}
+
+// A lens that distorts has a range of scales, from its center's to the average out to a corner.
+fn expect_true_pose(found: Match, camera: Camera) {
+  pose = found.alignment.pose
+  error = sky.degrees_between(pose.center(), Place { ra: camera.ra, dec: camera.dec }.direction())
+  expect error * 3600.0 / camera.scale < 3.75  // a 400th of the diagonal
+
+  stretch = camera.scale / pose.arcseconds_per_pixel() - 1.0
+  expect min(camera.distortion, 0.0) - 0.005 < stretch < max(camera.distortion, 0.0) + 0.005
+  expect (pose.rotation() - camera.rotation).to_radians().cos() > 0.4.to_radians().cos()
+  expect pose.is_mirrored() == camera.is_mirrored
+}
+
+fn camera_with_lens(seed: u8, distortion: F64, distortion_power: Int = 2) -> Camera {
+  (rotation, is_mirrored) = (7.0 * F64(seed), seed % 2 == 0)
+  Camera { ra: 83.0, dec: 0.0, scale: 30.0, rotation, is_mirrored, distortion, distortion_power }
+}
+
+fn search_field(seed: u8, camera: Camera, hidden: Hidden) -> Match? {
+  var rng = random.new(seed)
+  stars = made_up.scatter(edit rng, 600, camera.ra, camera.dec, 7.5)
+  specks = camera.photograph(edit rng, stars, 60, Flaws { ..ordinary, hidden })
+  search_sky(catalog_of(stars), camera, specks)
+}
+
+test "a picture is solved through a lens that distorts a little, even if it's partly hidden" {
+  seed: u8 = each(0, 1)
+  camera = camera_with_lens(seed, each(-0.02, 0.01))
+  found = search_field(seed, camera, each(Hidden.all)) else panic("the picture wasn't solved")
+  expect_true_pose(found, camera)
 }
 
 test "a picture of some other sky isn't solved" (seed: u8) {

@@ -43,6 +43,10 @@ pub data Camera {
   is_mirrored: Bool = false,
   width: Int = 1200,
   height: Int = 900,
+  // How much further out the lens puts a star at the corner, as a share of its distance from the
+  // center. It's negative for barrel distortion, and `scale` is the scale at the center.
+  distortion: F64 = 0.0,
+  distortion_power: Int = 2,  // With 4, more of it is near the corners.
 }
 
 // Returns none for a star that's out of the frame.
@@ -59,8 +63,14 @@ pub fn Camera.pixel_of(self, star: Star) -> (F64, F64)? {
   turn = @rotation.to_radians()
   up = east * turn.sin() + north * turn.cos()
   left = east * turn.cos() - north * turn.sin()
-  x = F64(@width) / 2.0 + if @is_mirrored { left } else { -left }
-  y = F64(@height) / 2.0 - up
+
+  // Far outside the frame, a barrel's formula would fold stars back in.
+  reach = up.hypot(left) / (F64(@width).hypot(F64(@height)) / 2.0)
+  if reach > 1.3 { return none }
+
+  stretch = 1.0 + @distortion * reach.powi(@distortion_power)
+  x = F64(@width) / 2.0 + stretch * if @is_mirrored { left } else { -left }
+  y = F64(@height) / 2.0 - stretch * up
   if @contains(x, y) { (x, y) } else { none }
 }
 
@@ -71,12 +81,26 @@ fn Camera.contains(self, x: F64, y: F64) -> Bool {
 // A star as a picture's measurements give it. One that's no star has no name.
 pub data Speck { name: Text, x: F64, y: F64 }
 
+// The part of the frame that's behind a roof, a tree or the Moon.
+pub type Hidden = nothing | lower_half | all_but_a_quarter | middle
+
+fn Camera.is_hidden(self, hidden: Hidden, x: F64, y: F64) -> Bool {
+  (right, down) = (x - F64(@width) / 2.0, y - F64(@height) / 2.0)
+  match hidden {
+    :nothing => false
+    :lower_half => down > 0.0
+    :all_but_a_quarter => down > 0.0 or right > 0.0
+    :middle => right.hypot(down) < F64(@height) / 2.0
+  }
+}
+
 // The default is a perfect picture.
 pub data Flaws {
   position_error: F64 = 0.0,   // the standard deviation, in pixels
   magnitude_error: F64 = 0.0,  // the same, in magnitudes
   missed: F64 = 0.0,           // the share of the stars that aren't seen
   false_stars: Size = 0,       // hot pixels and the like, of any brightness
+  hidden: Hidden = :nothing,
 }
 
 // Returns at most `count` specks, brightest first.
@@ -90,6 +114,7 @@ pub fn Camera.photograph(
   var seen = List<(F64, Speck)>()
   for star in stars {
     (true_x, true_y) = @pixel_of(star) else continue
+    if @is_hidden(flaws.hidden, true_x, true_y) { continue }
     x = true_x + flaws.position_error * rng.normal()
     y = true_y + flaws.position_error * rng.normal()
     if rng.chance(flaws.missed) or not @contains(x, y) { continue }
