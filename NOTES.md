@@ -4,6 +4,10 @@
 - **How many stars are "enough"?** SPEC.md gives no number. We ask for five beyond the first
   triangle, and for odds of a trillion to one against an accident, which takes more where stars are
   crowded or many are missing. So a picture that shows fewer than eight catalog stars is never solved.
+- **How true does a pose have to be, and is "unsolved" better than a rough one?** SPEC.md doesn't
+  say. We aim for the limits under "Other rules", and give no pose that's in more doubt than that. So
+  a lone cluster near a corner often goes unsolved, though its stars could be named, until the picture
+  is cropped around it.
 - **Which catalog?** SPEC.md names no format and none was supplied. We read a CSV file at startup.
 - **Who may connect?** SPEC.md has no accounts, so anyone who can reach the port may search.
 
@@ -21,6 +25,12 @@
 ## Other rules
 - A star lines up if it's within a 400th of the picture's diagonal, or 1.5 pixels if that's more.
   Lens distortion isn't modeled, so only the part of a picture that's that true can line up.
+- A pose is given only if the stars that line up put the center within that distance, the scale within
+  2% and the rotation within 1.15 degrees (more, in a picture under 600 pixels from corner to corner).
+  That's an estimate, which allows for noise, a few stray stars, and a lens that distorts evenly around
+  the picture's center. Such a lens has a range of scales, and the one given is that of those stars.
+- Catalog stars in a hidden part of the frame count as missing, so a picture that shows less than
+  about a quarter of its frame is unsolved, until it's cropped.
 - A star within twice that distance of a brighter one is left out, in the picture and the catalog.
 - Only a picture's 100 brightest stars are used, so only they can be named.
 - A picture whose corners are over 30 degrees from its center isn't a flat patch, and is unsolved. So

@@ -1,4 +1,5 @@
 // Decides whether a guess, which comes from one triangle, is good enough to announce.
+import ./accuracy
 import ./alignment { Alignment, Trial, is_drawn_from }
 import ./catalog { Catalog }
 import ./picture { Picture }
@@ -52,6 +53,7 @@ pub fn confirm(catalog: Catalog, picture: Picture, guess: Guess) -> Match? {
   extra = alignment.pairs.count(pair => not guess.triangle.has(pair.spot.number))
   if extra < min_extra_stars { return none }
   if not (odds_of_match(alignment.trials, guess.triangle) >= min_odds) { return none }
+  if not accuracy.is_settled(alignment, picture.size) { return none }
   Match { alignment, triangle: guess.triangle }
 }
 

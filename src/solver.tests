@@ -90,6 +90,42 @@ test "a picture is solved through a lens that distorts a little, even if it's pa
   expect_true_pose(found, camera)
 }
 
+// In each of these, a patch at the edge lines up first. In the last three, a stray star or two
+// line up as well.
+test "a lens that distorts a lot doesn't get the pose of one patch at the edge" {
+  (seed, distortion, power, hidden) = each(
+    (u8(36), 0.05, 2, Hidden.lower_half),
+    (127, -0.02, 2, :all_but_a_quarter),
+    (185, -0.05, 4, :nothing),
+    (109, 0.01, 2, :middle),
+    (136, 0.05, 2, :lower_half),
+  )
+  camera = camera_with_lens(seed, distortion, power)
+  found = search_field(seed, camera, hidden) else panic("the picture wasn't solved")
+  expect_true_pose(found, camera)
+}
+
+test "whatever the lens and however much is hidden, a pose that's given is true" (seed: u8) {
+  (distortion, power) = [(0.05, 2), (-0.1, 2), (0.03, 4), (-0.05, 4)][seed / 2 % 4]
+  camera = camera_with_lens(seed, distortion, power)
+  if search_field(seed, camera, Hidden.all[seed / 8 % 4]) is some(found) {
+    expect_true_pose(found, camera)
+  }
+}
+
+test "a lone cluster in a corner gives the center only if the lens is true" {
+  seed: u8 = each(0, 1)
+  camera = camera_with_lens(seed, each(0.0, -0.02, 0.05))
+  var rng = random.new(seed)
+  cluster = made_up.scatter(edit rng, 4000, camera.ra, camera.dec, 7.5)
+    .filter(star => camera.pixel_of(star) is some((x, y)) and (x - 150.0).hypot(y - 150.0) < 120.0)
+  specks = camera.photograph(edit rng, cluster, 60, Flaws { position_error: 0.3 })
+  match search_sky(catalog_of(cluster), camera, specks) {
+    some(found) => expect_true_pose(found, camera)
+    none => expect camera.distortion != 0.0
+  }
+}
+
 test "a picture of some other sky isn't solved" (seed: u8) {
   camera = Camera { ra: 10.0, dec: 20.0, scale: 5.0 }
   var rng = random.new(seed)
