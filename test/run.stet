@@ -7,7 +7,7 @@ import net
 import random { Rng }
 import settings
 import streams
-import ./support/made_up { Camera, Flaws, Speck, Star }
+import ./support/made_up { Camera, Flaws, Hidden, Speck, Star }
 
 const catalog_size = 40_000
 const flaws = Flaws { position_error: 0.6, magnitude_error: 0.25, missed: 0.1, false_stars: 4 }
@@ -27,6 +27,7 @@ fn main() {
   check_full_batch(port, edit rng, stars)
   check_late_hint(port, edit rng, stars)
   check_longest_line(port, edit rng, stars)
+  check_poor_lenses(port, edit rng, stars)
 
   // A shutdown doesn't wait for searches, even those of a client that has finished sending.
   var client = Client(port)
@@ -37,39 +38,40 @@ fn main() {
   if client.read_until("bye ") != "bye the server is shutting down" { panic("no goodbye") }
 }
 
-// Sends as many pictures as may be under way, from 10 to 30 degrees wide, and then stops sending.
-// Every eighth is noise.
+// Sends as many pictures as may be under way. Every eighth is noise.
 fn check_full_batch(port: net.Port, edit rng: Rng, stars: [Star]) {
-  var pictures = List<List<Speck>>(), cameras = Map<Text, Camera?>()
+  var pictures = List<List<Speck>>(), cameras = List<Camera?>()
   for n in 0..256 {
-    camera = Camera {
-      ra: 360.0 * rng.float(),
-      dec: (2.0 * rng.float() - 1.0).asin().to_degrees(),
-      scale: 30.0 + 60.0 * rng.float(),
-      rotation: 360.0 * rng.float(),
-      is_mirrored: rng.chance(0.5),
-    }
-
+    camera = any_camera(edit rng)
     is_noise = n % 8 == 0
-    cameras["p{n}"] = if is_noise { none } else { camera }
+    cameras.push(if is_noise { none } else { camera })
     pictures.push(
       if is_noise { noise(edit rng) } else { camera.photograph(edit rng, stars, 60, flaws) }
     )
   }
 
-  var client = Client(port)
+  for n, answer in answers_to(port, pictures) {
+    match cameras[n] {
+      some(camera) => check_solution(answer, camera)
+      none => if answer != "unsolved p{n}" { panic("noise was taken for stars: {answer}") }
+    }
+  }
+}
+
+// Sends all the pictures and then stops sending. Each has to get one answer.
+fn answers_to(port: net.Port, pictures: [List<Speck>]) -> List<Text> {
+  var client = Client(port), answers = Map<Text, Text>()
   for n, specks in pictures { client.solve("p{n}", specks) }
   Net.shutdown(client.socket)
   while client.read_line() is some(line) {
     [verb, name, ..] = line.words().list() else panic("that's no notice: {line}")
     if verb is "searching" | "tried" | "star" { continue }
-    match cameras.swap_remove(name) else panic("a second answer: {line}") {
-      some(camera) => check_solution(line, camera)
-      none => if verb != "unsolved" { panic("noise was taken for stars: {line}") }
-    }
+    if answers.has(name) { panic("a second answer: {line}") }
+    answers[name] = line
   }
 
-  if not cameras.is_empty() { panic("{cameras.size} pictures got no answer") }
+  if answers.size != pictures.size { panic("{answers.size} answers to {pictures.size} pictures") }
+  List.filled_by(pictures.size, n => answers.get("p{n}") else panic("p{n} got no answer"))
 }
 
 // The picture is in one of the last regions, and the noise slows its search, so the hint is in
@@ -98,17 +100,67 @@ fn check_longest_line(port: net.Port, edit rng: Rng, stars: [Star]) {
   check_solution(client.read_until("solved deep "), camera)
 }
 
+// Sends pictures through lenses that distort by up to 6%, most of them partly hidden. Some can't be
+// solved, but no answer may be wrong.
+fn check_poor_lenses(port: net.Port, edit rng: Rng, stars: [Star]) {
+  var pictures = List<List<Speck>>(), cameras = List<Camera>()
+  for n in 0..100 {
+    camera = Camera {
+      ..any_camera(edit rng),
+      distortion: 0.12 * rng.float() - 0.06,
+      distortion_power: if rng.chance(0.5) { 2 } else { 4 },
+    }
+
+    hidden = Hidden.all[n % Hidden.all.size]
+    cameras.push(camera)
+    pictures.push(camera.photograph(edit rng, stars, 60, Flaws { ..flaws, hidden }))
+  }
+
+  var unsolved = 0
+  for n, answer in answers_to(port, pictures) {
+    if answer == "unsolved p{n}" {
+      unsolved += 1
+    } else {
+      check_solution(answer, cameras[n], through_poor_lens)
+    }
+  }
+
+  if unsolved > 15 {
+    panic("{unsolved} pictures through poor lenses weren't solved")
+  }
+}
+
+// Its pictures are from 10 to 30 degrees wide.
+fn any_camera(edit rng: Rng) -> Camera {
+  Camera {
+    ra: 360.0 * rng.float(),
+    dec: (2.0 * rng.float() - 1.0).asin().to_degrees(),
+    scale: 30.0 + 60.0 * rng.float(),
+    rotation: 360.0 * rng.float(),
+    is_mirrored: rng.chance(0.5),
+  }
+}
+
 fn noise(edit rng: Rng) -> List<Speck> {
   Camera { ra: 0.0, dec: 0.0, scale: 1.0 }.photograph(edit rng, [], 0, Flaws { false_stars: 100 })
 }
 
-// The center has to be right to within a pixel.
-fn check_solution(line: Str, camera: Camera) {
+// How far off a solution may be: in pixels, as a share of the scale, and in degrees.
+type Slack { center: F64, scale: F64, rotation: F64 }
+
+const through_true_lens = Slack { center: 1.0, scale: 0.002, rotation: 0.2 }
+const through_poor_lens = Slack { center: 3.75, scale: 0.005, rotation: 0.4 }
+
+fn check_solution(line: Str, camera: Camera, slack: Slack = through_true_lens) {
   center = Star { name: "", ra: number_in(line, "ra"), dec: number_in(line, "dec"), magnitude: 0.0 }
+
+  // A lens that distorts has a range of scales, from its center's to the average out to a corner.
+  scale = number_in(line, "scale") / camera.scale
+  at_corner = 1.0 / (1.0 + camera.distortion)
   is_right = camera.pixel_of(center) is some((x, y))
-    and (x - 600.0).hypot(y - 450.0) < 1.0
-    and (number_in(line, "scale") / camera.scale).is_near(1.0, 0.002)
-    and top_error(number_in(line, "rotation"), center, camera) < 0.2
+    and (x - 600.0).hypot(y - 450.0) < slack.center
+    and min(at_corner, 1.0) - slack.scale < scale < max(at_corner, 1.0) + slack.scale
+    and top_error(number_in(line, "rotation"), center, camera) < slack.rotation
     and line.contains("mirrored=yes") == camera.is_mirrored
   if not is_right { panic("wrong solution for {camera}: {line}") }
 }
