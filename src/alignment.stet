@@ -40,6 +40,8 @@ pub type Alignment {
 }
   claim is_one_to_one(@pairs)
   claim every pair in @pairs { lines_up(pair, @pose, @tolerance) }
+  // The odds count each pair once, and count nothing else as having lined up.
+  claim @trials.filter_map(trial => trial.spot) == @pairs.map(pair => pair.spot.number)
 
 pub fn Alignment.new(catalog: Catalog, picture: Picture, pose: Pose) -> Alignment {
   claim identical(result.tolerance, picture.tolerance)

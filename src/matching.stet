@@ -27,6 +27,7 @@ pub type Match { pub readonly alignment: Alignment, pub readonly triangle: [Int;
   }
   claim @alignment.pairs.count(pair => not @triangle.has(pair.spot.number)) >= 5
   claim @alignment.pairs.size >= 8
+  claim odds_of_match(@alignment.trials, @triangle) >= 1e12
 
 pub fn confirm(catalog: Catalog, picture: Picture, guess: Guess) -> Match? {
   claim if result is some(found) { identical(found.alignment.tolerance, picture.tolerance) }

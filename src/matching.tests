@@ -1,3 +1,4 @@
+import math
 import random
 import vectors { vec2 }
 import /test/support/made_up { Camera, Flaws, Speck, Star }
@@ -100,4 +101,61 @@ test "a wrong pose has even odds on average, which is what makes long odds rare"
   }
 
   expect average.is_near(1.0, 1e-9)
+}
+
+test "the odds are those that a plain product gives" (hits: List<u8?>) {
+  trials = hits.first_items(20).map(hit => Trial {
+    chance: F64(Int(hit else 9) + 1) / 300.0,
+    spot: hit.map(number => Int(number)),
+  })
+
+  var expected = 0.0
+  for share in [0.15, 0.5, 0.9] {
+    var if_right = 1.0, if_wrong = 1.0
+    for trial in trials {
+      if trial.spot is some(1..=3) { continue }
+
+      // Even in the right pose, a star that the picture missed can line up by accident.
+      caught = share + (1.0 - share) * trial.chance
+      if_right *= if trial.spot is none { 1.0 - caught } else { caught }
+      if_wrong *= if trial.spot is none { 1.0 - trial.chance } else { trial.chance }
+    }
+
+    expected += if_right / if_wrong / 3.0
+  }
+
+  expect (odds_of_match(trials, [1, 2, 3]) / expected).is_near(1.0, 1e-9)
+}
+
+// The eight always line up. Each catalog star that's missing from the picture counts against them.
+test "eight stars are enough until the odds fall under a trillion to one" {
+  hot_pixels = [0.0, 400.0, 800.0, 1200.0].map(x => Speck { name: "", x, y: 0.0 })
+  var outcomes = Set<Bool>()
+  for count in 8..=24 {
+    found = confirm_first_three(stars(count), photograph(stars(8)) + hot_pixels)
+    chance = 12.0 * math.pi * 3.75 * 3.75 / (1200.0 * 900.0)
+    odds = [0.15, 0.5, 0.9].sum(share => {
+      (share / chance + 1.0 - share).powi(5) * (1.0 - share).powi(count - 8) / 3.0
+    })
+
+    expect (found is not none) == (odds >= 1e12)
+    outcomes.add(found is not none)
+  }
+
+  expect outcomes.size == 2
+}
+
+// This is the harm that the odds guard against. It's tried at odds that a test can reach.
+test "unrelated stars reach odds of n to 1 at most once in n times, even in clusters" {
+  radius = each(1.2, 0.3)
+  var rng = random.new(7), odds = List<F64>()
+  known = catalog_of(made_up.scatter(edit rng, 100, camera.ra, camera.dec, radius))
+  pose = (confirm_first_three(stars(8), photograph(stars(8))) else panic("no match")).alignment.pose
+  for _ in 0..1000 {
+    strangers = made_up.scatter(edit rng, 60, camera.ra, camera.dec, radius)
+    trials = Alignment(known, picture_of(camera, photograph(strangers)), pose).trials
+    odds.push(odds_of_match(trials, [0, 0, 0]))
+  }
+
+  for n in [10, 100, 1000] { expect odds.count(each => each >= F64(n)) <= 1000 / n }
 }
