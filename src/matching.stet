@@ -29,12 +29,16 @@ pub type Match { pub readonly alignment: Alignment, pub readonly triangle: [Int;
   claim @alignment.pairs.size >= 8
   claim odds_of_match(@alignment.trials, @triangle) >= 1e12
 
-pub fn confirm(catalog: Catalog, picture: Picture, guess: Guess) -> Match? {
-  claim if result is some(found) { identical(found.alignment.tolerance, picture.tolerance) }
-  claim if result is some(found) {
-    is_drawn_from(found.alignment.pairs, catalog.stars, picture.spots)
-  }
+// Whether a match is made of this catalog's stars and this picture's, within its tolerance, and
+// settles where this picture's center is.
+pub spec fn is_match_of(found: Match, catalog: Catalog, picture: Picture) -> Bool {
+  identical(found.alignment.tolerance, picture.tolerance)
+    and is_drawn_from(found.alignment.pairs, catalog.stars, picture.spots)
+    and accuracy.is_settled(found.alignment, picture.size)
+}
 
+pub fn confirm(catalog: Catalog, picture: Picture, guess: Guess) -> Match? {
+  claim if result is some(found) { is_match_of(found, catalog, picture) }
   claim if result is some(found) { found.triangle == guess.triangle }
 
   // A small triangle places only the stars near it. Each fit to those reaches further out.

@@ -18,12 +18,22 @@ pub type Picture {
   pub readonly tolerance: F64,
   pub readonly spots: List<Spot> = [],  // brightest first
 }
+  claim identical(@tolerance, max(@size.length() / 400.0, 1.5))
 
 pub data OutsideFrame { number: Int }
 
 // Keeps the brightest spots. One that's very near a brighter one is left out, since it may be the
 // same star measured twice, which mustn't count as more evidence.
 pub fn Picture.new(width: Side, height: Side, pixels: [Vec2<F64>]) -> Picture fails OutsideFrame {
+  claim if succeeds { identical(result.size, vec2(F64(width), F64(height))) }
+
+  // A spot's number is its place in the client's list, whatever was left out before it.
+  claim if succeeds {
+    every spot in result.spots {
+      1 <= spot.number <= pixels.size and identical(spot.pixel, pixels[spot.number - 1])
+    }
+  }
+
   size = vec2(F64(width), F64(height))
   var picture = Picture { size, tolerance: max(size.length() / 400.0, 1.5) }
   for index, pixel in pixels {

@@ -8,7 +8,7 @@ import ./alignment
 import ./catalog { Anchor, Catalog }
 import ./disc_grid { Disc, DiscGrid }
 import ./flat { Plane, Similarity, quotient, reflect_if }
-import ./matching { Guess, Match }
+import ./matching { Guess, Match, is_match_of }
 import ./picture { Picture }
 import ./pose { Sighting }
 import ./regions { Region }
@@ -42,6 +42,8 @@ pub type Target {
 }
 
 pub fn Target.new(take picture: Picture) -> Target {
+  claim identical(result.picture, old picture)
+
   var triangles = List<Triangle>(), shapes = List<Disc>()
   for anchor, spot in picture.spots.first_items(anchors_in_picture) {
     corners = corners_around(picture, anchor)
@@ -86,6 +88,17 @@ fn corners_around(picture: Picture, anchor: Size) -> List<Size> {
 }
 
 pub fn Target.search_region(self, catalog: Catalog, region: Region) -> Match? {
+  claim if result is some(found) { is_match_of(found, catalog, @picture) }
+
+  // It comes up empty only if no triangle of any of the region's stars gives a match.
+  claim if result is none {
+    every anchor in catalog.anchors[region] {
+      every far in 1..min(anchor.neighbors.size, corners_in_catalog) {
+        every near in 0..far { @try_triangle(catalog, anchor, near, far) is none }
+      }
+    }
+  }
+
   for anchor in catalog.anchors[region] {
     for far in 1..min(anchor.neighbors.size, corners_in_catalog) {
       for near in 0..far {
@@ -99,6 +112,8 @@ pub fn Target.search_region(self, catalog: Catalog, region: Region) -> Match? {
 
 // Compares one of the catalog's triangles, and its mirror image, with the picture's.
 fn Target.try_triangle(self, catalog: Catalog, anchor: Anchor, near: Size, far: Size) -> Match? {
+  claim if result is some(found) { is_match_of(found, catalog, @picture) }
+
   long_side = anchor.neighbors[far].to_f64()
   shape = shape_of(anchor.neighbors[near].to_f64(), long_side)
   for is_mirrored in [false, true] {
