@@ -10,9 +10,9 @@ import ./solver { Target }
 
 pub const max_searches = 256
 
-type Search { name: Name, target: Target, itinerary: Itinerary }
+pub data Search { name: Name, target: Target, itinerary: Itinerary }
 
-pub type Session { searches: List<Search> = [] }  // The first has the next turn.
+pub type Session { pub readonly searches: List<Search> = [] }  // The first has the next turn.
   claim @searches.size <= max_searches
   claim @searches.all_distinct(search => search.name)
   claim every search in @searches { not search.itinerary.waiting.is_empty() }
@@ -71,8 +71,19 @@ pub fn Session.take_turn<E>(
   require @is_busy()
   spec first = old @searches[0]
   spec others = (old @searches)[1..]
+  claim if fails { identical(self, old self) }
 
-  // A search ends just when its answer is given, and the others move up.
+  // It reports its region, and then gives one answer at most.
+  claim if succeeds {
+    result.first() is some(:tried(name, count, region))
+      and name == first.name
+      and count == first.itinerary.tried.size + 1
+      and region == first.itinerary.waiting[0]
+      and result.size == if result.last() is some(:solved(_, _) | :unsolved(_)) { 2 } else { 1 }
+  }
+
+  // A search ends just when its answer is given, and the others move up. One that goes to the back
+  // keeps its picture, and the order of its regions.
   claim if succeeds {
     @searches.size >= others.size and identical(@searches[..others.size], others)
   }
@@ -83,8 +94,10 @@ pub fn Session.take_turn<E>(
     } else {
       @searches.size == others.size + 1
         and @searches[others.size].name == first.name
+        and identical(@searches[others.size].target, first.target)
         and @searches[others.size].itinerary.tried
           == first.itinerary.tried + [first.itinerary.waiting[0]]
+        and @searches[others.size].itinerary.waiting == first.itinerary.waiting[1..]
     }
   }
 

@@ -4,6 +4,7 @@ import net
 import tasks
 import server/listener
 import ./catalog { Catalog }
+import ./matching { is_match_of }
 import ./protocol { Notice }
 import ./session { Session }
 
@@ -42,14 +43,37 @@ pub fn handle_connection(edit connection: listener.Connection, catalog: Catalog)
 }
 
 fn try_one_region(edit connection: listener.Connection, edit session: Session, catalog: Catalog) {
-  notices = session.take_turn((target, region) => {
-    cores.compute(() => target.search_region(catalog, region)) else fail listener.EndReason.aborted
-  })
-
+  notices = search_next_region(edit session, catalog)
   connection.send(notices.map(notice => notice.text()).join(""))
 
   // `send` holds its bytes back while part of the next line has arrived.
   connection.flush()
+}
+
+fn search_next_region(edit session: Session, catalog: Catalog) -> List<Notice> {
+  require session.is_busy()
+  spec first = old session.searches[0]
+
+  // The answer is whatever the first search's next region holds for that search's own picture.
+  claim if succeeds {
+    match first.target.search_region(catalog, first.itinerary.waiting[0]) {
+      some(found) => result.last() is some(:solved(_, told)) and identical(told, found)
+      none => result.last() is not some(:solved(_, _))
+    }
+  }
+
+  // Nobody is told of another picture's stars, or of stars that the catalog doesn't have.
+  claim if succeeds {
+    every notice in result {
+      if notice is :solved(name, found) {
+        name == first.name and is_match_of(found, catalog, first.target.picture)
+      }
+    }
+  }
+
+  session.take_turn((target, region) => {
+    cores.compute(() => target.search_region(catalog, region)) else fail listener.EndReason.aborted
+  })
 }
 
 // While there's searching to do, this doesn't wait, and returns none if no line has arrived.
