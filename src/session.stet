@@ -30,6 +30,39 @@ pub fn Session.handle(edit self, take request: Request) -> Notice {
       and @searches[at].itinerary.tried == before.itinerary.tried
   }
 
+  // Nor does it touch a search that has another name, or give an answer.
+  claim every at, before in old @searches {
+    if not (old request is :hint(name, _) and name == before.name) {
+      identical(@searches[at], before)
+    }
+  }
+
+  claim result is not (:tried(_, _, _) | :solved(_, _) | :unsolved(_))
+
+  // A picture is accepted just when there's room and its name is free, and is the one searched for.
+  claim if old request is :solve(name, picture) {
+    if (old @searches).size < 256 and every search in old @searches { search.name != name } {
+      result is :searching(told)
+        and told == name
+        and @searches.size == (old @searches).size + 1
+        and @searches.last() is some(search)
+        and search.name == name
+        and identical(search.target.picture, picture)
+        and search.itinerary.tried.is_empty()
+    } else {
+      result is :refused(told, _) and told == name and identical(self, old self)
+    }
+  }
+
+  // The hinted region is the next that its search tries, unless it has been tried already.
+  claim if old request is :hint(name, place) {
+    @searches.size == (old @searches).size and every search in @searches {
+      if search.name == name and not search.itinerary.tried.has(regions.region_at(place)) {
+        search.itinerary.waiting.first() == regions.region_at(place)
+      }
+    }
+  }
+
   match take request {
     :solve(name, picture) => @start(name, picture)
     :hint(name, place) => @hint(name, place)
@@ -37,12 +70,6 @@ pub fn Session.handle(edit self, take request: Request) -> Notice {
 }
 
 fn Session.start(edit self, name: Name, take picture: Picture) -> Notice {
-  claim if result is :searching(_) {
-    @searches.last() is some(search) and search.name == name and search.itinerary.tried.is_empty()
-  } else {
-    identical(@searches, old @searches)
-  }
-
   if @searches.any(search => search.name == name) { return :refused(name, "that name is in use") }
 
   if @searches.size >= max_searches { return :refused(name, "too many searches are under way") }
@@ -51,13 +78,6 @@ fn Session.start(edit self, name: Name, take picture: Picture) -> Notice {
 }
 
 fn Session.hint(edit self, name: Name, place: Place) -> Notice {
-  // The hinted region is the next that this search tries, unless it has been tried already.
-  claim every search in @searches {
-    if search.name == name and not search.itinerary.tried.has(regions.region_at(place)) {
-      search.itinerary.waiting.first() == regions.region_at(place)
-    }
-  }
-
   at = @searches.find_where(search => search.name == name)
     else return :ignored(name, "no such search is under way")
   :hinted(name, @searches[at].itinerary.promote(regions.likely_near(place)))
