@@ -1,7 +1,9 @@
 // The lines that a client and the server send each other. README.md describes them.
 import vectors { Vec2, vec2 }
+import ./alignment { Pair }
 import ./matching { Match }
 import ./picture { OutsideFrame, Picture, Side }
+import ./pose { Pose }
 import ./regions { Region, region_count }
 import ./sky { Place }
 
@@ -23,6 +25,8 @@ pub type Notice =
 pub type BadLine = not_a_command | bad_values(Notice)
 
 pub fn parse_request(line: [u8]) -> Request fails BadLine {
+  claim if fails BadLine.bad_values(notice) { notice is :refused(_, _) | :ignored(_, _) }
+
   words = (line.utf8() else fail BadLine.not_a_command).words().list()
   [verb, word, ..] = words else fail BadLine.not_a_command
   name = Name.of(word) else fail BadLine.not_a_command
@@ -39,6 +43,15 @@ pub fn parse_request(line: [u8]) -> Request fails BadLine {
 }
 
 fn parse_picture(name: Name, words: [Str]) -> Picture fails BadLine {
+  // The spot that a `star` line calls N is the Nth that the client wrote, after the two sides.
+  claim if succeeds {
+    every spot in result.spots {
+      1 <= spot.number <= words.size - 2
+        and parse_pixel(words[spot.number + 1]) is some(pixel)
+        and identical(pixel, spot.pixel)
+    }
+  }
+
   (width, height) = parse_size(words)
     else fail refusal(name, "the width and height must be whole numbers from 1 to 1000000")
 
@@ -69,14 +82,31 @@ fn parse_place(words: [Str]) -> Place? {
   Place.checked(try ra.to_float(), try dec.to_float())
 }
 
+pub fn text_of(notices: [Notice]) -> Text {
+  claim if notices is [only] { result == only.text() }
+  claim if notices is [first, second] { result == first.text() + second.text() }
+
+  notices.map(notice => notice.text()).join("")
+}
+
 pub fn Notice.text(self) -> Text {
+  claim if self is :solved(name, found) {
+    result
+      == star_lines(name, found.alignment.pairs).join("")
+        + solved_line(name, found.alignment.pose, found.alignment.pairs.size)
+  }
+
   match self {
     :searching(name) => "searching {name}\n"
     :tried(name, count, region) => {
       center = regions.centers[region]
       "tried {name} {count}/{region_count} ra={center.ra.to_fixed(1)} dec={center.dec.to_fixed(1)}\n"
     }
-    :solved(name, found) => solution_text(name, found)
+    // The stars come first, so that a client can stop reading at `solved`.
+    :solved(name, found) => {
+      pairs = found.alignment.pairs
+      star_lines(name, pairs).join("") + solved_line(name, found.alignment.pose, pairs.size)
+    }
     :unsolved(name) => "unsolved {name}\n"
     :refused(name, reason) => "refused {name} {reason}\n"
     :hinted(name, moved) => "hinted {name} moved={moved}\n"
@@ -84,10 +114,25 @@ pub fn Notice.text(self) -> Text {
   }
 }
 
-// The stars come first, so that a client can stop reading at `solved`.
-fn solution_text(name: Name, found: Match) -> Text {
-  pairs = found.alignment.pairs.sorted_by(pair => pair.spot.number)
-  pose = found.alignment.pose
+fn star_lines(name: Name, pairs: [Pair]) -> List<Text> {
+  // There's a line for each pair, and no other.
+  claim result.size == pairs.size
+  claim every pair in pairs {
+    result.has("star {name} {pair.spot.number} {pair.star.name}\n")
+  }
+
+  claim every line in result {
+    any pair in pairs { line == "star {name} {pair.spot.number} {pair.star.name}\n" }
+  }
+
+  pairs
+    .sorted_by(pair => pair.spot.number)
+    .map(pair => "star {name} {pair.spot.number} {pair.star.name}\n")
+}
+
+fn solved_line(name: Name, pose: Pose, star_count: Size) -> Text {
+  claim result.starts_with("solved {name} ")
+
   center = sky.place_of(pose.center())
   fields = [
     "ra={bearing_text(center.ra, 5)}",
@@ -95,10 +140,9 @@ fn solution_text(name: Name, found: Match) -> Text {
     "scale={pose.arcseconds_per_pixel().to_fixed(5)}",
     "rotation={bearing_text(pose.rotation(), 3)}",
     "mirrored={if pose.is_mirrored() { "yes" } else { "no" }}",
-    "stars={pairs.size}",
+    "stars={star_count}",
   ]
-  stars = pairs.map(pair => "star {name} {pair.spot.number} {pair.star.name}\n").join("")
-  "{stars}solved {name} {fields.join(" ")}\n"
+  "solved {name} {fields.join(" ")}\n"
 }
 
 // An angle that rounds up to 360 degrees is written as 0.

@@ -21,6 +21,14 @@ pub const options: listener.Options = listener.Options {
 }
 
 pub fn handle_connection(edit connection: listener.Connection, catalog: Catalog) {
+  // Answers come only from turns, and no turn goes unreported.
+  claim never uses session.Session.take_turn except [try_one_region]
+  claim before Notice.text(notice) {
+    if notice is :solved(_, _) | :unsolved(_) {
+      last search_next_region returned notices and any sent in notices { identical(sent, notice) }
+    }
+  }
+
   var session = Session()
   loop {
     connection.mark_idle()
@@ -43,8 +51,21 @@ pub fn handle_connection(edit connection: listener.Connection, catalog: Catalog)
 }
 
 fn try_one_region(edit connection: listener.Connection, edit session: Session, catalog: Catalog) {
+  // It takes one turn, and sends that turn's notices once.
+  claim if succeeds {
+    search_next_region.calls.size == 1 and listener.Connection.send.calls.size == 1
+  }
+
+  claim before listener.Connection.send(_, bytes) {
+    last search_next_region returned notices and bytes == protocol.text_of(notices)
+  }
+
+  claim before search_next_region(given, known) {
+    identical(given, old session) and identical(known, catalog)
+  }
+
   notices = search_next_region(edit session, catalog)
-  connection.send(notices.map(notice => notice.text()).join(""))
+  connection.send(protocol.text_of(notices))
 
   // `send` holds its bytes back while part of the next line has arrived.
   connection.flush()
@@ -86,6 +107,8 @@ fn next_line(edit connection: listener.Connection, is_busy: Bool) -> List<u8>? {
 
 // Returns none if the line isn't a command.
 fn answer(edit session: Session, line: [u8]) -> Notice? {
+  claim result is not some(:solved(_, _) | :unsolved(_))
+
   request = protocol.parse_request(line) catch e {
     return match e {
       :bad_values(notice) => notice
