@@ -53,6 +53,47 @@ test "pictures with the same name on different connections each get their own an
   })
 }
 
+// This is the Pleiades as a mirror shows them, and without the hot pixel.
+fn solve_mirrored(name: Str) -> Text {
+  words = solve_m45.utf8_lossy().words().map(word => "{word}")
+  var pixels = words[4..].map(word => {
+    (x, y) = word.cut(',')
+    "{(words[2].to_int() else panic("no width")) - (x.to_int() else panic("no x"))},{y else ""}"
+  })
+
+  pixels.remove(4)
+  "solve {name} {words[2]} {words[3]} {pixels.join(" ")}\n"
+}
+
+fn mirrored_solved(name: Str) -> Text {
+  m45_solved.replace("m45", name).replace("mirrored=no", "mirrored=yes")
+}
+
+test "two pictures of the same stars on one connection each get their own pose and numbers"
+    with scenarios {
+  with_server(() => {
+    lines = send("a", concat([solve_m45, solve_mirrored("flip")]))
+    expect lines.filter(line => line.ends_with(" Merope"))
+      == ["star m45 6 Merope", "star flip 5 Merope"]
+    expect lines.filter(line => line.contains("solved ")) == [m45_solved, mirrored_solved("flip")]
+  })
+}
+
+// The hints keep each run short, so that many orders are tried.
+test "clients that send hints at the same time steer only their own searches" with scenarios {
+  with_server(() => {
+    requests = [
+      concat([solve_m45, "hint m45 57 24\n"]),
+      concat([solve_mirrored("m45"), "hint m45 57 24\nhint m45 240 -60\n"]),
+      concat(["hint m45 240 -60\n"]),
+    ]
+    replies = simulate(only: [], () => tasks.map_index(3, i => send("client-{i}", requests[i])))
+    expect replies.map(lines => lines.count(line => line.starts_with("tried "))) == [1, 1 + 6, 0]
+    expect replies[0].last() == m45_solved and replies[1].last() == mirrored_solved("m45")
+    expect replies[2] == ["ignored m45 no such search is under way"]
+  })
+}
+
 test "a hopeless picture doesn't hold up the one after it" with scenarios {
   with_server(() => {
     lines = send("a", concat(["solve dark 800 600\n", solve_m45]))
