@@ -9,7 +9,18 @@ import ./star_tree { Rank, StarTree }
 
 const neighbors_per_star = 8
 
-pub data Star { name: Text, direction: Direction, magnitude: F64 }
+// A place doesn't come back exactly from its direction, so a star keeps both.
+pub type Star {
+  pub readonly name: Text,
+  pub readonly place: Place,
+  pub readonly direction: Direction,
+  pub readonly magnitude: F64,
+}
+  claim identical(@direction, @place.direction())
+
+pub fn Star.new(take name: Text, place: Place, magnitude: F64) -> Star {
+  Star { name, place, direction: place.direction(), magnitude }
+}
 
 // A star, and the nearest that are brighter than it, nearest first. They're points in the plane
 // that touches the sky at the star, and may be in other regions.
@@ -20,21 +31,39 @@ pub type Catalog {
   pub readonly tree: StarTree,
   pub readonly anchors: List<List<Anchor>>,  // for each region, brightest first
 } where anchors.size == region_count
-
-pub fn Catalog.new(take stars: List<Star>) -> Catalog {
-  stars.sort_by(star => star.magnitude)
-  tree = StarTree(stars.map(star => star.direction))
-
-  var members = List.filled(region_count, List<Rank>())
-  for rank, star in stars {
-    members[regions.region_at(sky.place_of(star.direction))].push(rank)
+  // Each star is an anchor in the region that holds its place, which a hint there puts first.
+  claim every rank, star in @stars {
+    any anchor in @anchors[regions.region_at(star.place)] { anchor.rank == rank }
   }
 
+pub fn Catalog.new(take stars: List<Star>) -> Catalog {
+  claim is_permutation(result.stars, old stars)
+
+  stars.sort_by(star => star.magnitude)
+  tree = StarTree(stars.map(star => star.direction))
+  members = ranks_by_region(stars)
   anchors = parallel.map(members, ranks => ranks.map(rank => anchor_of(stars, tree, rank)))
   Catalog { stars, tree, anchors }
 }
 
+fn ranks_by_region(stars: [Star]) -> List<List<Rank>> {
+  claim result.size == region_count
+  claim every rank, star in stars { result[regions.region_at(star.place)].has(rank) }
+
+  var members = List.filled(region_count, List<Rank>())
+  for rank, star in stars {
+    invariant members.size == region_count
+    invariant every done in 0..rank { members[regions.region_at(stars[done].place)].has(done) }
+
+    members[regions.region_at(star.place)].push(rank)
+  }
+
+  members
+}
+
 fn anchor_of(stars: [Star], tree: StarTree, rank: Rank) -> Anchor {
+  claim result.rank == rank
+
   plane = Plane(stars[rank].direction)
   nearest = tree.nearest_brighter(plane.center, rank, neighbors_per_star)
   Anchor {
@@ -78,7 +107,7 @@ pub fn parse(text: Str) -> Catalog {
     }
 
     if not names.add(row.name) { fail BadCatalog.repeated_name(reader.line) }
-    stars.push(Star { name: row.name, direction: place.direction(), magnitude: row.mag })
+    stars.push(Star(row.name, place, row.mag))
   }
 
   if stars.is_empty() { fail BadCatalog.no_stars }

@@ -19,3 +19,26 @@ test "a bad star is reported with its line" {
 test "a cell that isn't a finite number is refused" {
   expect parse("{header}a,1,1,{each("", "bright", "NaN", "inf")}\n") fails csv.RecordError { .. }
 }
+
+// Whole degrees put many stars right on a border, where rounding could tip them either way.
+test "a star is searched for in the first region that a hint at its place gives" {
+  var text: Text = header, places = Map<Text, Place>()
+  for ra in 0..=360 by 10 {
+    for dec in -90..=90 by 5 {
+      text.add("{ra} {dec},{ra},{dec},{(ra + dec) % 7}\n")
+      places["{ra} {dec}"] = Place { ra: F64(ra), dec: F64(dec) }
+    }
+  }
+
+  catalog = parse(text)
+  var strays = List<Text>()
+  for region, anchors in catalog.anchors {
+    for anchor in anchors {
+      name = catalog.stars[anchor.rank].name
+      place = places.swap_remove(name) else panic("{name} is in two regions")
+      if regions.likely_near(place)[0] != region { strays.push(name) }
+    }
+  }
+
+  expect strays == [] and places.is_empty()
+}

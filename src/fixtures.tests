@@ -5,14 +5,12 @@ import ./catalog { Catalog }
 import ./picture { Picture, Side }
 import ./sky { Direction, Place }
 
-pub fn direction_of(star: Star) -> Direction { Place { ra: star.ra, dec: star.dec }.direction() }
+fn place_of(star: Star) -> Place { Place { ra: star.ra, dec: star.dec } }
+
+pub fn direction_of(star: Star) -> Direction { place_of(star).direction() }
 
 pub fn catalog_of(stars: [Star]) -> Catalog {
-  Catalog(stars.map(star => catalog.Star {
-    name: star.name,
-    direction: direction_of(star),
-    magnitude: star.magnitude,
-  }))
+  Catalog(stars.map(star => catalog.Star(star.name, place_of(star), star.magnitude)))
 }
 
 pub fn picture_of(camera: Camera, specks: [Speck]) -> Picture {

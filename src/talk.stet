@@ -6,6 +6,7 @@ import server/listener
 import ./catalog { Catalog }
 import ./matching { is_match_of }
 import ./protocol { Notice }
+import ./regions { region_at }
 import ./session { Session }
 
 const max_line_size = 256 << 10     // Over ten thousand stars fit.
@@ -89,6 +90,14 @@ fn search_next_region(edit session: Session, catalog: Catalog) -> List<Notice> {
       if notice is :solved(name, found) {
         name == first.name and is_match_of(found, catalog, first.target.picture)
       }
+    }
+  }
+
+  // Nobody is told "unsolved" while some star's region has yet to be searched.
+  claim if succeeds and result.last() is some(:unsolved(_)) {
+    every star in catalog.stars {
+      first.itinerary.tried.has(region_at(star.place))
+        or region_at(star.place) == first.itinerary.waiting[0]
     }
   }
 
