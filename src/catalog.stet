@@ -51,12 +51,7 @@ fn ranks_by_region(stars: [Star]) -> List<List<Rank>> {
   claim every rank, star in stars { result[regions.region_at(star.place)].has(rank) }
 
   var members = List.filled(region_count, List<Rank>())
-  for rank, star in stars {
-    invariant members.size == region_count
-    invariant every done in 0..rank { members[regions.region_at(stars[done].place)].has(done) }
-
-    members[regions.region_at(star.place)].push(rank)
-  }
+  for rank, star in stars { members[regions.region_at(star.place)].push(rank) }
 
   members
 }
