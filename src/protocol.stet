@@ -43,6 +43,14 @@ pub fn parse_request(line: [u8]) -> Request fails BadLine {
 }
 
 fn parse_picture(name: Name, words: [Str]) -> Picture fails BadLine {
+  // The size, which sets the center and the tolerance, is the one that the client wrote.
+  claim if succeeds {
+    words is [first, second, ..]
+      and first.to_int() is some(across)
+      and second.to_int() is some(down)
+      and identical(result.size, vec2(F64(across), F64(down)))
+  }
+
   // The spot that a `star` line calls N is the Nth that the client wrote, after the two sides.
   claim if succeeds {
     every spot in result.spots {

@@ -118,6 +118,17 @@ fn next_line(edit connection: listener.Connection, is_busy: Bool) -> List<u8>? {
 fn answer(edit session: Session, line: [u8]) -> Notice? {
   claim result is not some(:solved(_, _) | :unsolved(_))
 
+  // The session gets each request as it was read, and the client gets the session's reply.
+  claim before protocol.parse_request(given) { given == line }
+  claim before Session.handle(_, handled) {
+    last protocol.parse_request returned parsed and identical(parsed, handled)
+  }
+
+  claim after protocol.parse_request(_) returned _ { Session.handle called }
+  claim Session.handle.calls.size <= 1
+  claim if last Session.handle returned reply { result is some(told) and identical(told, reply) }
+  claim if Session.handle never called { identical(session, old session) }
+
   request = protocol.parse_request(line) catch e {
     return match e {
       :bad_values(notice) => notice
