@@ -30,7 +30,7 @@
   That's an estimate, which allows for noise, a few stray stars, and a lens that distorts evenly around
   the picture's center. Such a lens has a range of scales, and the one given is that of those stars.
 - Catalog stars in a hidden part of the frame count as missing, so a picture that shows less than
-  about a quarter of its frame is unsolved, until it's cropped.
+  about a fifth of its frame (more, if it has few stars) is usually unsolved, until it's cropped.
 - A star within twice that distance of a brighter one is left out, in the picture and the catalog.
 - Only a picture's 100 brightest stars are used, so only they can be named.
 - A picture whose corners are over 30 degrees from its center isn't a flat patch, and is unsolved. So

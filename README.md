@@ -54,22 +54,46 @@ NOTES.md has the finer rules and the limits.
 
 ## What's proved, and what's only tested
 
-Proved, for every input:
-- A match pairs no catalog star with two picture stars, and no picture star with two catalog stars.
+**Checked on every match.** A guess that fails one of these checks is passed over. It's proved that no
+match is announced without passing them, for the server's catalog and the picture of the search that
+it answers.
+- No catalog star is paired with two picture stars, and no picture star with two catalog stars.
 - A match has the three stars of its first triangle, and at least five more. Each pair is a star of
-  the catalog and a star of the picture, which are within the tolerance of each other in the match's
-  pose. This holds because it's checked on every match before it's announced. The projection that
-  the check uses is only tested.
+  the catalog and a star of that picture, within that picture's tolerance of each other in the match's
+  pose. The projection that measures this is only tested.
+- Its odds against an accident are at least a trillion to one, counting each pair once at most. The
+  formula for the odds, and finding the missing stars that count against it, are only tested.
+- Its stars settle the center, scale and rotation within the limits in NOTES.md. That's an estimate,
+  which is only tested. Nothing proves that a pose is where the telescope really pointed.
+
+**Proved, for every input.** These cover the calls that return. They don't rule out a panic, or say
+how long a search takes.
+- A well-formed picture is accepted just when its name is free and there's room, and its search is
+  for that picture. The picture has the size that was sent, and each star has its place in the
+  client's list as its number. Splitting a line into words, reading a star's or a hint's position, and
+  choosing which stars to keep are only tested.
+- No request ends a search, changes its picture or touches a search with another name. No two
+  searches on a connection share a name.
 - Whatever the hints, each of the 412 regions is either waiting or has had its one turn, and a search
   gives up only on the turn of its last region.
-- After a hint, the hinted region is the next that its search tries, unless it was tried already.
-  Working out which region holds a place is only tested.
-- No request ends a search or changes its picture, no two searches on a connection share a name, and
-  a turn ends a search just when it produces that search's answer.
+- After a hint, the hinted region is the next that its search tries, unless it was tried already. The
+  order of that region's neighbors is only tested.
+- Every catalog star is filed under one of those regions, the one that a hint at its place puts first.
+  A region comes up empty only after each of its stars' triangles has been tried. Where the regions
+  lie, which neighbors make a star's triangles, and recognizing a triangle are only tested.
+- A turn searches the region that it reports, for its own search's picture, and announces a match just
+  when it finds one there. It ends the search just when it gives the answer. Otherwise the search goes
+  to the back, with its picture and the order of its waiting regions.
+- Answers come only from turns, and each turn's notices are handed to the connection once. A match is
+  written as one `star` line for each of its pairs and no others, and then a `solved` line made from
+  its pose. Turning that pose into the line's numbers, and the other notices' words, are only tested.
 
-Only tested, on made-up skies and the sample, and never yet on a real photograph:
+**Only tested,** on made-up skies and the sample, and never yet on a real photograph:
 - That real matches are found, with the right center, scale and rotation, despite noise, missing
   stars, false stars and mirroring, and that noise and the wrong cluster aren't matched.
-- That a turn searches the region that it reports, and announces what it finds there.
-- Reading the catalog and the requests, and writing the notices.
+- That a pose, if one is given, is right through a lens that distorts by up to 10%, and with up to
+  three quarters of the frame hidden. These lenses all distort evenly around the picture's center,
+  which isn't so of a picture that was cropped off center.
+- Reading the catalog.
+- That a connection keeps reading and taking turns until each search has its answer.
 - Late hints, several clients at once, slow and half-closed connections, and shutting down.
