@@ -159,3 +159,23 @@ test "unrelated stars reach odds of n to 1 at most once in n times, even in clus
 
   for n in [10, 100, 1000] { expect odds.count(each => each >= F64(n)) <= 1000 / n }
 }
+
+// Counts how many of `tries` unrelated clusters reach each of the `levels` of odds. Both they and
+// the catalog's stars fill a circle of `radius` degrees in the middle of the frame.
+fn count_accidents(seed: u8, spots: Size, radius: F64, tries: Size, levels: [Int]) -> List<Int> {
+  var rng = random.new(seed), odds = List<F64>()
+  known = catalog_of(made_up.scatter(edit rng, 2 * spots, camera.ra, camera.dec, radius))
+  pose = (confirm_first_three(stars(8), photograph(stars(8))) else panic("no match")).alignment.pose
+  for _ in 0..tries {
+    strangers = made_up.scatter(edit rng, spots, camera.ra, camera.dec, radius)
+    trials = Alignment(known, picture_of(camera, photograph(strangers)), pose).trials
+    odds.push(odds_of_match(trials, [0, 0, 0]))
+  }
+
+  levels.map(level => odds.count(each => each >= F64(level)))
+}
+
+// Many of its stars have no other within eight tolerances, though the rest of the frame is empty.
+test "one loose cluster reaches odds of 1000 to 1 on another at most once in 1000 times" {
+  expect count_accidents(1, 10, 0.26, 5000, [1000])[0] <= 5
+}
