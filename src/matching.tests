@@ -179,3 +179,12 @@ fn count_accidents(seed: u8, spots: Size, radius: F64, tries: Size, levels: [Int
 test "one loose cluster reaches odds of 1000 to 1 on another at most once in 1000 times" {
   expect count_accidents(1, 10, 0.26, 5000, [1000])[0] <= 5
 }
+
+test "unrelated stars reach odds of n to 1 at most once in n times, however thinly they're spread" (
+  seed: u8,
+) {
+  spots = [8, 12, 20, 30][seed % 4]
+  radius = [0.25, 0.35, 0.18, 0.5, 0.12, 0.7, 0.06, 1.2][seed / 4 % 8]
+  counts = count_accidents(seed, spots, radius, 3000, [10, 100, 1000])
+  expect counts[0] <= 300 and counts[1] <= 30 and counts[2] <= 3
+}
