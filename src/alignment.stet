@@ -89,8 +89,22 @@ fn Alignment.offer(edit self, star: Star, spots: [Spot], frame: Vec2<F64>) {
 // Estimates how likely it is that some spot lines up with a pixel by accident. Stars come in
 // clusters, so this counts the crowd around the pixel as well as the whole frame's.
 pub fn chance_of_a_spot(pixel: Vec2<F64>, spots: [Spot], frame: Vec2<F64>, tolerance: F64) -> F64 {
+  // Distances are in tolerances, so their squares are areas in targets.
   reach = 8.0
-  crowd = spots.count(spot => tolerance < (spot.pixel - pixel).length() <= reach * tolerance)
+  var crowd = 0, nearest = F64.infinity(), second = F64.infinity()
+  for spot in spots {
+    area = (spot.pixel - pixel).length_squared() / (tolerance * tolerance)
+    if area <= 1.0 { continue }
+    if area <= reach * reach { crowd += 1 }
+    second = min(second, max(nearest, area))
+    nearest = min(nearest, area)
+  }
+
   target = math.pi * tolerance * tolerance
-  F64(spots.size) * target / (frame.x * frame.y) + F64(crowd) / (reach * reach)
+  counted = F64(spots.size) * target / (frame.x * frame.y) + F64(crowd) / (reach * reach)
+
+  // That crowd misses a loose cluster, and dilutes a knot. The two nearest spots measure a cluster
+  // of any size, by the room that they share. It leaves out the four targets in which they'd blend
+  // with a spot that lines up.
+  max(counted, 2.0 / max(second - 4.0, 2.0))
 }

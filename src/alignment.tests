@@ -36,3 +36,11 @@ test "the chance of an accident is that of the whole frame, and of the crowd aro
   // The first spot is the one that lines up, and the last is too far away to be in the crowd.
   expect chance_of_a_spot(vec2(0.0, 0.0), spots, frame, 2.0).is_near(anywhere + 2.0 / 64.0, 1e-12)
 }
+
+test "the chance of an accident is at least what the two nearest spots make it, near or far" {
+  (second, chance) = each((40.0, 2.0 / 396.0), (8.0, 2.0 / 12.0), (4.5, 1.0))
+  spots = [vec2(500.0, 0.0), vec2(0.0, second), vec2(0.0, 0.0), vec2(0.9 * second, 0.0)].map(
+    pixel => Spot { number: 1, pixel }
+  )
+  expect chance_of_a_spot(vec2(0.0, 0.0), spots, vec2(900.0, 900.0), 2.0).is_near(chance, 1e-12)
+}

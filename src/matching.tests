@@ -130,12 +130,18 @@ test "the odds are those that a plain product gives" (hits: List<u8?>) {
 // The eight always line up. Each catalog star that's missing from the picture counts against them.
 test "eight stars are enough until the odds fall under a trillion to one" {
   hot_pixels = [0.0, 400.0, 800.0, 1200.0].map(x => Speck { name: "", x, y: 0.0 })
+  specks = photograph(stars(8)) + hot_pixels
+  chances = specks[3..8].map(speck => {
+    distances = specks.map(other => (other.x - speck.x).hypot(other.y - speck.y) / 3.75).sorted()
+    max(12.0 * math.pi * 3.75 * 3.75 / (1200.0 * 900.0), 2.0 / (distances[2].powi(2) - 4.0))
+  })
+
   var outcomes = Set<Bool>()
   for count in 8..=24 {
-    found = confirm_first_three(stars(count), photograph(stars(8)) + hot_pixels)
-    chance = 12.0 * math.pi * 3.75 * 3.75 / (1200.0 * 900.0)
+    found = confirm_first_three(stars(count), specks)
     odds = [0.15, 0.5, 0.9].sum(share => {
-      (share / chance + 1.0 - share).powi(5) * (1.0 - share).powi(count - 8) / 3.0
+      hits = chances.sum(chance => (share / chance + 1.0 - share).ln()).exp()
+      hits * (1.0 - share).powi(count - 8) / 3.0
     })
 
     expect (found is not none) == (odds >= 1e12)
@@ -184,7 +190,7 @@ test "unrelated stars reach odds of n to 1 at most once in n times, however thin
   seed: u8,
 ) {
   spots = [8, 12, 20, 30][seed % 4]
-  radius = [0.25, 0.35, 0.18, 0.5, 0.12, 0.7, 0.06, 1.2][seed / 4 % 8]
+  radius = [0.25, 0.35, 0.18, 0.5, 0.12, 0.7, 0.06, 1.2, 0.04][seed / 4 % 9]
   counts = count_accidents(seed, spots, radius, 3000, [10, 100, 1000])
   expect counts[0] <= 300 and counts[1] <= 30 and counts[2] <= 3
 }
