@@ -147,6 +147,14 @@ test "a late hint redirects a search that's under way" with scenarios {
   })
 }
 
+test "a picture is answered while its client keeps sending" with scenarios {
+  with_server(() => {
+    lines = send("a", concat([solve_m45, "hint m45 57 24\n".repeat(3000)]))
+    expect lines.has(m45_solved)
+    expect lines.last() == "ignored m45 no such search is under way"
+  })
+}
+
 test "a slow reader holds up nobody else, and loses no answers" with scenarios {
   with_server(() => {
     send_without_reading("a", many_dark_pictures())
