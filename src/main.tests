@@ -155,6 +155,39 @@ test "a picture is answered while its client keeps sending" with scenarios {
   })
 }
 
+type FewSearches = Int where 1 <= it <= 3
+
+table Chatter | line: Str {
+  hint        | "hint 0 1 1\n"
+  stray_hint  | "hint x 1 1\n"
+  bad_hint    | "hint 0\n"
+  name_in_use | "solve 0 9 9\n"
+  bad_picture | "solve x\n"
+}
+
+test "in any unbroken stream of lines, each search has a turn after every 1024" (
+  first: Chatter,
+  others: List<Chatter>,
+  searches: FewSearches,
+) with scenarios {
+  with_server(() => {
+    mix = [first] + others
+    pictures = List.filled_by(searches, n => "solve {n} 9 9\n").join("")
+    chatter = List.filled_by(2500, i => "{mix[i % mix.size].line}").join("")
+    lines = send("a", pictures + chatter)
+    for n in 0..searches {
+      var waited = 0
+      for line in lines {
+        if not line.starts_with("tried ") { waited += 1 }
+        if line.starts_with("tried {n} ") { waited = 0 }
+        expect waited <= 1024
+      }
+
+      expect lines.count(line => line == "unsolved {n}") == 1
+    }
+  })
+}
+
 test "a slow reader holds up nobody else, and loses no answers" with scenarios {
   with_server(() => {
     send_without_reading("a", many_dark_pictures())
