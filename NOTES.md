@@ -39,6 +39,8 @@
 - A hint moves the region that holds it, and then those whose centers are within 15 degrees, nearest
   first. The latest hint goes first. It doesn't interrupt the region that's being searched.
 - A connection's searches take turns, a region each, so answers can come in any order.
+- Lines that have arrived are answered before the next turn. But after 1024 in a row, each search has
+  a turn, even if a hint is among the lines that are still waiting.
 - A picture's name has up to 255 bytes, with no space or ASCII control character. It's private to its
   connection, and free again once it's answered.
 - A picture's sides are whole numbers from 1 to 1,000,000. A star outside it gets it refused.

@@ -11,6 +11,7 @@ import ./session { Session }
 
 const max_line_size = 256 << 10     // Over ten thousand stars fit.
 const bytes_per_search = 150 << 10  // as measured, with a hundred stars
+const max_lines_in_a_row = 1024     // A full batch of pictures fits, with a few hints for each.
 const max_silence = 60s
 const never_woken = tasks.Notify.new()
 
@@ -30,7 +31,7 @@ pub fn handle_connection(edit connection: listener.Connection, catalog: Catalog)
     }
   }
 
-  var session = Session()
+  var session = Session(), lines_in_a_row = 0
   loop {
     connection.mark_idle()
     arrived = next_line(edit connection, session.is_busy()) catch :closed { break }
@@ -38,13 +39,24 @@ pub fn handle_connection(edit connection: listener.Connection, catalog: Catalog)
       // The client may be speaking some other protocol, so anything but a command ends the talk.
       reply = answer(edit session, line) else return connection.send("bye that isn't a command\n")
       connection.send(reply.text())
+      lines_in_a_row += 1
+      if lines_in_a_row < max_lines_in_a_row { continue }
+
+      // Lines go first, so that a hint acts at once, but they mustn't starve the searches.
+      give_each_a_turn(edit connection, edit session, catalog)
     } else {
       try_one_region(edit connection, edit session, catalog)
     }
+
+    lines_in_a_row = 0
   }
 
   // A client that has finished sending may still be listening. If it has gone, a notice fails.
-  while session.is_busy() {
+  while session.is_busy() { give_each_a_turn(edit connection, edit session, catalog) }
+}
+
+fn give_each_a_turn(edit connection: listener.Connection, edit session: Session, catalog: Catalog) {
+  for _ in 0..session.searches.size {
     connection.mark_idle()
     if listener.is_draining() { fail listener.EndReason.draining }
     try_one_region(edit connection, edit session, catalog)
