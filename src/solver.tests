@@ -126,6 +126,24 @@ test "a lone cluster in a corner gives the center only if the lens is true" {
   }
 }
 
+// Fourteen bright stars lie in a row, 0.8 degrees north of the center, give or take `width`
+// degrees.
+fn chain_of_stars(edit rng: random.Rng, camera: Camera, width: F64) -> List<Star> {
+  List.filled_by(14, n => Star {
+    name: "Chain {n}",
+    ra: camera.ra + 1.8 * rng.float() - 0.9,
+    dec: camera.dec + 0.8 + width * rng.normal(),
+    magnitude: F64(n) / 10.0 - 3.0,
+  })
+}
+
+test "a row of stars isn't taken for its mirror image" {
+  camera = Camera { ra: 83.0, dec: 0.0, scale: 10.0, is_mirrored: each(false, true) }
+  var rng = random.new(each(0..4))
+  stars = chain_of_stars(edit rng, camera, 0.0) + made_up.scatter(edit rng, 10, 83.0, 0.0, 1.2)
+  expect_solved(edit rng, stars, camera, 60, Flaws { position_error: 0.3 })
+}
+
 test "a picture of some other sky isn't solved" (seed: u8) {
   camera = Camera { ra: 10.0, dec: 20.0, scale: 5.0 }
   var rng = random.new(seed)
