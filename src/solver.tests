@@ -144,6 +144,21 @@ test "a row of stars isn't taken for its mirror image" {
   expect_solved(edit rng, stars, camera, 60, Flaws { position_error: 0.3 })
 }
 
+test "however thin a chain of stars is, and whatever is around it, a pose that's given is true" (
+  seed: u8,
+) {
+  camera = Camera { ..camera_with_lens(seed, 0.0), scale: 10.0 }
+  var rng = random.new(seed)
+  width = [0.0, 0.001, 0.003, 0.03][seed / 2 % 4]
+  around = made_up.scatter(edit rng, [0, 3, 10, 30][seed / 8 % 4], camera.ra, camera.dec, 1.2)
+  stars = chain_of_stars(edit rng, camera, width) + around
+  flaws = Flaws { position_error: 0.3, false_stars: seed / 32 }
+  if search_sky(catalog_of(stars), camera, camera.photograph(edit rng, stars, 60, flaws))
+      is some(found) {
+    expect_true_pose(found, camera)
+  }
+}
+
 test "a picture of some other sky isn't solved" (seed: u8) {
   camera = Camera { ra: 10.0, dec: 20.0, scale: 5.0 }
   var rng = random.new(seed)
