@@ -35,15 +35,31 @@ pub fn is_settled(alignment: Alignment, frame: Vec2<F64>) -> Bool {
     })
   }
 
-  for _ in 0..min(samples.size / stars_per_stray, max_strays) {
+  tolerance = alignment.tolerance / center.length()
+  strays = min(samples.size / stars_per_stray, max_strays)
+  if lines_up_in_a_mirror(samples, strays, tolerance) { return false }
+  for _ in 0..strays {
     samples.remove((LensFit.of(samples) else return false).most_pull())
   }
 
   doubt = (LensFit.of(samples) else return false).doubt()
-  tolerance = alignment.tolerance / center.length()
   doubt.center <= max_center_error * tolerance
     and doubt.scale <= max_corner_error * tolerance
     and doubt.rotation <= max_corner_error * tolerance
+}
+
+// Stars in a row line up either way round, and so don't say which side of them the center is on.
+fn lines_up_in_a_mirror(samples: [Sample], strays: Size, tolerance: F64) -> Bool {
+  var pairs = samples.map(sample => (sample.predicted, sample.measured))
+  for _ in 0..=strays {
+    mirror = Similarity.fit(pairs, true) else return false
+    misses = pairs.map(((point, target)) => (target - mirror.pixel_at(point)).length())
+    worst = misses.find_max_by(miss => miss) else panic("a fit has samples")
+    if misses[worst] <= tolerance { return true }
+    pairs.remove(worst)
+  }
+
+  false
 }
 
 // A least-squares fit of a similarity, and of a lens that moves each star out or in by the cube of
