@@ -113,6 +113,36 @@ test "whatever the lens and however much is hidden, a pose that's given is true"
   }
 }
 
+// These have no one scale, so they're held to the limits in NOTES.md, around the scales they have.
+fn expect_fair_pose(found: Match, camera: Camera) {
+  pose = found.alignment.pose
+  error = sky.degrees_between(pose.center(), Place { ra: camera.ra, dec: camera.dec }.direction())
+  expect error * 3600.0 / camera.scale < 3.75
+
+  range = camera.stretch.abs() + camera.tilt.abs() + camera.distortion.abs()
+  expect (pose.arcseconds_per_pixel() / camera.scale).is_near(1.0, range + 0.02)
+  expect (pose.rotation() - camera.rotation).to_radians().cos() > 1.15.to_radians().cos()
+  expect pose.is_mirrored() == camera.is_mirrored
+}
+
+test "a picture whose pixels aren't square gets its true center, or none" {
+  seed: u8 = each(0, 1, 2, 3)
+  camera = Camera { ..camera_with_lens(seed, 0.0), stretch: 0.036 }
+  match search_field(seed, camera, :nothing) {
+    some(found) => expect_fair_pose(found, camera)
+    none => expect seed != 0
+  }
+}
+
+test "a crop from a corner of a poor lens's frame gets its true center, or none" {
+  seed: u8 = each(0, 1, 2, 3)
+  camera = Camera { ..camera_with_lens(seed, -0.06), axis: (600.0, 450.0) }
+  match search_field(seed, camera, :nothing) {
+    some(found) => expect_fair_pose(found, camera)
+    none => expect seed != 0
+  }
+}
+
 test "a lone cluster in a corner gives the center only if the lens is true" {
   seed: u8 = each(0, 1)
   camera = camera_with_lens(seed, each(0.0, -0.02, 0.05))

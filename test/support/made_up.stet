@@ -47,6 +47,11 @@ pub data Camera {
   // center. It's negative for barrel distortion, and `scale` is the scale at the center.
   distortion: F64 = 0.0,
   distortion_power: Int = 2,  // With 4, more of it is near the corners.
+  // Where the lens's axis is, in pixels right and down from the center. Away from the center, the
+  // picture is a crop, and `distortion` is at the corner of the frame that it was cut from.
+  axis: (F64, F64) = (0.0, 0.0),
+  stretch: F64 = 0.0,  // how much taller the picture is drawn, as when pixels aren't square
+  tilt: F64 = 0.0,     // how much smaller it's drawn at the right, as when the sensor isn't level
 }
 
 // Returns none for a star that's out of the frame.
@@ -68,10 +73,20 @@ pub fn Camera.pixel_of(self, star: Star) -> (F64, F64)? {
   reach = up.hypot(left) / (F64(@width).hypot(F64(@height)) / 2.0)
   if reach > 1.3 { return none }
 
-  stretch = 1.0 + @distortion * reach.powi(@distortion_power)
-  x = F64(@width) / 2.0 + stretch * if @is_mirrored { left } else { -left }
-  y = F64(@height) / 2.0 - stretch * up
+  (right, down) = @through_lens(if @is_mirrored { left } else { -left }, -up)
+  (center_right, center_down) = @through_lens(0.0, 0.0)
+  lean = 1.0 + @tilt * (right - center_right) / (F64(@width) / 2.0)
+  x = F64(@width) / 2.0 + (right - center_right) / lean
+  y = F64(@height) / 2.0 + (down - center_down) / lean * (1.0 + @stretch)
   if @contains(x, y) { (x, y) } else { none }
+}
+
+// Takes a point that's measured from the center, and returns it measured from the lens's axis.
+fn Camera.through_lens(self, right: F64, down: F64) -> (F64, F64) {
+  (x, y) = (right - @axis.0, down - @axis.1)
+  corner = (F64(@width) / 2.0 + @axis.0.abs()).hypot(F64(@height) / 2.0 + @axis.1.abs())
+  factor = 1.0 + @distortion * (x.hypot(y) / corner).powi(@distortion_power)
+  (x * factor, y * factor)
 }
 
 fn Camera.contains(self, x: F64, y: F64) -> Bool {
