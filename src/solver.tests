@@ -143,6 +143,23 @@ test "a crop from a corner of a poor lens's frame gets its true center, or none"
   }
 }
 
+test "however unevenly a picture is warped, a pose that's given is true" (seed: u8) {
+  var rng = random.new(seed)
+  amount = 2.0 * rng.float() - 1.0
+  axis = (1200.0 * rng.float() - 600.0, 900.0 * rng.float() - 450.0)
+  plain = camera_with_lens(seed, 0.0)
+  camera = match seed / 2 % 4 {
+    0 => Camera { ..plain, stretch: 0.05 * amount }
+    1 => Camera { ..plain, distortion: 0.06 * amount, axis }
+    2 => Camera { ..plain, tilt: 0.03 * amount }
+    else => Camera { ..plain, stretch: 0.03 * amount, distortion: 0.04, axis, tilt: 0.01 }
+  }
+
+  if search_field(seed, camera, Hidden.all[seed / 8 % 4]) is some(found) {
+    expect_fair_pose(found, camera)
+  }
+}
+
 test "a lone cluster in a corner gives the center only if the lens is true" {
   seed: u8 = each(0, 1)
   camera = camera_with_lens(seed, each(0.0, -0.02, 0.05))
