@@ -28,7 +28,9 @@
 - A pose is given only if the stars that line up put the center within that distance, the scale within
   2% and the rotation within 1.15 degrees (more, in a picture under 600 pixels from corner to corner).
   That's an estimate, which allows for noise, a few stray stars, and a lens that distorts evenly around
-  the picture's center. Such a lens has a range of scales, and the one given is that of those stars.
+  the picture's center. Where the stars show signs of them, it also allows for pixels that aren't
+  square, a tilted sensor and a crop that's off center. A warped picture has a range of scales, and
+  the one given is that of those stars.
 - Stars in a row that would line up in a mirror as well don't settle a pose. It takes a few off the row.
 - Catalog stars in a hidden part of the frame count as missing, so a picture that shows less than
   about a fifth of its frame (more, if it has few stars) is usually unsolved, until it's cropped.

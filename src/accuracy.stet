@@ -2,10 +2,11 @@
 //
 // Any small patch of a picture fits some pose, even through a lens that distorts. The stars' names
 // are then right, but the pose can be well off by the time it reaches the center. So this fits the
-// stars again, with a lens that may distort, and sees how far that could move the pose.
+// stars again, with a picture that may be warped, and sees how far that could move the pose.
 import vectors { Vec2, vec2 }
 import ./alignment { Alignment }
 import ./flat { Similarity }
+import ./picture { Picture }
 
 // How far off the center may be, in tolerances, and how far an error in the scale or the rotation
 // may move a corner. Those two get more, since a lone cluster can't measure them finely.
@@ -20,12 +21,36 @@ const deviations = 3.0
 const stars_per_stray = 6
 const max_strays = 3
 
+// The stars show a warp if noise alone would look that much like one less often than this.
+const max_chance_of_noise = 0.01
+
+// The ways that a picture can be warped. A lens that distorts evenly around the center has only the
+// first. Pixels that aren't square add a stretch. A sensor that isn't level, or a crop that's off
+// center, adds the rest.
+type Warp = even | stretch | shear | lean_x | lean_y | bow_x | bow_y
+
+// The fits to try after the even one. Each has all the warps of the one before.
+const fuller_fits: List<List<Warp>> = [[:even, :stretch, :shear], copy Warp.all[..]]
+
+// Returns how far a warp of size 1 moves a point.
+fn Warp.move(self, point: Vec2<F64>) -> Vec2<F64> {
+  match self {
+    :even => point * point.length_squared()
+    :stretch => vec2(point.x, -point.y)
+    :shear => vec2(point.y, point.x)
+    :lean_x => point * point.x
+    :lean_y => point * point.y
+    :bow_x => vec2(point.length_squared(), 0.0)
+    :bow_y => vec2(0.0, point.length_squared())
+  }
+}
+
 // Where the pose puts a star, and where its spot is. Both are measured from the picture's center,
 // in units that put a corner at a distance of 1.
 type Sample { predicted: Vec2<F64>, measured: Vec2<F64> }
 
-pub fn is_settled(alignment: Alignment, frame: Vec2<F64>) -> Bool {
-  center = frame / 2.0
+pub fn is_settled(alignment: Alignment, picture: Picture) -> Bool {
+  center = picture.size / 2.0
   var samples = List<Sample>()
   for pair in alignment.pairs {
     pixel = alignment.pose.pixel_of(pair.star.direction) else return false
@@ -39,13 +64,43 @@ pub fn is_settled(alignment: Alignment, frame: Vec2<F64>) -> Bool {
   strays = min(samples.size / stars_per_stray, max_strays)
   if lines_up_in_a_mirror(samples, strays, tolerance) { return false }
   for _ in 0..strays {
-    samples.remove((LensFit.of(samples) else return false).most_pull())
+    samples.remove((LensFit.of(samples, [:even]) else return false).most_pull())
   }
 
-  doubt = (LensFit.of(samples) else return false).doubt()
-  doubt.center <= max_center_error * tolerance
-    and doubt.scale <= max_corner_error * tolerance
-    and doubt.rotation <= max_corner_error * tolerance
+  var fit = LensFit.of(samples, [:even]) else return false
+  if not fit.doubt().is_within(tolerance) { return false }
+
+  // It takes many stars to measure every warp, so that's asked of them only if there's a sign of
+  // one: many bright spots didn't line up, or those that did are off by more than noise.
+  is_patchy = leaves_many_bright_spots(alignment, picture)
+  for kinds in fuller_fits {
+    fuller = LensFit.of(samples, kinds) else return false
+    if is_patchy or chance_of_noise(fit, fuller) < max_chance_of_noise { fit = fuller }
+  }
+
+  fit.doubt().is_within(tolerance)
+}
+
+// Whether over a quarter of the bright spots are unpaired. It looks at only as many as there are
+// pairs, since the catalog may not go as deep as the rest.
+fn leaves_many_bright_spots(alignment: Alignment, picture: Picture) -> Bool {
+  bright = picture.spots.first_items(alignment.pairs.size)
+  unpaired = bright.count(spot => alignment.pairs.all(pair => pair.spot.number != spot.number))
+  4 * unpaired > bright.size
+}
+
+// Returns how often noise alone would let the fuller fit explain this much more. It's an F test,
+// which is a short series when the extra warps come in pairs.
+fn chance_of_noise(fit: LensFit, fuller: LensFit) -> F64 {
+  left = fuller.measured.squared_misses() / fit.measured.squared_misses()
+  half = fuller.spare_numbers() / 2.0
+  var chance = 0.0, term = left.pow(half)
+  for n in 0..(fuller.warps.size - fit.warps.size) / 2 {
+    chance += term
+    term *= (1.0 - left) * (half + F64(n)) / F64(n + 1)
+  }
+
+  chance
 }
 
 // Stars in a row line up either way round, and so don't say which side of them the center is on.
@@ -62,21 +117,32 @@ fn lines_up_in_a_mirror(samples: [Sample], strays: Size, tolerance: F64) -> Bool
   false
 }
 
-// A least-squares fit of a similarity, and of a lens that moves each star out or in by the cube of
-// its distance from the center. The lens shows only in what a similarity misses.
+// A least-squares fit of a similarity, and of some warps. A warp shows only in what a similarity
+// and the warps before it miss.
 type LensFit {
-  measured: Trend,           // of the spots
-  lens: Trend,               // of the moves that a distortion of 1 would make
+  measured: Trend,           // of the spots, with the warps taken out
+  warps: List<Trend>,        // of the moves that each makes, with those before it taken out
+  scale: F64,                // of the spots, with the warps left in
   middle: Vec2<F64>,         // of the predicted points
   offsets: List<Vec2<F64>>,  // of each from the middle
 }
 
-fn LensFit.of(samples: [Sample]) -> LensFit? {
+fn LensFit.of(samples: [Sample], kinds: [Warp]) -> LensFit? {
+  var measured = try Trend.of(samples, sample => sample.measured), warps = List<Trend>()
+  scale = measured.similarity.factor.x
+  for kind in kinds {
+    var warp = try Trend.of(samples, sample => kind.move(sample.predicted))
+    for earlier in warps { warp.take_out(earlier) }
+    measured.take_out(warp)
+    warps.push(warp)
+  }
+
   var middle = vec2(0.0, 0.0)
   for sample in samples { middle += sample.predicted / F64(samples.size) }
   LensFit {
-    measured: try Trend.of(samples, sample => sample.measured),
-    lens: try Trend.of(samples, sample => sample.predicted * sample.predicted.length_squared()),
+    measured,
+    warps,
+    scale,
     middle,
     offsets: samples.map(sample => sample.predicted - middle),
   }
@@ -85,38 +151,43 @@ fn LensFit.of(samples: [Sample]) -> LensFit? {
 // Returns the index of the sample that has the most say in the fit, which is called leverage.
 fn LensFit.most_pull(self) -> Size {
   spread = dot(@offsets, @offsets)
-  bend = dot(@lens.misses, @lens.misses)
-  pulls = List.filled_by(
-    @offsets.size,
-    i => @offsets[i].length_squared() / spread + @lens.misses[i].length_squared() / bend,
-  )
+  var pulls = @offsets.map(offset => offset.length_squared() / spread)
+  for warp in @warps {
+    total = warp.squared_misses()
+    for i, miss in warp.misses { pulls[i] += miss.length_squared() / total }
+  }
+
   pulls.find_max_by(pull => pull) else panic("a fit has samples")
 }
+
+// Each sample has two numbers. The similarity uses up four, and each warp one.
+fn LensFit.spare_numbers(self) -> F64 { F64(2 * @offsets.size - 4 - @warps.size) }
 
 // How far off each part of the pose may be. For the scale and the rotation, that's how far the
 // error would move a corner of the picture.
 type Doubt { center: F64, scale: F64, rotation: F64 }
 
-fn LensFit.doubt(self) -> Doubt {
-  count = F64(@offsets.size)
-  spread = dot(@offsets, @offsets)
-  bend = dot(@lens.misses, @lens.misses)
-  distortion = dot(@measured.misses, @lens.misses) / bend
+fn Doubt.is_within(self, tolerance: F64) -> Bool {
+  @center <= max_center_error * tolerance
+    and @scale <= max_corner_error * tolerance
+    and @rotation <= max_corner_error * tolerance
+}
 
-  // Each sample has two numbers, and the fit has used up five.
-  unexplained = dot(@measured.misses, @measured.misses) - distortion * distortion * bend
-  noise = deviations * (max(unexplained, 0.0) / (2.0 * count - 5.0)).sqrt()
+fn LensFit.doubt(self) -> Doubt {
+  spread = dot(@offsets, @offsets)
+  noise = deviations * (@measured.squared_misses() / @spare_numbers()).sqrt()
+  center_variance = 1.0 / F64(@offsets.size)
+    + @middle.length_squared() / spread
+    + @warps.sum(warp => warp.similarity.origin.length_squared() / warp.squared_misses())
+  rotation_variance =
+    1.0 / spread + @warps.sum(warp => warp.similarity.factor.y.powi(2) / warp.squared_misses())
 
   // A right pose leaves an origin of 0 and a factor of 1. A lens that distorts has a range of
   // scales, so its share of the scale is no error.
-  (seen, lens) = (@measured.similarity, @lens.similarity)
-  center_variance =
-    1.0 / count + @middle.length_squared() / spread + lens.origin.length_squared() / bend
-  rotation_variance = 1.0 / spread + lens.factor.y * lens.factor.y / bend
   Doubt {
-    center: (seen.origin - lens.origin * distortion).length() + noise * center_variance.sqrt(),
-    scale: (seen.factor.x - 1.0).abs() + noise / spread.sqrt(),
-    rotation: (seen.factor.y - lens.factor.y * distortion).abs() + noise * rotation_variance.sqrt(),
+    center: @measured.similarity.origin.length() + noise * center_variance.sqrt(),
+    scale: (@scale - 1.0).abs() + noise / spread.sqrt(),
+    rotation: @measured.similarity.factor.y.abs() + noise * rotation_variance.sqrt(),
   }
 }
 
@@ -127,6 +198,16 @@ fn Trend.of(samples: [Sample], target_of: fn(Sample) -> Vec2<F64>) -> Trend? {
   pairs = samples.map(sample => (sample.predicted, target_of(sample)))
   similarity = try Similarity.fit(pairs, false)
   Trend { similarity, misses: pairs.map(((point, target)) => target - similarity.pixel_at(point)) }
+}
+
+fn Trend.squared_misses(self) -> F64 { dot(@misses, @misses) }
+
+// Takes out as much of a warp as best explains this one's misses.
+fn Trend.take_out(edit self, warp: Trend) {
+  amount = dot(@misses, warp.misses) / warp.squared_misses()
+  @similarity.origin -= warp.similarity.origin * amount
+  @similarity.factor -= warp.similarity.factor * amount
+  for i, miss in warp.misses { @misses[i] -= miss * amount }
 }
 
 fn dot(a: [Vec2<F64>], b: [Vec2<F64>]) -> F64 {

@@ -17,7 +17,7 @@ fn is_settled_as(believed: Camera, stars: [Star], flaws: Flaws = Flaws {}) -> Bo
   pose = Pose.fit(sightings, picture.size / 2.0, false) else panic("no fit")
   alignment = Alignment(catalog_of(stars), picture, pose)
   expect alignment.pairs.size >= 8
-  is_settled(alignment, picture.size)
+  is_settled(alignment, picture)
 }
 
 // The stars are within `radius` pixels of a point that's `height` pixels above the center.
@@ -47,4 +47,21 @@ test "a small patch far from the center settles a pose only if it's measured wel
   expect is_settled_as(camera, patch(380.0, 50.0), Flaws { position_error: 0.1 })
   expect not is_settled_as(camera, patch(380.0, 50.0), Flaws { position_error: 0.7 })
   expect is_settled_as(camera, patch(0.0, 400.0), Flaws { position_error: 0.7 })
+}
+
+test "noise alone looks like a warp one time in ten, at a chance of a tenth" {
+  (count, kinds) = (each(8, 30), fuller_fits[each(0, 1)])
+  var rng = random.new(3), alarms = 0
+  for _ in 0..1000 {
+    samples = List.filled_by(count, _ => {
+      predicted = vec2(rng.float(), rng.float()) * 0.6
+      Sample { predicted, measured: predicted + vec2(rng.normal(), rng.normal()) * 0.001 }
+    })
+
+    even = LensFit.of(samples, [:even]) else panic("no fit")
+    fuller = LensFit.of(samples, kinds) else panic("no fit")
+    if chance_of_noise(even, fuller) < 0.1 { alarms += 1 }
+  }
+
+  expect 75 <= alarms <= 125
 }

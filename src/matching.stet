@@ -34,7 +34,7 @@ pub type Match { pub readonly alignment: Alignment, pub readonly triangle: [Int;
 pub spec fn is_match_of(found: Match, catalog: Catalog, picture: Picture) -> Bool {
   identical(found.alignment.tolerance, picture.tolerance)
     and is_drawn_from(found.alignment.pairs, catalog.stars, picture.spots)
-    and accuracy.is_settled(found.alignment, picture.size)
+    and accuracy.is_settled(found.alignment, picture)
 }
 
 pub fn confirm(catalog: Catalog, picture: Picture, guess: Guess) -> Match? {
@@ -58,7 +58,7 @@ pub fn confirm(catalog: Catalog, picture: Picture, guess: Guess) -> Match? {
   extra = alignment.pairs.count(pair => not guess.triangle.has(pair.spot.number))
   if extra < min_extra_stars { return none }
   if not (odds_of_match(alignment.trials, guess.triangle) >= min_odds) { return none }
-  if not accuracy.is_settled(alignment, picture.size) { return none }
+  if not accuracy.is_settled(alignment, picture) { return none }
   Match { alignment, triangle: guess.triangle }
 }
 
