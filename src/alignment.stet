@@ -9,8 +9,9 @@ import ./star_tree { Rank }
 pub data Pair { star: Star, spot: Spot }
 
 // How likely a catalog star would be to line up if the pose were wrong, and the number of the spot
-// that it did line up with.
-pub data Trial { chance: F64, spot: Int? }
+// that it did line up with. It's among spots if they're thicker around it than over the whole
+// frame, which they aren't where the frame is hidden.
+pub data Trial { chance: F64, spot: Int?, is_among_spots: Bool }
 
 pub spec fn is_one_to_one(pairs: [Pair]) -> Bool {
   every i in 0..pairs.size {
@@ -76,7 +77,9 @@ fn visible_stars(catalog: Catalog, picture: Picture, pose: Pose, count: Size) ->
 // Pairs the star with a spot that lines up with it, unless one of the two is already paired.
 fn Alignment.offer(edit self, star: Star, spots: [Spot], frame: Vec2<F64>) {
   pixel = @pose.pixel_of(star.direction) else return
-  var trial = Trial { chance: chance_of_a_spot(pixel, spots, frame, @tolerance), spot: none }
+  chance = chance_of_a_spot(pixel, spots, frame, @tolerance)
+  is_among_spots = chance > chance_anywhere(spots, frame, @tolerance)
+  var trial = Trial { chance, spot: none, is_among_spots }
   if spots.first_where(spot => (spot.pixel - pixel).length() <= @tolerance) is some(spot)
       and @pairs.all(pair => pair.star.name != star.name and pair.spot.number != spot.number) {
     @pairs.push(Pair { star, spot })
@@ -89,7 +92,7 @@ fn Alignment.offer(edit self, star: Star, spots: [Spot], frame: Vec2<F64>) {
 // Estimates how likely it is that some spot lines up with a pixel by accident. Stars come in
 // clusters, so this counts the crowd around the pixel as well as the whole frame's.
 pub fn chance_of_a_spot(pixel: Vec2<F64>, spots: [Spot], frame: Vec2<F64>, tolerance: F64) -> F64 {
-  // Distances are in tolerances, so their squares are areas in targets.
+  // Areas are counted in targets, which are discs with the tolerance as their radius.
   reach = 8.0
   var crowd = 0, nearest = F64.infinity(), second = F64.infinity()
   for spot in spots {
@@ -100,11 +103,15 @@ pub fn chance_of_a_spot(pixel: Vec2<F64>, spots: [Spot], frame: Vec2<F64>, toler
     nearest = min(nearest, area)
   }
 
-  target = math.pi * tolerance * tolerance
-  counted = F64(spots.size) * target / (frame.x * frame.y) + F64(crowd) / (reach * reach)
+  counted = chance_anywhere(spots, frame, tolerance) + F64(crowd) / (reach * reach)
 
   // That crowd misses a loose cluster, and dilutes a knot. The two nearest spots measure a cluster
   // of any size, by the room that they share. It leaves out the four targets in which they'd blend
   // with a spot that lines up.
   max(counted, 2.0 / max(second - 4.0, 2.0))
+}
+
+// Returns that chance as it would be if the spots were spread evenly over the frame.
+fn chance_anywhere(spots: [Spot], frame: Vec2<F64>, tolerance: F64) -> F64 {
+  F64(spots.size) * math.pi * tolerance * tolerance / (frame.x * frame.y)
 }

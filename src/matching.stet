@@ -81,12 +81,14 @@ fn align(
 // lines up counts for more the emptier its surroundings are, and one that doesn't counts against.
 // The triangle's own stars prove nothing, since they made the guess.
 fn odds_of_match(trials: [Trial], triangle: [Int; 3]) -> F64 {
-  // Nobody knows what share of the catalog's stars the picture caught, so average over a few.
-  shares = [0.15, 0.5, 0.9]
+  // Nobody knows what share of the catalog's stars the picture caught, so average over a few. Each
+  // is a share of those among spots, and of the rest. The last is for a frame that's partly hidden.
+  shares = [(0.15, 0.15), (0.5, 0.5), (0.9, 0.9), (0.6, 0.05)]
   var total = 0.0
-  for share in shares {
+  for (among_spots, elsewhere) in shares {
     var log_odds = 0.0
     for trial in trials {
+      share = if trial.is_among_spots { among_spots } else { elsewhere }
       log_odds += match trial.spot {
         some(number) if triangle.has(number) => 0.0
         some(_) => (share / trial.chance + 1.0 - share).ln()

@@ -54,6 +54,20 @@ test "five aren't enough among a hundred, where they could be an accident" {
   expect confirm_first_three(stars(100), photograph(stars(30)) + photograph(strangers)) is not none
 }
 
+test "stars in a hidden part of the frame count for little against a match" {
+  sky = stars(80)
+  in_view = sky.filter(star => camera.pixel_of(star) is some((x, y)) and x < 600.0 and y < 450.0)
+  sightings = in_view.map(star => {
+    (x, y) = camera.pixel_of(star) else panic("it's in view")
+    Sighting { direction: direction_of(star), pixel: vec2(x, y) }
+  })
+
+  pose = Pose.fit(sightings, vec2(600.0, 450.0), false) else panic("no fit")
+  trials = Alignment(catalog_of(sky), picture_of(camera, photograph(in_view)), pose).trials
+  unhidden = trials.map(trial => Trial { ..trial, is_among_spots: true })
+  expect odds_of_match(trials, [1, 2, 3]) > 10.0 * odds_of_match(unhidden, [1, 2, 3])
+}
+
 test "one cluster isn't taken for another" (seed: u8) {
   var rng = random.new(seed)
   cluster = made_up.scatter(edit rng, 200, camera.ra, camera.dec, 0.12)
@@ -91,9 +105,9 @@ test "a wrong pose has even odds on average, which is what makes long odds rare"
   for first in [false, true] {
     for second in [false, true] {
       trials = [
-        Trial { chance: 0.25, spot: if first { 4 } else { none } },
-        Trial { chance: 0.001, spot: if second { 5 } else { none } },
-        Trial { chance: 0.001, spot: 2 },
+        Trial { chance: 0.25, spot: if first { 4 } else { none }, is_among_spots: true },
+        Trial { chance: 0.001, spot: if second { 5 } else { none }, is_among_spots: false },
+        Trial { chance: 0.001, spot: 2, is_among_spots: true },
       ]
       likelihood = (if first { 0.25 } else { 0.75 }) * (if second { 0.001 } else { 0.999 })
       average += likelihood * odds_of_match(trials, [1, 2, 3])
@@ -103,25 +117,27 @@ test "a wrong pose has even odds on average, which is what makes long odds rare"
   expect average.is_near(1.0, 1e-9)
 }
 
-test "the odds are those that a plain product gives" (hits: List<u8?>) {
-  trials = hits.first_items(20).map(hit => Trial {
+test "the odds are those that a plain product gives" (hits: List<(u8?, Bool)>) {
+  trials = hits.first_items(20).map(((hit, is_among_spots)) => Trial {
     chance: F64(Int(hit else 9) + 1) / 300.0,
     spot: hit.map(number => Int(number)),
+    is_among_spots,
   })
 
   var expected = 0.0
-  for share in [0.15, 0.5, 0.9] {
+  for shares in [(0.15, 0.15), (0.5, 0.5), (0.9, 0.9), (0.6, 0.05)] {
     var if_right = 1.0, if_wrong = 1.0
     for trial in trials {
       if trial.spot is some(1..=3) { continue }
 
       // Even in the right pose, a star that the picture missed can line up by accident.
+      share = if trial.is_among_spots { shares.0 } else { shares.1 }
       caught = share + (1.0 - share) * trial.chance
       if_right *= if trial.spot is none { 1.0 - caught } else { caught }
       if_wrong *= if trial.spot is none { 1.0 - trial.chance } else { trial.chance }
     }
 
-    expected += if_right / if_wrong / 3.0
+    expected += if_right / if_wrong / 4.0
   }
 
   expect (odds_of_match(trials, [1, 2, 3]) / expected).is_near(1.0, 1e-9)
@@ -131,17 +147,23 @@ test "the odds are those that a plain product gives" (hits: List<u8?>) {
 test "eight stars are enough until the odds fall under a trillion to one" {
   hot_pixels = [0.0, 400.0, 800.0, 1200.0].map(x => Speck { name: "", x, y: 0.0 })
   specks = photograph(stars(8)) + hot_pixels
-  chances = specks[3..8].map(speck => {
-    distances = specks.map(other => (other.x - speck.x).hypot(other.y - speck.y) / 3.75).sorted()
-    max(12.0 * math.pi * 3.75 * 3.75 / (1200.0 * 900.0), 2.0 / (distances[2].powi(2) - 4.0))
+  anywhere = 12.0 * math.pi * 3.75 * 3.75 / (1200.0 * 900.0)
+  nearby = photograph(stars(24)).map(star => {
+    distances = specks.map(speck => (speck.x - star.x).hypot(speck.y - star.y) / 3.75)
+    2.0 / (distances.filter(distance => distance > 1.0).sorted()[1].powi(2) - 4.0)
   })
 
   var outcomes = Set<Bool>()
   for count in 8..=24 {
     found = confirm_first_three(stars(count), specks)
-    odds = [0.15, 0.5, 0.9].sum(share => {
-      hits = chances.sum(chance => (share / chance + 1.0 - share).ln()).exp()
-      hits * (1.0 - share).powi(count - 8) / 3.0
+    odds = [(0.15, 0.15), (0.5, 0.5), (0.9, 0.9), (0.6, 0.05)].sum(shares => {
+      var product = 1.0
+      for n in 3..count {
+        share = if nearby[n] > anywhere { shares.0 } else { shares.1 }
+        product *= 1.0 - share + if n < 8 { share / max(nearby[n], anywhere) } else { 0.0 }
+      }
+
+      product / 4.0
     })
 
     expect (found is not none) == (odds >= 1e12)
