@@ -29,9 +29,6 @@ const max_chance_of_noise = 0.01
 // center, adds the rest.
 type Warp = even | stretch | shear | lean_x | lean_y | bow_x | bow_y
 
-// The fits to try after the even one. Each has all the warps of the one before.
-const fuller_fits: List<List<Warp>> = [[:even, :stretch, :shear], copy Warp.all[..]]
-
 // Returns how far a warp of size 1 moves a point.
 fn Warp.move(self, point: Vec2<F64>) -> Vec2<F64> {
   match self {
@@ -70,14 +67,16 @@ pub fn is_settled(alignment: Alignment, picture: Picture) -> Bool {
   var fit = LensFit.of(samples, [:even]) else return false
   if not fit.doubt().is_within(tolerance) { return false }
 
-  // It takes many stars to measure every warp, so that's asked of them only if there's a sign of
-  // one: many bright spots didn't line up, or those that did are off by more than noise.
-  is_patchy = leaves_many_bright_spots(alignment, picture)
-  for kinds in fuller_fits {
-    fuller = LensFit.of(samples, kinds) else return false
-    if is_patchy or chance_of_noise(fit, fuller) < max_chance_of_noise { fit = fuller }
+  // It takes many stars to measure more warps, so that's asked of them only if they show some. A
+  // band across a stretched picture may show none, but it leaves the spots on each side unpaired.
+  stretched = LensFit.of(samples, [:even, :stretch, :shear]) else return false
+  if leaves_many_bright_spots(alignment, picture)
+      or chance_of_noise(fit, stretched) < max_chance_of_noise {
+    fit = stretched
   }
 
+  warped = LensFit.of(samples, Warp.all) else return false
+  if chance_of_noise(fit, warped) < max_chance_of_noise { fit = warped }
   fit.doubt().is_within(tolerance)
 }
 

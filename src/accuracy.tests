@@ -50,7 +50,7 @@ test "a small patch far from the center settles a pose only if it's measured wel
 }
 
 test "noise alone looks like a warp one time in ten, at a chance of a tenth" {
-  (count, kinds) = (each(8, 30), fuller_fits[each(0, 1)])
+  (count, warps) = (each(8, 30), each(3, 7))
   var rng = random.new(3), alarms = 0
   for _ in 0..1000 {
     samples = List.filled_by(count, _ => {
@@ -59,7 +59,7 @@ test "noise alone looks like a warp one time in ten, at a chance of a tenth" {
     })
 
     even = LensFit.of(samples, [:even]) else panic("no fit")
-    fuller = LensFit.of(samples, kinds) else panic("no fit")
+    fuller = LensFit.of(samples, Warp.all[..warps]) else panic("no fit")
     if chance_of_noise(even, fuller) < 0.1 { alarms += 1 }
   }
 
