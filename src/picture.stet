@@ -22,10 +22,17 @@ pub type Picture {
 
 pub data OutsideFrame { number: Int }
 
+pub spec fn is_inside(pixel: Vec2<F64>, width: Int, height: Int) -> Bool {
+  0.0 <= pixel.x <= F64(width) and 0.0 <= pixel.y <= F64(height)
+}
+
 // Keeps the brightest spots. One that's very near a brighter one is left out, since it may be the
 // same star measured twice, which mustn't count as more evidence.
 pub fn Picture.new(width: Side, height: Side, pixels: [Vec2<F64>]) -> Picture fails OutsideFrame {
   claim if succeeds { identical(result.size, vec2(F64(width), F64(height))) }
+
+  // It's refused just when a star is outside it.
+  claim succeeds == every pixel in pixels { is_inside(pixel, width, height) }
 
   // A spot's number is its place in the client's list, whatever was left out before it.
   claim if succeeds {

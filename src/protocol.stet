@@ -2,7 +2,7 @@
 import vectors { Vec2, vec2 }
 import ./alignment { Pair }
 import ./matching { Match }
-import ./picture { OutsideFrame, Picture, Side }
+import ./picture { OutsideFrame, Picture, Side, is_inside }
 import ./pose { Pose }
 import ./regions { Region, region_count }
 import ./sky { Place }
@@ -27,7 +27,35 @@ pub type BadLine = not_a_command | bad_values(Notice)
 pub fn parse_request(line: [u8]) -> Request fails BadLine {
   claim if fails BadLine.bad_values(notice) { notice is :refused(_, _) | :ignored(_, _) }
 
-  words = (line.utf8() else fail BadLine.not_a_command).words().list()
+  parse_words((line.utf8() else fail BadLine.not_a_command).words().list())
+}
+
+fn parse_words(words: [Str]) -> Request fails BadLine {
+  claim if fails BadLine.bad_values(notice) { notice is :refused(_, _) | :ignored(_, _) }
+
+  // A request has the verb and the name that the client wrote, and is made from the words after
+  // them.
+  claim if succeeds {
+    words is [first, second, ..] and match result {
+      :solve(name, picture) => {
+        first == "solve" and name == second and is_read_from(picture, words[2..])
+      }
+      :hint(name, place) => {
+        first == "hint"
+          and name == second
+          and words is [_, _, ra, dec]
+          and ra.to_float() is some(across)
+          and identical(place.ra, across)
+          and dec.to_float() is some(up)
+          and identical(place.dec, up)
+      }
+    }
+  }
+
+  claim if words is ["solve", second, ..] and Name.of(second) is not none {
+    succeeds == is_well_formed(words[2..])
+  }
+
   [verb, word, ..] = words else fail BadLine.not_a_command
   name = Name.of(word) else fail BadLine.not_a_command
   match verb {
@@ -42,23 +70,35 @@ pub fn parse_request(line: [u8]) -> Request fails BadLine {
   }
 }
 
-fn parse_picture(name: Name, words: [Str]) -> Picture fails BadLine {
-  // The size, which sets the center and the tolerance, is the one that the client wrote.
-  claim if succeeds {
-    words is [first, second, ..]
-      and first.to_int() is some(across)
-      and second.to_int() is some(down)
-      and identical(result.size, vec2(F64(across), F64(down)))
-  }
+// Whether the words are two sides, and then stars that are inside them.
+spec fn is_well_formed(words: [Str]) -> Bool {
+  words is [first, second, ..]
+    and first.to_int() is some(across)
+    and second.to_int() is some(down)
+    and 1 <= across <= 1_000_000
+    and 1 <= down <= 1_000_000
+    and every word in words[2..] {
+      parse_pixel(word) is some(pixel) and is_inside(pixel, across, down)
+    }
+}
 
-  // The spot that a `star` line calls N is the Nth that the client wrote, after the two sides.
-  claim if succeeds {
-    every spot in result.spots {
+// The size, which sets the center and the tolerance, is the one that the client wrote. The spot
+// that a `star` line calls N is the Nth that the client wrote, after the two sides.
+spec fn is_read_from(picture: Picture, words: [Str]) -> Bool {
+  words is [first, second, ..]
+    and first.to_int() is some(across)
+    and second.to_int() is some(down)
+    and identical(picture.size, vec2(F64(across), F64(down)))
+    and every spot in picture.spots {
       1 <= spot.number <= words.size - 2
         and parse_pixel(words[spot.number + 1]) is some(pixel)
         and identical(pixel, spot.pixel)
     }
-  }
+}
+
+fn parse_picture(name: Name, words: [Str]) -> Picture fails BadLine {
+  claim succeeds == is_well_formed(words)
+  claim if succeeds { is_read_from(result, words) }
 
   (width, height) = parse_size(words)
     else fail refusal(name, "the width and height must be whole numbers from 1 to 1000000")
