@@ -3,13 +3,19 @@
 ## Open questions
 - **How many stars are "enough"?** SPEC.md gives no number. We ask for five beyond the first
   triangle, and for odds of a trillion to one against an accident, which takes more where stars are
-  crowded or many are missing. So a picture that shows fewer than eight catalog stars is never solved.
+  crowded or many are missing. So a picture that shows fewer than eight catalog stars is never solved,
+  and a small cluster in an empty frame needs about a dozen.
 - **How true does a pose have to be, and is "unsolved" better than a rough one?** SPEC.md doesn't
   say. We aim for the limits under "Other rules", and give no pose that's in more doubt than that. So
   a lone cluster near a corner often goes unsolved, though its stars could be named, until the picture
-  is cropped around it.
+  is cropped around it. So do many pictures that are both warped and partly hidden.
+- **Should warped pictures be solved properly?** SPEC.md treats a patch as flat, so we only try to
+  notice a warp. Rule 6 can still be missed: among badly warped pictures, about one pose in a thousand
+  has its center up to twice as far off as is allowed. Fitting the warp as part of the pose should
+  solve more of them, but `solved` would need more than one scale.
 - **Which catalog?** SPEC.md names no format and none was supplied. We read a CSV file at startup.
-- **Who may connect?** SPEC.md has no accounts, so anyone who can reach the port may search.
+- **Who may connect?** SPEC.md has no accounts, so anyone who can reach the port may search. There's
+  no quota either, so a few clients can hold every connection, or slow the rest with hard pictures.
 
 ## Rules that must always hold
 1. I'm told of a match only when enough stars beyond the first triangle also line up.
@@ -31,9 +37,11 @@
   the picture's center. Where the stars show signs of them, it also allows for pixels that aren't
   square, a tilted sensor and a crop that's off center. A warped picture has a range of scales, and
   the one given is that of those stars.
-- Stars in a row that would line up in a mirror as well don't settle a pose. It takes a few off the row.
-- Catalog stars in a hidden part of the frame count as missing, so a picture that shows less than
-  about a fifth of its frame (more, if it has few stars) is usually unsolved, until it's cropped.
+- The rotation is from north at the center that's given. Near a pole, north at the true center can be
+  quite another way.
+- Stars in a row that would line up in a mirror too don't settle a pose. It takes a few off the row.
+- A picture that shows less than about a fifth of its frame (more, if it has few stars) is usually
+  unsolved, until it's cropped. So is a strip like 4000 by 100 pixels, or a thumbnail like 64 by 64.
 - A star within twice that distance of a brighter one is left out, in the picture and the catalog.
 - Only a picture's 100 brightest stars are used, so only they can be named.
 - A picture whose corners are over 30 degrees from its center isn't a flat patch, and is unsolved. So
@@ -47,6 +55,8 @@
 - A picture's name has up to 255 bytes, with no space or ASCII control character. It's private to its
   connection, and free again once it's answered.
 - A picture's sides are whole numbers from 1 to 1,000,000. A star outside it gets it refused.
+- The server takes as many connections as its memory allows, at about 40 MB each, and says `bye` to
+  the next.
 - A line that isn't a command, or is over 256 KB, closes the connection.
 - A client that closes its sending side still gets its answers. A last line with no newline is
   dropped, since it may have been cut short.

@@ -63,15 +63,16 @@ it answers.
   pose. The projection that measures this is only tested.
 - Its odds against an accident are at least a trillion to one, counting each pair once at most. The
   formula for the odds, and finding the missing stars that count against it, are only tested.
-- Its stars settle the center, scale and rotation within the limits in NOTES.md. That's an estimate,
-  which is only tested. Nothing proves that a pose is where the telescope really pointed.
+- Its stars settle the center, scale, rotation and mirroring within the limits in NOTES.md. That's an
+  estimate, which is only tested. Nothing proves that a pose is where the telescope really pointed.
 
 **Proved, for every input.** These cover the calls that return. They don't rule out a panic, or say
 how long a search takes.
 - A well-formed picture is accepted just when its name is free and there's room, and its search is
-  for that picture. The picture has the size that was sent, and each star has its place in the
-  client's list as its number. Splitting a line into words, reading a star's or a hint's position, and
-  choosing which stars to keep are only tested.
+  for that picture. The picture has the name and the size that were sent, and each star has its place
+  in the client's list as its number. A hint that's read has the name and the place that were sent.
+  Splitting a line into words, reading a star's position, choosing which stars to keep and which hints
+  are well formed are only tested.
 - No request ends a search, changes its picture or touches a search with another name. No two
   searches on a connection share a name.
 - Whatever the hints, each of the 412 regions is either waiting or has had its one turn, and a search
@@ -92,8 +93,11 @@ how long a search takes.
 - That real matches are found, with the right center, scale and rotation, despite noise, missing
   stars, false stars and mirroring, and that noise and the wrong cluster aren't matched.
 - That a pose, if one is given, is right through a lens that distorts by up to 10%, and with up to
-  three quarters of the frame hidden. These lenses all distort evenly around the picture's center,
-  which isn't so of a picture that was cropped off center.
+  three quarters of the frame hidden. The same for stars in a row, and for a picture that's stretched
+  by up to 5%, tilted, or cropped off center, though longer runs of those find a rare miss (NOTES.md).
+- That unrelated stars reach odds of n to 1 at most once in n times, in clusters of many sizes. That's
+  tried only up to 1000 to 1, and doesn't hold for a knot of just two or three spots.
 - Reading the catalog.
-- That a connection keeps reading and taking turns until each search has its answer.
+- That a connection keeps reading and taking turns until each search has its answer, even while its
+  client keeps sending.
 - Late hints, several clients at once, slow and half-closed connections, and shutting down.
