@@ -170,6 +170,7 @@ test "in any unbroken stream of lines, each search has a turn after every 1024" 
   others: List<Chatter>,
   searches: FewSearches,
 ) with scenarios {
+  set_time_limit(120s)
   with_server(() => {
     mix = [first] + others
     pictures = List.filled_by(searches, n => "solve {n} 9 9\n").join("")

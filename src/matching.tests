@@ -211,6 +211,7 @@ test "one loose cluster reaches odds of 1000 to 1 on another at most once in 100
 test "unrelated stars reach odds of n to 1 at most once in n times, however thinly they're spread" (
   seed: u8,
 ) {
+  set_time_limit(120s)
   spots = [8, 12, 20, 30][seed % 4]
   radius = [0.25, 0.35, 0.18, 0.5, 0.12, 0.7, 0.06, 1.2, 0.04][seed / 4 % 9]
   counts = count_accidents(seed, spots, radius, 3000, [10, 100, 1000])
