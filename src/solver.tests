@@ -160,6 +160,60 @@ test "however unevenly a picture is warped, a pose that's given is true" (seed: 
   }
 }
 
+// Each word is X,Y,RA,DEC, brightest first. Returns the catalog's stars, and the picture's.
+fn read_stars(listing: Str) -> (List<Star>, List<Speck>) {
+  var stars = List<Star>(), specks = List<Speck>()
+  for n, word in listing.words().list() {
+    [x, y, ra, dec] = word.split(',').filter_map(part => part.to_float()) else panic("a bad star")
+    stars.push(Star { name: "S {n + 1}", ra, dec, magnitude: F64(n + 1) })
+    specks.push(Speck { name: "S {n + 1}", x, y })
+  }
+
+  (stars, specks)
+}
+
+fn degrees_off_center(found: Match, camera: Camera) -> F64 {
+  center = Place { ra: camera.ra, dec: camera.dec }
+  sky.degrees_between(found.alignment.pose.center(), center.direction())
+}
+
+const corner_of_a_wide_frame = """
+  216,370,123.938,31.223 607,165,119.432,34.315 1527,578,106.597,30.959 1276,975,109.723,26.061
+  984,1066,113.424,24.682 1705,870,104.028,27.596 390,1406,120.212,19.952 1823,1253,102.346,22.999
+  1286,425,110.029,32.514 1410,634,108.171,30.212 899,45,115.736,36.194 78,858,124.665,25.599
+  1195,1169,110.623,23.672 1149,1090,111.284,24.573 1584,1298,105.480,22.375 663,220,118.624,33.833
+  499,24,121.049,35.585 46,398,125.877,30.516 1440,463,107.872,32.228 837,442,116.047,31.691
+  1804,465,102.770,32.420 1060,1252,112.275,22.555 205,346,124.112,31.455 920,31,115.468,36.384
+  """
+
+test "the corner of a frame that's 46 degrees wide gets its true center, or none" {
+  camera = Camera { ra: 113.552, dec: 28.407, scale: 44.0, width: 2000, height: 1500 }
+  (stars, specks) = read_stars(corner_of_a_wide_frame)
+  if search_sky(catalog_of(stars), camera, specks) is some(found) {
+    expect degrees_off_center(found, camera) < 0.07 and not found.alignment.pose.is_mirrored()
+  }
+}
+
+// Three of these land on a neighbor's spot, in a pose that fits only a band of the others.
+const frame_drawn_too_tall = """
+  3196,286,96.761,22.894 1612,858,101.042,21.546 3159,1427,96.916,20.149 1240,1446,102.023,20.119
+  60,332,105.241,22.731 429,906,104.210,21.380 2729,1275,98.055,20.532 2164,1572,99.564,19.826
+  590,755,103.789,21.754 1867,1775,100.352,19.336 849,1426,103.063,20.152 3524,2591,96.019,17.330
+  1912,512,100.238,22.383 302,126,104.605,23.245 2969,955,97.402,21.295 982,2808,102.653,16.830
+  3458,2586,96.190,17.345 862,118,103.090,23.301 3344,414,96.369,22.578 958,2709,102.720,17.067
+  387,721,104.335,21.822 2901,947,97.584,21.317 3668,2938,95.666,16.489 3360,1394,96.381,20.219
+  433,946,104.197,21.285 1964,527,100.097,22.347 875,2110,102.963,18.505 292,2918,104.438,16.535
+  77,1528,105.100,19.860 984,2759,102.650,16.948
+  """
+
+test "a whole frame that's drawn 3.6% too tall gets its true center, or none" {
+  camera = Camera { ra: 100.0, dec: 20.0, scale: 9.0, width: 4000, height: 3000 }
+  (stars, specks) = read_stars(frame_drawn_too_tall)
+  if search_sky(catalog_of(stars), camera, specks) is some(found) {
+    expect degrees_off_center(found, camera) < 0.03 and not found.alignment.pose.is_mirrored()
+  }
+}
+
 test "a lone cluster in a corner gives the center only if the lens is true" {
   seed: u8 = each(0, 1)
   camera = camera_with_lens(seed, each(0.0, -0.02, 0.05))
