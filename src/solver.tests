@@ -214,6 +214,75 @@ test "a whole frame that's drawn 3.6% too tall gets its true center, or none" {
   }
 }
 
+// Photographs the 100 brightest stars of a new sky, and expects any pose that's given to be within
+// the limits in NOTES.md. Returns whether there was one.
+fn is_solved_truly(edit rng: random.Rng, camera: Camera, flaws: Flaws = Flaws {}) -> Bool {
+  reach = (2500.0 * camera.scale / 3600.0).to_radians().atan()  // to a corner of the whole frame
+  stars = made_up.scatter(edit rng, 1500, camera.ra, camera.dec, reach.to_degrees())
+  specks = camera.photograph(edit rng, stars, 100, flaws)
+  pose = (search_sky(catalog_of(stars), camera, specks) else return false).alignment.pose
+  center = sky.place_of(pose.center())
+  expect camera.center_error(center.ra, center.dec) <= 1.0
+  expect pose.is_mirrored() == camera.is_mirrored
+
+  // A pixel covers less sky the further it is from the middle of the frame.
+  scale = pose.arcseconds_per_pixel() / camera.scale
+  tall = 1.0 / (1.0 + camera.stretch)
+  expect 0.98 * min(tall, 1.0) * reach.cos().powi(2) <= scale <= 1.02 * max(tall, 1.0)
+  true
+}
+
+fn top_left_quarter(edit rng: random.Rng, degrees: F64) -> Camera {
+  made_up.any_frame(edit rng, degrees).cropped(0, 0, 2000, 1500)
+}
+
+fn stretched_frame(edit rng: random.Rng, stretch: F64) -> Camera {
+  Camera { ..made_up.any_frame(edit rng, 10.0), stretch }
+}
+
+test "the corner of a narrow frame, or a frame that's stretched by 1%, is always solved" (
+  seed: u8,
+) {
+  var rng = random.new(seed)
+  camera = match seed % 3 {
+    0 => top_left_quarter(edit rng, 10.0)
+    1 => top_left_quarter(edit rng, 20.0)
+    else => stretched_frame(edit rng, 0.01)
+  }
+
+  expect is_solved_truly(edit rng, camera)
+}
+
+test "corners of wide frames get only true poses, and most get one up to 46 degrees" {
+  set_time_limit(120s)
+  (degrees, least) = each((30.0, 95), (38.0, 90), (46.0, 60), (54.0, 1))
+  var rng = random.new(1), solved = 0
+  for _ in 0..100 {
+    if is_solved_truly(edit rng, top_left_quarter(edit rng, degrees)) { solved += 1 }
+  }
+
+  expect solved >= least
+}
+
+test "stretched frames get only true poses, and most get one" {
+  set_time_limit(120s)
+  stretch = each(0.02, 0.036, -0.036)
+  var rng = random.new(1), solved = 0
+  for _ in 0..100 {
+    if is_solved_truly(edit rng, stretched_frame(edit rng, stretch)) { solved += 1 }
+  }
+
+  expect solved >= 90
+}
+
+test "however a frame is cropped and stretched, a pose that's given is true" (seed: u8) {
+  set_time_limit(120s)
+  var rng = random.new(seed)
+  frame = made_up.any_frame(edit rng, 10.0 + 44.0 * rng.float())
+  camera = Camera { ..frame.cropped_at_random(edit rng), stretch: 0.1 * rng.float() - 0.05 }
+  _ = is_solved_truly(edit rng, camera, if seed % 2 == 0 { Flaws {} } else { ordinary })
+}
+
 test "a lone cluster in a corner gives the center only if the lens is true" {
   seed: u8 = each(0, 1)
   camera = camera_with_lens(seed, each(0.0, -0.02, 0.05))

@@ -52,6 +52,40 @@ pub data Camera {
   axis: (F64, F64) = (0.0, 0.0),
   stretch: F64 = 0.0,  // how much taller the picture is drawn, as when pixels aren't square
   tilt: F64 = 0.0,     // how much smaller it's drawn at the right, as when the sensor isn't level
+  // Where the picture's center is in the frame that it was cut from, in pixels right and down. The
+  // frame's own center is still at `ra` and `dec`, so the picture sees its part of the sky aslant.
+  offset: (F64, F64) = (0.0, 0.0),
+}
+
+// Takes whole frames of 4000 by 3000 that are this many degrees wide, pointed and turned at random.
+pub fn any_frame(edit rng: Rng, degrees: F64) -> Camera {
+  Camera {
+    ra: 360.0 * rng.float(),
+    dec: (2.0 * rng.float() - 1.0).asin().to_degrees(),
+    scale: (degrees / 2.0).to_radians().tan().to_degrees() * 3600.0 / 2000.0,
+    rotation: 360.0 * rng.float(),
+    is_mirrored: rng.chance(0.5),
+    width: 4000,
+    height: 3000,
+  }
+}
+
+pub fn Camera.cropped(self, left: Int, top: Int, width: Int, height: Int) -> Camera {
+  offset = (F64(2 * left + width - @width) / 2.0, F64(2 * top + height - @height) / 2.0)
+  Camera { ..self, width, height, offset }
+}
+
+// Keeps from a third to two thirds of each side. As often as not, each is cut from one end.
+pub fn Camera.cropped_at_random(self, edit rng: Rng) -> Camera {
+  (left, width) = any_part(edit rng, @width)
+  (top, height) = any_part(edit rng, @height)
+  @cropped(left, top, width, height)
+}
+
+fn any_part(edit rng: Rng, side: Int) -> (Int, Int) {
+  length = rng.between(side / 3, 2 * side / 3)
+  spare = side - length
+  (if rng.chance(0.5) { spare * rng.below(2) } else { rng.between(0, spare) }, length)
 }
 
 // Returns none for a star that's out of the frame.
@@ -70,23 +104,35 @@ pub fn Camera.pixel_of(self, star: Star) -> (F64, F64)? {
   left = east * turn.cos() - north * turn.sin()
 
   // Far outside the frame, a barrel's formula would fold stars back in.
-  reach = up.hypot(left) / (F64(@width).hypot(F64(@height)) / 2.0)
+  reach = up.hypot(left) / @farthest_corner(@offset)
   if reach > 1.3 { return none }
 
   (right, down) = @through_lens(if @is_mirrored { left } else { -left }, -up)
   (center_right, center_down) = @through_lens(0.0, 0.0)
   lean = 1.0 + @tilt * (right - center_right) / (F64(@width) / 2.0)
-  x = F64(@width) / 2.0 + (right - center_right) / lean
-  y = F64(@height) / 2.0 + (down - center_down) / lean * (1.0 + @stretch)
+  x = F64(@width) / 2.0 + (right - center_right) / lean - @offset.0
+  y = F64(@height) / 2.0 + (down - center_down) / lean * (1.0 + @stretch) - @offset.1
   if @contains(x, y) { (x, y) } else { none }
 }
 
 // Takes a point that's measured from the center, and returns it measured from the lens's axis.
 fn Camera.through_lens(self, right: F64, down: F64) -> (F64, F64) {
   (x, y) = (right - @axis.0, down - @axis.1)
-  corner = (F64(@width) / 2.0 + @axis.0.abs()).hypot(F64(@height) / 2.0 + @axis.1.abs())
+  corner = @farthest_corner((@axis.0 - @offset.0, @axis.1 - @offset.1))
   factor = 1.0 + @distortion * (x.hypot(y) / corner).powi(@distortion_power)
   (x * factor, y * factor)
+}
+
+// Returns the distance to the farthest corner, from a point that's measured from the center.
+fn Camera.farthest_corner(self, point: (F64, F64)) -> F64 {
+  (F64(@width) / 2.0 + point.0.abs()).hypot(F64(@height) / 2.0 + point.1.abs())
+}
+
+// Returns how far a place is from the picture's center, in 400ths of its diagonal.
+pub fn Camera.center_error(self, ra: F64, dec: F64) -> F64 {
+  (x, y) = @pixel_of(Star { name: "", ra, dec, magnitude: 0.0 }) else return F64.infinity()
+  (width, height) = (F64(@width), F64(@height))
+  400.0 * (x - width / 2.0).hypot(y - height / 2.0) / width.hypot(height)
 }
 
 fn Camera.contains(self, x: F64, y: F64) -> Bool {
