@@ -2,7 +2,8 @@
 //
 // Any small patch of a picture fits some pose, even through a lens that distorts. The stars' names
 // are then right, but the pose can be well off by the time it reaches the center. So this fits the
-// stars again, with a picture that may be warped, and sees how far that could move the pose.
+// stars again, with a picture that may be warped, follows that warp to the stars that the pose
+// missed, and sees how far it could move the pose.
 import vectors { Vec2, vec2 }
 import ./alignment { Alignment }
 import ./flat { Similarity }
@@ -20,6 +21,10 @@ const deviations = 3.0
 // stars with the most pull are left out: one in every so many, up to a limit.
 const stars_per_stray = 6
 const max_strays = 3
+
+// A patch of a badly warped picture has more strays, since so many stars around it are misplaced.
+// To get past them, a warp is followed without up to a third of its stars, and up to this many.
+const max_set_aside = 8
 
 // The stars show a warp if noise alone would look that much like one less often than this.
 const max_chance_of_noise = 0.01
@@ -47,44 +52,95 @@ fn Warp.move(self, point: Vec2<F64>) -> Vec2<F64> {
 type Sample { predicted: Vec2<F64>, measured: Vec2<F64> }
 
 pub fn is_settled(alignment: Alignment, picture: Picture) -> Bool {
-  center = picture.size / 2.0
-  var samples = List<Sample>()
+  var patch = List<Sample>()
   for pair in alignment.pairs {
     pixel = alignment.pose.pixel_of(pair.star.direction) else return false
-    samples.push(Sample {
-      predicted: (pixel - center) / center.length(),
-      measured: (pair.spot.pixel - center) / center.length(),
+    patch.push(Sample {
+      predicted: from_center(pixel, picture),
+      measured: from_center(pair.spot.pixel, picture),
     })
   }
 
-  tolerance = alignment.tolerance / center.length()
-  strays = min(samples.size / stars_per_stray, max_strays)
-  if lines_up_in_a_mirror(samples, strays, tolerance) { return false }
-  for _ in 0..strays {
-    samples.remove((LensFit.of(samples, [:even]) else return false).most_pull())
+  tolerance = alignment.tolerance / (picture.size / 2.0).length()
+  if lines_up_in_a_mirror(patch, stray_count(patch), tolerance) { return false }
+  doubt = (LensFit.of(without_strays(patch), [:even]) else return false).doubt()
+  if not doubt.is_within(tolerance) { return false }
+
+  // The patch's stars were chosen for looking flat, so it takes the others to measure a warp.
+  stars = patch.map(sample => sample.predicted)
+    + alignment.unpaired.map(pixel => from_center(pixel, picture))
+  spots = picture.spots.map(spot => from_center(spot.pixel, picture))
+  fit = simplest_fit(follow_warp(patch, stars, spots, tolerance), spots) else return false
+
+  // A warped picture has a range of scales, and the one that's given is the patch's.
+  Doubt { ..fit.doubt(), scale: doubt.scale }.is_within(tolerance)
+}
+
+fn from_center(pixel: Vec2<F64>, picture: Picture) -> Vec2<F64> {
+  center = picture.size / 2.0
+  (pixel - center) / center.length()
+}
+
+fn stray_count(samples: [Sample]) -> Size { min(samples.size / stars_per_stray, max_strays) }
+
+fn without_strays(samples: [Sample]) -> List<Sample> {
+  var kept = copy samples
+  for _ in 0..stray_count(samples) {
+    kept.remove((LensFit.of(kept, [:even]) else break).most_pull())
   }
 
-  var fit = LensFit.of(samples, [:even]) else return false
-  if not fit.doubt().is_within(tolerance) { return false }
+  kept
+}
 
-  // It takes many stars to measure more warps, so that's asked of them only if they show some. A
-  // band across a stretched picture may show none, but it leaves the spots on each side unpaired.
-  stretched = LensFit.of(samples, [:even, :stretch, :shear]) else return false
-  if leaves_many_bright_spots(alignment, picture)
+// Fits every warp to the patch, pairs the stars that then line up, and repeats while that pairs
+// more. A stray bends the fit, so when it stalls, the sample with the most pull is set aside.
+fn follow_warp(
+  patch: [Sample],
+  stars: [Vec2<F64>],
+  spots: [Vec2<F64>],
+  tolerance: F64,
+) -> List<Sample> {
+  var best = copy patch, trusted = copy patch
+  while best.size < spots.size and best.size - trusted.size <= min(best.size / 3, max_set_aside) {
+    fit = LensFit.of(trusted, Warp.all) else break
+    paired = stars.filter_map(predicted => {
+      point = fit.measured.point_for(predicted)
+      measured = try spots.first_where(spot => (spot - point).length() <= tolerance)
+      Sample { predicted, measured }
+    })
+
+    if paired.size > best.size {
+      best = paired
+      trusted = paired
+    } else {
+      trusted.remove(fit.most_pull())
+    }
+  }
+
+  // With so many warps to bend, even a flat picture can gain one star by accident.
+  if best.size > patch.size + 1 { best } else { copy patch }
+}
+
+// It takes many stars to measure more warps, so that's asked of them only if they show some. A band
+// across a stretched picture may show none, but it leaves the spots on each side unpaired.
+fn simplest_fit(samples: [Sample], spots: [Vec2<F64>]) -> LensFit? {
+  kept = without_strays(samples)
+  var fit = try LensFit.of(kept, [:even])
+  stretched = try LensFit.of(kept, [:even, :stretch, :shear])
+  if leaves_many_bright_spots(samples, spots)
       or chance_of_noise(fit, stretched) < max_chance_of_noise {
     fit = stretched
   }
 
-  warped = LensFit.of(samples, Warp.all) else return false
-  if chance_of_noise(fit, warped) < max_chance_of_noise { fit = warped }
-  fit.doubt().is_within(tolerance)
+  warped = try LensFit.of(kept, Warp.all)
+  if chance_of_noise(fit, warped) < max_chance_of_noise { warped } else { fit }
 }
 
 // Whether over a quarter of the bright spots are unpaired. It looks at only as many as there are
 // pairs, since the catalog may not go as deep as the rest.
-fn leaves_many_bright_spots(alignment: Alignment, picture: Picture) -> Bool {
-  bright = picture.spots.first_items(alignment.pairs.size)
-  unpaired = bright.count(spot => alignment.pairs.all(pair => pair.spot.number != spot.number))
+fn leaves_many_bright_spots(samples: [Sample], spots: [Vec2<F64>]) -> Bool {
+  bright = spots.first_items(samples.size)
+  unpaired = bright.count(spot => samples.all(sample => sample.measured != spot))
   4 * unpaired > bright.size
 }
 
@@ -131,6 +187,9 @@ fn LensFit.of(samples: [Sample], kinds: [Warp]) -> LensFit? {
   scale = measured.similarity.factor.x
   for kind in kinds {
     var warp = try Trend.of(samples, sample => kind.move(sample.predicted))
+
+    // `take_out` subtracts this, and so adds the warp to the trend whose misses it explains.
+    warp.amounts[Int(kind)] = -1.0
     for earlier in warps { warp.take_out(earlier) }
     measured.take_out(warp)
     warps.push(warp)
@@ -190,13 +249,20 @@ fn LensFit.doubt(self) -> Doubt {
   }
 }
 
-// The similarity that takes the predicted points nearest to some targets, and how it misses each.
-type Trend { similarity: Similarity, misses: List<Vec2<F64>> }
+// The similarity that takes the predicted points nearest to some targets, along with an amount of
+// each kind of warp, and how they miss each target.
+type Trend { similarity: Similarity, amounts: [F64; 7] = [0.0; 7], misses: List<Vec2<F64>> }
 
 fn Trend.of(samples: [Sample], target_of: fn(Sample) -> Vec2<F64>) -> Trend? {
   pairs = samples.map(sample => (sample.predicted, target_of(sample)))
   similarity = try Similarity.fit(pairs, false)
   Trend { similarity, misses: pairs.map(((point, target)) => target - similarity.pixel_at(point)) }
+}
+
+fn Trend.point_for(self, predicted: Vec2<F64>) -> Vec2<F64> {
+  var point = @similarity.pixel_at(predicted)
+  for kind in Warp.all { point += kind.move(predicted) * @amounts[Int(kind)] }
+  point
 }
 
 fn Trend.squared_misses(self) -> F64 { dot(@misses, @misses) }
@@ -206,6 +272,7 @@ fn Trend.take_out(edit self, warp: Trend) {
   amount = dot(@misses, warp.misses) / warp.squared_misses()
   @similarity.origin -= warp.similarity.origin * amount
   @similarity.factor -= warp.similarity.factor * amount
+  for kind, part in warp.amounts { @amounts[kind] -= part * amount }
   for i, miss in warp.misses { @misses[i] -= miss * amount }
 }
 

@@ -65,3 +65,41 @@ test "noise alone looks like a warp one time in ten, at a chance of a tenth" {
 
   expect 75 <= alarms <= 125
 }
+
+fn warped(point: Vec2<F64>, amounts: [F64]) -> Vec2<F64> {
+  var moved = point
+  for i, amount in amounts { moved += Warp.all[i].move(point) * amount }
+  moved
+}
+
+test "a warp is followed from a patch to the whole frame, past the patch's strays" (seed: u8) {
+  var rng = random.new(seed)
+  amounts = List.filled_by(Warp.all.size, _ => 0.06 * rng.float() - 0.03)
+  stars = List.filled_by(60, n => {
+    vec2(F64(n / 6) + 0.5 * rng.float(), F64(n % 6) + 0.5 * rng.float()) * 0.16 - vec2(0.8, 0.5)
+  })
+
+  truth = stars.map(predicted => Sample { predicted, measured: warped(predicted, amounts) })
+  strays = List.filled_by(seed % 5, n => Sample {
+    predicted: stars[59 - 7 * n],
+    measured: truth[58 - 7 * n].measured,
+  })
+
+  spots = truth.map(sample => sample.measured)
+  expect follow_warp(truth[..18] + strays, stars, spots, 0.005) == truth
+}
+
+// Several warps move a ring's stars alike, so they can't all be measured.
+test "a ring of stars settles a pose, among hot pixels" {
+  ring = List.filled_by(each(8, 12, 36), n => {
+    angle = (10.0 * F64(n * 7)).to_radians()
+    Star {
+      name: "S {n}",
+      ra: 120.0 + angle.cos() / 30.0.to_radians().cos(),
+      dec: 30.0 + angle.sin(),
+      magnitude: F64(n),
+    }
+  })
+
+  expect is_settled_as(camera, ring, Flaws { position_error: each(0.0, 0.3), false_stars: 2 })
+}

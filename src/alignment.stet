@@ -38,6 +38,8 @@ pub type Alignment {
   pub readonly tolerance: F64,
   pub readonly pairs: List<Pair> = [],    // brightest star first
   pub readonly trials: List<Trial> = [],  // one for each catalog star that could have lined up
+  // Where the pose puts each of those stars that didn't line up.
+  pub readonly unpaired: List<Vec2<F64>> = [],
 }
   claim is_one_to_one(@pairs)
   claim every pair in @pairs { lines_up(pair, @pose, @tolerance) }
@@ -84,6 +86,8 @@ fn Alignment.offer(edit self, star: Star, spots: [Spot], frame: Vec2<F64>) {
       and @pairs.all(pair => pair.star.name != star.name and pair.spot.number != spot.number) {
     @pairs.push(Pair { star, spot })
     trial.spot = spot.number
+  } else {
+    @unpaired.push(pixel)
   }
 
   @trials.push(trial)

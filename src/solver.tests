@@ -172,9 +172,11 @@ fn read_stars(listing: Str) -> (List<Star>, List<Speck>) {
   (stars, specks)
 }
 
-fn degrees_off_center(found: Match, camera: Camera) -> F64 {
-  center = Place { ra: camera.ra, dec: camera.dec }
-  sky.degrees_between(found.alignment.pose.center(), center.direction())
+fn is_near_or_unsolved(listing: Str, camera: Camera, degrees: F64) -> Bool {
+  (stars, specks) = read_stars(listing)
+  pose = (search_sky(catalog_of(stars), camera, specks) else return true).alignment.pose
+  center = Place { ra: camera.ra, dec: camera.dec }.direction()
+  sky.degrees_between(pose.center(), center) < degrees and not pose.is_mirrored()
 }
 
 const corner_of_a_wide_frame = """
@@ -188,10 +190,7 @@ const corner_of_a_wide_frame = """
 
 test "the corner of a frame that's 46 degrees wide gets its true center, or none" {
   camera = Camera { ra: 113.552, dec: 28.407, scale: 44.0, width: 2000, height: 1500 }
-  (stars, specks) = read_stars(corner_of_a_wide_frame)
-  if search_sky(catalog_of(stars), camera, specks) is some(found) {
-    expect degrees_off_center(found, camera) < 0.07 and not found.alignment.pose.is_mirrored()
-  }
+  expect is_near_or_unsolved(corner_of_a_wide_frame, camera, 0.07)
 }
 
 // Three of these land on a neighbor's spot, in a pose that fits only a band of the others.
@@ -208,10 +207,7 @@ const frame_drawn_too_tall = """
 
 test "a whole frame that's drawn 3.6% too tall gets its true center, or none" {
   camera = Camera { ra: 100.0, dec: 20.0, scale: 9.0, width: 4000, height: 3000 }
-  (stars, specks) = read_stars(frame_drawn_too_tall)
-  if search_sky(catalog_of(stars), camera, specks) is some(found) {
-    expect degrees_off_center(found, camera) < 0.03 and not found.alignment.pose.is_mirrored()
-  }
+  expect is_near_or_unsolved(frame_drawn_too_tall, camera, 0.03)
 }
 
 // Photographs the 100 brightest stars of a new sky, and expects any pose that's given to be within
