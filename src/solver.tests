@@ -210,6 +210,20 @@ test "a whole frame that's drawn 3.6% too tall gets its true center, or none" {
   expect is_near_or_unsolved(frame_drawn_too_tall, camera, 0.03)
 }
 
+// Perspective shears this crop, so its top and its sides aren't at right angles on the sky.
+test "the corner of a frame that's 48 degrees wide gets its true rotation, or none" {
+  frame = Camera { ra: 100.0, dec: 20.0, scale: 46.0, width: 4000, height: 3000 }
+  camera = frame.cropped(0, 0, 2000, 1500)
+  var rng = random.new(each(0..4)), error = 0.0
+  stars = made_up.scatter(edit rng, 1500, camera.ra, camera.dec, 30.0)
+  if search_sky(catalog_of(stars), camera, camera.photograph(edit rng, stars, 100)) is some(found) {
+    center = sky.place_of(found.alignment.pose.center())
+    error = camera.top_error(center.ra, center.dec, found.alignment.pose.rotation())
+  }
+
+  expect error <= 1.15
+}
+
 // Photographs the 100 brightest stars of a new sky, and expects any pose that's given to be within
 // the limits in NOTES.md. Returns whether there was one.
 fn is_solved_truly(edit rng: random.Rng, camera: Camera, flaws: Flaws = Flaws {}) -> Bool {

@@ -135,6 +135,21 @@ pub fn Camera.center_error(self, ra: F64, dec: F64) -> F64 {
   400.0 * (x - width / 2.0).hypot(y - height / 2.0) / width.hypot(height)
 }
 
+// Returns how many degrees from the top of the picture a bearing points, from a place in it.
+pub fn Camera.top_error(self, ra: F64, dec: F64, bearing: F64) -> F64 {
+  here = Star { name: "", ra, dec, magnitude: 0.0 }
+  step = 1e-6
+  ahead = Star {
+    ..here,
+    ra: ra + step * bearing.to_radians().sin() / dec.to_radians().cos(),
+    dec: dec + step * bearing.to_radians().cos(),
+  }
+
+  (x, y) = @pixel_of(here) else return F64.infinity()
+  (next_x, next_y) = @pixel_of(ahead) else return F64.infinity()
+  (next_x - x).atan2(y - next_y).to_degrees().abs()
+}
+
 fn Camera.contains(self, x: F64, y: F64) -> Bool {
   0.0 <= x <= F64(@width) and 0.0 <= y <= F64(@height)
 }
