@@ -233,6 +233,7 @@ fn is_solved_truly(edit rng: random.Rng, camera: Camera, flaws: Flaws = Flaws {}
   pose = (search_sky(catalog_of(stars), camera, specks) else return false).alignment.pose
   center = sky.place_of(pose.center())
   expect camera.center_error(center.ra, center.dec) <= 1.0
+  expect camera.top_error(center.ra, center.dec, pose.rotation()) <= 1.15
   expect pose.is_mirrored() == camera.is_mirrored
 
   // A pixel covers less sky the further it is from the middle of the frame.
