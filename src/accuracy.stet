@@ -238,14 +238,15 @@ fn LensFit.doubt(self) -> Doubt {
     + @middle.length_squared() / spread
     + @warps.sum(warp => warp.similarity.origin.length_squared() / warp.squared_misses())
   rotation_variance =
-    1.0 / spread + @warps.sum(warp => warp.similarity.factor.y.powi(2) / warp.squared_misses())
+    1.0 / spread + @warps.sum(warp => warp.top().x.powi(2) / warp.squared_misses())
 
-  // A right pose leaves an origin of 0 and a factor of 1. A lens that distorts has a range of
-  // scales, so its share of the scale is no error.
+  // A right pose leaves an origin of 0, a factor of 1 and a top that's straight up. A lens that
+  // distorts has a range of scales, so its share of the scale is no error.
+  top = @measured.top()
   Doubt {
     center: @measured.similarity.origin.length() + noise * center_variance.sqrt(),
     scale: (@scale - 1.0).abs() + noise / spread.sqrt(),
-    rotation: @measured.similarity.factor.y.abs() + noise * rotation_variance.sqrt(),
+    rotation: (top.x.abs() + noise * rotation_variance.sqrt()) / top.length(),
   }
 }
 
@@ -263,6 +264,15 @@ fn Trend.point_for(self, predicted: Vec2<F64>) -> Vec2<F64> {
   var point = @similarity.pixel_at(predicted)
   for kind in Warp.all { point += kind.move(predicted) * @amounts[Int(kind)] }
   point
+}
+
+// Returns where it takes a step upward from the center. The rotation that's given is the top's, and
+// a shear turns the top. The curved warps don't change a step at the center.
+fn Trend.top(self) -> Vec2<F64> {
+  up = vec2(0.0, -1.0)
+  var step = @similarity.pixel_at(up) - @similarity.origin
+  for kind in [Warp.stretch, :shear] { step += kind.move(up) * @amounts[Int(kind)] }
+  step
 }
 
 fn Trend.squared_misses(self) -> F64 { dot(@misses, @misses) }
