@@ -189,6 +189,27 @@ test "in any unbroken stream of lines, each search has a turn after every 1024" 
   })
 }
 
+test "a full batch's hints are all taken before any of its searches goes on" with scenarios {
+  with_server(() => {
+    names = List.filled_by(256, n => "p{n}")
+    pictures = names.map(name => solve_m45.utf8_lossy().replace("m45", name))
+    lines = send("a", (pictures + names.map(name => "hint {name} 57 24\n")).join(""))
+    expect lines[256..512] == names.map(name => "hinted {name} moved=8")
+    expect lines.filter(line => line.starts_with("tried "))
+      == names.map(name => "tried {name} 1/412 ra=60.0 dec=25.0")
+    expect lines.filter(line => line.contains("solved "))
+      == names.map(name => m45_solved.replace("m45", name))
+  })
+}
+
+test "a hint acts at once if it's the 1024th line in a row" with scenarios {
+  with_server(() => {
+    chatter = each(Chatter.all).line.repeat(1022)
+    lines = send("a", concat([solve_m45.replace("m45", "0"), chatter, "hint 0 57 24\n"]))
+    expect lines.filter(line => line.starts_with("tried ")) == ["tried 0 1/412 ra=60.0 dec=25.0"]
+  })
+}
+
 test "a slow reader holds up nobody else, and loses no answers" with scenarios {
   with_server(() => {
     send_without_reading("a", many_dark_pictures())
