@@ -325,6 +325,22 @@ test "a row of stars isn't taken for its mirror image" {
   expect_solved(edit rng, stars, camera, 60, Flaws { position_error: 0.3 })
 }
 
+const mirrored_row = """
+  150,250,84.25,0.556 195,250,84.125,0.556 270,250,83.9167,0.556 300,250,83.8333,0.556
+  390,250,83.5833,0.556 510,250,83.25,0.556 555,250,83.125,0.556 660,250,82.8333,0.556
+  690,250,82.75,0.556 795,250,82.4583,0.556 870,250,82.25,0.556 1005,250,81.875,0.556
+  1050,250,81.75,0.556
+  """
+
+// The wrong way round, the hot pixel lines up with a star that the picture missed.
+test "one spot off a row of stars doesn't settle the mirroring" {
+  camera = Camera { ra: 83.0, dec: 1.111, scale: 10.0, rotation: 180.0, is_mirrored: true }
+  (row, specks) = read_stars(mirrored_row)
+  missed = Star { name: "S 14", ra: 83.5, dec: 0.056, magnitude: 14.0 }
+  hot_pixel = Speck { name: "", x: 420.0, y: 430.0 }
+  expect search_sky(catalog_of(row + [missed]), camera, specks + [hot_pixel]) is none
+}
+
 test "however thin a chain of stars is, and whatever is around it, a pose that's given is true" (
   seed: u8,
 ) {
