@@ -210,6 +210,14 @@ test "a hint acts at once if it's the 1024th line in a row" with scenarios {
   })
 }
 
+test "a hint acts at once after many lines that came with no search under way" with scenarios {
+  with_server(() => {
+    expect send("a", "hint old 1 1\n".repeat(1023)).size == 1023
+    lines = send("a", concat([solve_m45, "hint m45 57 24\n"]))
+    expect lines[..3] == ["searching m45", "hinted m45 moved=8", "tried m45 1/412 ra=60.0 dec=25.0"]
+  })
+}
+
 test "a slow reader holds up nobody else, and loses no answers" with scenarios {
   with_server(() => {
     send_without_reading("a", many_dark_pictures())
