@@ -202,8 +202,15 @@ test "a full batch's hints are all taken before any of its searches goes on" wit
   })
 }
 
-test "a hint acts at once if it's the 1024th line in a row" with scenarios {
+type FewLines = Int where 0 <= it <= 1100
+
+test "a hint acts at once if it's the 1024th line in a row, whatever was answered before" (
+  earlier: Chatter,
+  count: FewLines,
+) with scenarios {
+  set_time_limit(120s)
   with_server(() => {
+    if count > 0 { _ = send("a", earlier.line.repeat(count)) }
     chatter = each(Chatter.all).line.repeat(1022)
     lines = send("a", concat([solve_m45.replace("m45", "0"), chatter, "hint 0 57 24\n"]))
     expect lines.filter(line => line.starts_with("tried ")) == ["tried 0 1/412 ra=60.0 dec=25.0"]
