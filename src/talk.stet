@@ -33,6 +33,9 @@ pub fn handle_connection(edit connection: listener.Connection, catalog: Catalog)
 
   var session = Session(), lines_in_a_row = 0
   loop {
+    // A line that came with no search under way kept none waiting.
+    if not session.is_busy() { lines_in_a_row = 0 }
+
     connection.mark_idle()
     arrived = next_line(edit connection, session.is_busy()) catch :closed { break }
     if arrived is some(line) {
