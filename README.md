@@ -94,10 +94,37 @@ how long a search takes.
   stars, false stars and mirroring, and that noise and the wrong cluster aren't matched.
 - That a pose, if one is given, is right through a lens that distorts by up to 10%, and with up to
   three quarters of the frame hidden. The same for stars in a row, and for a picture that's stretched
-  by up to 5%, tilted, or cropped off center, though longer runs of those find a rare miss (NOTES.md).
+  by up to 5%, tilted, or cropped anywhere from a frame up to 54 degrees wide, apart from the misses
+  below.
 - That unrelated stars reach odds of n to 1 at most once in n times, in clusters of many sizes. That's
   tried only up to 1000 to 1, and doesn't hold for a knot of just two or three spots.
 - Reading the catalog.
 - That a connection keeps reading and taking turns until each search has its answer, even while its
-  client keeps sending.
+  client keeps sending, and that it reads up to 1024 lines that have arrived before the next turn.
 - Late hints, several clients at once, slow and half-closed connections, and shutting down.
+
+## How often a pose misses its limits
+
+slow/misses.stet drew 2000 pictures of each kind, on a sky of 120,000 stars, with the seed 2027. None
+was used for tuning. A miss is a center or a rotation that's outside the limits in NOTES.md. Frames
+are 20 to 54 degrees wide unless the row says otherwise, and stretches are up to 5%.
+
+| Kind of picture | Solved | Misses |
+|-|-:|-:|
+| Not warped, and most of them partly hidden | 1701 | 0 |
+| The top left quarter of a frame 30 to 46 degrees wide | 1912 | 0 |
+| The same, 46 to 54 degrees wide | 640 | 0 |
+| A whole frame 10 degrees wide, stretched | 1807 | 0 |
+| Cropped and stretched | 1196 | 0 |
+| The same, with just 10 to 25 stars | 320 | 0 |
+| The same, with 60 stars but partly hidden | 349 | 0 |
+| Tilted by up to 3%, and partly hidden | 1425 | 0 |
+| Cropped, through a lens that distorts by up to 6%, and partly hidden | 717 | 10 |
+
+So **a crop through a poor lens that's also partly hidden can still miss,** in about one pose of 70.
+The worst here was 1.4 times as far off as is allowed, and other runs have reached twice.
+
+Other pictures can miss, more rarely, if their stars are too few or too bunched to show their warp.
+Another set that wasn't used for tuning had one miss in 397 poses of stretched pictures with 10 to 20
+stars, and one in 787 of tilted pictures, most of them partly hidden. The worse was 1.3 times the
+limit.
