@@ -1,21 +1,7 @@
 # Notes
 
 ## Open questions
-- **How many stars are "enough"?** SPEC.md gives no number. We ask for five beyond the first
-  triangle, and for odds of a trillion to one against an accident, which takes more where stars are
-  crowded or many are missing. So a picture that shows fewer than eight catalog stars is never solved,
-  and a small cluster in an empty frame needs about a dozen.
-- **How true does a pose have to be, and is "unsolved" better than a rough one?** SPEC.md doesn't
-  say. We aim for the limits under "Other rules", and give no pose that's in more doubt than that. So
-  a lone cluster near a corner often goes unsolved, though its stars could be named, until the picture
-  is cropped around it. So do many pictures that are both warped and partly hidden.
-- **Should warped pictures be solved properly?** SPEC.md treats a patch as flat, so we only try to
-  notice a warp. Rule 6 can still be missed: among badly warped pictures, about one pose in a thousand
-  has its center up to twice as far off as is allowed. Fitting the warp as part of the pose should
-  solve more of them, but `solved` would need more than one scale.
-- **Which catalog?** SPEC.md names no format and none was supplied. We read a CSV file at startup.
-- **Who may connect?** SPEC.md has no accounts, so anyone who can reach the port may search. There's
-  no quota either, so a few clients can hold every connection, or slow the rest with hard pictures.
+None.
 
 ## Rules that must always hold
 1. I'm told of a match only when enough stars beyond the first triangle also line up.
@@ -23,20 +9,30 @@
    catalog's.
 3. A wrong hint can delay my search, but never removes a region from it. I'm told "unsolved" only
    after every region has been tried.
-4. A hint takes effect at once, even on a search that's under way.
+4. A hint takes effect at once, even on a search that's under way. One that has arrived is acted on
+   before my search goes on, within the 1024 lines that are given below.
 5. While I stay connected, each picture that the server accepts gets exactly one answer, under its
    own name, whatever else I or anyone else sends.
-6. The center, scale and rotation that I'm given are where my telescope really pointed.
+6. The center, scale and rotation that I'm given are where my telescope really pointed, also when
+   I've cropped my picture or my pixels aren't square.
 
 ## Other rules
-- A star lines up if it's within a 400th of the picture's diagonal, or 1.5 pixels if that's more.
-  Lens distortion isn't modeled, so only the part of a picture that's that true can line up.
-- A pose is given only if the stars that line up put the center within that distance, the scale within
-  2% and the rotation within 1.15 degrees (more, in a picture under 600 pixels from corner to corner).
-  That's an estimate, which allows for noise, a few stray stars, and a lens that distorts evenly around
-  the picture's center. Where the stars show signs of them, it also allows for pixels that aren't
-  square, a tilted sensor and a crop that's off center. A warped picture has a range of scales, and
-  the one given is that of those stars.
+- A match takes five stars beyond the first triangle, and odds of a trillion to one against an
+  accident. That's more stars where they're crowded or many are missing. So a picture that shows fewer
+  than eight catalog stars is never solved, and a small cluster in an empty frame needs about a dozen.
+- A star lines up if it's within a 400th of the picture's diagonal, or 1.5 pixels if that's more. The
+  answer treats the picture as flat, so only the part that's that true can line up and be named.
+- A pose is given only if the picture's stars put the center within that distance, the scale within 2%
+  and the rotation within 1.15 degrees (more, in a picture under 600 pixels from corner to corner).
+  Otherwise the picture is unsolved, even if its stars could be named. That's an estimate, which
+  allows for noise, a few stray stars, and a lens that distorts evenly around the picture's center.
+  Where the stars show signs of them, it also allows for pixels that aren't square, a tilted sensor
+  and a crop that's off center. README.md says how often it's wrong.
+- A warped picture has a range of scales, and the one that's given is that of the stars that line up.
+  In the corner of a wide frame, it can be 4% from the scale at the picture's center.
+- Many pictures that are both warped and partly hidden are unsolved. So are most corners of frames
+  that are 50 degrees wide or more. A lone cluster near a corner is often unsolved until the picture
+  is cropped around it.
 - The rotation is from north at the center that's given. Near a pole, north at the true center can be
   quite another way.
 - Stars in a row that would line up in a mirror too don't settle a pose. It takes a few off the row.
@@ -51,10 +47,13 @@
   first. The latest hint goes first. It doesn't interrupt the region that's being searched.
 - A connection's searches take turns, a region each, so answers can come in any order.
 - Lines that have arrived are answered before the next turn. But after 1024 in a row, each search has
-  a turn, even if a hint is among the lines that are still waiting.
+  a turn, even if a hint is among the lines that are still waiting. The count starts again whenever no
+  search is under way.
 - A picture's name has up to 255 bytes, with no space or ASCII control character. It's private to its
   connection, and free again once it's answered.
 - A picture's sides are whole numbers from 1 to 1,000,000. A star outside it gets it refused.
+- There are no accounts and no quotas. Anyone who can reach the port may search, so a few clients can
+  hold every connection, or slow the rest with hard pictures.
 - The server takes as many connections as its memory allows, at about 40 MB each, and says `bye` to
   the next.
 - A line that isn't a command, or is over 256 KB, closes the connection.
