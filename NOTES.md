@@ -1,12 +1,13 @@
 # Notes
 
 ## Open questions
-None.
+- May a catalog star that's just outside the picture take a spot that's within the tolerance of it?
+  For now it doesn't. It has no label, so the spot would be withheld with nothing to show why.
 
 ## Rules that must always hold
 1. I'm told of a match only when enough stars beyond the first triangle also line up.
 2. No catalog star is paired with two of my picture's stars, nor one of mine with two of the
-   catalog's.
+   catalog's. That holds across a picture's `star` and `label` lines.
 3. A wrong hint can delay my search, but never removes a region from it. I'm told "unsolved" only
    after every region has been tried.
 4. A hint takes effect at once, even on a search that's under way. One that has arrived is acted on
@@ -15,13 +16,16 @@ None.
    own name, whatever else I or anyone else sends.
 6. The center, scale and rotation that I'm given are where my telescope really pointed, also when
    I've cropped my picture or my pixels aren't square.
+7. What I'm told about a name comes from the latest picture that was accepted under it on my
+   connection, and never from another.
+8. No question changes a search, or the answer to a later question.
 
 ## Other rules
 - A match takes five stars beyond the first triangle, and odds of a trillion to one against an
   accident. That's more stars where they're crowded or many are missing. So a picture that shows fewer
   than eight catalog stars is never solved, and a small cluster in an empty frame needs about a dozen.
 - A star lines up if it's within a 400th of the picture's diagonal, or 1.5 pixels if that's more. The
-  answer treats the picture as flat, so only the part that's that true can line up and be named.
+  answer treats the picture as flat, so only the part that's that true gets `star` lines.
 - A pose is given only if the picture's stars put the center within that distance, the scale within 2%
   and the rotation within 1.15 degrees (more, in a picture under 600 pixels from corner to corner).
   Otherwise the picture is unsolved, even if its stars could be named. That's an estimate, which
@@ -38,19 +42,32 @@ None.
 - Stars in a row that would line up in a mirror too don't settle a pose. It takes a few off the row.
 - A picture that shows less than about a fifth of its frame (more, if it has few stars) is usually
   unsolved, until it's cropped. So is a strip like 4000 by 100 pixels, or a thumbnail like 64 by 64.
-- A star within twice that distance of a brighter one is left out, in the picture and the catalog.
-- Only a picture's 100 brightest stars are used, so only they can be named.
+- A search leaves out a star within twice that distance of a brighter one, in the picture and the
+  catalog. Labels include both.
+- A search uses only a picture's 100 brightest stars, so only they can get `star` lines. Questions use
+  its first 1000.
 - A picture whose corners are over 30 degrees from its center isn't a flat patch, and is unsolved. So
   is one whose stars all lie within about a 25th of its diagonal, until it's cropped.
 - Regions are about 10 degrees square. Without a hint, they're tried from north to south.
 - A hint moves the region that holds it, and then those whose centers are within 15 degrees, nearest
   first. The latest hint goes first. It doesn't interrupt the region that's being searched.
 - A connection's searches take turns, a region each, so answers can come in any order.
-- Lines that have arrived are answered before the next turn. But after 1024 in a row, each search has
-  a turn, even if a hint is among the lines that are still waiting. The count starts again whenever no
-  search is under way.
+- Lines that have arrived, questions included, are answered in order before the next turn, and nothing
+  comes between the lines of one reply. But after 1024 in a row, each search has a turn, even if a hint
+  is among the lines that are still waiting. The count starts again whenever no search is under way.
 - A picture's name has up to 255 bytes, with no space or ASCII control character. It's private to its
   connection, and free again once it's answered.
+- A connection keeps its 256 most recently solved pictures until it ends. Asking about one doesn't keep
+  it longer, and they take no room from searches. One goes when a new `solve` with its name is
+  accepted, and stays if that's refused.
+- Positions follow the picture's own stars, so they may differ from `solved`. The three questions
+  agree, apart from rounding. `sure=yes` says that a position is true to within the distance at which
+  a star lines up, which is called the tolerance.
+- A place is in the picture if its pixel is, once that's rounded to one decimal, edges included.
+- The pairs of the `star` lines stand in the labels. Each other catalog star in the picture, brightest
+  first, takes the nearest of my first 1000 stars that's within the tolerance of its position as
+  written and still free, the lower number on a tie. It does so whether or not that position is sure.
+  A smaller COUNT gives the first of the same labels.
 - A picture's sides are whole numbers from 1 to 1,000,000. A star outside it gets it refused.
 - There are no accounts and no quotas. Anyone who can reach the port may search, so a few clients can
   hold every connection, or slow the rest with hard pictures.
@@ -61,6 +78,7 @@ None.
   dropped, since it may have been cut short.
 - A client is disconnected after a minute of silence with no search under way, a minute's pause in
   the middle of a line, or a minute of not reading.
-- Nothing is saved. A shutdown drops the searches under way, and clients have to send them again.
+- Nothing is saved. A shutdown drops the searches under way and the kept pictures, and clients have to
+  send them again.
 - The server doesn't start if the catalog is empty, or has a bad number, a place that's off the sky,
   or a name that's blank, repeated or holds a control character. Other columns are ignored.
