@@ -24,7 +24,7 @@ pub fn Plane.direction_at(self, point: Vec2<F64>) -> Direction {
 }
 
 // Points are multiplied as complex numbers, which scales and turns them.
-fn product(a: Vec2<F64>, b: Vec2<F64>) -> Vec2<F64> {
+pub fn product(a: Vec2<F64>, b: Vec2<F64>) -> Vec2<F64> {
   vec2(a.x * b.x - a.y * b.y, a.x * b.y + a.y * b.x)
 }
 
