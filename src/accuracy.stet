@@ -8,6 +8,7 @@ import vectors { Vec2, vec2 }
 import ./alignment { Alignment }
 import ./flat { Similarity }
 import ./picture { Picture }
+import ./warp { Sample }
 
 // How far off the center may be, in tolerances, and how far an error in the scale or the rotation
 // may move a corner. Those two get more, since a lone cluster can't measure them finely.
@@ -47,38 +48,29 @@ fn Warp.move(self, point: Vec2<F64>) -> Vec2<F64> {
   }
 }
 
-// Where the pose puts a star, and where its spot is. Both are measured from the picture's center,
-// in units that put a corner at a distance of 1.
-type Sample { predicted: Vec2<F64>, measured: Vec2<F64> }
-
 pub fn is_settled(alignment: Alignment, picture: Picture) -> Bool {
   var patch = List<Sample>()
   for pair in alignment.pairs {
     pixel = alignment.pose.pixel_of(pair.star.direction) else return false
     patch.push(Sample {
-      predicted: from_center(pixel, picture),
-      measured: from_center(pair.spot.pixel, picture),
+      predicted: picture.from_center(pixel),
+      measured: picture.from_center(pair.spot.pixel),
     })
   }
 
-  tolerance = alignment.tolerance / (picture.size / 2.0).length()
+  tolerance = alignment.tolerance / picture.unit()
   if lines_up_in_a_mirror(patch, stray_count(patch), tolerance) { return false }
   doubt = (LensFit.of(without_strays(patch), [:even]) else return false).doubt()
   if not doubt.is_within(tolerance) { return false }
 
   // The patch's stars were chosen for looking flat, so it takes the others to measure a warp.
   stars = patch.map(sample => sample.predicted)
-    + alignment.unpaired.map(pixel => from_center(pixel, picture))
-  spots = picture.spots.map(spot => from_center(spot.pixel, picture))
+    + alignment.unpaired.map(pixel => picture.from_center(pixel))
+  spots = picture.spots.map(spot => picture.from_center(spot.pixel))
   fit = simplest_fit(follow_warp(patch, stars, spots, tolerance), spots) else return false
 
   // A warped picture has a range of scales, and the one that's given is the patch's.
   Doubt { ..fit.doubt(), scale: doubt.scale }.is_within(tolerance)
-}
-
-fn from_center(pixel: Vec2<F64>, picture: Picture) -> Vec2<F64> {
-  center = picture.size / 2.0
-  (pixel - center) / center.length()
 }
 
 fn stray_count(samples: [Sample]) -> Size { min(samples.size / stars_per_stray, max_strays) }

@@ -5,6 +5,9 @@ import vectors { Vec2, vec2 }
 // Fainter spots add little evidence, and make chance alignments likelier.
 const max_spots = 100
 
+// Once a picture is solved, its fainter spots are used too.
+const max_pixels = 1000
+
 // The length of a picture's side, in pixels.
 pub type Side = Int where 1 <= it <= 1_000_000
 
@@ -16,7 +19,8 @@ pub type Picture {
   pub readonly size: Vec2<F64>,
   // How far a spot may be from where a catalog star should appear and still line up, in pixels.
   pub readonly tolerance: F64,
-  pub readonly spots: List<Spot> = [],  // brightest first
+  pub readonly spots: List<Spot> = [],   // brightest first
+  pub readonly pixels: List<Vec2<F64>>,  // the start of the client's list, with none left out
 }
   claim identical(@tolerance, max(@size.length() / 400.0, 1.5))
 
@@ -41,8 +45,15 @@ pub fn Picture.new(width: Side, height: Side, pixels: [Vec2<F64>]) -> Picture fa
     }
   }
 
+  claim if succeeds { identical(result.pixels, pixels[..min(pixels.size, 1000)]) }
+
   size = vec2(F64(width), F64(height))
-  var picture = Picture { size, tolerance: max(size.length() / 400.0, 1.5) }
+  var picture = Picture {
+    size,
+    tolerance: max(size.length() / 400.0, 1.5),
+    pixels: copy pixels.first_items(max_pixels),
+  }
+
   for index, pixel in pixels {
     number = index + 1
     if not picture.contains(pixel) { fail OutsideFrame { number } }
@@ -63,3 +74,8 @@ pub fn Picture.contains(self, pixel: Vec2<F64>) -> Bool {
 pub fn Picture.blends(self, a: Vec2<F64>, b: Vec2<F64>) -> Bool {
   (a - b).length() <= 2.0 * @tolerance
 }
+
+// Warps are measured from the center, in units that put a corner at a distance of 1.
+pub fn Picture.unit(self) -> F64 { (@size / 2.0).length() }
+
+pub fn Picture.from_center(self, pixel: Vec2<F64>) -> Vec2<F64> { (pixel - @size / 2.0) / @unit() }

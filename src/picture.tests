@@ -15,3 +15,8 @@ test "only the brightest spots are kept, but all have to be in the frame" {
   pixels.push(each(vec2(-0.1, 5.0), vec2(5.0, -0.1), vec2(800.1, 5.0), vec2(5.0, 600.1)))
   expect Picture(800, 600, pixels) fails OutsideFrame { number: 151 }
 }
+
+test "the first 1000 stars are kept for questions, even those that a search leaves out" {
+  pixels = List.filled_by(1001, i => vec2(F64(i) / 2.0, 5.0))
+  expect Picture(800, 600, pixels).pixels == pixels[..1000]
+}
