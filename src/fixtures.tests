@@ -1,7 +1,9 @@
 // Turns made-up skies and photographs into the server's own types.
+import random { Rng }
 import vectors { vec2 }
 import /test/support/made_up { Camera, Speck, Star }
 import ./catalog { Catalog }
+import ./chart { Chart }
 import ./matching { Match }
 import ./picture { Picture, Side }
 import ./regions
@@ -28,4 +30,16 @@ pub fn match_near(camera: Camera, known: Catalog, picture: Picture) -> Match? {
   }
 
   none
+}
+
+// Returns the chart of a camera's picture, or none if it's unsolved.
+pub fn chart_of(camera: Camera, known: Catalog, specks: [Speck]) -> Chart? {
+  picture = picture_of(camera, specks)
+  Chart(known, picture, (try match_near(camera, known, picture)).alignment)
+}
+
+// Scatters about this many stars over a camera's whole frame, and more around it.
+pub fn stars_around(edit rng: Rng, camera: Camera, count: Size) -> List<Star> {
+  corner = (camera.farthest_corner(camera.offset) * camera.scale / 3600.0).to_radians()
+  made_up.scatter(edit rng, 2 * count, camera.ra, camera.dec, (1.1 * corner).atan().to_degrees())
 }

@@ -79,3 +79,5 @@ pub fn Picture.blends(self, a: Vec2<F64>, b: Vec2<F64>) -> Bool {
 pub fn Picture.unit(self) -> F64 { (@size / 2.0).length() }
 
 pub fn Picture.from_center(self, pixel: Vec2<F64>) -> Vec2<F64> { (pixel - @size / 2.0) / @unit() }
+
+pub fn Picture.pixel_at(self, point: Vec2<F64>) -> Vec2<F64> { @size / 2.0 + point * @unit() }

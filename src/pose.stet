@@ -37,6 +37,10 @@ pub fn Pose.pixel_of(self, direction: Direction) -> Vec2<F64>? {
   @similarity.pixel_at(try @plane.flatten(direction))
 }
 
+pub fn Pose.direction_at(self, pixel: Vec2<F64>) -> Direction {
+  @plane.direction_at(@similarity.point_at(pixel))
+}
+
 pub fn Pose.center(self) -> Direction { @plane.center }
 
 pub fn Pose.is_mirrored(self) -> Bool { @similarity.is_mirrored }

@@ -9,6 +9,9 @@ import ./warp { Fit, Sample, Survey }
 // How much likelier a spot has to be the star's than to be near it by accident.
 const min_odds = 30.0
 
+// Noise puts a spot further off than this, in variances, about once in a thousand times.
+const max_miss = 7.0
+
 // Each round reaches further, and a few are enough. But a doubtful pair can come and go forever.
 const max_rounds = 20
 
@@ -23,8 +26,9 @@ type Lead { predicted: Vec2<F64>, measured: Vec2<F64>? }
 
 // Returns the pairs that measure the warp. They're for fitting, and name no star to a client.
 pub fn trace_warp(catalog: Catalog, picture: Picture, alignment: Alignment) -> List<Sample> {
-  // As in an alignment, neither side gets over twice as many as the other has.
-  var leads = leads_of(catalog, picture, alignment, 2 * picture.pixels.size)
+  // As in an alignment, neither side gets over twice as many as the other has. The margin holds
+  // about a third of the catalog's, which are extra.
+  var leads = leads_of(catalog, picture, alignment, 3 * picture.pixels.size)
   candidates = candidates_of(picture, 2 * leads.size)
 
   var samples = alignment.pairs.filter_map(pair => Sample {
@@ -86,8 +90,15 @@ fn Lead.likely_spot(self, fit: Fit, candidates: [Candidate]) -> Vec2<F64>? {
   }
 
   nearest = try candidates.min_by(spot => (spot.point - expected).length_squared())
-  density = (-(nearest.point - expected).length_squared() / variance).exp() / (math.pi * variance)
-  if density >= min_odds * nearest.crowding { nearest.point } else { none }
+  miss = (nearest.point - expected).length_squared() / variance
+
+  // Where the other stars settle the warp, a wrong spot does no more harm than noise. Asking for
+  // odds there would keep only the spots that agree with the fit, and make it look better than it
+  // is.
+  if variance <= 2.0 * fit.noise and miss <= max_miss { return nearest.point }
+
+  odds = (-miss).exp() / (math.pi * variance * nearest.crowding)
+  if odds >= min_odds { nearest.point } else { none }
 }
 
 // A spot that two stars want goes to the brighter.

@@ -87,6 +87,18 @@ pub fn Warp.apply(self, point: Vec2<F64>) -> Vec2<F64> {
   moved
 }
 
+// Returns the point that the warp takes to this one, or none if it bends too sharply to find it.
+pub fn Warp.undo(self, moved: Vec2<F64>, max_steps: Size) -> Vec2<F64>? {
+  var point = moved
+  for _ in 0..max_steps {
+    miss = moved - @apply(point)
+    if miss.length() < 1e-12 { return point }
+    point += miss
+  }
+
+  none
+}
+
 // All that a fit needs to know of its samples, which is called the normal equations. Only the lower
 // half of `overlaps` is filled in.
 pub type Survey {

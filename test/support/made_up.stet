@@ -90,6 +90,17 @@ fn any_part(edit rng: Rng, side: Int) -> (Int, Int) {
 
 // Returns none for a star that's out of the frame.
 pub fn Camera.pixel_of(self, star: Star) -> (F64, F64)? {
+  (x, y) = try @project(star)
+  if @contains(x, y) { (x, y) } else { none }
+}
+
+// Returns how far a place is from a pixel, in 400ths of the diagonal. It may be out of the frame.
+pub fn Camera.error_at(self, ra: F64, dec: F64, x: F64, y: F64) -> F64 {
+  (true_x, true_y) = @project(Star { name: "", ra, dec, magnitude: 0.0 }) else return F64.infinity()
+  400.0 * (true_x - x).hypot(true_y - y) / F64(@width).hypot(F64(@height))
+}
+
+fn Camera.project(self, star: Star) -> (F64, F64)? {
   apart = (star.ra - @ra).to_radians()
   dec = star.dec.to_radians()
   center = @dec.to_radians()
@@ -112,7 +123,7 @@ pub fn Camera.pixel_of(self, star: Star) -> (F64, F64)? {
   lean = 1.0 + @tilt * (right - center_right) / (F64(@width) / 2.0)
   x = F64(@width) / 2.0 + (right - center_right) / lean - @offset.0
   y = F64(@height) / 2.0 + (down - center_down) / lean * (1.0 + @stretch) - @offset.1
-  if @contains(x, y) { (x, y) } else { none }
+  (x, y)
 }
 
 // Takes a point that's measured from the center, and returns it measured from the lens's axis.
@@ -124,7 +135,7 @@ fn Camera.through_lens(self, right: F64, down: F64) -> (F64, F64) {
 }
 
 // Returns the distance to the farthest corner, from a point that's measured from the center.
-fn Camera.farthest_corner(self, point: (F64, F64)) -> F64 {
+pub fn Camera.farthest_corner(self, point: (F64, F64)) -> F64 {
   (F64(@width) / 2.0 + point.0.abs()).hypot(F64(@height) / 2.0 + point.1.abs())
 }
 
@@ -160,9 +171,10 @@ pub data Speck { name: Text, x: F64, y: F64 }
 // The part of the frame that's behind a roof, a tree or the Moon.
 pub type Hidden = nothing | lower_half | all_but_a_quarter | middle
 
-fn Camera.is_hidden(self, hidden: Hidden, x: F64, y: F64) -> Bool {
+pub fn Camera.is_hidden(self, flaws: Flaws, x: F64, y: F64) -> Bool {
+  if y > flaws.horizon * F64(@height) { return true }
   (right, down) = (x - F64(@width) / 2.0, y - F64(@height) / 2.0)
-  match hidden {
+  match flaws.hidden {
     :nothing => false
     :lower_half => down > 0.0
     :all_but_a_quarter => down > 0.0 or right > 0.0
@@ -177,6 +189,7 @@ pub data Flaws {
   missed: F64 = 0.0,           // the share of the stars that aren't seen
   false_stars: Size = 0,       // hot pixels and the like, of any brightness
   hidden: Hidden = :nothing,
+  horizon: F64 = 1.0,  // All is hidden below this share of the height.
 }
 
 // Returns at most `count` specks, brightest first.
@@ -190,7 +203,7 @@ pub fn Camera.photograph(
   var seen = List<(F64, Speck)>()
   for star in stars {
     (true_x, true_y) = @pixel_of(star) else continue
-    if @is_hidden(flaws.hidden, true_x, true_y) { continue }
+    if @is_hidden(flaws, true_x, true_y) { continue }
     x = true_x + flaws.position_error * rng.normal()
     y = true_y + flaws.position_error * rng.normal()
     if rng.chance(flaws.missed) or not @contains(x, y) { continue }
