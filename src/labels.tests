@@ -1,0 +1,65 @@
+import random
+import vectors { vec2 }
+import /test/support/made_up { Camera, Flaws, Speck, Star }
+import ./fixtures { catalog_of, chart_of, direction_of, stars_around }
+
+// The ticket's rule, by a scan of the whole catalog. `stars` is in the catalog's order.
+fn plain_labels(chart: Chart, stars: [Star], specks: [Speck]) -> List<Label> {
+  var taken = chart.alignment.pairs.map(pair => pair.spot.number), labels = List<Label>()
+  for star in stars.sorted_by(star => star.magnitude) {
+    position = chart.position_of(direction_of(star)) else continue
+    distances =
+      specks.first_items(1000).map(speck => (vec2(speck.x, speck.y) - position.pixel).length())
+    free = List
+      .filled_by(distances.size, i => i + 1)
+      .filter(number => distances[number - 1] <= chart.picture.tolerance and not taken.has(number))
+    spot = chart.alignment.pairs.first_where(pair => pair.star.name == star.name)?.spot.number
+      else free.sorted_by(number => (distances[number - 1], number)).first()
+    if spot is some(number) { taken.push(number) }
+    labels.push(Label { star: star.name, position, spot })
+  }
+
+  labels
+}
+
+// Many stars are close doubles or equally bright, and many spots are measured twice.
+test "labels are those of a plain scan, and a smaller count gives the first of them" (seed: u8) {
+  var rng = random.new(seed)
+  camera = Camera { ..made_up.any_frame(edit rng, 20.0), distortion: 0.06 * rng.float() - 0.03 }
+  var stars = stars_around(edit rng, camera, 60)
+  stars += stars.first_items(60).map(star => Star {
+    ..made_up.scatter(edit rng, 1, star.ra, star.dec, 0.08)[0],
+    name: "{star.name} B",
+    magnitude: star.magnitude + rng.float(),
+  })
+
+  for edit star in stars { star.magnitude = star.magnitude.round_to(1) }
+  rng.shuffle(edit stars)
+  var specks = camera.photograph(edit rng, stars, 70, Flaws { position_error: 1.0, missed: 0.2 })
+  specks += copy specks.first_items(10)
+
+  known = catalog_of(stars)
+  chart = chart_of(camera, known, specks) else return
+  expected = plain_labels(chart, stars, specks)
+  for count in [1, 7, 40, 1000] {
+    expect labels_of(chart, known, count) == expected.first_items(count)
+  }
+}
+
+test "a star takes the nearest free spot, the lower on a tie, up to the tolerance away" {
+  pixels = [vec2(112.5, 100.0), vec2(100.0, 104.0), vec2(96.0, 100.0), vec2(100.0, 112.6)]
+  var pairing = Pairing([])
+  for star in ["a", "b", "a", "c", "d"] {
+    pairing.offer(star, vec2(100.0, 100.0), Picture(4000, 3000, pixels))
+  }
+
+  expect pairing.spots == Map.of_pairs([("a", 2), ("b", 3), ("c", 1)])
+}
+
+test "the 1000th star can be taken, and the next can't" {
+  pixels = List.filled(999, vec2(5.0, 5.0)) + [vec2(100.0, 100.0), vec2(200.0, 200.0)]
+  var pairing = Pairing([])
+  pairing.offer("a", pixels[999], Picture(4000, 3000, pixels))
+  pairing.offer("b", pixels[1000], Picture(4000, 3000, pixels))
+  expect pairing.spots == Map.of_pairs([("a", 1000)])
+}
