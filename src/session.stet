@@ -1,5 +1,8 @@
-// One connection's searches. They take turns, a region at a time, so that a hopeless picture
-// doesn't hold up the others. Nothing here waits or does any input or output.
+// One connection's searches, and the pictures that they solved. Searches take turns, a region at a
+// time, so that a hopeless picture doesn't hold up the others. Nothing here waits or does any input
+// or output.
+import ./alignment { Alignment }
+import ./chart { Chart }
 import ./itinerary { Itinerary }
 import ./matching { Match }
 import ./picture { Picture }
@@ -9,13 +12,28 @@ import ./sky { Place }
 import ./solver { Target }
 
 pub const max_searches = 256
+pub const max_kept = 256
 
 pub data Search { name: Name, target: Target, itinerary: Itinerary }
 
-pub type Session { pub readonly searches: List<Search> = [] }  // The first has the next turn.
+// A chart takes longer than a hinted search does, so it isn't made until it's asked about.
+pub type Solution = uncharted(picture: Picture, alignment: Alignment) | charted(Chart)
+
+pub data Kept { name: Name, solution: Solution }
+
+pub type Session {
+  pub readonly searches: List<Search> = [],  // The first has the next turn.
+  pub readonly kept: List<Kept> = [],        // in the order that they were solved
+}
   claim @searches.size <= max_searches
   claim @searches.all_distinct(search => search.name)
   claim every search in @searches { not search.itinerary.waiting.is_empty() }
+  claim @kept.size <= max_kept
+  // A name stands for one picture at most.
+  claim @kept.all_distinct(picture => picture.name)
+  claim every picture in @kept {
+    every search in @searches { search.name != picture.name }
+  }
 
 pub fn Session.new() -> Session { Session {} }
 
@@ -63,6 +81,13 @@ pub fn Session.handle(edit self, take request: Request) -> Notice {
     }
   }
 
+  // A kept picture goes just when another is accepted under its name.
+  claim if result is :searching(name) {
+    identical(@kept, (old @kept).filter(picture => picture.name != name))
+  } else {
+    identical(@kept, old @kept)
+  }
+
   match take request {
     :solve(name, picture) => @start(name, picture)
     :hint(name, place) => @hint(name, place)
@@ -73,6 +98,7 @@ fn Session.start(edit self, name: Name, take picture: Picture) -> Notice {
   if @searches.any(search => search.name == name) { return :refused(name, "that name is in use") }
 
   if @searches.size >= max_searches { return :refused(name, "too many searches are under way") }
+  @kept.retain(earlier => earlier.name != name)
   @searches.push(Search { name, target: Target(picture), itinerary: Itinerary() })
   :searching(name)
 }
@@ -128,13 +154,33 @@ pub fn Session.take_turn<E>(
     }
   }
 
+  // A solved picture is kept with the match that was announced, and only the oldest makes room.
+  claim if succeeds {
+    if result.last() is some(:solved(name, found)) {
+      @kept.last() is some(newest)
+        and newest.name == name
+        and newest.solution is :uncharted(picture, alignment)
+        and identical(picture, first.target.picture)
+        and identical(alignment, found.alignment)
+        and identical(@kept[..@kept.size - 1], (old @kept).last_items(255))
+    } else {
+      identical(@kept, old @kept)
+    }
+  }
+
   region = @searches[0].itinerary.waiting[0]
   outcome = search_region(@searches[0].target, region)
 
   var search = @searches.remove(0)
   search.itinerary.advance()
   progress = Notice.tried(search.name, search.itinerary.tried.size, region)
-  if outcome is some(found) { return [progress, :solved(search.name, found)] }
+  if outcome is some(found) {
+    if @kept.size == max_kept { @kept.remove(0) }
+    solution = Solution.uncharted(search.target.picture, found.alignment)
+    @kept.push(Kept { name: search.name, solution })
+    return [progress, :solved(search.name, found)]
+  }
+
   if search.itinerary.is_finished() { return [progress, :unsolved(search.name)] }
   @searches.push(search)
   [progress]

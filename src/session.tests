@@ -1,3 +1,6 @@
+import /test/support/made_up { Camera }
+import ./catalog { Catalog }
+import ./fixtures
 import ./regions { region_count }
 
 fn Session.send(edit self, line: Str) -> Text { @handle(protocol.parse_request(line)).text() }
@@ -97,4 +100,44 @@ fn Session.take_checked_turn(edit self, edit looked: Map<Text, Set<Int>>) {
   expect notices[1..].map(notice => notice.text()).join("")
     == if count == 412 { "unsolved {name}\n" } else { "" }
   if count == 412 { looked.swap_remove(name) }
+}
+
+const pleiades: [u8] = embed "../sample/pleiades.csv"
+const solve_m45: [u8] = embed "../sample/picture.txt"
+
+fn sample_match(known: Catalog) -> Match {
+  :solve(_, picture) = protocol.parse_request(solve_m45.trim()) else panic("it's a picture")
+  fixtures.match_near(Camera { ra: 57.0, dec: 24.0, scale: 6.0 }, known, picture)
+    else panic("the sample is solved")
+}
+
+fn Session.solve(edit self, name: Str, found: Match) {
+  expect @send("solve {name} 1200 900") == "searching {name}\n"
+  _ = @take_turn((_, _) => found)
+}
+
+fn Session.kept_names(self) -> List<Text> { @kept.map(picture => "{picture.name}") }
+
+test "the 256 pictures that were solved last are kept, and take no room from searches" {
+  found = sample_match(catalog.parse(pleiades.utf8_lossy()))
+  var session = Session()
+  for n in 0..258 { session.solve("p{n}", found) }
+  session.solve("p100", found)
+  expect session.kept_names()
+    == List.filled_by(256, n => "p{n + 2}").filter(name => name != "p100") + ["p100"]
+  for n in 0..256 {
+    expect session.send("solve q{n} 800 600") == "searching q{n}\n"
+  }
+
+  expect session.kept.size == 256
+}
+
+test "a kept picture goes when its name is accepted again, and not when that's refused" {
+  found = sample_match(catalog.parse(pleiades.utf8_lossy()))
+  var session = Session()
+  for name in ["a", "b"] { session.solve(name, found) }
+  for n in 0..255 { _ = session.send("solve q{n} 800 600") }
+  expect session.send("solve a 800 600") == "searching a\n"
+  expect session.send("solve b 800 600") == "refused b too many searches are under way\n"
+  expect session.kept_names() == ["b"]
 }
