@@ -11,11 +11,13 @@ const solve_m45: [u8] = embed "../sample/picture.txt"
 const m45_solved =
   "solved m45 ra=56.74990 dec=24.12007 scale=6.00055 rotation=30.009 mirrored=no stars=13"
 
-fn with_server(scenario: fn()) {
+fn with_server(scenario: fn()) { with_catalog(pleiades, scenario) }
+
+fn with_catalog(stars: [u8], scenario: fn()) {
   scenarios.run(
     main,
     settings: ["--listen", "127.0.0.1:8090", "--catalog", "stars.csv"],
-    files: [("stars.csv", pleiades)],
+    files: [("stars.csv", stars)],
     scenario,
   )
 }
@@ -311,5 +313,92 @@ test "the server doesn't start with a bad catalog" with scenarios {
     bad = run_command("--listen 127.0.0.1:8090 --catalog bad.csv")
     expect bad.exit_code == 1 and bad.stderr.contains("line 2: ra must be")
     expect run_command("--listen 127.0.0.1:8090 --catalog missing.csv").exit_code == 1
+  })
+}
+
+// The sample catalog with a close double and a star that the picture missed, and m45 solved on "a".
+fn with_m45_solved(scenario: fn()) {
+  with_catalog(concat([pleiades, "Companion,56.8715,24.105,7\nUnseen,57.0,24.6,7\n"]), () => {
+    expect send("a", concat([solve_m45, "hint m45 57 24\n"])).last() == m45_solved
+    scenario()
+  })
+}
+
+// Returns the one line that a question gets.
+fn ask(connection: Str, question: Str) -> Text {
+  [line] = send(connection, "{question}\n") else panic("{question} didn't get one line")
+  line
+}
+
+fn field_of(line: Str, name: Str) -> Text {
+  line.words().filter_map(word => word.strip_prefix("{name}=")).first()
+    else panic("no {name}: {line}")
+}
+
+const m45_center = "sky m45 ra=56.74990 dec=24.12007 sure=yes"
+
+fn expect_m45_answers() {
+  expect ask("a", "sky m45 600,450") == m45_center
+  expect ask("a", "sky m45 700,400") == "sky m45 ra=56.63729 dec=24.27556 sure=yes"
+  expect ask("a", "pixel m45 56.5 24.2") == "pixel m45 x=742.5 y=476.8 sure=yes"
+  expect ask("a", "pixel m45 60 24") == "outside m45"
+  expect ask("a", "pixel m45 236.75 -24.12") == "outside m45"
+}
+
+test "a solved picture gives the place at a pixel, and the pixel of a place" with scenarios {
+  with_m45_solved(() => {
+    expect_m45_answers()
+    for (x, y) in [(0, 0), (1200, 900), (0, 900), (1200, 0)] {
+      place = ask("a", "sky m45 {x},{y}")
+      expect field_of(place, "sure") == "no"
+      expect ask("a", "pixel m45 {field_of(place, "ra")} {field_of(place, "dec")}")
+        == "pixel m45 x={x}.0 y={y}.0 sure=no"
+    }
+  })
+}
+
+test "labels come brightest first, with a double's other star and one that was missed"
+    with scenarios {
+  with_m45_solved(() => {
+    brightest: List<Text> = [
+      "label m45 x=538.1 y=424.6 sure=yes spot=1 Alcyone",
+      "label m45 x=323.5 y=336.1 sure=yes spot=2 Atlas",
+      "label m45 x=849.9 y=598.6 sure=yes spot=3 Electra",
+    ]
+    expect send("a", "label m45 3\n") == brightest + ["labeled m45 stars=3"]
+
+    lines = send("a", "label m45 1000\n")
+    expect lines[..3] == brightest
+    expect lines[..13].map(line => "star m45 {line.cut_text("spot=").1 else ""}")
+      == send("b", solve_m45).filter(line => line.starts_with("star "))
+    expect lines[13..] == [
+      "label m45 x=537.8 y=424.5 sure=yes spot=none Companion",
+      "label m45 x=625.9 y=132.3 sure=no spot=none Unseen",
+      "labeled m45 stars=15",
+    ]
+  })
+}
+
+test "a bad question is ignored, and changes no later answer" with scenarios {
+  with_m45_solved(() => {
+    bad = [
+      "sky m45 1201,0",
+      "sky m45 600,-0.01",
+      "sky m45 600",
+      "sky m45 nan,1",
+      "sky m45 1,1 2,2",
+      "pixel m45 361 0",
+      "pixel m45 57",
+      "label m45 0",
+      "label m45 1001",
+      "label m45 2.5",
+      "label m45 3 3",
+      "label m45",
+      "hint m45 57 24",
+    ]
+    for question in bad { expect ask("a", question).starts_with("ignored m45 ") }
+    expect ask("a", "sky m44 600,450") == "ignored m44 no such picture is kept"
+    expect_m45_answers()
+    expect ask("b", "sky m45 600,450") == "ignored m45 no such picture is kept"
   })
 }

@@ -1,6 +1,8 @@
 // The lines that a client and the server send each other. README.md describes them.
 import vectors { Vec2, vec2 }
 import ./alignment { Pair }
+import ./chart { Position }
+import ./labels { Label }
 import ./matching { Match }
 import ./picture { OutsideFrame, Picture, Side, is_inside }
 import ./pose { Pose }
@@ -10,7 +12,14 @@ import ./sky { Place }
 // The name that a client gives a picture. It's echoed, so it can't hold a space or a control byte.
 pub type Name = Text where 1 <= it.size <= 255, it.bytes.all(byte => byte > ' ' and byte != 0x7f)
 
-pub type Request = solve(name: Name, picture: Picture) | hint(name: Name, place: Place)
+pub type Request =
+  | solve(name: Name, picture: Picture)
+  | hint(name: Name, place: Place)
+  | ask(name: Name, question: Question)
+
+pub type LabelCount = Int where 1 <= it <= 1000
+
+pub type Question = sky(pixel: Vec2<F64>) | pixel(place: Place) | label(count: LabelCount)
 
 pub type Notice =
   | searching(name: Name)
@@ -20,6 +29,10 @@ pub type Notice =
   | refused(name: Name, reason: Text)
   | hinted(name: Name, moved: Int)
   | ignored(name: Name, reason: Text)
+  | sky(name: Name, place: Place, is_sure: Bool)
+  | pixel(name: Name, position: Position)
+  | outside(name: Name)
+  | labeled(name: Name, labels: List<Label>)
 
 // A command with bad values gets a notice, and the connection carries on.
 pub type BadLine = not_a_command | bad_values(Notice)
@@ -49,6 +62,7 @@ fn parse_words(words: [Str]) -> Request fails BadLine {
           and dec.to_float() is some(up)
           and identical(place.dec, up)
       }
+      :ask(name, _) => (first == "sky" or first == "pixel" or first == "label") and name == second
     }
   }
 
@@ -61,10 +75,23 @@ fn parse_words(words: [Str]) -> Request fails BadLine {
   match verb {
     "solve" => :solve(name, parse_picture(name, words[2..]))
     "hint" => {
-      place = parse_place(words[2..]) else fail BadLine.bad_values(
-        :ignored(name, "a hint is an RA from 0 to 360 and a DEC from -90 to 90")
-      )
+      place = parse_place(words[2..])
+        else fail ignoring(name, "a hint is an RA from 0 to 360 and a DEC from -90 to 90")
       :hint(name, place)
+    }
+    "sky" => {
+      pixel = parse_only_pixel(words[2..]) else fail ignoring(name, "a pixel is written as X,Y")
+      :ask(name, :sky(pixel))
+    }
+    "pixel" => {
+      place = parse_place(words[2..])
+        else fail ignoring(name, "a place is an RA from 0 to 360 and a DEC from -90 to 90")
+      :ask(name, :pixel(place))
+    }
+    "label" => {
+      count =
+        parse_count(words[2..]) else fail ignoring(name, "a count is a whole number from 1 to 1000")
+      :ask(name, :label(count))
     }
     else => fail BadLine.not_a_command
   }
@@ -115,6 +142,8 @@ fn parse_picture(name: Name, words: [Str]) -> Picture fails BadLine {
 
 fn refusal(name: Name, reason: Str) -> BadLine { :bad_values(:refused(name, reason)) }
 
+fn ignoring(name: Name, reason: Str) -> BadLine { :bad_values(:ignored(name, reason)) }
+
 fn parse_size(words: [Str]) -> (Side, Side)? {
   [width, height, ..] = words else return none
   (try Side.of(try width.to_int()), try Side.of(try height.to_int()))
@@ -123,6 +152,16 @@ fn parse_size(words: [Str]) -> (Side, Side)? {
 fn parse_pixel(word: Str) -> Vec2<F64>? {
   (x, y) = word.cut(',')
   vec2(try x.to_float(), try (try y).to_float())
+}
+
+fn parse_only_pixel(words: [Str]) -> Vec2<F64>? {
+  [word] = words else return none
+  parse_pixel(word)
+}
+
+fn parse_count(words: [Str]) -> LabelCount? {
+  [word] = words else return none
+  LabelCount.of(try word.to_int())
 }
 
 fn parse_place(words: [Str]) -> Place? {
@@ -159,7 +198,31 @@ pub fn Notice.text(self) -> Text {
     :refused(name, reason) => "refused {name} {reason}\n"
     :hinted(name, moved) => "hinted {name} moved={moved}\n"
     :ignored(name, reason) => "ignored {name} {reason}\n"
+    :sky(name, place, is_sure) => "sky {name} {place_text(place)} sure={yes_or_no(is_sure)}\n"
+    :pixel(name, position) => "pixel {name} {position_text(position)}\n"
+    :outside(name) => "outside {name}\n"
+    :labeled(name, labels) => {
+      labels.map(label => label_line(name, label)).join("") + "labeled {name} stars={labels.size}\n"
+    }
   }
+}
+
+fn label_line(name: Name, label: Label) -> Text {
+  spot = if label.spot is some(number) { "{number}" } else { "none" }
+  "label {name} {position_text(label.position)} spot={spot} {label.star}\n"
+}
+
+fn position_text(position: Position) -> Text {
+  pixel = position.pixel
+  "x={pixel.x.to_fixed(1)} y={pixel.y.to_fixed(1)} sure={yes_or_no(position.is_sure)}"
+}
+
+fn place_text(place: Place) -> Text {
+  "ra={bearing_text(place.ra, 5)} dec={place.dec.round_to(5).to_fixed(5)}"
+}
+
+fn yes_or_no(is_so: Bool) -> Str {
+  if is_so { "yes" } else { "no" }
 }
 
 fn star_lines(name: Name, pairs: [Pair]) -> List<Text> {
@@ -181,13 +244,11 @@ fn star_lines(name: Name, pairs: [Pair]) -> List<Text> {
 fn solved_line(name: Name, pose: Pose, star_count: Size) -> Text {
   claim result.starts_with("solved {name} ")
 
-  center = sky.place_of(pose.center())
   fields = [
-    "ra={bearing_text(center.ra, 5)}",
-    "dec={center.dec.round_to(5).to_fixed(5)}",
+    place_text(sky.place_of(pose.center())),
     "scale={pose.arcseconds_per_pixel().to_fixed(5)}",
     "rotation={bearing_text(pose.rotation(), 3)}",
-    "mirrored={if pose.is_mirrored() { "yes" } else { "no" }}",
+    "mirrored={yes_or_no(pose.is_mirrored())}",
     "stars={star_count}",
   ]
   "solved {name} {fields.join(" ")}\n"

@@ -44,7 +44,10 @@ test "a line with no known verb or no usable name isn't a command" {
 }
 
 test "no values can make the parser panic or add a line" (values: List<u8>) {
-  expect not complaint(concat([each("solve a ", "solve a 9 9 ", "hint a "), values])).has('\n')
+  expect not complaint(concat([
+    each("solve a ", "solve a 9 9 ", "hint a ", "sky a ", "pixel a ", "label a "),
+    values,
+  ])).has('\n')
 }
 
 test "a bearing is written from 0 to just under 360" {

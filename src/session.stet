@@ -40,6 +40,8 @@ pub fn Session.new() -> Session { Session {} }
 pub fn Session.is_busy(self) -> Bool { not @searches.is_empty() }
 
 pub fn Session.handle(edit self, take request: Request) -> Notice {
+  proved require request is not :ask(_, _)
+
   // No request ends a search, changes its picture or takes a region out of it.
   claim @searches.size >= (old @searches).size
   claim every at, before in old @searches {
@@ -91,6 +93,7 @@ pub fn Session.handle(edit self, take request: Request) -> Notice {
   match take request {
     :solve(name, picture) => @start(name, picture)
     :hint(name, place) => @hint(name, place)
+    :ask(_, _) => panic("a question goes to `ask`")
   }
 }
 
@@ -107,6 +110,23 @@ fn Session.hint(edit self, name: Name, place: Place) -> Notice {
   at = @searches.find_where(search => search.name == name)
     else return :ignored(name, "no such search is under way")
   :hinted(name, @searches[at].itinerary.promote(regions.likely_near(place)))
+}
+
+// Replies from the chart of a kept picture, which it makes the first time.
+pub fn Session.ask<E>(
+  edit self,
+  name: Name,
+  make_chart: fn(Picture, Alignment) -> Chart fails E,
+  reply: fn(Chart) -> Notice fails E,
+) -> Notice fails E {
+  at = @kept.find_where(picture => picture.name == name)
+    else return :ignored(name, "no such picture is kept")
+  if @kept[at].solution is :uncharted(picture, alignment) {
+    @kept[at].solution = :charted(make_chart(picture, alignment))
+  }
+
+  :charted(chart) = @kept[at].solution else panic("it was just charted")
+  reply(chart)
 }
 
 // Has the first search try its next region, and then sends it to the back unless it's over.

@@ -4,8 +4,10 @@ import net
 import tasks
 import server/listener
 import ./catalog { Catalog }
+import ./chart { Chart }
 import ./matching { is_match_of }
-import ./protocol { Notice }
+import ./protocol { Name, Notice, Question }
+import ./questions { reply_to }
 import ./regions { region_at }
 import ./session { Session }
 
@@ -40,7 +42,8 @@ pub fn handle_connection(edit connection: listener.Connection, catalog: Catalog)
     arrived = next_line(edit connection, session.is_busy()) catch :closed { break }
     if arrived is some(line) {
       // The client may be speaking some other protocol, so anything but a command ends the talk.
-      reply = answer(edit session, line) else return connection.send("bye that isn't a command\n")
+      reply = answer(edit session, catalog, line)
+        else return connection.send("bye that isn't a command\n")
       connection.send(reply.text())
       lines_in_a_row += 1
       if lines_in_a_row < max_lines_in_a_row { continue }
@@ -130,8 +133,8 @@ fn next_line(edit connection: listener.Connection, is_busy: Bool) -> List<u8>? {
 }
 
 // Returns none if the line isn't a command.
-fn answer(edit session: Session, line: [u8]) -> Notice? {
-  claim result is not some(:solved(_, _) | :unsolved(_))
+fn answer(edit session: Session, catalog: Catalog, line: [u8]) -> Notice? {
+  claim if succeeds { result is not some(:solved(_, _) | :unsolved(_)) }
 
   // The session gets each request as it was read, and the client gets the session's reply.
   claim before protocol.parse_request(given) { given == line }
@@ -139,10 +142,22 @@ fn answer(edit session: Session, line: [u8]) -> Notice? {
     last protocol.parse_request returned parsed and identical(parsed, handled)
   }
 
-  claim after protocol.parse_request(_) returned _ { Session.handle called }
-  claim Session.handle.calls.size <= 1
-  claim if last Session.handle returned reply { result is some(told) and identical(told, reply) }
-  claim if Session.handle never called { identical(session, old session) }
+  claim before ask(_, known, name, question) {
+    identical(known, catalog)
+      and last protocol.parse_request returned parsed
+      and parsed is :ask(named, asked)
+      and named == name
+      and identical(asked, question)
+  }
+
+  claim after protocol.parse_request(_) returned _ { Session.handle called or ask called }
+  claim Session.handle.calls.size + ask.calls.size <= 1
+  claim if last Session.handle returned reply {
+    succeeds and result is some(told) and identical(told, reply)
+  }
+
+  claim if last ask returned reply { succeeds and result is some(told) and identical(told, reply) }
+  claim if Session.handle never called and ask never called { identical(session, old session) }
 
   request = protocol.parse_request(line) catch e {
     return match e {
@@ -151,7 +166,22 @@ fn answer(edit session: Session, line: [u8]) -> Notice? {
     }
   }
 
+  if request is :ask(name, question) { return ask(edit session, catalog, name, question) }
   session.handle(request)
+}
+
+// Like a search, this works on another core, so that it doesn't hold up other connections.
+fn ask(edit session: Session, catalog: Catalog, name: Name, question: Question) -> Notice {
+  session.ask(
+    name,
+    (picture, alignment) => {
+      cores.compute(() => Chart(catalog, picture, alignment)) else fail listener.EndReason.aborted
+    },
+    chart => {
+      cores.compute(() => reply_to(name, question, chart, catalog))
+        else fail listener.EndReason.aborted
+    },
+  )
 }
 
 // The listener calls this whenever a connection ends, unless handle_connection returned normally.
