@@ -183,6 +183,10 @@ pub fn Notice.text(self) -> Text {
         + solved_line(name, found.alignment.pose, found.alignment.pairs.size)
   }
 
+  claim if self is :labeled(name, labels) {
+    result == label_lines(name, labels).join("") + "labeled {name} stars={labels.size}\n"
+  }
+
   match self {
     :searching(name) => "searching {name}\n"
     :tried(name, count, region) => {
@@ -202,14 +206,25 @@ pub fn Notice.text(self) -> Text {
     :pixel(name, position) => "pixel {name} {position_text(position)}\n"
     :outside(name) => "outside {name}\n"
     :labeled(name, labels) => {
-      labels.map(label => label_line(name, label)).join("") + "labeled {name} stars={labels.size}\n"
+      label_lines(name, labels).join("") + "labeled {name} stars={labels.size}\n"
     }
   }
 }
 
-fn label_line(name: Name, label: Label) -> Text {
-  spot = if label.spot is some(number) { "{number}" } else { "none" }
-  "label {name} {position_text(label.position)} spot={spot} {label.star}\n"
+fn label_lines(name: Name, labels: [Label]) -> List<Text> {
+  // There's a line for each label, in order, and it ends with that label's spot and star.
+  claim result.size == labels.size
+  claim every at, label in labels {
+    result[at] == match label.spot {
+      some(number) => "label {name} {position_text(label.position)} spot={number} {label.star}\n"
+      none => "label {name} {position_text(label.position)} spot=none {label.star}\n"
+    }
+  }
+
+  labels.map(label => {
+    spot = if label.spot is some(number) { "{number}" } else { "none" }
+    "label {name} {position_text(label.position)} spot={spot} {label.star}\n"
+  })
 }
 
 fn position_text(position: Position) -> Text {

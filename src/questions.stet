@@ -1,11 +1,26 @@
 // Answers a question about a solved picture from its chart, and from nothing that was asked before.
 import ./catalog { Catalog }
 import ./chart { Chart }
-import ./labels { labels_of }
+import ./labels { agree_with, labels_of }
 import ./protocol { Name, Notice, Question }
 import ./sky
 
 pub fn reply_to(name: Name, question: Question, chart: Chart, catalog: Catalog) -> Notice {
+  // Each question gets its own kind of reply, under its own name.
+  claim match question {
+    :sky(pixel) => if chart.picture.contains(pixel) {
+      result is :sky(told, _, _) and told == name
+    } else {
+      result is :ignored(told, _) and told == name
+    }
+    :pixel(_) => result is :pixel(told, _) | :outside(told) and told == name
+    :label(_) => {
+      result is :labeled(told, labels)
+        and told == name
+        and agree_with(labels, chart.alignment.pairs)
+    }
+  }
+
   match question {
     :sky(pixel) => {
       if not chart.picture.contains(pixel) {

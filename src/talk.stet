@@ -9,7 +9,7 @@ import ./matching { is_match_of }
 import ./protocol { Name, Notice, Question }
 import ./questions { reply_to }
 import ./regions { region_at }
-import ./session { Session }
+import ./session { Session, Solution }
 
 const max_line_size = 256 << 10     // Over ten thousand stars fit.
 const bytes_per_search = 150 << 10  // as measured, with a hundred stars
@@ -172,6 +172,32 @@ fn answer(edit session: Session, catalog: Catalog, line: [u8]) -> Notice? {
 
 // Like a search, this works on another core, so that it doesn't hold up other connections.
 fn ask(edit session: Session, catalog: Catalog, name: Name, question: Question) -> Notice {
+  claim if succeeds { result is not (:solved(_, _) | :unsolved(_)) }
+
+  // The reply is that of the picture that's kept under this name, whatever was asked before.
+  claim if succeeds {
+    every kept in old session.kept {
+      if kept.name == name {
+        identical(result, reply_to(name, question, chart_of(kept.solution, catalog), catalog))
+      }
+    }
+  }
+
+  claim if every kept in old session.kept { kept.name != name } {
+    succeeds and result is :ignored(told, _) and told == name
+  }
+
+  // It changes no search, and no later answer: the same charts are kept, in the same order.
+  claim identical(session.searches, old session.searches)
+  claim session.kept.size == (old session.kept).size
+  claim every at, before in old session.kept {
+    session.kept[at].name == before.name
+      and identical(
+        chart_of(session.kept[at].solution, catalog),
+        chart_of(before.solution, catalog),
+      )
+  }
+
   session.ask(
     name,
     (picture, alignment) => {
@@ -182,6 +208,14 @@ fn ask(edit session: Session, catalog: Catalog, name: Name, question: Question) 
         else fail listener.EndReason.aborted
     },
   )
+}
+
+// The chart that a kept picture has, or will have once it's asked about.
+spec fn chart_of(solution: Solution, catalog: Catalog) -> Chart {
+  match solution {
+    :uncharted(picture, alignment) => Chart(catalog, picture, alignment)
+    :charted(chart) => chart
+  }
 }
 
 // The listener calls this whenever a connection ends, unless handle_connection returned normally.
