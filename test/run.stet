@@ -2,27 +2,20 @@
 //
 // It's run in an empty folder, with the program's path in PROGRAM and a free port in PORT.
 import exec
-import io
 import net
 import random { Rng }
 import settings
-import streams
+import ./support/driver { Client, number_in, solve_line, start_server }
 import ./support/made_up { Camera, Flaws, Hidden, Speck, Star }
 
 const catalog_size = 40_000
 const flaws = Flaws { position_error: 0.6, magnitude_error: 0.25, missed: 0.1, false_stars: 4 }
 
 fn main() {
-  program = Env.get("PROGRAM") else panic("PROGRAM isn't set")
   port = settings.port("PORT") else panic("PORT isn't set")
   var rng = random.new(1)
   stars = made_up.scatter(edit rng, catalog_size, 0.0, 0.0, 180.0)
-  io.save("stars.csv", made_up.catalog_text(stars))
-
-  command = exec.any_program(program, ["--listen", "127.0.0.1:{port}", "--catalog", "stars.csv"])
-  :started(server) = exec.start(command, exec.Start { output: :pipe, error: :inherit })
-    else panic("the server didn't start")
-  if Exec.stream(server, :output)?.next() is none { panic("the server didn't start") }
+  server = start_server(port, stars)
 
   check_full_batch(port, edit rng, stars)
   check_late_hint(port, edit rng, stars)
@@ -173,33 +166,3 @@ fn top_error(rotation: F64, center: Star, camera: Camera) -> F64 {
 }
 
 fn half_turn(degrees: F64) -> F64 { (degrees + 180.0).floor_mod(360.0) - 180.0 }
-
-fn number_in(line: Str, field: Str) -> F64 {
-  word = line.words().filter_map(word => word.strip_prefix("{field}=")).first()
-  word?.to_float() else panic("no {field} in: {line}")
-}
-
-fn solve_line(name: Str, specks: [Speck]) -> Text {
-  "solve {name} 1200 900 {specks.map(speck => "{speck.x.to_fixed(2)},{speck.y.to_fixed(2)}").join(" ")}"
-}
-
-unique type Client { socket: net.Conn, lines: streams.LineReader }
-
-fn Client.new(port: net.Port) -> Client {
-  Client { socket: net.connect("127.0.0.1", port), lines: streams.LineReader.new_fail_fast(1024) }
-}
-
-fn Client.solve(self, name: Str, specks: [Speck]) {
-  @socket.add("{solve_line(name, specks)}\n".bytes)
-}
-
-fn Client.read_line(edit self) -> Text? {
-  if @socket.next_line(edit @lines) { @lines.line().utf8_lossy() } else { none }
-}
-
-fn Client.read_until(edit self, start: Str) -> Text {
-  loop {
-    line = @read_line() else panic("the connection closed before: {start}")
-    if line.starts_with(start) { return line }
-  }
-}

@@ -1,0 +1,48 @@
+// Starts the built server, and talks to it over a real socket.
+import exec
+import io
+import net
+import streams
+import ./made_up { Speck, Star }
+
+// Returns once it's listening.
+pub fn start_server(port: net.Port, stars: [Star]) -> exec.Child {
+  program = Env.get("PROGRAM") else panic("PROGRAM isn't set")
+  io.save("stars.csv", made_up.catalog_text(stars))
+
+  command = exec.any_program(program, ["--listen", "127.0.0.1:{port}", "--catalog", "stars.csv"])
+  :started(server) = exec.start(command, exec.Start { output: :pipe, error: :inherit })
+    else panic("the server didn't start")
+  if Exec.stream(server, :output)?.next() is none { panic("the server didn't start") }
+  server
+}
+
+pub fn solve_line(name: Str, specks: [Speck], size: Str = "1200 900") -> Text {
+  "solve {name} {size} {specks.map(speck => "{speck.x.to_fixed(2)},{speck.y.to_fixed(2)}").join(" ")}"
+}
+
+pub fn number_in(line: Str, field: Str) -> F64 {
+  word = line.words().filter_map(word => word.strip_prefix("{field}=")).first()
+  word?.to_float() else panic("no {field} in: {line}")
+}
+
+pub unique type Client { pub socket: net.Conn, lines: streams.LineReader }
+
+pub fn Client.new(port: net.Port) -> Client {
+  Client { socket: net.connect("127.0.0.1", port), lines: streams.LineReader.new_fail_fast(1024) }
+}
+
+pub fn Client.solve(self, name: Str, specks: [Speck]) {
+  @socket.add("{solve_line(name, specks)}\n".bytes)
+}
+
+pub fn Client.read_line(edit self) -> Text? {
+  if @socket.next_line(edit @lines) { @lines.line().utf8_lossy() } else { none }
+}
+
+pub fn Client.read_until(edit self, start: Str) -> Text {
+  loop {
+    line = @read_line() else panic("the connection closed before: {start}")
+    if line.starts_with(start) { return line }
+  }
+}
