@@ -71,7 +71,7 @@
 - A picture's sides are whole numbers from 1 to 1,000,000. A star outside it gets it refused.
 - There are no accounts and no quotas. Anyone who can reach the port may search, so a few clients can
   hold every connection, or slow the rest with hard pictures.
-- The server takes as many connections as its memory allows, at about 40 MB each, and says `bye` to
+- The server takes as many connections as its memory allows, at about 70 MB each, and says `bye` to
   the next.
 - A line that isn't a command, or is over 256 KB, closes the connection.
 - A client that closes its sending side still gets its answers. A last line with no newline is

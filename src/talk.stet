@@ -12,7 +12,8 @@ import ./regions { region_at }
 import ./session { Session, Solution }
 
 const max_line_size = 256 << 10     // Over ten thousand stars fit.
-const bytes_per_search = 150 << 10  // as measured, with a hundred stars
+const bytes_per_search = 170 << 10  // as measured, with a thousand stars
+const bytes_per_kept = 80 << 10     // the same, with its chart
 const max_lines_in_a_row = 1024     // A full batch of pictures fits, with a few hints for each.
 const max_silence = 60s
 const never_woken = tasks.Notify.new()
@@ -21,7 +22,9 @@ pub const options: listener.Options = listener.Options {
   read_timeout: max_silence,
   shutdown_timeout: 4s,
   files_per_connection: 0,
-  memory_per_connection: session.max_searches * bytes_per_search + 16 * max_line_size,
+  memory_per_connection: session.max_searches * bytes_per_search
+    + session.max_kept * bytes_per_kept
+    + 16 * max_line_size,
 }
 
 pub fn handle_connection(edit connection: listener.Connection, catalog: Catalog) {
