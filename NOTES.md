@@ -63,11 +63,15 @@
 - Positions follow the picture's own stars, so they may differ from `solved`. The three questions
   agree, apart from rounding. `sure=yes` says that a position is true to within the distance at which
   a star lines up, which is called the tolerance.
+- Being sure allows for a lens, a stretch, a tilt and a crop, even in a picture that shows none. A lone star far from the
+  rest could be a stray, so it doesn't make a position sure, not even its own. Whether a place is
+  `outside` is a best estimate too.
 - A place is in the picture if its pixel is, once that's rounded to one decimal, edges included.
 - The pairs of the `star` lines stand in the labels. Each other catalog star in the picture, brightest
   first, takes the nearest of my first 1000 stars that's within the tolerance of its position as
   written and still free, the lower number on a tie. It does so whether or not that position is sure.
-  A smaller COUNT gives the first of the same labels.
+  A smaller COUNT gives the first of the same labels. A star with a `star` line keeps its spot even if
+  its position is just outside the picture, and so has no label.
 - A picture's sides are whole numbers from 1 to 1,000,000. A star outside it gets it refused.
 - There are no accounts and no quotas. Anyone who can reach the port may search, so a few clients can
   hold every connection, or slow the rest with hard pictures.

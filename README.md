@@ -3,7 +3,8 @@
 A TCP server that identifies a photograph's patch of sky from the positions of its stars. It compares
 the picture's triangles with a catalog's, one region of the sky at a time, and answers with the
 picture's center, scale and rotation, and the names of its stars. It needs no guess at the scale. A
-hint, sent at any time, moves the likely regions to the front.
+hint, sent at any time, moves the likely regions to the front. Once a picture is solved, you can ask
+what's where in it.
 
 ## Running it
 
@@ -26,7 +27,8 @@ The answer ends like this, after however many regions were tried before the hint
     solved m45 ra=56.74990 dec=24.12007 scale=6.00055 rotation=30.009 mirrored=no stars=13
 
 On a made-up catalog of 120,000 stars, trying the whole sky took 0.2 s for each picture. With 2.5
-million it took 3 s, after a start of 4 s, in 700 MB.
+million it took 3 s, after a start of 4 s, in 700 MB. The first question about a picture takes 6 ms if
+it has 300 stars, and 50 ms if it has 1000. After that, 1000 labels take about 10 ms.
 
 ## The protocol
 
@@ -37,6 +39,9 @@ way on one connection, each with a NAME of its choice, and should keep reading w
 |-|-|
 | `solve NAME WIDTH HEIGHT X,Y X,Y ...` | Search for a picture. List its stars **brightest first**, in pixels right and down from the top left corner. |
 | `hint NAME RA DEC` | The picture may be near here, in degrees. Try that region next, and then its neighbors. |
+| `sky NAME X,Y` | What place is at this pixel of a solved picture? A connection keeps the 256 that it solved last. |
+| `pixel NAME RA DEC` | At what pixel is this place? |
+| `label NAME COUNT` | Which are the COUNT brightest catalog stars in it? COUNT is from 1 to 1000. |
 
 | The server sends | Meaning |
 |-|-|
@@ -44,11 +49,21 @@ way on one connection, each with a NAME of its choice, and should keep reading w
 | `refused NAME WHY` | The `solve` wasn't accepted. An earlier search with that name carries on. |
 | `tried NAME N/412 ra=… dec=…` | The region with this center has been searched. |
 | `hinted NAME moved=N` | This many regions that hadn't been tried are now at the front. |
-| `ignored NAME WHY` | The hint was malformed, or that search isn't under way. |
+| `ignored NAME WHY` | The hint or question was malformed, the hint's search isn't under way, no picture is kept under the question's name, or its pixel is outside the picture. |
 | `star NAME N STAR` | The picture's Nth star, from 1, is this one of the catalog's. These come just before `solved`. |
 | `solved NAME ra=… dec=… scale=… rotation=… mirrored=… stars=…` | The center is at pixel (WIDTH/2, HEIGHT/2). The scale is in arcseconds a pixel. The rotation is where the top of the picture points, in degrees east of north. `mirrored=no` means that east is to the left when north is up. |
 | `unsolved NAME` | Every region was tried, and none matched. |
-| `bye WHY` | The server is closing the connection, and dropping its searches. |
+| `sky NAME ra=… dec=… sure=…` | The place at that pixel, in degrees with five decimals. |
+| `pixel NAME x=… y=… sure=…` | The pixel of that place, with one decimal. |
+| `outside NAME` | That place isn't in the picture. |
+| `label NAME x=… y=… sure=… spot=… STAR` | A catalog star is at this pixel, and is the picture's star with that number, or `none` of them. These come brightest first, with ties in the catalog's order. |
+| `labeled NAME stars=N` | There were N `label` lines. |
+| `bye WHY` | The server is closing the connection, and dropping its searches and its kept pictures. |
+
+`solved` treats a picture as flat. The answers to questions follow its own stars, and so allow for a
+lens that distorts, pixels that aren't square and a crop that's off center. `sure=yes` says that a
+position is true to within the tolerance, which is a 400th of the diagonal, or 1.5 pixels if that's
+more. `sure=no` marks a best estimate, where the stars are too few or too far away.
 
 NOTES.md has the finer rules and the limits.
 
@@ -88,6 +103,16 @@ how long a search takes.
 - Answers come only from turns, and each turn's notices are handed to the connection once. A match is
   written as one `star` line for each of its pairs and no others, and then a `solved` line made from
   its pose. Turning that pose into the line's numbers, and the other notices' words, are only tested.
+- A solved picture is kept under its name, with the match that was announced. It goes just when
+  another is accepted under that name, or it's the oldest of 256 and another is solved. No name stands
+  for two pictures on a connection, whether they're kept or being searched for.
+- A question's reply is worked out from the picture that's kept under its name and from the catalog,
+  and from nothing that was asked before. With no such picture, it's ignored. It changes no search, and
+  doesn't change what's kept or for how long. Reading a question's values is only tested.
+- Across a picture's `star` lines and the `label` lines of a reply, no catalog star has two of the
+  picture's stars, nor one of those two of the catalog's. A star that has both lines has the same
+  number in each. That a spot is the nearest free one, which stars are listed and in what order, and
+  that a smaller COUNT gives the first of the same labels are only tested, against a plain scan.
 
 **Only tested,** on made-up skies and the sample, and never yet on a real photograph:
 - That real matches are found, with the right center, scale and rotation, despite noise, missing
@@ -98,6 +123,9 @@ how long a search takes.
   below.
 - That unrelated stars reach odds of n to 1 at most once in n times, in clusters of many sizes. That's
   tried only up to 1000 to 1, and doesn't hold for a knot of just two or three spots.
+- Every position, whether it's sure, and that the three questions agree. The last section measures
+  the first two.
+- That one connection can't ask about another's pictures.
 - Reading the catalog.
 - That a connection keeps reading and taking turns until each search has its answer, even while its
   client keeps sending, and that it reads up to 1024 lines that have arrived before the next turn.
@@ -128,3 +156,37 @@ Other pictures can miss, more rarely, if their stars are too few or too bunched 
 Another set that wasn't used for tuning had one miss in 397 poses of stretched pictures with 10 to 20
 stars, and one in 787 of tilted pictures, most of them partly hidden. The worse was 1.3 times the
 limit.
+
+## How often a position is sure, and how often a sure one misses
+
+slow/positions.stet drew 1000 pictures of each kind, on a sky of 240,000 stars, with the seed 2027.
+None was used for tuning. It asked for the place at 100 pixels of each solved picture, on a grid that
+includes the corners. A miss is a sure position that's further from the truth than the tolerance.
+
+Whole frames are 4000 by 3000 and 10 to 40 degrees wide, through lenses that distort by up to 4% either
+way. Crops are cut from frames 20 to 54 degrees wide. Stars are measured to half a pixel, except in the
+rows that say "flawed". There it's a pixel, a tenth of the stars are missed, and four are false.
+
+| Kind of picture | Solved | Sure | Sure ones that miss |
+|-|-:|-:|-:|
+| A whole frame, with 300 stars | 1000 | 100.0% | 0 of 100,000 |
+| The same, flawed, but measured to 3 pixels and with 60 false stars | 999 | 96.7% | 0 of 96,583 |
+| The same frame at 480 by 360, with 1000 stars | 1000 | 98.7% | 0 of 98,686 |
+| A whole frame with 10 to 25 stars, flawed | 894 | 44.1% | 0 of 39,402 |
+| The same, through a true lens | 937 | 42.9% | 0 of 40,212 |
+| 300 stars, all in the top third: in that third | 1000 | 100.0% | 0 of 40,000 |
+| The same: in the hidden part | | 27.7% | 0 of 16,602 |
+| 100 stars, all in the top third: in that third | 1000 | 99.7% | 0 of 39,894 |
+| The same: in the hidden part | | 20.2% | 0 of 12,115 |
+| A crop that's stretched by up to 5%, with 100 stars, flawed | 686 | 92.0% | 0 of 63,098 |
+| A frame with a true lens, tilted by up to 3%, partly hidden, with 60 stars, flawed: in view | 847 | 88.5% | 0 of 33,943 |
+| The same: in the hidden part | | 28.8% | 0 of 13,340 |
+| A crop through a lens that distorts by up to 6%, with 100 stars, flawed | 871 | 93.4% | 3 of 81,379 |
+| The same, partly hidden, with 60 stars: in view | 359 | 87.9% | 0 of 14,511 |
+| The same: in the hidden part | | 17.4% | 0 of 3,371 |
+
+The three misses were in one picture, and the worst was 1.3 times the tolerance. In the pictures that
+were used for tuning, one in 250 to 500 of the tilted ones and of the crops through poor lenses had a
+miss, and the worst was 6 times the tolerance. Those that were looked into mostly had a wrong pair far
+from the other stars. Every picture here has a smooth warp. A ripple or a seam, as in a mosaic, hasn't
+been tried.
