@@ -63,9 +63,9 @@
 - Positions follow the picture's own stars, so they may differ from `solved`. The three questions
   agree, apart from rounding. `sure=yes` says that a position is true to within the distance at which
   a star lines up, which is called the tolerance.
-- Being sure allows for a lens, a stretch, a tilt and a crop, even in a picture that shows none. A lone star far from the
-  rest could be a stray, so it doesn't make a position sure, not even its own. Whether a place is
-  `outside` is a best estimate too.
+- Being sure allows for a lens, a stretch, a tilt and a crop, even in a picture that shows none. A
+  lone star far from the rest could be a stray, so it doesn't make a position sure, not even its own.
+  Whether a place is `outside` is a best estimate too.
 - A place is in the picture if its pixel is, once that's rounded to one decimal, edges included.
 - The pairs of the `star` lines stand in the labels. Each other catalog star in the picture, brightest
   first, takes the nearest of my first 1000 stars that's within the tolerance of its position as
