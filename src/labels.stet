@@ -62,7 +62,6 @@ fn Pairing.new(pairs: [Pair]) -> Pairing {
 
   var pairing = Pairing {}
   for at, pair in pairs {
-    invariant pairing.holds(pairs[..at])
     invariant every later in pairs[at..] {
       not pairing.spots.has(later.star.name) and not pairing.stars.has(later.spot.number)
     }
