@@ -1,13 +1,14 @@
 # Notes
 
 ## Open questions
-- May a catalog star that's just outside the picture take a spot that's within the tolerance of it?
-  For now it doesn't. It has no label, so the spot would be withheld with nothing to show why.
+- Should `which` name a star of mine when each catalog star that lines up with it is already another
+  of mine, as when I list one star twice? For now it's `unknown`, since rule 2 outranks "any catalog
+  star can be mine". For the same reason, a brighter star is preferred only if it's still free.
 
 ## Rules that must always hold
 1. I'm told of a match only when enough stars beyond the first triangle also line up.
 2. No catalog star is paired with two of my picture's stars, nor one of mine with two of the
-   catalog's. That holds across a picture's `star` and `label` lines.
+   catalog's. That holds across a picture's `star`, `label` and `which` lines.
 3. A wrong hint can delay my search, but never removes a region from it. I'm told "unsolved" only
    after every region has been tried.
 4. A hint takes effect at once, even on a search that's under way. One that has arrived is acted on
@@ -19,6 +20,7 @@
 7. What I'm told about a name comes from the latest picture that was accepted under it on my
    connection, and never from another.
 8. No question changes a search, or the answer to a later question.
+9. A star of mine is never called unknown just because the catalog's is faint.
 
 ## Other rules
 - A match takes five stars beyond the first triangle, and odds of a trillion to one against an
@@ -60,7 +62,7 @@
 - A connection keeps its 256 most recently solved pictures until it ends. Asking about one doesn't keep
   it longer, and they take no room from searches. One goes when a new `solve` with its name is
   accepted, and stays if that's refused.
-- Positions follow the picture's own stars, so they may differ from `solved`. The three questions
+- Positions follow the picture's own stars, so they may differ from `solved`. The four questions
   agree, apart from rounding. `sure=yes` says that a position is true to within the distance at which
   a star lines up, which is called the tolerance.
 - Being sure allows for a lens, a stretch, a tilt and a crop, even in a picture that shows none. A
@@ -71,7 +73,10 @@
   first, takes the nearest of my first 1000 stars that's within the tolerance of its position as
   written and still free, the lower number on a tie. It does so whether or not that position is sure.
   A smaller COUNT gives the first of the same labels. A star with a `star` line keeps its spot even if
-  its position is just outside the picture, and so has no label.
+  its position is just outside the picture, and so has no label. No other star outside the picture
+  takes a spot.
+- `which` gives the same pairs as the labels, and goes on in the same way through every catalog star in
+  the picture, past the 1000 that can have labels. Equally bright stars go in the catalog's order.
 - A picture's sides are whole numbers from 1 to 1,000,000. A star outside it gets it refused.
 - There are no accounts and no quotas. Anyone who can reach the port may search, so a few clients can
   hold every connection, or slow the rest with hard pictures.
