@@ -4,6 +4,9 @@ import ./alignment { Pair, is_one_to_one }
 import ./catalog { Catalog }
 import ./chart { Chart, Position }
 import ./picture { Picture }
+import ./star_tree { Rank }
+
+pub const max_labels = 1000
 
 // `spot` is a place in the list that the client sent, from 1.
 pub data Label { star: Text, position: Position, spot: Int? }
@@ -46,6 +49,40 @@ pub fn labels_of(chart: Chart, catalog: Catalog, count: Size) -> List<Label> {
   }
 
   stars.map(((star, position)) => Label { star, position, spot: pairing.spots.get(star) })
+}
+
+// Which of the catalog's stars each spot is, however faint. It's kept with its picture, so it holds
+// ranks, which take far less memory than names.
+pub type Roster { ranks: List<Rank?> }
+
+// Starts from the labels' pairs, so that it can't contradict them, and goes on through the catalog.
+pub fn Roster.new(chart: Chart, catalog: Catalog) -> Roster {
+  var pairing = Pairing(chart.alignment.pairs)
+  for label in labels_of(chart, catalog, max_labels) {
+    if label.spot is some(spot) and not pairing.spots.has(label.star) {
+      pairing.add(label.star, spot)
+    }
+  }
+
+  var ranks = Map<Text, Rank>()
+  for rank, star in catalog.stars {
+    if chart.position_of(star.direction) is some(position) {
+      pairing.offer(star.name, position.pixel, chart.picture)
+    }
+
+    if pairing.spots.has(star.name) { ranks[star.name] = rank }
+  }
+
+  Roster {
+    ranks: List.filled_by(chart.picture.pixels.size, index => {
+      ranks.get(try pairing.stars.get(index + 1)) else panic("its star is one of the catalog's")
+    }),
+  }
+}
+
+// Returns the name of a spot's star, or none if it has none.
+pub fn Roster.star_of(self, spot: Int, catalog: Catalog) -> Text? {
+  catalog.stars[try @ranks[spot - 1]].name
 }
 
 // The spot of each star that has one, and the same the other way round.

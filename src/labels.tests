@@ -46,6 +46,40 @@ test "labels are those of a plain scan, and a smaller count gives the first of t
   }
 }
 
+// The faintest stars are close doubles, and often equally bright. The picture's last spots are
+// theirs, with some measured twice, and then strays.
+test "a roster has the pairs of a plain scan, past the stars that can have labels" (seed: u8) {
+  var rng = random.new(seed)
+  frame = made_up.any_frame(edit rng, 20.0)
+  camera = Camera { ..frame, width: 400, height: 300, scale: 10.0 * frame.scale, distortion: 0.02 }
+  var stars = stars_around(edit rng, camera, 1500)
+  faint = camera.photograph(edit rng, stars.last_items(300), 100, Flaws { position_error: 0.7 })
+  specks = camera.photograph(edit rng, stars, 100, Flaws { position_error: 0.2, missed: 0.1 })
+    + faint
+    + faint.first_items(30)
+    + camera.photograph(edit rng, [], 0, Flaws { false_stars: 30 })
+  stars += stars.last_items(300).map(star => Star {
+    ..made_up.scatter(edit rng, 1, star.ra, star.dec, 0.08)[0],
+    name: "{star.name} B",
+    magnitude: star.magnitude + 0.2 * rng.normal(),
+  })
+
+  for edit star in stars { star.magnitude = star.magnitude.round_to(1) }
+  rng.shuffle(edit stars)
+
+  known = catalog_of(stars)
+  chart = chart_of(camera, known, specks) else panic("the picture wasn't solved")
+  labels = plain_labels(chart, stars, specks)
+  expect labels[1000..].count(label => label.spot is not none) >= 50
+
+  roster = Roster(chart, known)
+  for spot in 1..=specks.size {
+    expected = chart.alignment.pairs.first_where(pair => pair.spot.number == spot)?.star.name
+      else labels.first_where(label => label.spot == spot)?.star
+    expect roster.star_of(spot, known) == expected
+  }
+}
+
 test "a star takes the nearest free spot, the lower on a tie, up to the tolerance away" {
   pixels = [vec2(112.5, 100.0), vec2(100.0, 104.0), vec2(96.0, 100.0), vec2(100.0, 112.6)]
   var pairing = Pairing([])

@@ -2,7 +2,7 @@
 import vectors { Vec2, vec2 }
 import ./alignment { Pair }
 import ./chart { Position }
-import ./labels { Label }
+import ./labels { Label, max_labels }
 import ./matching { Match }
 import ./picture { OutsideFrame, Picture, Side, is_inside }
 import ./pose { Pose }
@@ -17,7 +17,7 @@ pub type Request =
   | hint(name: Name, place: Place)
   | ask(name: Name, question: Question)
 
-pub type LabelCount = Int where 1 <= it <= 1000
+pub type LabelCount = Int where 1 <= it <= max_labels
 
 pub type Question = sky(pixel: Vec2<F64>) | pixel(place: Place) | label(count: LabelCount)
 
