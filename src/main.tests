@@ -323,7 +323,11 @@ test "the server doesn't start with a bad catalog" with scenarios {
 
 // The sample catalog with a close double and a star that the picture missed, and m45 solved on "a".
 fn with_m45_solved(scenario: fn()) {
-  with_catalog(concat([pleiades, "Companion,56.8715,24.105,7\nUnseen,57.0,24.6,7\n"]), () => {
+  with_m45_among("Companion,56.8715,24.105,7\nUnseen,57.0,24.6,7\n", scenario)
+}
+
+fn with_m45_among(more_rows: Str, scenario: fn()) {
+  with_catalog(concat([pleiades, more_rows]), () => {
     expect send("a", concat([solve_m45, "hint m45 57 24\n"])).last() == m45_solved
     scenario()
   })
@@ -575,4 +579,65 @@ test "positions and labels follow a lens that `solved` treats as flat" with scen
 
     expect send("a", far.join("")) == List.filled(far.size, "outside p")
   })
+}
+
+const alcyone_named = "which m45 1 ra=56.87077 dec=24.10442 sure=yes Alcyone"
+const fifth_unknown = "unknown m45 5 ra=56.42412 dec=25.00815 sure=no"
+const fifth_faint = "which m45 5 ra=56.42412 dec=25.00815 sure=no Faint"
+
+test "each star of a picture is named or unknown, at the place of its pixel" with scenarios {
+  with_m45_among("", () => {
+    expect ask("a", "which m45 1") == alcyone_named
+    expect ask("a", "which m45 14") == "which m45 14 ra=56.51177 dec=24.52796 sure=yes 22 Tauri"
+    expect ask("a", "which m45 11") == "which m45 11 ra=56.29158 dec=24.83887 sure=no 18 Tauri"
+    expect ask("a", "which m45 5") == fifth_unknown
+    for index, pixel in solve_m45.utf8_lossy().words().list()[4..] {
+      place = ask("a", "sky m45 {pixel}").trim_prefix("sky m45 ")
+      expect ask("a", "which m45 {index + 1}").contains(" m45 {index + 1} {place}")
+    }
+  })
+}
+
+test "`which` is ignored for a bad number, or a picture that isn't kept" with scenarios {
+  with_m45_among("", () => {
+    for number in [" 0", " -1", " 1001", " 2.5", " 1 2", ""] {
+      expect ask("a", "which m45{number}")
+        == "ignored m45 a star's number is a whole number from 1 to 1000"
+    }
+
+    expect ask("a", "which m45 15") == "ignored m45 the picture doesn't have that many stars"
+    expect ask("a", "which m44 1") == "ignored m44 no such picture is kept"
+    expect ask("b", "which m45 1") == "ignored m45 no such picture is kept"
+    expect ask("a", "which m45 1") == alcyone_named
+
+    lines = send("a", "solve m45 1200 900 10,10 500,500\nwhich m45 1\n")
+    expect lines[..2] == ["searching m45", "ignored m45 no such picture is kept"]
+    expect ask("a", "which m45 1") == "ignored m45 no such picture is kept"
+  })
+}
+
+// These use up the labels, and none is near a star of the sample picture.
+fn thousand_rows() -> Text {
+  List.filled_by(1000, i => "F{i + 1},{(56.9 + F64(i + 1) * 0.0002).to_fixed(4)},24.6,9\n").join("")
+}
+
+test "a star that's too faint for a label is named, and the labels stay as they were"
+    with scenarios {
+  with_m45_among(thousand_rows() + "Faint,56.4241,25.0082,12\n", () => {
+    labels = send("a", "label m45 1000\n")
+    expect labels.last() == "labeled m45 stars=1000"
+    expect not labels.any(line => line.ends_with(" Faint") or line.contains(" spot=5 "))
+    expect ask("a", "which m45 5") == fifth_faint
+    expect send("a", "label m45 1000\n") == labels
+  })
+}
+
+test "a faint star has to line up, and the brighter and then the earlier is preferred"
+    with scenarios {
+  (rows, expected) = each(
+    ("Faint,56.4241,25.0182,12\n", fifth_unknown),
+    ("Fainter,56.4241,25.0082,13\nFaint,56.4241,25.0112,12\n", fifth_faint),
+    ("Faint,56.4241,25.0112,12\nAs faint,56.4241,25.0082,12\n", fifth_faint),
+  )
+  with_m45_among(thousand_rows() + rows, () => { expect ask("a", "which m45 5") == expected })
 }

@@ -6,7 +6,7 @@ import vectors { Vec2, vec2 }
 const max_spots = 100
 
 // Once a picture is solved, its fainter spots are used too.
-const max_pixels = 1000
+pub const max_pixels = 1000
 
 // The length of a picture's side, in pixels.
 pub type Side = Int where 1 <= it <= 1_000_000

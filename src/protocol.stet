@@ -4,7 +4,7 @@ import ./alignment { Pair }
 import ./chart { Position }
 import ./labels { Label, max_labels }
 import ./matching { Match }
-import ./picture { OutsideFrame, Picture, Side, is_inside }
+import ./picture { OutsideFrame, Picture, Side, is_inside, max_pixels }
 import ./pose { Pose }
 import ./regions { Region, region_count }
 import ./sky { Place }
@@ -18,8 +18,13 @@ pub type Request =
   | ask(name: Name, question: Question)
 
 pub type LabelCount = Int where 1 <= it <= max_labels
+pub type SpotNumber = Int where 1 <= it <= max_pixels
 
-pub type Question = sky(pixel: Vec2<F64>) | pixel(place: Place) | label(count: LabelCount)
+pub type Question =
+  | sky(pixel: Vec2<F64>)
+  | pixel(place: Place)
+  | label(count: LabelCount)
+  | which(spot: SpotNumber)
 
 pub type Notice =
   | searching(name: Name)
@@ -33,6 +38,7 @@ pub type Notice =
   | pixel(name: Name, position: Position)
   | outside(name: Name)
   | labeled(name: Name, labels: List<Label>)
+  | which(name: Name, spot: Int, place: Place, is_sure: Bool, star: Text?)
 
 // A command with bad values gets a notice, and the connection carries on.
 pub type BadLine = not_a_command | bad_values(Notice)
@@ -61,6 +67,9 @@ fn parse_words(words: [Str]) -> Request fails BadLine {
           and identical(place.ra, across)
           and dec.to_float() is some(up)
           and identical(place.dec, up)
+      }
+      :ask(name, :which(spot)) => {
+        first == "which" and name == second and words is [_, _, number] and number.to_int() == spot
       }
       :ask(name, _) => (first == "sky" or first == "pixel" or first == "label") and name == second
     }
@@ -92,6 +101,11 @@ fn parse_words(words: [Str]) -> Request fails BadLine {
       count =
         parse_count(words[2..]) else fail ignoring(name, "a count is a whole number from 1 to 1000")
       :ask(name, :label(count))
+    }
+    "which" => {
+      spot = parse_spot(words[2..])
+        else fail ignoring(name, "a star's number is a whole number from 1 to 1000")
+      :ask(name, :which(spot))
     }
     else => fail BadLine.not_a_command
   }
@@ -164,6 +178,11 @@ fn parse_count(words: [Str]) -> LabelCount? {
   LabelCount.of(try word.to_int())
 }
 
+fn parse_spot(words: [Str]) -> SpotNumber? {
+  [word] = words else return none
+  SpotNumber.of(try word.to_int())
+}
+
 fn parse_place(words: [Str]) -> Place? {
   [ra, dec] = words else return none
   Place.checked(try ra.to_float(), try dec.to_float())
@@ -207,6 +226,10 @@ pub fn Notice.text(self) -> Text {
     :outside(name) => "outside {name}\n"
     :labeled(name, labels) => {
       label_lines(name, labels).join("") + "labeled {name} stars={labels.size}\n"
+    }
+    :which(name, spot, place, is_sure, star) => {
+      fields = "{name} {spot} {place_text(place)} sure={yes_or_no(is_sure)}"
+      if star is some(known) { "which {fields} {known}\n" } else { "unknown {fields}\n" }
     }
   }
 }

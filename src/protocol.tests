@@ -45,7 +45,7 @@ test "a line with no known verb or no usable name isn't a command" {
 
 test "no values can make the parser panic or add a line" (values: List<u8>) {
   expect not complaint(concat([
-    each("solve a ", "solve a 9 9 ", "hint a ", "sky a ", "pixel a ", "label a "),
+    each("solve a ", "solve a 9 9 ", "hint a ", "sky a ", "pixel a ", "label a ", "which a "),
     values,
   ])).has('\n')
 }

@@ -1,11 +1,18 @@
 // Answers a question about a solved picture from its chart, and from nothing that was asked before.
 import ./catalog { Catalog }
 import ./chart { Chart }
-import ./labels { agree_with, labels_of }
+import ./labels { Roster, agree_with, labels_of }
 import ./protocol { Name, Notice, Question }
 import ./sky
 
-pub fn reply_to(name: Name, question: Question, chart: Chart, catalog: Catalog) -> Notice {
+// Only `which` needs the chart's roster.
+pub fn reply_to(
+  name: Name,
+  question: Question,
+  chart: Chart,
+  roster: Roster?,
+  catalog: Catalog,
+) -> Notice {
   // Each question gets its own kind of reply, under its own name.
   claim match question {
     :sky(pixel) => if chart.picture.contains(pixel) {
@@ -18,6 +25,11 @@ pub fn reply_to(name: Name, question: Question, chart: Chart, catalog: Catalog) 
       result is :labeled(told, labels)
         and told == name
         and agree_with(labels, chart.alignment.pairs)
+    }
+    :which(spot) => if spot <= chart.picture.pixels.size {
+      result is :which(told, number, _, _, _) and told == name and number == spot
+    } else {
+      result is :ignored(told, _) and told == name
     }
   }
 
@@ -32,5 +44,12 @@ pub fn reply_to(name: Name, question: Question, chart: Chart, catalog: Catalog) 
     }
     :pixel(place) => :pixel(name, chart.position_of(place.direction()) else return :outside(name))
     :label(count) => :labeled(name, labels_of(chart, catalog, count))
+    :which(spot) => {
+      pixel = chart.picture.pixels.get(spot - 1)
+        else return :ignored(name, "the picture doesn't have that many stars")
+      (direction, is_sure) = chart.direction_at(pixel)
+      star = (roster else panic("`which` is asked with a roster")).star_of(spot, catalog)
+      :which(name, spot, sky.place_of(direction), is_sure, star)
+    }
   }
 }

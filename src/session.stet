@@ -4,6 +4,7 @@
 import ./alignment { Alignment }
 import ./chart { Chart }
 import ./itinerary { Itinerary }
+import ./labels { Roster }
 import ./matching { Match }
 import ./picture { Picture }
 import ./protocol { Name, Notice, Request }
@@ -16,8 +17,11 @@ pub const max_kept = 256
 
 pub data Search { name: Name, target: Target, itinerary: Itinerary }
 
-// A chart takes longer than a hinted search does, so it isn't made until it's asked about.
-pub type Solution = uncharted(picture: Picture, alignment: Alignment) | charted(Chart)
+// A chart takes longer than a hinted search does, so it isn't made until it's asked about. A roster
+// takes longer still, so it waits for the first `which`.
+pub type Solution =
+  | uncharted(picture: Picture, alignment: Alignment)
+  | charted(chart: Chart, roster: Roster?)
 
 pub data Kept { name: Name, solution: Solution }
 
@@ -112,21 +116,22 @@ fn Session.hint(edit self, name: Name, place: Place) -> Notice {
   :hinted(name, @searches[at].itinerary.promote(regions.likely_near(place)))
 }
 
-// Replies from the chart of a kept picture, which it makes the first time.
+// Replies from the chart of a kept picture, which it makes the first time. `reply` may fill in its
+// roster.
 pub fn Session.ask<E>(
   edit self,
   name: Name,
   make_chart: fn(Picture, Alignment) -> Chart fails E,
-  reply: fn(Chart) -> Notice fails E,
+  reply: fn(Chart, edit Roster?) -> Notice fails E,
 ) -> Notice fails E {
   at = @kept.find_where(picture => picture.name == name)
     else return :ignored(name, "no such picture is kept")
   if @kept[at].solution is :uncharted(picture, alignment) {
-    @kept[at].solution = :charted(make_chart(picture, alignment))
+    @kept[at].solution = :charted(make_chart(picture, alignment), none)
   }
 
-  :charted(chart) = @kept[at].solution else panic("it was just charted")
-  reply(chart)
+  :charted(chart, roster) = edit @kept[at].solution else panic("it was just charted")
+  reply(chart, edit roster)
 }
 
 // Has the first search try its next region, and then sends it to the back unless it's over.

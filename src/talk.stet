@@ -5,6 +5,7 @@ import tasks
 import server/listener
 import ./catalog { Catalog }
 import ./chart { Chart }
+import ./labels { Roster }
 import ./matching { is_match_of }
 import ./protocol { Name, Notice, Question }
 import ./questions { reply_to }
@@ -181,7 +182,16 @@ fn ask(edit session: Session, catalog: Catalog, name: Name, question: Question) 
   claim if succeeds {
     every kept in old session.kept {
       if kept.name == name {
-        identical(result, reply_to(name, question, chart_of(kept.solution, catalog), catalog))
+        identical(
+          result,
+          reply_to(
+            name,
+            question,
+            chart_of(kept.solution, catalog),
+            roster_of(kept.solution, catalog),
+            catalog,
+          ),
+        )
       }
     }
   }
@@ -190,7 +200,7 @@ fn ask(edit session: Session, catalog: Catalog, name: Name, question: Question) 
     succeeds and result is :ignored(told, _) and told == name
   }
 
-  // It changes no search, and no later answer: the same charts are kept, in the same order.
+  // It changes no search, and no later answer: the same charts and rosters are kept, in order.
   claim identical(session.searches, old session.searches)
   claim session.kept.size == (old session.kept).size
   claim every at, before in old session.kept {
@@ -199,6 +209,10 @@ fn ask(edit session: Session, catalog: Catalog, name: Name, question: Question) 
         chart_of(session.kept[at].solution, catalog),
         chart_of(before.solution, catalog),
       )
+      and identical(
+        roster_of(session.kept[at].solution, catalog),
+        roster_of(before.solution, catalog),
+      )
   }
 
   session.ask(
@@ -206,8 +220,12 @@ fn ask(edit session: Session, catalog: Catalog, name: Name, question: Question) 
     (picture, alignment) => {
       cores.compute(() => Chart(catalog, picture, alignment)) else fail listener.EndReason.aborted
     },
-    chart => {
-      cores.compute(() => reply_to(name, question, chart, catalog))
+    (chart, roster) => {
+      if question is :which(_) and roster is none {
+        roster = cores.compute(() => Roster(chart, catalog)) else fail listener.EndReason.aborted
+      }
+
+      cores.compute(() => reply_to(name, question, chart, roster, catalog))
         else fail listener.EndReason.aborted
     },
   )
@@ -217,7 +235,16 @@ fn ask(edit session: Session, catalog: Catalog, name: Name, question: Question) 
 spec fn chart_of(solution: Solution, catalog: Catalog) -> Chart {
   match solution {
     :uncharted(picture, alignment) => Chart(catalog, picture, alignment)
-    :charted(chart) => chart
+    :charted(chart, _) => chart
+  }
+}
+
+// The same for its roster.
+spec fn roster_of(solution: Solution, catalog: Catalog) -> Roster {
+  if solution is :charted(_, some(roster)) {
+    roster
+  } else {
+    Roster(chart_of(solution, catalog), catalog)
   }
 }
 
