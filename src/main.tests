@@ -170,6 +170,7 @@ table Chatter | line: Str {
   bad_picture | "solve x\n"
   question    | "sky 0 1,1\n"
   bad_count   | "label x 0\n"
+  which       | "which 0 1\n"
 }
 
 test "in any unbroken stream of lines, each search has a turn after every 1024" (
@@ -640,4 +641,50 @@ test "a faint star has to line up, and the brighter and then the earlier is pref
     ("Faint,56.4241,25.0112,12\nAs faint,56.4241,25.0082,12\n", fifth_faint),
   )
   with_m45_among(thousand_rows() + rows, () => { expect ask("a", "which m45 5") == expected })
+}
+
+// Solves the sample picture with more stars at the end of its list.
+fn solve_m45_and(pixels: Str) {
+  lines = send("a", concat([solve_m45.trim(), " {pixels}\nhint m45 57 24\n"]))
+  expect lines.last() == m45_solved
+}
+
+// Returns what `which` calls a star of m45, or "unknown".
+fn star_named(spot: Int) -> Text {
+  words = ask("a", "which m45 {spot}").words().map(word => "{word}")
+  if words[0] == "which" { words[6..].join(" ") } else { words[0] }
+}
+
+// The picture has Alcyone three times, and the hot pixel twice.
+test "no catalog star is named for two of a picture's, whichever is asked about first"
+    with scenarios {
+  rows = "Faint,56.4241,25.0082,12\nCompanion,56.8715,24.105,12\n"
+  with_catalog(concat([pleiades, thousand_rows(), rows]), () => {
+    solve_m45_and("540,425 538,424 1022,77")
+    named = [(1, "Alcyone"), (5, "Faint"), (15, "unknown"), (16, "Companion"), (17, "unknown")]
+    for (spot, star) in each(named[..], named.reversed()[..]) { expect star_named(spot) == star }
+  })
+}
+
+test "a catalog star that's just outside the picture isn't named" with scenarios {
+  // These are at x=1199.0 and x=1201.0.
+  (row, star) =
+    each(("Inside,55.79899,24.61642,9\n", "Inside"), ("Outside,55.79579,24.61808,9\n", "unknown"))
+  with_catalog(concat([pleiades, row]), () => {
+    solve_m45_and("1194,450 1200,450")  // The first keeps the second out of the search.
+    expect star_named(16) == star
+  })
+}
+
+test "clients that ask `which` at the same time each hear of their own latest picture"
+    with scenarios {
+  with_m45_among("", () => {
+    expect ask("a", "which m45 5") == fifth_unknown
+    _ = send("a", solve_mirrored("m45") + "hint m45 57 24\n")
+    _ = send("b", solve_with_hint("m45"))
+    replies =
+      simulate(only: [], () => tasks.map(["a", "b", "c"], client => ask(client, "which m45 5")))
+    expect replies[0].starts_with("which m45 5 ") and replies[0].ends_with(" Merope")
+    expect replies[1..] == [fifth_unknown, "ignored m45 no such picture is kept"]
+  })
 }
