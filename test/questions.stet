@@ -5,8 +5,8 @@ import exec
 import net
 import random { Rng }
 import settings
-import ./support/driver { Client, number_in, solve_line, start_server }
-import ./support/made_up { Camera, Flaws, Speck, Star }
+import ./support/driver { Client, number_in, start_server }
+import ./support/made_up { Camera, Flaws, Star }
 
 const catalog_size = 200_000  // A frame that's 10 degrees wide has over 300.
 const frames = 60
@@ -32,7 +32,7 @@ fn check_whole_frames(port: net.Port, edit rng: Rng, stars: [Star]) {
   for _ in 0..frames {
     camera = any_camera(edit rng)
     specks = camera.photograph(edit rng, stars, 300, measured)
-    solve(edit client, "p", camera, specks)
+    client.solve_frame("p", camera, specks)
     answers.append(ask_on_grid(edit client, camera))
 
     client.socket.add("label p 1000\n".bytes)
@@ -59,7 +59,7 @@ fn check_top_thirds(port: net.Port, edit rng: Rng, stars: [Star]) {
   for _ in 0..frames {
     camera = any_camera(edit rng)
     specks = camera.photograph(edit rng, stars, 300, measured).filter(speck => speck.y <= 1000.0)
-    solve(edit client, "p", camera, specks)
+    client.solve_frame("p", camera, specks)
     answers.append(ask_on_grid(edit client, camera))
   }
 
@@ -74,7 +74,7 @@ fn check_most_kept(port: net.Port, edit rng: Rng, stars: [Star]) {
   camera = Camera { ..made_up.any_frame(edit rng, 30.0), distortion: -0.03 }
   specks = camera.photograph(edit rng, stars, 1100, measured)
   var client = Client(port)
-  for n in 0..256 { solve(edit client, "p{n}", camera, specks) }
+  for n in 0..256 { client.solve_frame("p{n}", camera, specks) }
 
   client.socket.add(List.filled_by(256, n => "label p{n} 1000\n").join("").bytes)
   first = read_labels(edit client)
@@ -90,21 +90,6 @@ fn check_most_kept(port: net.Port, edit rng: Rng, stars: [Star]) {
 fn any_camera(edit rng: Rng) -> Camera {
   frame = made_up.any_frame(edit rng, 10.0 + 30.0 * rng.float())
   Camera { ..frame, distortion: 0.08 * rng.float() - 0.04, distortion_power: 2 + 2 * rng.below(2) }
-}
-
-fn solve(edit client: Client, name: Str, camera: Camera, specks: [Speck]) {
-  client.socket.add(
-    "{solve_line(name, specks, "4000 3000")}\nhint {name} {camera.ra} {camera.dec}\n".bytes
-  )
-
-  // The hint can come too late, and then its reply follows the answer.
-  var is_solved = false, is_hinted = false
-  while not (is_solved and is_hinted) {
-    line = client.read_line() else panic("the connection closed")
-    if line.starts_with("unsolved ") { panic("it wasn't solved: {camera}") }
-    if line.starts_with("solved ") { is_solved = true }
-    if line.starts_with("hinted ") or line.starts_with("ignored ") { is_hinted = true }
-  }
 }
 
 fn ask_on_grid(edit client: Client, camera: Camera) -> List<Answer> {

@@ -3,7 +3,7 @@ import exec
 import io
 import net
 import streams
-import ./made_up { Speck, Star }
+import ./made_up { Camera, Speck, Star }
 
 // Returns once it's listening.
 pub fn start_server(port: net.Port, stars: [Star]) -> exec.Child {
@@ -34,6 +34,22 @@ pub fn Client.new(port: net.Port) -> Client {
 
 pub fn Client.solve(self, name: Str, specks: [Speck]) {
   @socket.add("{solve_line(name, specks)}\n".bytes)
+}
+
+// Solves a picture of 4000 by 3000, with a hint at where its camera points.
+pub fn Client.solve_frame(edit self, name: Str, camera: Camera, specks: [Speck]) {
+  @socket.add(
+    "{solve_line(name, specks, "4000 3000")}\nhint {name} {camera.ra} {camera.dec}\n".bytes
+  )
+
+  // The hint can come too late, and then its reply follows the answer.
+  var is_solved = false, is_hinted = false
+  while not (is_solved and is_hinted) {
+    line = @read_line() else panic("the connection closed")
+    if line.starts_with("unsolved ") { panic("it wasn't solved: {camera}") }
+    if line.starts_with("solved ") { is_solved = true }
+    if line.starts_with("hinted ") or line.starts_with("ignored ") { is_hinted = true }
+  }
 }
 
 pub fn Client.read_line(edit self) -> Text? {

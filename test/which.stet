@@ -1,0 +1,99 @@
+// Asks the built server which star each of a wide frame's is, on real sockets, with a deep catalog.
+//
+// It's run in an empty folder, with the program's path in PROGRAM and a free port in PORT.
+import exec
+import net
+import random { Rng }
+import settings
+import ./support/driver { Client, start_server }
+import ./support/made_up { Camera, Flaws, Speck, Star }
+
+const frames = 40
+const measured = Flaws { position_error: 0.5, magnitude_error: 0.3 }
+
+fn main() {
+  port = settings.port("PORT") else panic("PORT isn't set")
+  var rng = random.new(17)
+  check_whole_frames(port, edit rng)
+  check_deep_frame(port, edit rng)
+}
+
+fn check_whole_frames(port: net.Port, edit rng: Rng) {
+  stars = made_up.scatter(edit rng, 240_000, 0.0, 0.0, 180.0)
+  server = start_server(port, stars)
+  var client = Client(port), named = 0
+  for _ in 0..frames {
+    frame = made_up.any_frame(edit rng, 20.0 + 20.0 * rng.float())
+    camera = Camera {
+      ..frame,
+      distortion: 0.08 * rng.float() - 0.04,
+      distortion_power: 2 + 2 * rng.below(2),
+    }
+
+    specks = camera.photograph(edit rng, stars, 1001, measured)
+    if specks.size != 1001 { panic("the frame has {specks.size} stars") }
+    client.solve_frame("p", camera, specks)
+    named += count_own_names(edit client, specks)
+    if not ask(edit client, "which p 1001").starts_with("ignored p ") { panic("1001 was answered") }
+  }
+
+  if named < 980 * frames {
+    panic("only {named} of {1000 * frames} stars have their own names")
+  }
+
+  if exec.stop(server, :term, 10s) is not :exited(0) { panic("the server didn't stop cleanly") }
+}
+
+// Half of the picture's stars are strays, so its spots are never all taken by the bright stars.
+fn check_deep_frame(port: net.Port, edit rng: Rng) {
+  camera = Camera { ..made_up.any_frame(edit rng, 20.0), distortion: -0.03 }
+  stars = made_up.scatter(edit rng, 100_000, camera.ra, camera.dec, 13.5)
+  if stars.count(star => camera.pixel_of(star) is not none) < 50_000 {
+    panic("too few are in view")
+  }
+
+  server = start_server(port, stars)
+  var client = Client(port)
+  specks = camera.photograph(edit rng, stars, 500, measured)
+    + camera.photograph(edit rng, [], 0, Flaws { false_stars: 500 })
+  client.solve_frame("p", camera, specks)
+
+  start = Clock.monotonic()
+  named = count_own_names(edit client, specks)
+  spent = Clock.monotonic() - start
+  if spent >= 10s { panic("1000 questions took {spent}") }
+  if named < 490 { panic("only {named} of 500 stars have their own names") }
+  if exec.stop(server, :term, 10s) is not :exited(0) { panic("the server didn't stop cleanly") }
+}
+
+// Asks about the first 1000 stars, one at a time. No name may come twice, or differ from a label's.
+fn count_own_names(edit client: Client, specks: [Speck]) -> Int {
+  var spots = Map<Text, Int>(), count = 0
+  for spot in 1..=1000 {
+    line = ask(edit client, "which p {spot}")
+    if line.starts_with("unknown p {spot} ") { continue }
+    if not line.starts_with("which p {spot} ") { panic("that's no answer for {spot}: {line}") }
+
+    star = line.words().list()[6..].join(" ")
+    if spots.has(star) { panic("{star} was named twice") }
+    spots[star] = spot
+    if star == specks[spot - 1].name { count += 1 }
+  }
+
+  var label = ask(edit client, "label p 1000")
+  while not label.starts_with("labeled p ") {
+    (spot, star) = (label.cut_text("spot=").1 else panic("no spot: {label}")).cut(' ')
+    if spots.get(star else panic("no star: {label}")) != spot.to_int() {
+      panic("`which` disagrees with: {label}")
+    }
+
+    label = client.read_line() else panic("the connection closed")
+  }
+
+  count
+}
+
+fn ask(edit client: Client, question: Str) -> Text {
+  client.socket.add("{question}\n".bytes)
+  client.read_line() else panic("the connection closed")
+}
