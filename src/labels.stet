@@ -24,10 +24,19 @@ pub spec fn agree_with(labels: [Label], pairs: [Pair]) -> Bool {
   }
 }
 
+// Whether the spot is one of the picture's, or else the star has a `star` line.
+spec fn may_have(star: Str, spot: Int, chart: Chart) -> Bool {
+  1 <= spot <= chart.picture.pixels.size
+    or any pair in chart.alignment.pairs { pair.star.name == star }
+}
+
 // Returns labels for the brightest stars in the picture, brightest first.
 pub fn labels_of(chart: Chart, catalog: Catalog, count: Size) -> List<Label> {
   claim agree_with(result, chart.alignment.pairs)
   claim every label in result { chart.picture.contains(label.position.pixel) }
+  claim every label in result {
+    if label.spot is some(spot) { may_have(label.star, spot, chart) }
+  }
 
   ranks = catalog.tree.brightest_within(
     chart.alignment.pose.center(),
@@ -43,7 +52,7 @@ pub fn labels_of(chart: Chart, catalog: Catalog, count: Size) -> List<Label> {
 
   var pairing = Pairing(chart.alignment.pairs)
   for (star, position) in stars {
-    invariant pairing.holds(chart.alignment.pairs)
+    invariant pairing.holds(chart.alignment.pairs) and pairing.fits(chart)
 
     pairing.offer(star, position.pixel, chart.picture)
   }
@@ -57,27 +66,107 @@ pub type Roster { ranks: List<Rank?> }
 
 // Starts from the labels' pairs, so that it can't contradict them, and goes on through the catalog.
 pub fn Roster.new(chart: Chart, catalog: Catalog) -> Roster {
-  var pairing = Pairing(chart.alignment.pairs)
-  for label in labels_of(chart, catalog, max_labels) {
-    if label.spot is some(spot) and not pairing.spots.has(label.star) {
-      pairing.add(label.star, spot)
+  spec spot_count = chart.picture.pixels.size
+
+  // No star has two spots.
+  claim every spot in 1..=spot_count {
+    every other in 1..spot {
+      result.star_of(spot, catalog) is none
+        or result.star_of(spot, catalog) != result.star_of(other, catalog)
     }
   }
 
+  // A star that has a `star` line, or a label with a spot, has that spot and no other.
+  claim every pair in chart.alignment.pairs {
+    every spot in 1..=spot_count {
+      (result.star_of(spot, catalog) == pair.star.name) == (spot == pair.spot.number)
+    }
+  }
+
+  claim every label in labels_of(chart, catalog, 1000) {
+    every spot in 1..=spot_count {
+      if label.spot is not none {
+        (result.star_of(spot, catalog) == label.star) == (label.spot == spot)
+      }
+    }
+  }
+
+  // However faint a star is, it isn't left out while a spot that lines up with it is unknown.
+  claim every star in catalog.stars {
+    every index, pixel in chart.picture.pixels {
+      if chart.position_of(star.direction) is some(position)
+          and (pixel - position.pixel).length() <= chart.picture.tolerance
+          and result.star_of(index + 1, catalog) is none {
+        (any spot in 1..=spot_count { result.star_of(spot, catalog) == star.name })
+          or any pair in chart.alignment.pairs { pair.star.name == star.name }
+      }
+    }
+  }
+
+  pairing = pair_every_star(chart, catalog)
   var ranks = Map<Text, Rank>()
   for rank, star in catalog.stars {
-    if chart.position_of(star.direction) is some(position) {
-      pairing.offer(star.name, position.pixel, chart.picture)
+    invariant every name, earlier in ranks {
+      earlier < rank and catalog.stars[earlier].name == name
     }
 
     if pairing.spots.has(star.name) { ranks[star.name] = rank }
   }
 
-  Roster {
+  roster = Roster {
     ranks: List.filled_by(chart.picture.pixels.size, index => {
       ranks.get(try pairing.stars.get(index + 1)) else panic("its star is one of the catalog's")
     }),
   }
+
+  prove every spot in 1..=spot_count { roster.star_of(spot, catalog) == pairing.stars.get(spot) }
+  prove every name, spot in pairing.spots {
+    if 1 <= spot <= spot_count { roster.star_of(spot, catalog) == name }
+  }
+
+  roster
+}
+
+fn pair_every_star(chart: Chart, catalog: Catalog) -> Pairing {
+  claim result.holds(chart.alignment.pairs) and result.fits(chart)
+  claim result.keeps(labels_of(chart, catalog, 1000))
+  claim every star in catalog.stars {
+    if chart.position_of(star.direction) is some(position) {
+      result.has_settled(star.name, position.pixel, chart.picture)
+    }
+  }
+
+  labels = labels_of(chart, catalog, max_labels)
+  var pairing = Pairing(chart.alignment.pairs)
+  for at, label in labels {
+    invariant pairing.holds(chart.alignment.pairs)
+      and pairing.fits(chart)
+      and pairing.keeps(labels[..at])
+    invariant every later in labels {
+      if later.spot is some(spot) {
+        pairing.spots.get(later.star) == spot
+          or (not pairing.spots.has(later.star) and not pairing.stars.has(spot))
+      }
+    }
+
+    if label.spot is some(spot) and not pairing.spots.has(label.star) {
+      pairing.add(label.star, spot)
+    }
+  }
+
+  for at, star in catalog.stars {
+    invariant pairing.holds(chart.alignment.pairs) and pairing.fits(chart) and pairing.keeps(labels)
+    invariant every earlier in catalog.stars[..at] {
+      if chart.position_of(earlier.direction) is some(position) {
+        pairing.has_settled(earlier.name, position.pixel, chart.picture)
+      }
+    }
+
+    position = chart.position_of(star.direction) else continue
+    pairing.offer(star.name, position.pixel, chart.picture)
+  }
+
+  pairing
 }
 
 // Returns the name of a spot's star, or none if it has none.
@@ -88,14 +177,35 @@ pub fn Roster.star_of(self, spot: Int, catalog: Catalog) -> Text? {
 // The spot of each star that has one, and the same the other way round.
 type Pairing { spots: Map<Text, Int> = Map(), stars: Map<Int, Text> = Map() }
   claim every star, spot in @spots { @stars.get(spot) == star }
+  claim every spot, star in @stars { @spots.get(star) == spot }
 
 spec fn Pairing.holds(self, pairs: [Pair]) -> Bool {
   every pair in pairs { @spots.get(pair.star.name) == pair.spot.number }
 }
 
+spec fn Pairing.fits(self, chart: Chart) -> Bool {
+  every star, spot in @spots { may_have(star, spot, chart) }
+}
+
+spec fn Pairing.keeps(self, labels: [Label]) -> Bool {
+  every label in labels {
+    if label.spot is some(spot) { @spots.get(label.star) == spot }
+  }
+}
+
+// Whether a star has a spot, or else every spot that lines up with its pixel is another's.
+spec fn Pairing.has_settled(self, star: Str, pixel: Vec2<F64>, picture: Picture) -> Bool {
+  @spots.has(star) or every index, spot in picture.pixels {
+    if (spot - pixel).length() <= picture.tolerance { @stars.has(index + 1) }
+  }
+}
+
 fn Pairing.new(pairs: [Pair]) -> Pairing {
   proved require is_one_to_one(pairs)
   claim result.holds(pairs)
+  claim every star, _ in result.spots {
+    any pair in pairs { pair.star.name == star }
+  }
 
   var pairing = Pairing {}
   for at, pair in pairs {
@@ -119,12 +229,25 @@ fn Pairing.add(edit self, star: Str, spot: Int) {
 // Gives a star that has no spot the nearest free one that lines up with its pixel.
 fn Pairing.offer(edit self, star: Str, pixel: Vec2<F64>, picture: Picture) {
   claim every earlier, spot in old @spots { @spots.get(earlier) == spot }
+  claim every name, spot in @spots {
+    (old @spots).get(name) == spot or 1 <= spot <= picture.pixels.size
+  }
+
+  claim every name: Text {
+    every at: Vec2<F64> {
+      if (old self).has_settled(name, at, picture) { @has_settled(name, at, picture) }
+    }
+  }
+
+  claim @has_settled(star, pixel, picture)
 
   if @spots.has(star) { return }
   var nearest: Int? = none, least = F64.infinity()
   for index, spot in picture.pixels {
     distance = (spot - pixel).length()
-    if distance <= picture.tolerance and distance < least and not @stars.has(index + 1) {
+    if distance <= picture.tolerance
+        and (nearest is none or distance < least)
+        and not @stars.has(index + 1) {
       nearest = index + 1
       least = distance
     }

@@ -206,6 +206,13 @@ pub fn Notice.text(self) -> Text {
     result == label_lines(name, labels).join("") + "labeled {name} stars={labels.size}\n"
   }
 
+  claim if self is :which(name, spot, place, is_sure, star) {
+    result == match star {
+      some(known) => "which {name} {spot} {place_text(place)} sure={yes_or_no(is_sure)} {known}\n"
+      none => "unknown {name} {spot} {place_text(place)} sure={yes_or_no(is_sure)}\n"
+    }
+  }
+
   match self {
     :searching(name) => "searching {name}\n"
     :tried(name, count, region) => {

@@ -27,7 +27,11 @@ pub fn reply_to(
         and agree_with(labels, chart.alignment.pairs)
     }
     :which(spot) => if spot <= chart.picture.pixels.size {
-      result is :which(told, number, _, _, _) and told == name and number == spot
+      result is :which(told, number, _, _, star)
+        and told == name
+        and number == spot
+        and roster is some(known)
+        and star == known.star_of(spot, catalog)
     } else {
       result is :ignored(told, _) and told == name
     }
