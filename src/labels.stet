@@ -154,13 +154,8 @@ fn pair_every_star(chart: Chart, catalog: Catalog) -> Pairing {
     }
   }
 
-  for at, star in catalog.stars {
+  for star in catalog.stars {
     invariant pairing.holds(chart.alignment.pairs) and pairing.fits(chart) and pairing.keeps(labels)
-    invariant every earlier in catalog.stars[..at] {
-      if chart.position_of(earlier.direction) is some(position) {
-        pairing.has_settled(earlier.name, position.pixel, chart.picture)
-      }
-    }
 
     position = chart.position_of(star.direction) else continue
     pairing.offer(star.name, position.pixel, chart.picture)
