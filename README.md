@@ -28,7 +28,10 @@ The answer ends like this, after however many regions were tried before the hint
 
 On a made-up catalog of 120,000 stars, trying the whole sky took 0.2 s for each picture. With 2.5
 million it took 3 s, after a start of 4 s, in 700 MB. The first question about a picture takes 6 ms if
-it has 300 stars, and 50 ms if it has 1000. After that, 1000 labels take about 10 ms.
+it has 300 stars, and 50 ms if it has 1000. After that, 1000 labels take about 10 ms. The first
+`which` goes through the whole catalog. That takes 50 ms with 240,000 stars, and 0.4 s with 2.5 million
+of which 50,000 are in the picture. Each million in the picture adds about 4 s. After that, 1000 of
+them take 40 ms in all.
 
 ## The protocol
 
@@ -42,6 +45,7 @@ way on one connection, each with a NAME of its choice, and should keep reading w
 | `sky NAME X,Y` | What place is at this pixel of a solved picture? A connection keeps the 256 that it solved last. |
 | `pixel NAME RA DEC` | At what pixel is this place? |
 | `label NAME COUNT` | Which are the COUNT brightest catalog stars in it? COUNT is from 1 to 1000. |
+| `which NAME N` | Which catalog star is the picture's Nth, however faint? N is from 1 to 1000. |
 
 | The server sends | Meaning |
 |-|-|
@@ -49,7 +53,7 @@ way on one connection, each with a NAME of its choice, and should keep reading w
 | `refused NAME WHY` | The `solve` wasn't accepted. An earlier search with that name carries on. |
 | `tried NAME N/412 ra=… dec=…` | The region with this center has been searched. |
 | `hinted NAME moved=N` | This many regions that hadn't been tried are now at the front. |
-| `ignored NAME WHY` | The hint or question was malformed, the hint's search isn't under way, no picture is kept under the question's name, or its pixel is outside the picture. |
+| `ignored NAME WHY` | The hint or question was malformed, the hint's search isn't under way, no picture is kept under the question's name, its pixel is outside the picture, or its N is past the end of the picture's list. |
 | `star NAME N STAR` | The picture's Nth star, from 1, is this one of the catalog's. These come just before `solved`. |
 | `solved NAME ra=… dec=… scale=… rotation=… mirrored=… stars=…` | The center is at pixel (WIDTH/2, HEIGHT/2). The scale is in arcseconds a pixel. The rotation is where the top of the picture points, in degrees east of north. `mirrored=no` means that east is to the left when north is up. |
 | `unsolved NAME` | Every region was tried, and none matched. |
@@ -58,12 +62,20 @@ way on one connection, each with a NAME of its choice, and should keep reading w
 | `outside NAME` | That place isn't in the picture. |
 | `label NAME x=… y=… sure=… spot=… STAR` | A catalog star is at this pixel, and is the picture's star with that number, or `none` of them. These come brightest first, with ties in the catalog's order. |
 | `labeled NAME stars=N` | There were N `label` lines. |
+| `which NAME N ra=… dec=… sure=… STAR` | The picture's Nth star is this one of the catalog's. The place and `sure` are those that `sky` gives for its pixel. |
+| `unknown NAME N ra=… dec=… sure=…` | It's none of the catalog's. |
 | `bye WHY` | The server is closing the connection, and dropping its searches and its kept pictures. |
 
 `solved` treats a picture as flat. The answers to questions follow its own stars, and so allow for a
 lens that distorts, pixels that aren't square and a crop that's off center. `sure=yes` says that a
 position is true to within the tolerance, which is a 400th of the diagonal, or 1.5 pixels if that's
 more. `sure=no` marks a best estimate, where the stars are too few or too far away.
+
+`which` names a star of yours after a catalog star in the picture that's within the tolerance of it,
+whether or not that position is sure, and prefers the brighter. **A deep catalog can name a dot by
+accident.** With 5,000 catalog stars in the picture, about one stray dot in six gets a name, and with
+50,000 most do. So a name doesn't rule out a comet. Nor does `unknown` prove one: a catalog star is
+given to just one of yours, so if you list a star twice, one of the two can be unknown.
 
 NOTES.md has the finer rules and the limits.
 
@@ -113,6 +125,12 @@ how long a search takes.
   picture's stars, nor one of those two of the catalog's. A star that has both lines has the same
   number in each. That a spot is the nearest free one, which stars are listed and in what order, and
   that a smaller COUNT gives the first of the same labels are only tested, against a plain scan.
+- Across all of a picture's `which` lines, no catalog star has two of the picture's stars, and none of
+  those lines contradicts a pair in the `star` lines or in the reply to `label NAME 1000`.
+- A star of the picture is `unknown` only if each catalog star in the picture that lines up with it,
+  however faint, has another `which` line or a `star` line. Where a catalog star is in the picture is
+  only tested. So are that a named star lines up and that the brighter is preferred, against a plain
+  scan, and that the place is the one that `sky` gives.
 
 **Only tested,** on made-up skies and the sample, and never yet on a real photograph:
 - That real matches are found, with the right center, scale and rotation, despite noise, missing
@@ -123,8 +141,10 @@ how long a search takes.
   below.
 - That unrelated stars reach odds of n to 1 at most once in n times, in clusters of many sizes. That's
   tried only up to 1000 to 1, and doesn't hold for a knot of just two or three spots.
-- Every position, whether it's sure, and that the three questions agree. The last section measures
+- Every position, whether it's sure, and that the four questions agree. The last section measures
   the first two.
+- That `which` gives stars their own names. In test/which.stet it does for 99.7% of 40,000, in wide
+  frames of 1000 stars on a sky of 240,000.
 - That one connection can't ask about another's pictures.
 - Reading the catalog.
 - That a connection keeps reading and taking turns until each search has its answer, even while its

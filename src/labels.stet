@@ -64,7 +64,6 @@ pub fn labels_of(chart: Chart, catalog: Catalog, count: Size) -> List<Label> {
 // ranks, which take far less memory than names.
 pub type Roster { ranks: List<Rank?> }
 
-// Starts from the labels' pairs, so that it can't contradict them, and goes on through the catalog.
 pub fn Roster.new(chart: Chart, catalog: Catalog) -> Roster {
   spec spot_count = chart.picture.pixels.size
 
@@ -127,6 +126,7 @@ pub fn Roster.new(chart: Chart, catalog: Catalog) -> Roster {
   roster
 }
 
+// Starts from the labels' pairs, so that it can't contradict them, and goes on through the catalog.
 fn pair_every_star(chart: Chart, catalog: Catalog) -> Pairing {
   claim result.holds(chart.alignment.pairs) and result.fits(chart)
   claim result.keeps(labels_of(chart, catalog, 1000))
