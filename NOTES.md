@@ -75,8 +75,8 @@
   A smaller COUNT gives the first of the same labels. A star with a `star` line keeps its spot even if
   its position is just outside the picture, and so has no label. No other star outside the picture
   takes a spot.
-- `which` gives the same pairs as the labels, and goes on in the same way through every catalog star in
-  the picture, past the 1000 that can have labels. Equally bright stars go in the catalog's order.
+- `which` gives the same pairs as the labels, and goes on in the same way through every catalog star
+  in the picture, past the 1000 that can have labels. Equally bright stars go in the catalog's order.
 - A picture's sides are whole numbers from 1 to 1,000,000. A star outside it gets it refused.
 - There are no accounts and no quotas. Anyone who can reach the port may search, so a few clients can
   hold every connection, or slow the rest with hard pictures.

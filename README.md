@@ -29,9 +29,9 @@ The answer ends like this, after however many regions were tried before the hint
 On a made-up catalog of 120,000 stars, trying the whole sky took 0.2 s for each picture. With 2.5
 million it took 3 s, after a start of 4 s, in 700 MB. The first question about a picture takes 6 ms if
 it has 300 stars, and 50 ms if it has 1000. After that, 1000 labels take about 10 ms. The first
-`which` goes through the whole catalog. That takes 50 ms with 240,000 stars, and 0.4 s with 2.5 million
-of which 50,000 are in the picture. Each million in the picture adds about 4 s. After that, 1000 of
-them take 40 ms in all.
+`which` goes through the whole catalog. That takes 50 ms with 240,000 stars, and 0.4 s with 2.5
+million of which 50,000 are in the picture. Each million in the picture adds about 4 s. After that,
+1000 of them take 40 ms in all.
 
 ## The protocol
 
