@@ -81,56 +81,65 @@ NOTES.md has the finer rules and the limits.
 
 ## What's proved, and what's only tested
 
+A *match* pairs some of a picture's stars with the catalog's, and its *pose* is the center, scale,
+rotation and mirroring that it gives. A *turn* is one search trying one region.
+
+**Nothing proves that a pose, a position or a star's name is the true one.** In a warped picture, a
+`star` line can name a neighbor of the right star. `label` and `which` then repeat that name, even if
+it's well beyond the tolerance, and the neighbor can be `unknown`. REVIEWS.md has an example.
+
 **Checked on every match.** A guess that fails one of these checks is passed over. It's proved that no
-match is announced without passing them, for the server's catalog and the picture of the search that
-it answers.
+match is announced without passing them.
 - No catalog star is paired with two picture stars, and no picture star with two catalog stars.
 - A match has the three stars of its first triangle, and at least five more. Each pair is a star of
-  the catalog and a star of that picture, within that picture's tolerance of each other in the match's
-  pose. The projection that measures this is only tested.
+  the catalog and a star of that picture, within the tolerance of each other when the picture is
+  treated as flat. Working out where a catalog star falls in the picture is only tested.
 - Its odds against an accident are at least a trillion to one, counting each pair once at most. The
   formula for the odds, and finding the missing stars that count against it, are only tested.
-- Its stars settle the center, scale, rotation and mirroring within the limits in NOTES.md. That's an
-  estimate, which is only tested. Nothing proves that a pose is where the telescope really pointed.
+- By the server's estimate, its stars settle the pose within the limits in NOTES.md. That estimate is
+  only tested.
 
-**Proved, for every input.** These cover the calls that return. They don't rule out a panic, or say
-how long a search takes.
-- A well-formed picture is accepted just when its name is free and there's room, and its search is
-  for that picture. The picture has the name and the size that were sent, and each star has its place
-  in the client's list as its number. A hint that's read has the name and the place that were sent.
-  Splitting a line into words, reading a star's position, choosing which stars to keep and which hints
-  are well formed are only tested.
-- No request ends a search, changes its picture or touches a search with another name. No two
-  searches on a connection share a name.
-- Whatever the hints, each of the 412 regions is either waiting or has had its one turn, and a search
-  gives up only on the turn of its last region.
-- After a hint, the hinted region is the next that its search tries, unless it was tried already. The
-  order of that region's neighbors is only tested.
-- Every catalog star is filed under one of those regions, the one that a hint at its place puts first.
-  A region comes up empty only after each of its stars' triangles has been tried. Where the regions
-  lie, which neighbors make a star's triangles, and recognizing a triangle are only tested.
-- A turn searches the region that it reports, for its own search's picture, and announces a match just
-  when it finds one there. It ends the search just when it gives the answer. Otherwise the search goes
-  to the back, with its picture and the order of its waiting regions.
-- Answers come only from turns, and each turn's notices are handed to the connection once. A match is
-  written as one `star` line for each of its pairs and no others, and then a `solved` line made from
-  its pose. Turning that pose into the line's numbers, and the other notices' words, are only tested.
-- A solved picture is kept under its name, with the match that was announced. It goes just when
-  another is accepted under that name, or it's the oldest of 256 and another is solved. No name stands
-  for two pictures on a connection, whether they're kept or being searched for.
-- A question's reply is worked out from the picture that's kept under its name and from the catalog,
-  and from nothing that was asked before. With no such picture, it's ignored. It changes no search, and
-  doesn't change what's kept or for how long. Reading a question's values is only tested.
-- Across a picture's `star` lines and the `label` lines of a reply, no catalog star has two of the
-  picture's stars, nor one of those two of the catalog's. A star that has both lines has the same
-  number in each. That a spot is the nearest free one, which stars are listed and in what order, and
-  that a smaller COUNT gives the first of the same labels are only tested, against a plain scan.
-- Across all of a picture's `which` lines, no catalog star has two of the picture's stars, and none of
-  those lines contradicts a pair in the `star` lines or in the reply to `label NAME 1000`.
-- A star of the picture is `unknown` only if each catalog star in the picture that lines up with it,
-  however faint, has another `which` line or a `star` line. Where a catalog star is in the picture is
-  only tested. So are that a named star lines up and that the brighter is preferred, against a plain
-  scan, and that the place is the one that `sky` gives.
+**Proved, for every input.** These don't rule out a crash, or say how long an answer takes. Splitting
+a line into words, reading its numbers, and the wording and numbers of most replies are only tested.
+
+Searches:
+- A well-formed picture is accepted just when its name is free and there's room. It's searched for with
+  the name and the size that were sent, and its stars are numbered as in the client's list. Choosing
+  which of them to use is only tested.
+- No request ends a search, changes its picture or touches a search with another name.
+- Whatever the hints, no region is dropped or tried twice, and a search gives up only after all 412.
+- After a hint is accepted, the region that it points to is the next that its search tries, unless it
+  was tried already. Which hints are accepted, and the order of that region's neighbors, are only
+  tested.
+- Every catalog star belongs to a region, the one that a hint at its place puts first. A region comes
+  up empty only after each of its stars' triangles has been tried. Where the regions lie, which
+  neighbors make a star's triangles, and recognizing a triangle are only tested.
+- A turn searches the region that it reports, for its own picture, and announces a match just when it
+  finds one there. A search ends just when it gives its answer. Until then, each turn sends it to the
+  back of the queue, with its other regions in the same order.
+- `solved` and `unsolved` come only from turns, and each turn's lines are sent once. A match is written
+  as one `star` line for each of its pairs and no others, and then a `solved` line.
+
+Questions:
+- A solved picture is kept under its name, with the match that was announced. While the connection
+  lasts, it goes just when another is accepted under that name, or it's the oldest of 256 and another
+  is solved. No name stands for two pictures on a connection, whether kept or being searched for.
+- A question's reply depends only on the catalog and the picture that's kept under its name, and not on
+  what was asked before. With no such picture, it's ignored. It changes no search, and doesn't change
+  what's kept or for how long.
+- Across a picture's `star` lines and one reply to `label`, no catalog star is paired with two picture
+  stars, nor a picture star with two catalog stars. A star that has both lines has the same number in
+  each.
+- `which` never gives two of a picture's stars the same name, and never contradicts a pair in the
+  `star` lines or in the reply to `label NAME 1000`.
+- A picture star is `unknown` only if each catalog star in the picture that's within the tolerance of
+  it, however faint, has been given to another picture star. That the other star is a better fit, or
+  even a near one, isn't proved.
+
+The rest of `label` and `which` is only tested, against a plain scan of the catalog: which stars are
+listed and in what order, that a smaller COUNT gives the first of the same labels, and that each
+catalog star with no `star` line, brightest first, takes the nearest free picture star within the
+tolerance.
 
 **Only tested,** on made-up skies and the sample, and never yet on a real photograph:
 - That real matches are found, with the right center, scale and rotation, despite noise, missing
