@@ -2,6 +2,8 @@
 import tasks
 import vectors
 import server/scenarios { Reply, checkpoint, run_command, send_sigterm, wait, write_bytes }
+import /test/support/made_up
+import /test/support/reviewed { Scene }
 import ./flat
 import ./sky
 
@@ -686,5 +688,34 @@ test "clients that ask `which` at the same time each hear of their own latest pi
       simulate(only: [], () => tasks.map(["a", "b", "c"], client => ask(client, "which m45 5")))
     expect replies[0].starts_with("which m45 5 ") and replies[0].ends_with(" Merope")
     expect replies[1..] == [fifth_unknown, "ignored m45 no such picture is kept"]
+  })
+}
+
+fn with_sky_of(scene: Scene, scenario: fn()) {
+  with_catalog(made_up.catalog_text(scene.stars), scenario)
+}
+
+fn solve_line(scene: Scene) -> Text {
+  "solve p 4000 3000 {scene.specks.map(speck => "{speck.x},{speck.y}").join(" ")}\n"
+}
+
+fn pixels_from(line: Str, x: F64, y: F64) -> F64 {
+  (number_of(line, "x") - x).hypot(number_of(line, "y") - y)
+}
+
+// The flat pose puts S142 on the spot of S4, which is 29 pixels from its own.
+test "a star in a warped corner isn't given its neighbor's name" with scenarios {
+  scene = reviewed.barrel(186)
+  with_sky_of(scene, () => {
+    lines = send("a", solve_line(scene))
+    expect lines.last() is some(answer) and answer.starts_with("solved p ")
+    expect not lines.has("star p 4 S142")
+
+    labels = send("a", "label p 1000\n")
+    for (n, x, y) in [(4, 3741.3, 673.6), (142, 3716.7, 688.7)] {
+      expect ask("a", "which p {n}").ends_with(" sure=yes S{n}")
+      expect labels[n - 1].ends_with(" sure=yes spot={n} S{n}")
+      expect pixels_from(labels[n - 1], x, y) <= 1.0
+    }
   })
 }

@@ -1,0 +1,41 @@
+// The catalogs and pictures that the scripts in REVIEWS.md write, seed for seed.
+import ./made_up { Camera, Speck, Star }
+import ./python_random { PythonRandom }
+
+pub data Scene { camera: Camera, stars: List<Star>, specks: List<Speck> }
+
+const focal_length = 7500.0  // pixels
+
+const true_lens = Camera {
+  ra: 180.0,
+  dec: 0.0,
+  scale: (1.0 / focal_length).to_degrees() * 3600.0,
+  width: 4000,
+  height: 3000,
+}
+
+const barrel_lens = Camera { ..true_lens, distortion: -0.04 }
+
+// The star that a true lens shows this far right and down from the center.
+fn star_at(number: Int, x: F64, y: F64, magnitude: F64) -> Star {
+  ra = 180.0 - (x / focal_length).atan().to_degrees()
+  dec = (-y / x.hypot(focal_length)).atan().to_degrees()
+  Star { name: "S{number}", ra: ra.round_to(5), dec: dec.round_to(5), magnitude }
+}
+
+fn Scene.add_through_barrel(edit self, number: Int, x: F64, y: F64) {
+  @stars.push(star_at(number, x, y, F64(number) / 50.0))
+  lens = 1.0 - 0.04 * (x * x + y * y) / (2500.0 * 2500.0)
+  (right, down) = ((2000.0 + x * lens).round_to(1), (1500.0 + y * lens).round_to(1))
+  @specks.push(Speck { name: "S{number}", x: right, y: down })
+}
+
+// 300 scattered stars, through a barrel lens.
+pub fn barrel(seed: u32) -> Scene {
+  var rng = PythonRandom(seed), scene = Scene { camera: barrel_lens, stars: [], specks: [] }
+  for number in 1..=300 {
+    scene.add_through_barrel(number, rng.uniform(-1900.0, 1900.0), rng.uniform(-1400.0, 1400.0))
+  }
+
+  scene
+}
