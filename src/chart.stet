@@ -30,6 +30,7 @@ pub type Chart {
 
 pub fn Chart.new(catalog: Catalog, picture: Picture, alignment: Alignment) -> Chart {
   claim identical(result.picture, picture) and identical(result.alignment, alignment)
+  claim every pair in result.alignment.pairs { result.allows(pair.star.direction, pair.spot.pixel) }
 
   samples = tracing.trace_warp(catalog, picture, alignment)
   (survey, tolerance) = (Survey(samples), picture.tolerance / picture.unit())
@@ -92,6 +93,13 @@ pub fn Chart.position_of(self, direction: Direction) -> Position? {
   // Well outside the frame, a warp's formula can fold the sky back in.
   if ((try @warp.undo(moved, max_steps)) - point).length() > 1e-6 { return none }
   Position { pixel, is_sure: @is_sure_at(point) }
+}
+
+// Whether a star may be paired with a spot at this pixel. It may not if it's surely somewhere else.
+pub spec fn Chart.allows(self, direction: Direction, pixel: Vec2<F64>) -> Bool {
+  if @position_of(direction) is some(position) and position.is_sure {
+    (pixel - position.pixel).length() <= @picture.tolerance
+  }
 }
 
 fn Chart.is_sure_at(self, point: Vec2<F64>) -> Bool {

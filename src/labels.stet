@@ -24,10 +24,19 @@ pub spec fn agree_with(labels: [Label], pairs: [Pair]) -> Bool {
   }
 }
 
-// Whether the spot is one of the picture's, or else the star has a `star` line.
-spec fn may_have(star: Str, spot: Int, chart: Chart) -> Bool {
-  1 <= spot <= chart.picture.pixels.size
-    or any pair in chart.alignment.pairs { pair.star.name == star }
+// Whether the two have a `star` line, or else the star's position lines up with that spot.
+spec fn may_have(star: Str, spot: Int, chart: Chart, catalog: Catalog) -> Bool {
+  (any pair in chart.alignment.pairs { pair.star.name == star and pair.spot.number == spot })
+    or any known in catalog.stars {
+      known.name == star
+        and chart.position_of(known.direction) is some(position)
+        and is_near(spot, position.pixel, chart.picture)
+    }
+}
+
+spec fn is_near(spot: Int, pixel: Vec2<F64>, picture: Picture) -> Bool {
+  1 <= spot <= picture.pixels.size
+    and (picture.pixels[spot - 1] - pixel).length() <= picture.tolerance
 }
 
 // Returns labels for the brightest stars in the picture, brightest first.
@@ -35,7 +44,7 @@ pub fn labels_of(chart: Chart, catalog: Catalog, count: Size) -> List<Label> {
   claim agree_with(result, chart.alignment.pairs)
   claim every label in result { chart.picture.contains(label.position.pixel) }
   claim every label in result {
-    if label.spot is some(spot) { may_have(label.star, spot, chart) }
+    if label.spot is some(spot) { may_have(label.star, spot, chart, catalog) }
   }
 
   ranks = catalog.tree.brightest_within(
@@ -52,7 +61,7 @@ pub fn labels_of(chart: Chart, catalog: Catalog, count: Size) -> List<Label> {
 
   var pairing = Pairing(chart.alignment.pairs)
   for (star, position) in stars {
-    invariant pairing.holds(chart.alignment.pairs) and pairing.fits(chart)
+    invariant pairing.holds(chart.alignment.pairs) and pairing.fits(chart, catalog)
 
     pairing.offer(star, position.pixel, chart.picture)
   }
@@ -66,6 +75,10 @@ pub type Roster { ranks: List<Rank?> }
 
 pub fn Roster.new(chart: Chart, catalog: Catalog) -> Roster {
   spec spot_count = chart.picture.pixels.size
+
+  claim every spot in 1..=spot_count {
+    if result.star_of(spot, catalog) is some(star) { may_have(star, spot, chart, catalog) }
+  }
 
   // No star has two spots.
   claim every spot in 1..=spot_count {
@@ -128,7 +141,7 @@ pub fn Roster.new(chart: Chart, catalog: Catalog) -> Roster {
 
 // Starts from the labels' pairs, so that it can't contradict them, and goes on through the catalog.
 fn pair_every_star(chart: Chart, catalog: Catalog) -> Pairing {
-  claim result.holds(chart.alignment.pairs) and result.fits(chart)
+  claim result.holds(chart.alignment.pairs) and result.fits(chart, catalog)
   claim result.keeps(labels_of(chart, catalog, 1000))
   claim every star in catalog.stars {
     if chart.position_of(star.direction) is some(position) {
@@ -140,7 +153,7 @@ fn pair_every_star(chart: Chart, catalog: Catalog) -> Pairing {
   var pairing = Pairing(chart.alignment.pairs)
   for at, label in labels {
     invariant pairing.holds(chart.alignment.pairs)
-      and pairing.fits(chart)
+      and pairing.fits(chart, catalog)
       and pairing.keeps(labels[..at])
     invariant every later in labels {
       if later.spot is some(spot) {
@@ -155,7 +168,9 @@ fn pair_every_star(chart: Chart, catalog: Catalog) -> Pairing {
   }
 
   for star in catalog.stars {
-    invariant pairing.holds(chart.alignment.pairs) and pairing.fits(chart) and pairing.keeps(labels)
+    invariant pairing.holds(chart.alignment.pairs)
+      and pairing.fits(chart, catalog)
+      and pairing.keeps(labels)
 
     position = chart.position_of(star.direction) else continue
     pairing.offer(star.name, position.pixel, chart.picture)
@@ -178,8 +193,8 @@ spec fn Pairing.holds(self, pairs: [Pair]) -> Bool {
   every pair in pairs { @spots.get(pair.star.name) == pair.spot.number }
 }
 
-spec fn Pairing.fits(self, chart: Chart) -> Bool {
-  every star, spot in @spots { may_have(star, spot, chart) }
+spec fn Pairing.fits(self, chart: Chart, catalog: Catalog) -> Bool {
+  every star, spot in @spots { may_have(star, spot, chart, catalog) }
 }
 
 spec fn Pairing.keeps(self, labels: [Label]) -> Bool {
@@ -198,8 +213,8 @@ spec fn Pairing.has_settled(self, star: Str, pixel: Vec2<F64>, picture: Picture)
 fn Pairing.new(pairs: [Pair]) -> Pairing {
   proved require is_one_to_one(pairs)
   claim result.holds(pairs)
-  claim every star, _ in result.spots {
-    any pair in pairs { pair.star.name == star }
+  claim every star, spot in result.spots {
+    any pair in pairs { pair.star.name == star and pair.spot.number == spot }
   }
 
   var pairing = Pairing {}
@@ -225,7 +240,7 @@ fn Pairing.add(edit self, star: Str, spot: Int) {
 fn Pairing.offer(edit self, star: Str, pixel: Vec2<F64>, picture: Picture) {
   claim every earlier, spot in old @spots { @spots.get(earlier) == spot }
   claim every name, spot in @spots {
-    (old @spots).get(name) == spot or 1 <= spot <= picture.pixels.size
+    (old @spots).get(name) == spot or (name == star and is_near(spot, pixel, picture))
   }
 
   claim every name: Text {
@@ -239,6 +254,8 @@ fn Pairing.offer(edit self, star: Str, pixel: Vec2<F64>, picture: Picture) {
   if @spots.has(star) { return }
   var nearest: Int? = none, least = F64.infinity()
   for index, spot in picture.pixels {
+    invariant if nearest is some(number) { is_near(number, pixel, picture) }
+
     distance = (spot - pixel).length()
     if distance <= picture.tolerance
         and (nearest is none or distance < least)
