@@ -21,13 +21,15 @@
    connection, and never from another.
 8. No question changes a search, or the answer to a later question.
 9. A star of mine is never called unknown just because the catalog's is faint.
+10. No line pairs my star with a catalog star whose sure position is beyond the tolerance from it.
 
 ## Other rules
 - A match takes five stars beyond the first triangle, and odds of a trillion to one against an
   accident. That's more stars where they're crowded or many are missing. So a picture that shows fewer
   than eight catalog stars is never solved, and a small cluster in an empty frame needs about a dozen.
 - A star lines up if it's within a 400th of the picture's diagonal, or 1.5 pixels if that's more. The
-  answer treats the picture as flat, so only the part that's that true gets `star` lines.
+  answer treats the picture as flat, so only the part that's that true gets `star` lines. A pair also
+  has to line up once the picture's warp is allowed for, or it gets no line and isn't one of the eight.
 - A pose is given only if the picture's stars put the center within that distance, the scale within 2%
   and the rotation within 1.15 degrees (more, in a picture under 600 pixels from corner to corner).
   Otherwise the picture is unsolved, even if its stars could be named. That's an estimate, which

@@ -121,9 +121,7 @@ fn chart_of(known: Catalog, picture: Picture, place: Place) -> Chart? {
       continue
     }
 
-    if target.search_region(known, region) is some(found) {
-      return Chart(known, picture, found.alignment)
-    }
+    if target.search_region(known, region) is some(found) { return found.chart }
   }
 
   none

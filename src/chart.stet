@@ -4,6 +4,7 @@ import vectors { Vec2, vec2 }
 import ./alignment { Alignment }
 import ./catalog { Catalog }
 import ./picture { Picture }
+import ./pose { Pose }
 import ./sky { Direction }
 import ./tracing
 import ./warp { Fit, Optics, Sample, Survey, Warp }
@@ -21,7 +22,7 @@ pub data Position { pixel: Vec2<F64>, is_sure: Bool }
 
 pub type Chart {
   pub readonly picture: Picture,
-  pub readonly alignment: Alignment,
+  pub readonly pose: Pose,
   warp: Warp,     // the best estimate, from the simplest optics that explain the stars
   cautious: Fit,  // allows for any optics, and so says how far off that estimate may be
   // No star in the picture is further than this from the pose's center, in a straight line.
@@ -29,15 +30,15 @@ pub type Chart {
 }
 
 pub fn Chart.new(catalog: Catalog, picture: Picture, alignment: Alignment) -> Chart {
-  claim identical(result.picture, picture) and identical(result.alignment, alignment)
-  claim every pair in result.alignment.pairs { result.allows(pair.star.direction, pair.spot.pixel) }
+  claim identical(result.picture, picture)
 
   samples = tracing.trace_warp(catalog, picture, alignment)
   (survey, tolerance) = (Survey(samples), picture.tolerance / picture.unit())
   fits = Optics.all.map(optics => survey.fit(optics, tolerance))
   (warp, reach) = likeliest_warp(fits, picture)
-  radius = (reach * picture.unit() + picture.tolerance) * alignment.pose.radians_per_pixel()
-  Chart { picture, alignment, warp, cautious: cautious_fit(samples, tolerance), radius }
+  pose = alignment.pose
+  radius = (reach * picture.unit() + picture.tolerance) * pose.radians_per_pixel()
+  Chart { picture, pose, warp, cautious: cautious_fit(samples, tolerance), radius }
 }
 
 // A pair that the others can't place to within half the tolerance may be a stray, so no position is
@@ -77,15 +78,15 @@ fn reach_of(warp: Warp, picture: Picture) -> F64? {
 // Returns the direction that's seen at a pixel of the picture, and whether that's sure.
 pub fn Chart.direction_at(self, pixel: Vec2<F64>) -> (Direction, Bool) {
   point = @warp.undo(@picture.from_center(pixel), max_steps)
-    else return (@alignment.pose.direction_at(pixel), false)
-  (@alignment.pose.direction_at(@picture.pixel_at(point)), @is_sure_at(point))
+    else return (@pose.direction_at(pixel), false)
+  (@pose.direction_at(@picture.pixel_at(point)), @is_sure_at(point))
 }
 
 // Returns where a direction is seen, to one decimal, or none if that's outside the picture.
 pub fn Chart.position_of(self, direction: Direction) -> Position? {
   claim if result is some(position) { @picture.contains(position.pixel) }
 
-  point = @picture.from_center(try @alignment.pose.pixel_of(direction))
+  point = @picture.from_center(try @pose.pixel_of(direction))
   moved = @warp.apply(point)
   pixel = @picture.pixel_at(moved).map(length => length.round_to(1))
   if not @picture.contains(pixel) { return none }
@@ -100,6 +101,21 @@ pub spec fn Chart.allows(self, direction: Direction, pixel: Vec2<F64>) -> Bool {
   if @position_of(direction) is some(position) and position.is_sure {
     (pixel - position.pixel).length() <= @picture.tolerance
   }
+}
+
+// Whether a star lines up with a pixel once the warp is allowed for. Where its position isn't sure,
+// either estimate will do.
+pub fn Chart.lines_up(self, direction: Direction, pixel: Vec2<F64>) -> Bool {
+  claim if result { @allows(direction, pixel) }
+
+  if @position_of(direction) is some(position) and position.is_sure {
+    return (pixel - position.pixel).length() <= @picture.tolerance
+  }
+
+  point = @picture.from_center(@pose.pixel_of(direction) else return false)
+  [@warp, @cautious.warp].any(warp => {
+    (pixel - @picture.pixel_at(warp.apply(point))).length() <= @picture.tolerance
+  })
 }
 
 fn Chart.is_sure_at(self, point: Vec2<F64>) -> Bool {

@@ -82,7 +82,7 @@ test "a pixel's place is seen at that pixel, and as surely" (seed: u8) {
   for pixel in chart.grid() {
     (direction, is_sure) = chart.direction_at(pixel)
     expect chart.position_of(direction) == Position { pixel, is_sure }
-    expect (direction - chart.alignment.pose.center()).length() <= chart.radius
+    expect (direction - chart.pose.center()).length() <= chart.radius
   }
 }
 

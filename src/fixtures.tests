@@ -34,8 +34,7 @@ pub fn match_near(camera: Camera, known: Catalog, picture: Picture) -> Match? {
 
 // Returns the chart of a camera's picture, or none if it's unsolved.
 pub fn chart_of(camera: Camera, known: Catalog, specks: [Speck]) -> Chart? {
-  picture = picture_of(camera, specks)
-  Chart(known, picture, (try match_near(camera, known, picture)).alignment)
+  match_near(camera, known, picture_of(camera, specks))?.chart
 }
 
 // Scatters about this many stars over a camera's whole frame, and more around it.

@@ -2,7 +2,8 @@
 import vectors { Vec2 }
 import ./alignment { Pair, is_one_to_one }
 import ./catalog { Catalog }
-import ./chart { Chart, Position }
+import ./chart { Position }
+import ./matching { Match }
 import ./picture { Picture }
 import ./star_tree { Rank }
 
@@ -25,12 +26,12 @@ pub spec fn agree_with(labels: [Label], pairs: [Pair]) -> Bool {
 }
 
 // Whether the two have a `star` line, or else the star's position lines up with that spot.
-spec fn may_have(star: Str, spot: Int, chart: Chart, catalog: Catalog) -> Bool {
-  (any pair in chart.alignment.pairs { pair.star.name == star and pair.spot.number == spot })
+spec fn may_have(star: Str, spot: Int, found: Match, catalog: Catalog) -> Bool {
+  (any pair in found.pairs { pair.star.name == star and pair.spot.number == spot })
     or any known in catalog.stars {
       known.name == star
-        and chart.position_of(known.direction) is some(position)
-        and is_near(spot, position.pixel, chart.picture)
+        and found.chart.position_of(known.direction) is some(position)
+        and is_near(spot, position.pixel, found.chart.picture)
     }
 }
 
@@ -40,30 +41,30 @@ spec fn is_near(spot: Int, pixel: Vec2<F64>, picture: Picture) -> Bool {
 }
 
 // Returns labels for the brightest stars in the picture, brightest first.
-pub fn labels_of(chart: Chart, catalog: Catalog, count: Size) -> List<Label> {
-  claim agree_with(result, chart.alignment.pairs)
-  claim every label in result { chart.picture.contains(label.position.pixel) }
+pub fn labels_of(found: Match, catalog: Catalog, count: Size) -> List<Label> {
+  claim agree_with(result, found.pairs)
+  claim every label in result { found.chart.picture.contains(label.position.pixel) }
   claim every label in result {
-    if label.spot is some(spot) { may_have(label.star, spot, chart, catalog) }
+    if label.spot is some(spot) { may_have(label.star, spot, found, catalog) }
   }
 
   ranks = catalog.tree.brightest_within(
-    chart.alignment.pose.center(),
-    chart.radius,
+    found.chart.pose.center(),
+    found.chart.radius,
     count,
-    direction => { chart.position_of(direction) is not none },
+    direction => { found.chart.position_of(direction) is not none },
   )
 
   stars = ranks.map(rank => {
     star = catalog.stars[rank]
-    (star.name, chart.position_of(star.direction) else panic("it's in the picture"))
+    (star.name, found.chart.position_of(star.direction) else panic("it's in the picture"))
   })
 
-  var pairing = Pairing(chart.alignment.pairs)
+  var pairing = Pairing(found.pairs)
   for (star, position) in stars {
-    invariant pairing.holds(chart.alignment.pairs) and pairing.fits(chart, catalog)
+    invariant pairing.holds(found.pairs) and pairing.fits(found, catalog)
 
-    pairing.offer(star, position.pixel, chart.picture)
+    pairing.offer(star, position.pixel, found.chart.picture)
   }
 
   stars.map(((star, position)) => Label { star, position, spot: pairing.spots.get(star) })
@@ -73,11 +74,11 @@ pub fn labels_of(chart: Chart, catalog: Catalog, count: Size) -> List<Label> {
 // ranks, which take far less memory than names.
 pub type Roster { ranks: List<Rank?> }
 
-pub fn Roster.new(chart: Chart, catalog: Catalog) -> Roster {
-  spec spot_count = chart.picture.pixels.size
+pub fn Roster.new(found: Match, catalog: Catalog) -> Roster {
+  spec spot_count = found.chart.picture.pixels.size
 
   claim every spot in 1..=spot_count {
-    if result.star_of(spot, catalog) is some(star) { may_have(star, spot, chart, catalog) }
+    if result.star_of(spot, catalog) is some(star) { may_have(star, spot, found, catalog) }
   }
 
   // No star has two spots.
@@ -89,13 +90,13 @@ pub fn Roster.new(chart: Chart, catalog: Catalog) -> Roster {
   }
 
   // A star that has a `star` line, or a label with a spot, has that spot and no other.
-  claim every pair in chart.alignment.pairs {
+  claim every pair in found.pairs {
     every spot in 1..=spot_count {
       (result.star_of(spot, catalog) == pair.star.name) == (spot == pair.spot.number)
     }
   }
 
-  claim every label in labels_of(chart, catalog, 1000) {
+  claim every label in labels_of(found, catalog, 1000) {
     every spot in 1..=spot_count {
       if label.spot is not none {
         (result.star_of(spot, catalog) == label.star) == (label.spot == spot)
@@ -105,17 +106,17 @@ pub fn Roster.new(chart: Chart, catalog: Catalog) -> Roster {
 
   // However faint a star is, it isn't left out while a spot that lines up with it is unknown.
   claim every star in catalog.stars {
-    every index, pixel in chart.picture.pixels {
-      if chart.position_of(star.direction) is some(position)
-          and (pixel - position.pixel).length() <= chart.picture.tolerance
+    every index, pixel in found.chart.picture.pixels {
+      if found.chart.position_of(star.direction) is some(position)
+          and (pixel - position.pixel).length() <= found.chart.picture.tolerance
           and result.star_of(index + 1, catalog) is none {
         (any spot in 1..=spot_count { result.star_of(spot, catalog) == star.name })
-          or any pair in chart.alignment.pairs { pair.star.name == star.name }
+          or any pair in found.pairs { pair.star.name == star.name }
       }
     }
   }
 
-  pairing = pair_every_star(chart, catalog)
+  pairing = pair_every_star(found, catalog)
   var ranks = Map<Text, Rank>()
   for rank, star in catalog.stars {
     invariant every name, earlier in ranks {
@@ -126,7 +127,7 @@ pub fn Roster.new(chart: Chart, catalog: Catalog) -> Roster {
   }
 
   roster = Roster {
-    ranks: List.filled_by(chart.picture.pixels.size, index => {
+    ranks: List.filled_by(found.chart.picture.pixels.size, index => {
       ranks.get(try pairing.stars.get(index + 1)) else panic("its star is one of the catalog's")
     }),
   }
@@ -140,20 +141,20 @@ pub fn Roster.new(chart: Chart, catalog: Catalog) -> Roster {
 }
 
 // Starts from the labels' pairs, so that it can't contradict them, and goes on through the catalog.
-fn pair_every_star(chart: Chart, catalog: Catalog) -> Pairing {
-  claim result.holds(chart.alignment.pairs) and result.fits(chart, catalog)
-  claim result.keeps(labels_of(chart, catalog, 1000))
+fn pair_every_star(found: Match, catalog: Catalog) -> Pairing {
+  claim result.holds(found.pairs) and result.fits(found, catalog)
+  claim result.keeps(labels_of(found, catalog, 1000))
   claim every star in catalog.stars {
-    if chart.position_of(star.direction) is some(position) {
-      result.has_settled(star.name, position.pixel, chart.picture)
+    if found.chart.position_of(star.direction) is some(position) {
+      result.has_settled(star.name, position.pixel, found.chart.picture)
     }
   }
 
-  labels = labels_of(chart, catalog, max_labels)
-  var pairing = Pairing(chart.alignment.pairs)
+  labels = labels_of(found, catalog, max_labels)
+  var pairing = Pairing(found.pairs)
   for at, label in labels {
-    invariant pairing.holds(chart.alignment.pairs)
-      and pairing.fits(chart, catalog)
+    invariant pairing.holds(found.pairs)
+      and pairing.fits(found, catalog)
       and pairing.keeps(labels[..at])
     invariant every later in labels {
       if later.spot is some(spot) {
@@ -168,12 +169,10 @@ fn pair_every_star(chart: Chart, catalog: Catalog) -> Pairing {
   }
 
   for star in catalog.stars {
-    invariant pairing.holds(chart.alignment.pairs)
-      and pairing.fits(chart, catalog)
-      and pairing.keeps(labels)
+    invariant pairing.holds(found.pairs) and pairing.fits(found, catalog) and pairing.keeps(labels)
 
-    position = chart.position_of(star.direction) else continue
-    pairing.offer(star.name, position.pixel, chart.picture)
+    position = found.chart.position_of(star.direction) else continue
+    pairing.offer(star.name, position.pixel, found.chart.picture)
   }
 
   pairing
@@ -193,8 +192,8 @@ spec fn Pairing.holds(self, pairs: [Pair]) -> Bool {
   every pair in pairs { @spots.get(pair.star.name) == pair.spot.number }
 }
 
-spec fn Pairing.fits(self, chart: Chart, catalog: Catalog) -> Bool {
-  every star, spot in @spots { may_have(star, spot, chart, catalog) }
+spec fn Pairing.fits(self, found: Match, catalog: Catalog) -> Bool {
+  every star, spot in @spots { may_have(star, spot, found, catalog) }
 }
 
 spec fn Pairing.keeps(self, labels: [Label]) -> Bool {

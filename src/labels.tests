@@ -1,19 +1,21 @@
 import random
 import vectors { vec2 }
 import /test/support/made_up { Camera, Flaws, Speck, Star }
-import ./fixtures { catalog_of, chart_of, direction_of, stars_around }
+import ./fixtures { catalog_of, direction_of, match_near, picture_of, stars_around }
 
 // The ticket's rule, by a scan of the whole catalog. `stars` is in the catalog's order.
-fn plain_labels(chart: Chart, stars: [Star], specks: [Speck]) -> List<Label> {
-  var taken = chart.alignment.pairs.map(pair => pair.spot.number), labels = List<Label>()
+fn plain_labels(found: Match, stars: [Star], specks: [Speck]) -> List<Label> {
+  var taken = found.pairs.map(pair => pair.spot.number), labels = List<Label>()
   for star in stars.sorted_by(star => star.magnitude) {
-    position = chart.position_of(direction_of(star)) else continue
+    position = found.chart.position_of(direction_of(star)) else continue
     distances =
       specks.first_items(1000).map(speck => (vec2(speck.x, speck.y) - position.pixel).length())
     free = List
       .filled_by(distances.size, i => i + 1)
-      .filter(number => distances[number - 1] <= chart.picture.tolerance and not taken.has(number))
-    spot = chart.alignment.pairs.first_where(pair => pair.star.name == star.name)?.spot.number
+      .filter(
+        number => distances[number - 1] <= found.chart.picture.tolerance and not taken.has(number)
+      )
+    spot = found.pairs.first_where(pair => pair.star.name == star.name)?.spot.number
       else free.sorted_by(number => (distances[number - 1], number)).first()
     if spot is some(number) { taken.push(number) }
     labels.push(Label { star: star.name, position, spot })
@@ -39,10 +41,10 @@ test "labels are those of a plain scan, and a smaller count gives the first of t
   specks += copy specks.first_items(10)
 
   known = catalog_of(stars)
-  chart = chart_of(camera, known, specks) else return
-  expected = plain_labels(chart, stars, specks)
+  found = match_near(camera, known, picture_of(camera, specks)) else return
+  expected = plain_labels(found, stars, specks)
   for count in [1, 7, 40, 1000] {
-    expect labels_of(chart, known, count) == expected.first_items(count)
+    expect labels_of(found, known, count) == expected.first_items(count)
   }
 }
 
@@ -68,13 +70,14 @@ test "a roster has the pairs of a plain scan, past the stars that can have label
   rng.shuffle(edit stars)
 
   known = catalog_of(stars)
-  chart = chart_of(camera, known, specks) else panic("the picture wasn't solved")
-  labels = plain_labels(chart, stars, specks)
+  found =
+    match_near(camera, known, picture_of(camera, specks)) else panic("the picture wasn't solved")
+  labels = plain_labels(found, stars, specks)
   expect labels[1000..].count(label => label.spot is not none) >= 50
 
-  roster = Roster(chart, known)
+  roster = Roster(found, known)
   for spot in 1..=specks.size {
-    expected = chart.alignment.pairs.first_where(pair => pair.spot.number == spot)?.star.name
+    expected = found.pairs.first_where(pair => pair.spot.number == spot)?.star.name
       else labels.first_where(label => label.spot == spot)?.star
     expect roster.star_of(spot, known) == expected
   }

@@ -1,7 +1,8 @@
 // Decides whether a guess, which comes from one triangle, is good enough to announce.
 import ./accuracy
-import ./alignment { Alignment, Trial, is_drawn_from }
+import ./alignment { Alignment, Pair, Trial, is_drawn_from, is_one_to_one, lines_up }
 import ./catalog { Catalog }
+import ./chart { Chart }
 import ./picture { Picture }
 import ./pose { Pose, Sighting }
 
@@ -21,19 +22,29 @@ pub data Guess {
 } where triangle[0] != triangle[1], triangle[1] != triangle[2], triangle[2] != triangle[0]
 
 // Only `confirm` makes one of these, and it takes one to announce a solution.
-pub type Match { pub readonly alignment: Alignment, pub readonly triangle: [Int; 3] }
+pub type Match {
+  pub readonly alignment: Alignment,  // which treats the picture as flat
+  pub readonly chart: Chart,
+  pub readonly pairs: List<Pair>,  // those of the alignment's that are announced
+  pub readonly triangle: [Int; 3],
+}
+  claim is_one_to_one(@pairs)
+  claim every pair in @pairs { lines_up(pair, @alignment.pose, @alignment.tolerance) }
+  claim every pair in @pairs { @chart.allows(pair.star.direction, pair.spot.pixel) }
   claim every corner in @triangle {
-    any pair in @alignment.pairs { pair.spot.number == corner }
+    any pair in @pairs { pair.spot.number == corner }
   }
-  claim @alignment.pairs.count(pair => not @triangle.has(pair.spot.number)) >= 5
-  claim @alignment.pairs.size >= 8
+  claim @pairs.count(pair => not @triangle.has(pair.spot.number)) >= 5
+  claim @pairs.size >= 8
   claim odds_of_match(@alignment.trials, @triangle) >= 1e12
 
 // Whether a match is made of this catalog's stars and this picture's, within its tolerance, and
 // settles where this picture's center is.
 pub spec fn is_match_of(found: Match, catalog: Catalog, picture: Picture) -> Bool {
   identical(found.alignment.tolerance, picture.tolerance)
+    and identical(found.chart.picture, picture)
     and is_drawn_from(found.alignment.pairs, catalog.stars, picture.spots)
+    and is_drawn_from(found.pairs, catalog.stars, picture.spots)
     and accuracy.is_settled(found.alignment, picture)
 }
 
@@ -44,7 +55,7 @@ pub fn confirm(catalog: Catalog, picture: Picture, guess: Guess) -> Match? {
   // A small triangle places only the stars near it. Each fit to those reaches further out.
   var alignment = try align(catalog, picture, guess.sightings, guess.is_mirrored)
   var is_growing = true
-  while is_growing and has_triangle(alignment, guess.triangle) {
+  while is_growing and has_triangle(alignment.pairs, guess.triangle) {
     sightings = alignment.pairs.map(pair => Sighting {
       direction: pair.star.direction,
       pixel: pair.spot.pixel,
@@ -54,16 +65,26 @@ pub fn confirm(catalog: Catalog, picture: Picture, guess: Guess) -> Match? {
     is_growing = alignment.pairs.size > sightings.size
   }
 
-  if not has_triangle(alignment, guess.triangle) { return none }
-  extra = alignment.pairs.count(pair => not guess.triangle.has(pair.spot.number))
-  if extra < min_extra_stars { return none }
+  if not has_enough(alignment.pairs, guess) { return none }
   if not (odds_of_match(alignment.trials, guess.triangle) >= min_odds) { return none }
   if not accuracy.is_settled(alignment, picture) { return none }
-  Match { alignment, triangle: guess.triangle }
+
+  // Where a picture is warped, the flat pose can put a star on its neighbor's spot.
+  chart = Chart(catalog, picture, alignment)
+  pairs = alignment.pairs.filter(pair => chart.lines_up(pair.star.direction, pair.spot.pixel))
+  if not has_enough(pairs, guess) { return none }
+  Match { alignment, chart, pairs, triangle: guess.triangle }
 }
 
-fn has_triangle(alignment: Alignment, triangle: [Int; 3]) -> Bool {
-  triangle.all(corner => alignment.pairs.any(pair => pair.spot.number == corner))
+fn has_triangle(pairs: [Pair], triangle: [Int; 3]) -> Bool {
+  triangle.all(corner => pairs.any(pair => pair.spot.number == corner))
+}
+
+fn has_enough(pairs: [Pair], guess: Guess) -> Bool {
+  claim if result { pairs.size >= 8 }
+
+  has_triangle(pairs, guess.triangle)
+    and pairs.count(pair => not guess.triangle.has(pair.spot.number)) >= min_extra_stars
 }
 
 fn align(

@@ -29,7 +29,7 @@ fn confirm_first_three(sky: [Star], specks: [Speck], frame: Camera = camera) -> 
 }
 
 fn names(found: Match?) -> List<Text> {
-  (found else return []).alignment.pairs.map(pair => "{pair.spot.number}={pair.star.name}")
+  (found else return []).pairs.map(pair => "{pair.spot.number}={pair.star.name}")
 }
 
 test "five stars beyond the triangle are enough, and four aren't" {
@@ -87,7 +87,7 @@ test "a double star that's measured twice counts once, under its brighter name" 
 test "a fit to all the stars corrects a rough triangle" {
   found = confirm_first_three(stars(60), photograph(stars(60), Flaws { position_error: 1.0 }))
     else panic("no match")
-  expect found.alignment.pairs.size >= 55
+  expect found.pairs.size >= 55
   expect found.alignment.pose.arcseconds_per_pixel().is_near(10.0, 0.02)
   expect found.alignment.pose.rotation().is_near(70.0, 0.1)
 }

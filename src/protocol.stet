@@ -198,8 +198,8 @@ pub fn text_of(notices: [Notice]) -> Text {
 pub fn Notice.text(self) -> Text {
   claim if self is :solved(name, found) {
     result
-      == star_lines(name, found.alignment.pairs).join("")
-        + solved_line(name, found.alignment.pose, found.alignment.pairs.size)
+      == star_lines(name, found.pairs).join("")
+        + solved_line(name, found.alignment.pose, found.pairs.size)
   }
 
   claim if self is :labeled(name, labels) {
@@ -221,7 +221,7 @@ pub fn Notice.text(self) -> Text {
     }
     // The stars come first, so that a client can stop reading at `solved`.
     :solved(name, found) => {
-      pairs = found.alignment.pairs
+      pairs = found.pairs
       star_lines(name, pairs).join("") + solved_line(name, found.alignment.pose, pairs.size)
     }
     :unsolved(name) => "unsolved {name}\n"

@@ -1,32 +1,30 @@
 // Answers a question about a solved picture from its chart, and from nothing that was asked before.
 import ./catalog { Catalog }
-import ./chart { Chart }
 import ./labels { Roster, agree_with, labels_of }
+import ./matching { Match }
 import ./protocol { Name, Notice, Question }
 import ./sky
 
-// Only `which` needs the chart's roster.
+// Only `which` needs the roster.
 pub fn reply_to(
   name: Name,
   question: Question,
-  chart: Chart,
+  found: Match,
   roster: Roster?,
   catalog: Catalog,
 ) -> Notice {
   // Each question gets its own kind of reply, under its own name.
   claim match question {
-    :sky(pixel) => if chart.picture.contains(pixel) {
+    :sky(pixel) => if found.chart.picture.contains(pixel) {
       result is :sky(told, _, _) and told == name
     } else {
       result is :ignored(told, _) and told == name
     }
     :pixel(_) => result is :pixel(told, _) | :outside(told) and told == name
     :label(_) => {
-      result is :labeled(told, labels)
-        and told == name
-        and agree_with(labels, chart.alignment.pairs)
+      result is :labeled(told, labels) and told == name and agree_with(labels, found.pairs)
     }
-    :which(spot) => if spot <= chart.picture.pixels.size {
+    :which(spot) => if spot <= found.chart.picture.pixels.size {
       result is :which(told, number, _, _, star)
         and told == name
         and number == spot
@@ -39,19 +37,20 @@ pub fn reply_to(
 
   match question {
     :sky(pixel) => {
-      if not chart.picture.contains(pixel) {
+      if not found.chart.picture.contains(pixel) {
         return :ignored(name, "that pixel is outside the picture")
       }
 
-      (direction, is_sure) = chart.direction_at(pixel)
+      (direction, is_sure) = found.chart.direction_at(pixel)
       :sky(name, sky.place_of(direction), is_sure)
     }
-    :pixel(place) => :pixel(name, chart.position_of(place.direction()) else return :outside(name))
-    :label(count) => :labeled(name, labels_of(chart, catalog, count))
+    :pixel(place) =>
+      :pixel(name, found.chart.position_of(place.direction()) else return :outside(name))
+    :label(count) => :labeled(name, labels_of(found, catalog, count))
     :which(spot) => {
-      pixel = chart.picture.pixels.get(spot - 1)
+      pixel = found.chart.picture.pixels.get(spot - 1)
         else return :ignored(name, "the picture doesn't have that many stars")
-      (direction, is_sure) = chart.direction_at(pixel)
+      (direction, is_sure) = found.chart.direction_at(pixel)
       star = (roster else panic("`which` is asked with a roster")).star_of(spot, catalog)
       :which(name, spot, sky.place_of(direction), is_sure, star)
     }

@@ -1,8 +1,6 @@
 // One connection's searches, and the pictures that they solved. Searches take turns, a region at a
 // time, so that a hopeless picture doesn't hold up the others. Nothing here waits or does any input
 // or output.
-import ./alignment { Alignment }
-import ./chart { Chart }
 import ./itinerary { Itinerary }
 import ./labels { Roster }
 import ./matching { Match }
@@ -17,13 +15,8 @@ pub const max_kept = 256
 
 pub data Search { name: Name, target: Target, itinerary: Itinerary }
 
-// A chart takes longer than a hinted search does, so it isn't made until it's asked about. A roster
-// takes longer still, so it waits for the first `which`.
-pub type Solution =
-  | uncharted(picture: Picture, alignment: Alignment)
-  | charted(chart: Chart, roster: Roster?)
-
-pub data Kept { name: Name, solution: Solution }
+// A roster takes far longer than a hinted search does, so it waits for the first `which`.
+pub data Kept { name: Name, found: Match, roster: Roster? = none }
 
 pub type Session {
   pub readonly searches: List<Search> = [],  // The first has the next turn.
@@ -116,22 +109,16 @@ fn Session.hint(edit self, name: Name, place: Place) -> Notice {
   :hinted(name, @searches[at].itinerary.promote(regions.likely_near(place)))
 }
 
-// Replies from the chart of a kept picture, which it makes the first time. `reply` may fill in its
-// roster.
+// Replies from the match of a kept picture. `reply` may fill in its roster.
 pub fn Session.ask<E>(
   edit self,
   name: Name,
-  make_chart: fn(Picture, Alignment) -> Chart fails E,
-  reply: fn(Chart, edit Roster?) -> Notice fails E,
+  reply: fn(Match, edit Roster?) -> Notice fails E,
 ) -> Notice fails E {
   at = @kept.find_where(picture => picture.name == name)
     else return :ignored(name, "no such picture is kept")
-  if @kept[at].solution is :uncharted(picture, alignment) {
-    @kept[at].solution = :charted(make_chart(picture, alignment), none)
-  }
-
-  :charted(chart, roster) = edit @kept[at].solution else panic("it was just charted")
-  reply(chart, edit roster)
+  edit kept = @kept[at]
+  reply(kept.found, edit kept.roster)
 }
 
 // Has the first search try its next region, and then sends it to the back unless it's over.
@@ -184,9 +171,8 @@ pub fn Session.take_turn<E>(
     if result.last() is some(:solved(name, found)) {
       @kept.last() is some(newest)
         and newest.name == name
-        and newest.solution is :uncharted(picture, alignment)
-        and identical(picture, first.target.picture)
-        and identical(alignment, found.alignment)
+        and identical(newest.found, found)
+        and newest.roster is none
         and identical(@kept[..@kept.size - 1], (old @kept).last_items(255))
     } else {
       identical(@kept, old @kept)
@@ -201,8 +187,7 @@ pub fn Session.take_turn<E>(
   progress = Notice.tried(search.name, search.itinerary.tried.size, region)
   if outcome is some(found) {
     if @kept.size == max_kept { @kept.remove(0) }
-    solution = Solution.uncharted(search.target.picture, found.alignment)
-    @kept.push(Kept { name: search.name, solution })
+    @kept.push(Kept { name: search.name, found })
     return [progress, :solved(search.name, found)]
   }
 

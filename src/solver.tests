@@ -27,7 +27,7 @@ fn expect_solved(edit rng: random.Rng, stars: [Star], camera: Camera, count: Siz
   expect pose.is_mirrored() == camera.is_mirrored
 
   // A spot can be a blend of two stars, so its name may be either's.
-  for pair in found.alignment.pairs {
+  for pair in found.pairs {
     star = stars.first_where(star => star.name == pair.star.name) else panic("no such star")
     speck = specks[pair.spot.number - 1]
     expect camera.pixel_of(star) is some((x, y)) and (x - speck.x).hypot(y - speck.y) < 5.0

@@ -4,13 +4,12 @@ import net
 import tasks
 import server/listener
 import ./catalog { Catalog }
-import ./chart { Chart }
 import ./labels { Roster }
 import ./matching { is_match_of }
 import ./protocol { Name, Notice, Question }
 import ./questions { reply_to }
 import ./regions { region_at }
-import ./session { Session, Solution }
+import ./session { Kept, Session }
 
 const max_line_size = 256 << 10     // Over ten thousand stars fit.
 const bytes_per_search = 170 << 10  // as measured, with a thousand stars
@@ -182,16 +181,7 @@ fn ask(edit session: Session, catalog: Catalog, name: Name, question: Question) 
   claim if succeeds {
     every kept in old session.kept {
       if kept.name == name {
-        identical(
-          result,
-          reply_to(
-            name,
-            question,
-            chart_of(kept.solution, catalog),
-            roster_of(kept.solution, catalog),
-            catalog,
-          ),
-        )
+        identical(result, reply_to(name, question, kept.found, roster_of(kept, catalog), catalog))
       }
     }
   }
@@ -200,52 +190,28 @@ fn ask(edit session: Session, catalog: Catalog, name: Name, question: Question) 
     succeeds and result is :ignored(told, _) and told == name
   }
 
-  // It changes no search, and no later answer: the same charts and rosters are kept, in order.
+  // It changes no search, and no later answer: the same matches and rosters are kept, in order.
   claim identical(session.searches, old session.searches)
   claim session.kept.size == (old session.kept).size
   claim every at, before in old session.kept {
     session.kept[at].name == before.name
-      and identical(
-        chart_of(session.kept[at].solution, catalog),
-        chart_of(before.solution, catalog),
-      )
-      and identical(
-        roster_of(session.kept[at].solution, catalog),
-        roster_of(before.solution, catalog),
-      )
+      and identical(session.kept[at].found, before.found)
+      and identical(roster_of(session.kept[at], catalog), roster_of(before, catalog))
   }
 
-  session.ask(
-    name,
-    (picture, alignment) => {
-      cores.compute(() => Chart(catalog, picture, alignment)) else fail listener.EndReason.aborted
-    },
-    (chart, roster) => {
-      if question is :which(_) and roster is none {
-        roster = cores.compute(() => Roster(chart, catalog)) else fail listener.EndReason.aborted
-      }
+  session.ask(name, (found, roster) => {
+    if question is :which(_) and roster is none {
+      roster = cores.compute(() => Roster(found, catalog)) else fail listener.EndReason.aborted
+    }
 
-      cores.compute(() => reply_to(name, question, chart, roster, catalog))
-        else fail listener.EndReason.aborted
-    },
-  )
+    cores.compute(() => reply_to(name, question, found, roster, catalog))
+      else fail listener.EndReason.aborted
+  })
 }
 
-// The chart that a kept picture has, or will have once it's asked about.
-spec fn chart_of(solution: Solution, catalog: Catalog) -> Chart {
-  match solution {
-    :uncharted(picture, alignment) => Chart(catalog, picture, alignment)
-    :charted(chart, _) => chart
-  }
-}
-
-// The same for its roster.
-spec fn roster_of(solution: Solution, catalog: Catalog) -> Roster {
-  if solution is :charted(_, some(roster)) {
-    roster
-  } else {
-    Roster(chart_of(solution, catalog), catalog)
-  }
+// The roster that a kept picture has, or will have once `which` is asked.
+spec fn roster_of(kept: Kept, catalog: Catalog) -> Roster {
+  kept.roster else Roster(kept.found, catalog)
 }
 
 // The listener calls this whenever a connection ends, unless handle_connection returned normally.
