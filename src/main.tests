@@ -719,3 +719,18 @@ test "a star in a warped corner isn't given its neighbor's name" with scenarios 
     }
   })
 }
+
+// The flat pose is 45 pixels off at the cluster, where most of its stars land on some other's spot.
+test "a cluster in a warped corner gets true positions and its own names" with scenarios {
+  scene = reviewed.cluster(65)
+  with_sky_of(scene, () => {
+    expect send("a", solve_line(scene)).last() is some(answer) and answer.starts_with("solved p ")
+
+    position = ask("a", "pixel p 167.14053 -9.66806")
+    expect position.ends_with(" sure=yes") and pixels_from(position, 3661.2, 2771.6) <= 12.5
+
+    names = send("a", List.filled_by(300, i => "which p {i + 1}\n").join(""))
+    are_own = List.filled_by(300, i => names[i].ends_with(" S{i + 1}"))
+    expect are_own[3 - 1] and are_own[9 - 1] and are_own.count(is_own => is_own) >= 294
+  })
+}

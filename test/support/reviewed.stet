@@ -39,3 +39,19 @@ pub fn barrel(seed: u32) -> Scene {
 
   scene
 }
+
+// Every third of 300 stars is in a cluster near a corner, through a barrel lens.
+pub fn cluster(seed: u32) -> Scene {
+  var rng = PythonRandom(seed), scene = Scene { camera: barrel_lens, stars: [], specks: [] }
+  for number in 1..=300 {
+    var x = rng.uniform(-1900.0, 1900.0), y = rng.uniform(-1400.0, 1400.0)
+    if number % 3 == 0 {
+      x = rng.gauss(1750.0, 50.0)
+      y = rng.gauss(1250.0, 50.0)
+    }
+
+    scene.add_through_barrel(number, x, y)
+  }
+
+  scene
+}
