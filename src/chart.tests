@@ -7,8 +7,7 @@ const measured = Flaws { position_error: 0.5 }
 
 fn camera_of(seed: u8) -> Camera {
   var rng = random.new(seed)
-  frame = made_up.any_frame(edit rng, 10.0 + 30.0 * rng.float())
-  Camera { ..frame, distortion: 0.08 * rng.float() - 0.04, distortion_power: 2 + 2 * rng.below(2) }
+  made_up.any_lens(edit rng)
 }
 
 fn chart_through(camera: Camera, count: Size, flaws: Flaws) -> Chart? {

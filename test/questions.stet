@@ -5,7 +5,7 @@ import exec
 import net
 import random { Rng }
 import settings
-import ./support/driver { Client, number_in, start_server }
+import ./support/driver { Client, expect_share, number_in, start_server }
 import ./support/made_up { Camera, Flaws, Star }
 
 const catalog_size = 200_000  // A frame that's 10 degrees wide has over 300.
@@ -30,7 +30,7 @@ type Answer { y: F64, is_sure: Bool, is_true: Bool }
 fn check_whole_frames(port: net.Port, edit rng: Rng, stars: [Star]) {
   var client = Client(port), answers = List<Answer>(), are_named = List<Bool>()
   for _ in 0..frames {
-    camera = any_camera(edit rng)
+    camera = made_up.any_lens(edit rng)
     specks = camera.photograph(edit rng, stars, 300, measured)
     client.solve_frame("p", camera, specks)
     answers.append(ask_on_grid(edit client, camera))
@@ -57,7 +57,7 @@ fn check_whole_frames(port: net.Port, edit rng: Rng, stars: [Star]) {
 fn check_top_thirds(port: net.Port, edit rng: Rng, stars: [Star]) {
   var client = Client(port), answers = List<Answer>()
   for _ in 0..frames {
-    camera = any_camera(edit rng)
+    camera = made_up.any_lens(edit rng)
     specks = camera.photograph(edit rng, stars, 300, measured).filter(speck => speck.y <= 1000.0)
     client.solve_frame("p", camera, specks)
     answers.append(ask_on_grid(edit client, camera))
@@ -87,11 +87,6 @@ fn check_most_kept(port: net.Port, edit rng: Rng, stars: [Star]) {
   }
 }
 
-fn any_camera(edit rng: Rng) -> Camera {
-  frame = made_up.any_frame(edit rng, 10.0 + 30.0 * rng.float())
-  Camera { ..frame, distortion: 0.08 * rng.float() - 0.04, distortion_power: 2 + 2 * rng.below(2) }
-}
-
 fn ask_on_grid(edit client: Client, camera: Camera) -> List<Answer> {
   grid = List.filled_by(9 * 13, n => (F64(n % 9) * 500.0, F64(n / 9) * 250.0))
   client.socket.add(grid.map(((x, y)) => "sky p {x},{y}\n").join("").bytes)
@@ -113,11 +108,4 @@ fn read_labels(edit client: Client) -> List<Text> {
 
 fn judge(camera: Camera, ra: F64, dec: F64, x: F64, y: F64, line: Str) -> Answer {
   Answer { y, is_sure: line.contains("sure=yes"), is_true: camera.error_at(ra, dec, x, y) <= 1.0 }
-}
-
-fn expect_share(what: Str, outcomes: [Bool], least: F64) {
-  count = outcomes.count(is_so => is_so)
-  if outcomes.is_empty() or F64(count) < least * F64(outcomes.size) {
-    panic("only {count} of {outcomes.size} are {what}")
-  }
 }

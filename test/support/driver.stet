@@ -62,3 +62,10 @@ pub fn Client.read_until(edit self, start: Str) -> Text {
     if line.starts_with(start) { return line }
   }
 }
+
+pub fn expect_share(what: Str, outcomes: [Bool], least: F64) {
+  count = outcomes.count(is_so => is_so)
+  if outcomes.is_empty() or F64(count) < least * F64(outcomes.size) {
+    panic("only {count} of {outcomes.size} are {what}")
+  }
+}

@@ -7,23 +7,50 @@ pub data Star { name: Text, ra: F64, dec: F64, magnitude: F64 }
 // Scatters stars evenly within `radius` degrees of a place. As in the real sky, each magnitude has
 // about three times as many as the one before. They come brightest first.
 pub fn scatter(edit rng: Rng, count: Size, ra: F64, dec: F64, radius: F64) -> List<Star> {
-  var stars = List<Star>()
-  from = dec.to_radians()
-  for n in 1..=count {
+  List.filled_by(count, i => {
     away = (1.0 - rng.float() * (1.0 - radius.to_radians().cos())).acos()
-    bearing = (360.0 * rng.float()).to_radians()
-    up = from.sin() * away.cos() + from.cos() * away.sin() * bearing.cos()
-    out = from.cos() * away.cos() - from.sin() * away.sin() * bearing.cos()
-    east = away.sin() * bearing.sin()
-    stars.push(Star {
-      name: "S {n}",
-      ra: (ra + east.atan2(out).to_degrees()).floor_mod(360.0),
-      dec: up.atan2(out.hypot(east)).to_degrees(),
-      magnitude: 2.0 * F64(n).log10(),
-    })
-  }
+    star = Star { name: "S {i + 1}", ra, dec, magnitude: 2.0 * F64(i + 1).log10() }
+    star.moved(away, (360.0 * rng.float()).to_radians())
+  })
+}
 
-  stars
+// Both angles are in radians.
+fn Star.moved(self, away: F64, bearing: F64) -> Star {
+  from = @dec.to_radians()
+  up = from.sin() * away.cos() + from.cos() * away.sin() * bearing.cos()
+  out = from.cos() * away.cos() - from.sin() * away.sin() * bearing.cos()
+  east = away.sin() * bearing.sin()
+  Star {
+    ..self,
+    ra: (@ra + east.atan2(out).to_degrees()).floor_mod(360.0),
+    dec: up.atan2(out.hypot(east)).to_degrees(),
+  }
+}
+
+// Its stars thin out from the middle, with a standard deviation of `spread` degrees. At any
+// brightness, it has one for every `rarity` that `scatter` gives.
+pub data Cluster { count: Size, spread: F64, rarity: F64 }
+
+pub fn Cluster.around(self, edit rng: Rng, middle: Star) -> List<Star> {
+  List.filled_by(@count, i => {
+    away = @spread.to_radians() * rng.normal().hypot(rng.normal())
+    Star {
+      ..middle.moved(away, (360.0 * rng.float()).to_radians()),
+      name: "{middle.name} C {i + 1}",
+      magnitude: 2.0 * ((F64(i + 1) - rng.float()) * @rarity).log10(),
+    }
+  })
+}
+
+// Returns 400 clusters of 150 stars, to add to a whole sky.
+pub fn scatter_clusters(edit rng: Rng) -> List<Star> {
+  scatter(edit rng, 400, 0.0, 0.0, 180.0).flat_map(middle => {
+    Cluster {
+      count: 150,
+      spread: 0.1 + 0.5 * rng.float(),
+      rarity: 30.0 + 300.0 * rng.float(),
+    }.around(edit rng, middle)
+  })
 }
 
 pub fn catalog_text(stars: [Star]) -> Text {
@@ -68,6 +95,12 @@ pub fn any_frame(edit rng: Rng, degrees: F64) -> Camera {
     width: 4000,
     height: 3000,
   }
+}
+
+// Takes whole frames that are 10 to 40 degrees wide, through a lens that distorts by up to 4%.
+pub fn any_lens(edit rng: Rng) -> Camera {
+  frame = any_frame(edit rng, 10.0 + 30.0 * rng.float())
+  Camera { ..frame, distortion: 0.08 * rng.float() - 0.04, distortion_power: 2 + 2 * rng.below(2) }
 }
 
 pub fn Camera.cropped(self, left: Int, top: Int, width: Int, height: Int) -> Camera {
