@@ -1,4 +1,8 @@
 // Follows a solved picture's warp outward from the stars that lined up, and pairs the rest of them.
+//
+// Where spots are thick, a star lands on one even under a wrong warp, and a few such pairs hold
+// each other in place. But most of the stars around them then land on nothing. So each pair is
+// judged along with those stars, which are called its witnesses.
 import math
 import vectors { Vec2 }
 import ./alignment { Alignment }
@@ -6,23 +10,50 @@ import ./catalog { Catalog }
 import ./picture { Picture, Spot }
 import ./warp { Fit, Sample, Survey }
 
-// How much likelier a spot has to be the star's than to be near it by accident.
-const min_odds = 30.0
-
 // Noise puts a spot further off than this, in variances, about once in a thousand times.
 const max_miss = 7.0
 
-// Each round reaches further, and a few are enough. But a doubtful pair can come and go forever.
-const max_rounds = 20
+// Each round reaches further, until this many in a row pair no more stars. A doubtful pair can come
+// and go forever.
+const max_stalls = 3
 
 // A warp can bring in stars from this far outside the frame, in a warp's units.
 const margin = 0.1
 
+const witnesses_per_star = 12
+
+// Support is strong if three quarters of the witnesses are there, at these odds against an
+// accident.
+const min_odds_of_witnesses = 1e6
+
+type Support = strong | fair
+
+// It takes some risk to reach new stars. Afterward, the pairs that stayed doubtful are weeded out.
+type Stage = reaching | weeding
+
+// How much likelier a spot has to be the star's than to be near it by accident.
+table min_odds(stage: Stage, support: Support) -> F64 {
+  :reaching | _       => 30.0
+  :weeding  | :strong => 30.0
+  :weeding  | :fair   => 150.0
+}
+
 // A spot, and how many there are in a unit of area around it.
 type Candidate { point: Vec2<F64>, crowding: F64 }
 
-// Where the pose puts a catalog star, and the spot that it's paired with for now.
-type Lead { predicted: Vec2<F64>, measured: Vec2<F64>? }
+// Where the pose puts a catalog star, the spot that it's paired with for now, and the indexes of
+// the leads that are its witnesses.
+type Lead { predicted: Vec2<F64>, measured: Vec2<F64>?, witnesses: List<Size> = [] }
+
+// What's at the point where the other stars put a lead.
+type Finding {
+  expected: Vec2<F64>,
+  nearest: Vec2<F64>? = none,
+  odds: F64 = 0.0,         // that the nearest spot is the star's, and not there by accident
+  odds_of_any: F64 = 0.0,  // the same, for all the spots together
+  // The point is settled, and noise explains the nearest spot's miss.
+  is_within_noise: Bool = false,
+}
 
 // Returns the pairs that measure the warp. They're for fitting, and name no star to a client.
 pub fn trace_warp(catalog: Catalog, picture: Picture, alignment: Alignment) -> List<Sample> {
@@ -36,16 +67,18 @@ pub fn trace_warp(catalog: Catalog, picture: Picture, alignment: Alignment) -> L
     measured: picture.from_center(pair.spot.pixel),
   })
 
-  for _ in 0..max_rounds {
-    fit = Survey(samples).fit(:any, picture.tolerance / picture.unit())
-    for edit lead in leads { lead.measured = lead.likely_spot(fit, candidates) }
-
-    paired = samples_of(edit leads)
-    if paired == samples { break }
-    samples = paired
+  var most = 0, stalls = 0
+  while stalls < max_stalls {
+    samples = pair_again(edit leads, samples, candidates, picture, :reaching)
+    stalls = if samples.size > most { 0 } else { stalls + 1 }
+    most = max(most, samples.size)
   }
 
-  samples
+  loop {
+    kept = pair_again(edit leads, samples, candidates, picture, :weeding)
+    if kept.size == samples.size { return kept }
+    samples = kept
+  }
 }
 
 fn leads_of(catalog: Catalog, picture: Picture, alignment: Alignment, count: Size) -> List<Lead> {
@@ -57,28 +90,68 @@ fn leads_of(catalog: Catalog, picture: Picture, alignment: Alignment, count: Siz
     point.x.abs() <= corner.x + margin and point.y.abs() <= corner.y + margin
   })
 
-  ranks.filter_map(rank => {
+  // The picture surely goes this deep. The faintest pairs of all may be accidents.
+  faint = alignment.pairs[alignment.pairs.size * 3 / 4].star
+  depth = ranks.first_where(rank => catalog.stars[rank].name == faint.name) else 0
+
+  indexes = Map.of_pairs(List.filled_by(ranks.size, index => (ranks[index], Size(index))))
+  ranks.map(rank => {
     star = catalog.stars[rank]
     pair = alignment.pairs.first_where(pair => pair.star.name == star.name)
+
+    // A picture that shows this star should show these. The nearest of them is the star itself.
+    around =
+      catalog.tree.nearest_brighter(star.direction, max(rank, depth) + 1, witnesses_per_star + 1)
     Lead {
-      predicted: picture.from_center(try pose.pixel_of(star.direction)),
+      predicted: picture.from_center(pose.pixel_of(star.direction) else panic("it has a pixel")),
       measured: pair.map(known => picture.from_center(known.spot.pixel)),
+      witnesses: around.filter(other => other != rank).filter_map(other => indexes.get(other)),
     }
   })
 }
 
+// Returns them from left to right.
 fn candidates_of(picture: Picture, count: Size) -> List<Candidate> {
   pixels = picture.pixels.first_items(count)
   spots = List.filled_by(pixels.size, i => Spot { number: i + 1, pixel: pixels[i] })
   target = math.pi * (picture.tolerance / picture.unit()).powi(2)
-  pixels.map(pixel => Candidate {
-    point: picture.from_center(pixel),
-    crowding: alignment.chance_of_a_spot(pixel, spots, picture.size, picture.tolerance) / target,
+  pixels.sorted_by(pixel => pixel.x).map(pixel => {
+    // That chance leaves out the spots within the tolerance. Any beyond a double make a knot.
+    chance = alignment.chance_of_a_spot(pixel, spots, picture.size, picture.tolerance)
+    knot = pixels.count(other => (other - pixel).length_squared() <= picture.tolerance.powi(2)) - 2
+    Candidate { point: picture.from_center(pixel), crowding: max(chance, F64(knot)) / target }
   })
 }
 
-// Returns the spot that's very likely this star's, going by the other stars.
-fn Lead.likely_spot(self, fit: Fit, candidates: [Candidate]) -> Vec2<F64>? {
+// Fits the samples, and gives each lead the spot that's very likely its own, going by the others.
+fn pair_again(
+  edit leads: [Lead],
+  samples: [Sample],
+  candidates: [Candidate],
+  picture: Picture,
+  stage: Stage,
+) -> List<Sample> {
+  fit = Survey(samples).fit(:any, picture.tolerance / picture.unit())
+  findings = leads.map(lead => lead.look(fit, candidates))
+  testimonies = findings.map(finding => {
+    found = try finding
+    if picture.contains(picture.pixel_at(found.expected)) { some(found.odds_of_any) } else { none }
+  })
+
+  for index, finding in findings {
+    edit lead = leads[index]
+    support = support_from(lead.witnesses.filter_map(witness => testimonies[witness]))
+    spot = finding?.likely_spot(stage, support)
+
+    // A stray that's being weeded out still bends this fit, and mustn't leave another in its place.
+    lead.measured = if stage == :weeding and spot != lead.measured { none } else { spot }
+  }
+
+  samples_of(edit leads)
+}
+
+// Returns none if the other stars say nothing of where this one is.
+fn Lead.look(self, fit: Fit, candidates: [Candidate]) -> Finding? {
   var expected = fit.warp.apply(@predicted), variance = fit.noise + fit.variance_at(@predicted)
 
   // A stray bends the fit toward itself, and would vouch for itself. So take out its own pull.
@@ -89,16 +162,46 @@ fn Lead.likely_spot(self, fit: Fit, candidates: [Candidate]) -> Vec2<F64>? {
     variance = fit.noise / others
   }
 
-  nearest = try candidates.min_by(spot => (spot.point - expected).length_squared())
-  miss = (nearest.point - expected).length_squared() / variance
+  // A spot that's further off than this adds next to nothing to the odds.
+  reach = (2.0 * max_miss * variance).sqrt()
+  var finding = Finding { expected }, least = F64.infinity()
+  for spot in candidates[candidates.partition_point(spot => spot.point.x < expected.x - reach)..] {
+    if spot.point.x > expected.x + reach { break }
+    if (spot.point.y - expected.y).abs() > reach { continue }
+    miss = (spot.point - expected).length_squared() / variance
+    odds = (-miss).exp() / (math.pi * variance * spot.crowding)
+    finding.odds_of_any += odds
+    if miss < least {
+      least = miss
+      finding.nearest = spot.point
+      finding.odds = odds
+    }
+  }
 
+  finding.is_within_noise = variance <= 2.0 * fit.noise and least <= max_miss
+  finding
+}
+
+// Takes the odds of each witness that should be in the frame.
+fn support_from(testimonies: [F64]) -> Support {
+  missing = testimonies.count(odds => odds < 0.5)
+  var together = 1.0
+
+  // if the picture caught half its stars
+  for odds in testimonies { together *= (1.0 + odds) / 2.0 }
+  if 4 * missing <= testimonies.size and together >= min_odds_of_witnesses {
+    :strong
+  } else {
+    :fair
+  }
+}
+
+fn Finding.likely_spot(self, stage: Stage, support: Support) -> Vec2<F64>? {
   // Where the other stars settle the warp, a wrong spot does no more harm than noise. Asking for
   // odds there would keep only the spots that agree with the fit, and make it look better than it
   // is.
-  if variance <= 2.0 * fit.noise and miss <= max_miss { return nearest.point }
-
-  odds = (-miss).exp() / (math.pi * variance * nearest.crowding)
-  if odds >= min_odds { nearest.point } else { none }
+  if support == :strong and @is_within_noise { return @nearest }
+  if @odds >= min_odds(stage, support) { @nearest } else { none }
 }
 
 // A spot that two stars want goes to the brighter.

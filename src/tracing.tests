@@ -34,9 +34,18 @@ test "a stray far from the other stars can't vouch for itself" {
   stray = vec2(0.7, 0.5)
   points = patch + [stray]
   fit = Survey(points.map(point => Sample { predicted: point, measured: point })).fit(:any, 0.005)
-  candidates = points.map(point => Candidate { point, crowding: 15.0 })
-  expect Lead { predicted: stray, measured: stray }.likely_spot(fit, candidates) is none
-  expect patch.all(point => {
-    Lead { predicted: point, measured: point }.likely_spot(fit, candidates) == point
-  })
+  candidates = points.sorted_by(point => point.x).map(point => Candidate { point, crowding: 15.0 })
+  for point in points {
+    finding = Lead { predicted: point, measured: point }.look(fit, candidates)
+    expect finding?.likely_spot(:reaching, :fair) == if point == stray { none } else { some(point) }
+  }
+}
+
+test "witnesses give strong support only if most are there, and not by accident" {
+  expect support_from(List.filled(9, 100.0) + List.filled(3, 0.0)) == :strong
+  expect support_from(List.filled(8, 1e4) + List.filled(4, 0.0)) == :fair
+
+  // In a knot, there's a spot wherever a star lands.
+  expect support_from(List.filled(12, 3.0)) == :fair
+  expect support_from([]) == :fair
 }
