@@ -734,3 +734,28 @@ test "a cluster in a warped corner gets true positions and its own names" with s
     expect are_own[3 - 1] and are_own[9 - 1] and are_own.count(is_own => is_own) >= 294
   })
 }
+
+fn degrees_from(line: Str, ra: F64, dec: F64) -> F64 {
+  place = sky.Place { ra: number_of(line, "ra"), dec: number_of(line, "dec") }
+  sky.degrees_between(place.direction(), sky.Place { ra, dec }.direction())
+}
+
+// Below the horizon, a few of the catalog's stars land on lights by accident.
+test "lights in the foreground don't make a wrong position sure" with scenarios {
+  scene = reviewed.lights(each(14, 1, 10))
+  with_sky_of(scene, () => {
+    expect send("a", solve_line(scene)).last() is some(answer) and answer.starts_with("solved p ")
+    for index, speck in scene.specks[..scene.specks.size - 300] {
+      expect ask("a", "which p {index + 1}").ends_with(" {speck.name}")
+    }
+
+    place = ask("a", "sky p 500,2900")
+    expect place.ends_with(" sure=no") or degrees_from(place, 191.30993, -10.37269) <= 0.09
+    for n in 0..100 {
+      (x, y) = (F64(n % 10) * 4000.0 / 9.0, F64(n / 10) * 3000.0 / 9.0)
+      line = ask("a", "sky p {x},{y}")
+      error = scene.camera.error_at(number_of(line, "ra"), number_of(line, "dec"), x, y)
+      expect line.ends_with(" sure=no") or error <= 1.0
+    }
+  })
+}

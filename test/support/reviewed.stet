@@ -55,3 +55,29 @@ pub fn cluster(seed: u32) -> Scene {
 
   scene
 }
+
+// About 100 stars fill the top third, and 300 fainter lights lie below.
+pub fn lights(seed: u32) -> Scene {
+  var rng = PythonRandom(seed), scene = Scene { camera: true_lens, stars: [], specks: [] }
+  for number in 1..=3000 {
+    (x, y) = (rng.uniform(-2000.0, 2000.0), rng.uniform(-1500.0, 1500.0))
+    scene.stars.push(star_at(number, x, y, F64(number) / 500.0))
+    if number <= 300 and y < -500.0 {
+      scene.specks.push(Speck {
+        name: "S{number}",
+        x: (2000.0 + x).round(),
+        y: (1500.0 + y).round(),
+      })
+    }
+  }
+
+  for _ in 0..300 {
+    scene.specks.push(Speck {
+      name: "",
+      x: F64(rng.randrange(0, 4000)),
+      y: F64(rng.randrange(1000, 3000)),
+    })
+  }
+
+  scene
+}
