@@ -254,3 +254,12 @@ pub fn Camera.photograph(
 
   specks
 }
+
+// Returns lights or hot pixels, anywhere below this share of the height.
+pub fn Camera.false_dots(self, edit rng: Rng, count: Size, below: F64 = 0.0) -> List<Speck> {
+  List.filled_by(count, _ => Speck {
+    name: "",
+    x: rng.float() * F64(@width),
+    y: (below + (1.0 - below) * rng.float()) * F64(@height),
+  })
+}

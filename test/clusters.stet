@@ -1,0 +1,68 @@
+// Asks the built server about warped pictures, most of them with clusters.
+//
+// It's run in an empty folder, with the program's path in PROGRAM and a free port in PORT.
+import net
+import random { Rng }
+import settings
+import ./support/driver { expect_share }
+import ./support/examiner { Report, Shot, examine_all, examine_scenes, expect_true_if_sure }
+import ./support/made_up { Cluster, Flaws }
+import ./support/reviewed { Scene }
+
+const measured = Flaws { position_error: 0.5 }
+
+fn main() {
+  port = settings.port("PORT") else panic("PORT isn't set")
+  var rng = random.new(26)
+  check_barrels(port)
+  check_clusters(port, edit rng)
+}
+
+fn check_barrels(port: net.Port) {
+  _ = examine_scenes(port, List.filled_by(100, seed => reviewed.barrel(u32(seed))))
+}
+
+fn check_clusters(port: net.Port, edit rng: Rng) {
+  in_corner = examine_scenes(port, List.filled_by(100, seed => reviewed.cluster(u32(seed))))
+  expect_sure_and_true(in_corner)
+  expect_share("named in a corner", in_corner.flat_map(report => report.are_named), 0.98)
+
+  stars = made_up.scatter(edit rng, 120_000, 0.0, 0.0, 180.0) + made_up.scatter_clusters(edit rng)
+  on_sky = examine_all(port, stars, List.filled_by(100, n => {
+    camera = made_up.any_lens(edit rng)
+    specks = camera.photograph(edit rng, stars, [300, 1000][n % 2], measured)
+    Shot { camera, specks, hint: (camera.ra, camera.dec) }
+  }))
+
+  expect_share("solved among clusters", on_sky.map(report => report is not none), 0.95)
+  solved = on_sky.filter_map(report => report)
+  expect_sure_and_true(solved)
+  expect_share("named among clusters", solved.flat_map(report => report.are_named), 0.98)
+
+  // A knot's stars can be nearer each other than they're measured, so their names aren't counted.
+  expect_sure_and_true(examine_scenes(port, List.filled_by(100, _ => knot_near_edge(edit rng))))
+}
+
+fn knot_near_edge(edit rng: Rng) -> Scene {
+  camera = made_up.any_lens(edit rng)
+  reach = (2750.0 * camera.scale / 3600.0).to_radians().atan().to_degrees()
+  var stars = made_up.scatter(edit rng, 2400, camera.ra, camera.dec, reach)
+  middle = stars.first_where(star => {
+    camera.pixel_of(star) is some((x, y)) and (x - 2000.0).hypot(y - 1500.0) > 1500.0
+  })
+
+  spread = (6.0 + 44.0 * rng.float()) * camera.scale / 3600.0
+  stars += Cluster { count: rng.between(100, 600), spread, rarity: 0.5 + 5.0 * rng.float() }.around(
+    edit rng,
+    middle else panic("no star is near the edge"),
+  )
+  flaws = Flaws { position_error: 1.5 * rng.float(), magnitude_error: 0.2 }
+  specks = camera.photograph(edit rng, stars, 300, flaws)
+  Scene { camera, stars, specks }
+}
+
+fn expect_sure_and_true(reports: [Report]) {
+  positions = reports.flat_map(report => report.positions)
+  expect_share("sure", positions.map(position => position.is_sure), 0.95)
+  expect_true_if_sure(positions, 0.999)
+}

@@ -1,0 +1,62 @@
+// Asks the built server about pictures that are full of lights or hot pixels.
+//
+// It's run in an empty folder, with the program's path in PROGRAM and a free port in PORT.
+import net
+import random { Rng }
+import settings
+import ./support/driver { expect_share }
+import ./support/examiner { Report, Shot, examine_all, examine_scenes, expect_true_if_sure }
+import ./support/made_up { Flaws, Star }
+import ./support/reviewed
+
+const measured = Flaws { position_error: 0.5 }
+
+fn main() {
+  port = settings.port("PORT") else panic("PORT isn't set")
+  check_top_thirds(examine_scenes(port, List.filled_by(100, seed => reviewed.lights(u32(seed)))))
+
+  var rng = random.new(26)
+  stars = made_up.scatter(edit rng, 120_000, 0.0, 0.0, 180.0)
+  check_whole_frames(port, edit rng, stars)
+  check_foregrounds(port, edit rng, stars)
+}
+
+fn check_top_thirds(reports: [Report]) {
+  positions = reports.flat_map(report => report.positions)
+  in_view = positions.filter(position => position.y <= 1000.0)
+  expect_share("sure in view", in_view.map(position => position.is_sure), 0.9)
+  expect_true_if_sure(in_view, 0.999)
+  expect_true_if_sure(positions.filter(position => position.y > 1000.0), 0.99)
+  expect_share("named", reports.flat_map(report => report.are_named), 0.98)
+}
+
+fn check_whole_frames(port: net.Port, edit rng: Rng, stars: [Star]) {
+  reports = examine_all(port, stars, List.filled_by(100, _ => {
+    camera = made_up.any_lens(edit rng)
+    specks = camera.photograph(edit rng, stars, 40, measured) + camera.false_dots(edit rng, 900)
+    Shot { camera, specks, hint: (camera.ra, camera.dec) }
+  }))
+
+  expect_share("solved", reports.map(report => report is not none), 0.95)
+  positions = reports.filter_map(report => report).flat_map(report => report.positions)
+  expect_share("sure", positions.map(position => position.is_sure), 0.8)
+  expect_true_if_sure(positions, 0.99)
+}
+
+// There are few stars or many, and few dots or many. Up to 100 of the dots are as bright as stars.
+fn check_foregrounds(port: net.Port, edit rng: Rng, stars: [Star]) {
+  reports = examine_all(port, stars, List.filled_by(100, _ => {
+    camera = made_up.any_lens(edit rng)
+    count = rng.between(50, 300)
+    var specks = camera.photograph(edit rng, stars, count, Flaws { ..measured, horizon: 1.0 / 3.0 })
+    for dot in camera.false_dots(edit rng, rng.between(0, 100), below: 1.0 / 3.0) {
+      specks.insert(rng.below(specks.size + 1), dot)
+    }
+
+    specks += camera.false_dots(edit rng, rng.between(0, 600), below: 1.0 / 3.0)
+    Shot { camera, specks, hint: (camera.ra, camera.dec) }
+  }))
+
+  expect_share("solved over a foreground", reports.map(report => report is not none), 0.9)
+  check_top_thirds(reports.filter_map(report => report))
+}
