@@ -22,6 +22,7 @@
 8. No question changes a search, or the answer to a later question.
 9. A star of mine is never called unknown just because the catalog's is faint.
 10. No line pairs my star with a catalog star whose sure position is beyond the tolerance from it.
+11. Neither a cluster nor false dots make a wrong position sure.
 
 ## Other rules
 - A match takes five stars beyond the first triangle, and odds of a trillion to one against an
@@ -69,6 +70,8 @@
   a star lines up, which is called the tolerance.
 - Being sure allows for a lens, a stretch, a tilt and a crop, even in a picture that shows none. A
   lone star far from the rest could be a stray, so it doesn't make a position sure, not even its own.
+  Nor do stars that line up where most of the catalog's around them don't, or in a knot so thick that
+  anything would.
   Whether a place is `outside` is a best estimate too.
 - A place is in the picture if its pixel is, once that's rounded to one decimal, edges included.
 - The pairs of the `star` lines stand in the labels. Each other catalog star in the picture, brightest

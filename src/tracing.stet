@@ -23,27 +23,35 @@ const margin = 0.1
 const witnesses_per_star = 12
 
 // Support is strong if three quarters of the witnesses are there, at these odds against an
-// accident.
+// accident. It's weak if under a quarter are, as in a foreground, or past the picture's last stars.
 const min_odds_of_witnesses = 1e6
 
-type Support = strong | fair
+type Support = strong | fair | weak
 
 // It takes some risk to reach new stars. Afterward, the pairs that stayed doubtful are weeded out.
 type Stage = reaching | weeding
 
-// How much likelier a spot has to be the star's than to be near it by accident.
-table min_odds(stage: Stage, support: Support) -> F64 {
-  :reaching | _       => 30.0
-  :weeding  | :strong => 30.0
-  :weeding  | :fair   => 150.0
+// How much likelier a spot has to be the star's than to be near it by accident. With weak support,
+// thousands of faint stars may each have a chance at a false dot. The bright ones are few, and it
+// takes them to reach across a hidden part.
+table min_odds(stage: Stage, support: Support, is_bright: Bool) -> F64 {
+  _         | :weak   | false => F64.infinity()
+  :reaching | _       | _     => 30.0
+  :weeding  | :strong | _     => 30.0
+  :weeding  | :fair   | _     => 150.0
+  :weeding  | :weak   | true  => 1500.0
 }
 
 // A spot, and how many there are in a unit of area around it.
 type Candidate { point: Vec2<F64>, crowding: F64 }
 
-// Where the pose puts a catalog star, the spot that it's paired with for now, and the indexes of
-// the leads that are its witnesses.
-type Lead { predicted: Vec2<F64>, measured: Vec2<F64>?, witnesses: List<Size> = [] }
+// A catalog star that's in the frame, or near it.
+type Lead {
+  predicted: Vec2<F64>,        // by the pose
+  measured: Vec2<F64>?,        // the spot that it's paired with for now
+  is_bright: Bool = true,      // enough that the picture surely goes that deep
+  witnesses: List<Size> = [],  // indexes of other leads
+}
 
 // What's at the point where the other stars put a lead.
 type Finding {
@@ -105,6 +113,7 @@ fn leads_of(catalog: Catalog, picture: Picture, alignment: Alignment, count: Siz
     Lead {
       predicted: picture.from_center(pose.pixel_of(star.direction) else panic("it has a pixel")),
       measured: pair.map(known => picture.from_center(known.spot.pixel)),
+      is_bright: rank <= depth,
       witnesses: around.filter(other => other != rank).filter_map(other => indexes.get(other)),
     }
   })
@@ -141,7 +150,7 @@ fn pair_again(
   for index, finding in findings {
     edit lead = leads[index]
     support = support_from(lead.witnesses.filter_map(witness => testimonies[witness]))
-    spot = finding?.likely_spot(stage, support)
+    spot = finding?.likely_spot(stage, support, lead.is_bright)
 
     // A stray that's being weeded out still bends this fit, and mustn't leave another in its place.
     lead.measured = if stage == :weeding and spot != lead.measured { none } else { spot }
@@ -185,6 +194,8 @@ fn Lead.look(self, fit: Fit, candidates: [Candidate]) -> Finding? {
 // Takes the odds of each witness that should be in the frame.
 fn support_from(testimonies: [F64]) -> Support {
   missing = testimonies.count(odds => odds < 0.5)
+  if 4 * missing > 3 * testimonies.size { return :weak }
+
   var together = 1.0
 
   // if the picture caught half its stars
@@ -196,12 +207,12 @@ fn support_from(testimonies: [F64]) -> Support {
   }
 }
 
-fn Finding.likely_spot(self, stage: Stage, support: Support) -> Vec2<F64>? {
+fn Finding.likely_spot(self, stage: Stage, support: Support, is_bright: Bool) -> Vec2<F64>? {
   // Where the other stars settle the warp, a wrong spot does no more harm than noise. Asking for
   // odds there would keep only the spots that agree with the fit, and make it look better than it
   // is.
   if support == :strong and @is_within_noise { return @nearest }
-  if @odds >= min_odds(stage, support) { @nearest } else { none }
+  if @odds >= min_odds(stage, support, is_bright) { @nearest } else { none }
 }
 
 // A spot that two stars want goes to the brighter.

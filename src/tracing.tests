@@ -37,7 +37,8 @@ test "a stray far from the other stars can't vouch for itself" {
   candidates = points.sorted_by(point => point.x).map(point => Candidate { point, crowding: 15.0 })
   for point in points {
     finding = Lead { predicted: point, measured: point }.look(fit, candidates)
-    expect finding?.likely_spot(:reaching, :fair) == if point == stray { none } else { some(point) }
+    expect finding?.likely_spot(:reaching, :fair, true)
+      == if point == stray { none } else { some(point) }
   }
 }
 
@@ -48,4 +49,13 @@ test "witnesses give strong support only if most are there, and not by accident"
   // In a knot, there's a spot wherever a star lands.
   expect support_from(List.filled(12, 3.0)) == :fair
   expect support_from([]) == :fair
+}
+
+test "a faint star isn't paired where under a quarter of its witnesses are, whatever its odds" {
+  expect support_from(List.filled(3, 1e4) + List.filled(9, 0.0)) == :fair
+  expect support_from(List.filled(2, 1e4) + List.filled(10, 0.0)) == :weak
+
+  point = vec2(0.1, 0.2)
+  finding = Finding { expected: point, nearest: point, odds: 1e6, is_within_noise: true }
+  expect finding.likely_spot(each(Stage.all), :weak, false) is none
 }

@@ -92,7 +92,8 @@ fn check_pairs(edit client: Client, stars: [Star], specks: [Speck], lines: [Text
     position = positions.get(name) else panic("{name} isn't in the catalog")
     if not position.ends_with(" sure=yes") { continue }
     speck = specks[number - 1]
-    if (number_in(position, "x") - speck.x).hypot(number_in(position, "y") - speck.y) > tolerance {
+    (x, y) = (speck.x.round_to(2), speck.y.round_to(2))  // as they were sent
+    if (number_in(position, "x") - x).hypot(number_in(position, "y") - y) > tolerance {
       panic("{speck} was paired with {name}, but: {position}")
     }
   }
