@@ -759,3 +759,34 @@ test "lights in the foreground don't make a wrong position sure" with scenarios 
     }
   })
 }
+
+test "a sky over a lake gets its own pose, whatever the hint" with scenarios {
+  scene = reviewed.lake(4)
+  hint = each("hint p 180 2\n", "", "hint p 180 -5\n")
+  with_sky_of(scene, () => {
+    answer = send("a", solve_line(scene) + hint).last() else panic("no answer")
+    expect answer.starts_with("solved p ") and field_of(answer, "mirrored") == "no"
+    expect degrees_from(answer, 180.0, 2.0) <= 0.09
+    expect number_of(answer, "rotation").to_radians().cos() >= 1.15.to_radians().cos()
+    expect ask("a", "which p 1").ends_with(" S1")
+  })
+}
+
+test "a reflection that's alone is taken for a mirrored picture" with scenarios {
+  pixels = solve_m45.utf8_lossy().words().list()[4..].map(word => {
+    (x, y) = word.cut(',')
+    "{x},{900 - (y?.to_int() else panic("no y"))}"
+  })
+
+  with_server(() => {
+    expect send("a", "solve m45 1200 900 {pixels.join(" ")}\n").last()
+      == mirrored_solved("m45").replace("rotation=30.009", "rotation=210.009")
+  })
+}
+
+test "a star that's listed again is unknown the second time" with scenarios {
+  with_server(() => {
+    solve_m45_and("538,425")
+    expect star_named(1) == "Alcyone" and star_named(15) == "unknown"
+  })
+}
