@@ -11,7 +11,7 @@ const tolerance = 12.5  // pixels
 pub data Shot { camera: Camera, specks: List<Speck>, hint: (F64, F64)? }
 
 // What the server says of a solved picture: on a grid of 10 by 10, and of each real star.
-pub data Report { positions: List<Position>, are_named: List<Bool> }
+pub data Report { answer: Text, positions: List<Position>, are_named: List<Bool> }
 pub data Position { y: F64, is_sure: Bool, is_true: Bool }
 
 pub fn expect_true_if_sure(positions: [Position], least: F64) {
@@ -48,7 +48,7 @@ fn examine(edit client: Client, stars: [Star], shot: Shot) -> Report? {
 
   grid = List.filled_by(100, n => (F64(n % 10) * 4000.0 / 9.0, F64(n / 10) * 3000.0 / 9.0))
   places = ask_each(edit client, grid.map(((x, y)) => "sky p {x},{y}"))
-  var report = Report { positions: [], are_named: [] }
+  var report = Report { answer: lines[lines.size - 1], positions: [], are_named: [] }
   for n, (x, y) in grid {
     error = camera.error_at(number_in(places[n], "ra"), number_in(places[n], "dec"), x, y)
     report.positions.push(Position {

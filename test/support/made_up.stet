@@ -1,6 +1,7 @@
 // Made-up skies, and a camera to photograph them. It works in right ascension and declination, by
 // the textbook's formulas, and shares no code with the server.
 import random { Rng }
+import vectors { Vec3, vec3 }
 
 pub data Star { name: Text, ra: F64, dec: F64, magnitude: F64 }
 
@@ -262,4 +263,56 @@ pub fn Camera.false_dots(self, edit rng: Rng, count: Size, below: F64 = 0.0) -> 
     x: rng.float() * F64(@width),
     y: (below + (1.0 - below) * rng.float()) * F64(@height),
   })
+}
+
+// Still water, whose far shore crosses the picture at this share of its height. It shows each star
+// fainter by `dimming` magnitudes.
+pub data Lake { shore: F64, dimming: F64 }
+
+// Returns the stars that are above the lake, and their nameless reflections, for a camera to take.
+pub fn Lake.reflect(self, camera: Camera, stars: [Star]) -> List<Star> {
+  pitch = ((@shore - 0.5) * F64(camera.height) * (camera.scale / 3600.0).to_radians()).atan()
+  center = Star { name: "", ra: camera.ra, dec: camera.dec, magnitude: 0.0 }
+  zenith = center.moved(90.0.to_radians() - pitch, camera.rotation.to_radians()).vector()
+  var seen = List<Star>()
+  for star in stars {
+    height = star.vector().dot(zenith)
+    if height <= 0.0 { continue }
+    image = star.vector() - zenith * (2.0 * height)
+    seen.push(star)
+    seen.push(Star {
+      name: "",
+      ra: image.y.atan2(image.x).to_degrees(),
+      dec: image.z.atan2(image.xy().length()).to_degrees(),
+      magnitude: star.magnitude + @dimming,
+    })
+  }
+
+  seen
+}
+
+fn Star.vector(self) -> Vec3<F64> {
+  (ra, dec) = (@ra.to_radians(), @dec.to_radians())
+  vec3(dec.cos() * ra.cos(), dec.cos() * ra.sin(), dec.sin())
+}
+
+// Flips the picture itself about the shore, with no perspective. It has up to 300 stars, from the
+// band whose whole reflection is in the frame.
+pub fn Lake.draw(self, camera: Camera, stars: [Star]) -> List<Speck> {
+  (shore, height) = (@shore * F64(camera.height), F64(camera.height))
+  var band = List<(F64, Speck)>()
+  for star in stars {
+    (x, y) = camera.pixel_of(star) else continue
+    if 2.0 * shore - height <= y <= shore {
+      band.push((star.magnitude, Speck { name: star.name, x, y }))
+    }
+  }
+
+  band.sort_by(entry => entry.0)
+  band.truncate(300)
+  images = band.map(((magnitude, speck)) => {
+    (magnitude + @dimming, Speck { name: "", x: speck.x, y: 2.0 * shore - speck.y })
+  })
+
+  (band + images).sorted_by(entry => entry.0).map(entry => entry.1)
 }

@@ -89,7 +89,13 @@ pub fn lake(seed: u32) -> Scene {
   for number in 1..=300 {
     (ra, dec) = (180.0 + rng.uniform(-16.0, 16.0), rng.uniform(0.0, 14.0))
     star = Star { name: "S{number}", ra, dec, magnitude: 2.0 * F64(number).log10() }
-    stars.push(Star { ..star, ra: ra.round_to(5), dec: dec.round_to(5), magnitude: star.magnitude.round_to(3) })
+    stars.push(Star {
+      ..star,
+      ra: ra.round_to(5),
+      dec: dec.round_to(5),
+      magnitude: star.magnitude.round_to(3),
+    })
+
     for shown in [star, Star { name: "", ra, dec: -dec, magnitude: star.magnitude + 1.0 }] {
       (x, y) = camera.pixel_of(shown) else continue
       seen.push((shown.magnitude, Speck { name: shown.name, x: x.round_to(1), y: y.round_to(1) }))

@@ -1,0 +1,62 @@
+// Sends the built server pictures of the sky with its reflection in a lake.
+//
+// It's run in an empty folder, with the program's path in PROGRAM and a free port in PORT.
+import net
+import random { Rng }
+import settings
+import ./support/driver { expect_share, number_in }
+import ./support/examiner { Shot, examine_all, expect_true_if_sure }
+import ./support/made_up { Flaws, Lake, Speck, Star }
+
+const flawed = Flaws { position_error: 1.0, magnitude_error: 0.25, missed: 0.1, false_stars: 4 }
+
+fn main() {
+  port = settings.port("PORT") else panic("PORT isn't set")
+  var rng = random.new(26)
+  stars = made_up.scatter(edit rng, 120_000, 0.0, 0.0, 180.0)
+
+  drawn = List.filled_by(100, _ => {
+    camera = made_up.any_frame(edit rng, 10.0 + 30.0 * rng.float())
+    specks = Lake { shore: 1600.0 / 3000.0, dimming: 1.0 }.draw(camera, stars)
+    Shot { camera, specks, hint: none }
+  })
+
+  expect_share("solved when drawn", check_poses(port, stars, drawn), 0.9)
+
+  // The less sky there is, the more often it's unsolved.
+  shots = List.filled_by(100, _ => any_lake(edit rng, stars))
+  expect_share("solved over any lake", check_poses(port, stars, shots), 0.8)
+}
+
+// The sky has a fifth to three quarters of the frame, and there may be bright lights on the shore.
+// The hint is anywhere in the picture, so either the sky or the water may be tried first.
+fn any_lake(edit rng: Rng, stars: [Star]) -> Shot {
+  camera = made_up.any_lens(edit rng)
+  lake = Lake { shore: 0.2 + 0.55 * rng.float(), dimming: 0.4 + rng.float() }
+  lights = camera.false_dots(edit rng, 20 * rng.below(2))
+    .map(dot => Speck { ..dot, y: 3000.0 * lake.shore + dot.y / 100.0 })
+  specks = lights + camera.photograph(edit rng, lake.reflect(camera, stars), 300, flawed)
+  place = made_up.scatter(edit rng, 1, camera.ra, camera.dec, 1500.0 * camera.scale / 3600.0)[0]
+  Shot { camera, specks, hint: (place.ra, place.dec) }
+}
+
+// Any pose that's given has to be the camera's. Returns whether each picture got one.
+fn check_poses(port: net.Port, stars: [Star], shots: [Shot]) -> List<Bool> {
+  reports = examine_all(port, stars, shots)
+  for n, shot in shots {
+    answer = reports[n]?.answer else continue
+    (ra, dec) = (number_in(answer, "ra"), number_in(answer, "dec"))
+    is_true = answer.contains("mirrored=yes") == shot.camera.is_mirrored
+      and shot.camera.center_error(ra, dec) <= 1.0
+      and shot.camera.top_error(ra, dec, number_in(answer, "rotation")) <= 1.15
+    if not is_true {
+      panic("that isn't the sky's pose for {shot.camera}: {answer}")
+    }
+  }
+
+  expect_true_if_sure(
+    reports.filter_map(report => report).flat_map(report => report.positions),
+    0.999,
+  )
+  reports.map(report => report is not none)
+}
