@@ -23,6 +23,8 @@
 9. A star of mine is never called unknown just because the catalog's is faint.
 10. No line pairs my star with a catalog star whose sure position is beyond the tolerance from it.
 11. Neither a cluster nor false dots make a wrong position sure.
+12. If my picture shows both the sky and a fainter reflection, I get the sky's pose or "unsolved",
+    whatever the hints. README.md says how much sky that takes.
 
 ## Other rules
 - A match takes five stars beyond the first triangle, and odds of a trillion to one against an

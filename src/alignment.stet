@@ -62,7 +62,7 @@ pub fn Alignment.new(catalog: Catalog, picture: Picture, pose: Pose) -> Alignmen
 
 // Returns the brightest stars in the frame. Like the picture, it leaves out any that would blend
 // with a brighter one, so a double star goes by the brighter's name.
-fn visible_stars(catalog: Catalog, picture: Picture, pose: Pose, count: Size) -> List<Rank> {
+pub fn visible_stars(catalog: Catalog, picture: Picture, pose: Pose, count: Size) -> List<Rank> {
   radius = picture.size.length() / 2.0 * pose.radians_per_pixel()
   var taken = List<Vec2<F64>>()
   catalog.tree.brightest_within(pose.center(), radius, count, direction => {

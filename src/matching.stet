@@ -5,6 +5,7 @@ import ./catalog { Catalog }
 import ./chart { Chart }
 import ./picture { Picture }
 import ./pose { Pose, Sighting }
+import ./reflection { is_reflection }
 
 const min_extra_stars = 5
 
@@ -69,8 +70,17 @@ pub fn confirm(catalog: Catalog, picture: Picture, guess: Guess) -> Match? {
   if not (odds_of_match(alignment.trials, guess.triangle) >= min_odds) { return none }
   if not accuracy.is_settled(alignment, picture) { return none }
 
-  // Where a picture is warped, the flat pose can put a star on its neighbor's spot.
+  // A lake gives hundreds of guesses, and a chart is slow to make, so this looks without one first.
+  if is_reflection(catalog, picture, alignment.pose, pixel => alignment.pose.direction_at(pixel)) {
+    return none
+  }
+
   chart = Chart(catalog, picture, alignment)
+  if is_reflection(catalog, picture, alignment.pose, pixel => chart.direction_at(pixel).0) {
+    return none
+  }
+
+  // Where a picture is warped, the flat pose can put a star on its neighbor's spot.
   pairs = alignment.pairs.filter(pair => chart.lines_up(pair.star.direction, pair.spot.pixel))
   if not has_enough(pairs, guess) { return none }
   Match { alignment, chart, pairs, triangle: guess.triangle }
