@@ -14,6 +14,10 @@ import ./sky { Direction }
 // The sky shows fainter stars than its reflection does.
 const sites_per_spot = 3
 
+// How many strangers are tried as stars. They're taken from all through the list, since the
+// brightest may be lights on the shore.
+const max_tries = 24
+
 // Thousands of horizons are tried. It takes about six stars to reach these odds.
 const min_odds = 1e7
 
@@ -46,7 +50,8 @@ pub fn is_reflection(
   }
 
   // If a stranger is some site's star, the horizon lies halfway between the two.
-  for first in strangers {
+  for index in 0..strangers.size by strangers.size / max_tries + 1 {
+    first = strangers[index]
     others = strangers.filter(other => other.number != first.number)
     for site in view.sites {
       zenith = (first.direction - site.direction).normalize() else continue
