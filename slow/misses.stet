@@ -1,5 +1,5 @@
 // Measures how often each kind of picture is solved, and how often its pose is outside the limits.
-// README.md has the results. It takes about a quarter of an hour on four cores:
+// README.md has the results. It takes about forty minutes on four cores:
 //
 //     stet run slow/misses.stet -- SEED
 //
@@ -13,7 +13,7 @@ import /src/pose { Pose }
 import /src/regions { region_count }
 import /src/sky { Place }
 import /src/solver { Target }
-import /test/support/made_up { Camera, Flaws, Hidden, Star }
+import /test/support/made_up { Camera, Flaws, Hidden, Lake, Speck, Star }
 
 const pictures_per_kind = 2000
 
@@ -27,6 +27,12 @@ type Kind =
   | cropped_and_stretched_and_hidden
   | tilted_and_hidden
   | cropped_through_poor_lens_and_hidden
+  | forty_stars_among_dots
+  | drawn_lake
+  | lake_under_30_to_75_percent_sky
+  | lake_under_10_to_30_percent_sky
+  | lake_under_3_to_10_percent_sky
+  | clustered  // This comes last, since it changes the sky.
 
 // Returns a camera, how many stars it measures, and how well.
 fn Kind.draw(self, edit rng: Rng) -> (Camera, Size, Flaws) {
@@ -52,21 +58,58 @@ fn Kind.draw(self, edit rng: Rng) -> (Camera, Size, Flaws) {
       distortion_power = 2 + 2 * rng.below(2)
       (Camera { ..crop, distortion: 0.06 * amount, distortion_power }, 60, hidden)
     }
+    :forty_stars_among_dots => (made_up.any_lens(edit rng), 40, exact)
+    :drawn_lake => (made_up.any_frame(edit rng, 10.0 + 30.0 * share), 300, Flaws {})
+    :lake_under_30_to_75_percent_sky | :lake_under_10_to_30_percent_sky
+      | :lake_under_3_to_10_percent_sky | :clustered => (made_up.any_lens(edit rng), 300, flawed)
   }
+}
+
+// Adds the false dots or the lake, for a kind that has them.
+fn Kind.photograph(
+  self,
+  edit rng: Rng,
+  camera: Camera,
+  stars: [Star],
+  count: Size,
+  flaws: Flaws,
+) -> List<Speck> {
+  shore = match self {
+    :forty_stars_among_dots => {
+      return camera.photograph(edit rng, stars, count, flaws) + camera.false_dots(edit rng, 900)
+    }
+    :drawn_lake => return Lake { shore: 1600.0 / 3000.0, dimming: 1.0 }.draw(camera, stars)
+    :lake_under_30_to_75_percent_sky => 0.3 + 0.45 * rng.float()
+    :lake_under_10_to_30_percent_sky => 0.1 + 0.2 * rng.float()
+    :lake_under_3_to_10_percent_sky => 0.03 + 0.07 * rng.float()
+    else => return camera.photograph(edit rng, stars, count, flaws)
+  }
+
+  seen = Lake { shore, dimming: 0.4 + rng.float() }.reflect(camera, stars)
+  camera.photograph(edit rng, seen, count, flaws)
 }
 
 fn corner(edit rng: Rng, degrees: F64) -> Camera {
   made_up.any_frame(edit rng, degrees).cropped(0, 0, 2000, 1500)
 }
 
+fn catalog_of(stars: [Star]) -> Catalog {
+  Catalog(
+    stars.map(star => catalog.Star(star.name, Place { ra: star.ra, dec: star.dec }, star.magnitude))
+  )
+}
+
 fn main() {
   seed = Env.args().first()?.to_u64() else panic("give a seed")
   var rng = random.new(seed)
-  stars = made_up.scatter(edit rng, 120_000, 0.0, 0.0, 180.0)
-  known = Catalog(
-    stars.map(star => catalog.Star(star.name, Place { ra: star.ra, dec: star.dec }, star.magnitude))
-  )
+  var stars = made_up.scatter(edit rng, 120_000, 0.0, 0.0, 180.0)
+  var known = catalog_of(stars)
   for kind in Kind.all {
+    if kind == :clustered {
+      stars += made_up.scatter_clusters(edit rng)
+      known = catalog_of(stars)
+    }
+
     seeds = List.filled_by(pictures_per_kind, _ => rng.next())
     errors =
       parallel.map(seeds, own => error_of(kind, own, stars, known)).filter_map(error => error)
@@ -83,7 +126,8 @@ fn main() {
 fn error_of(kind: Kind, seed: u64, stars: [Star], known: Catalog) -> F64? {
   var rng = random.new(seed)
   (camera, count, flaws) = kind.draw(edit rng)
-  pixels = camera.photograph(edit rng, stars, count, flaws).map(speck => vec2(speck.x, speck.y))
+  specks = kind.photograph(edit rng, camera, stars, count, flaws)
+  pixels = specks.map(speck => vec2(speck.x, speck.y))
   picture = Picture(Side(camera.width), Side(camera.height), pixels) catch _ {
     panic("it's all in the frame")
   }

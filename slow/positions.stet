@@ -1,5 +1,5 @@
 // Measures how often a position is sure, and how often a sure one misses, for each kind of picture.
-// README.md has the results. It takes about five minutes on four cores:
+// README.md has the results. It takes about ten minutes on four cores:
 //
 //     stet run slow/positions.stet -- SEED
 //
@@ -13,7 +13,7 @@ import /src/picture { Picture, Side }
 import /src/regions
 import /src/sky { Place }
 import /src/solver { Target }
-import /test/support/made_up { Camera, Flaws, Hidden, Star }
+import /test/support/made_up { Camera, Flaws, Hidden, Lake, Speck, Star }
 
 const pictures_per_kind = 1000
 
@@ -29,6 +29,11 @@ type Kind =
   | tilted_and_hidden
   | cropped_through_poor_lens
   | cropped_through_poor_lens_and_hidden
+  | top_third_over_faint_dots
+  | top_third_over_bright_dots
+  | forty_stars_among_dots
+  | over_lake
+  | clustered  // This comes last, since it changes the sky.
 
 // Returns a camera, how many stars it measures, and how well.
 fn Kind.draw(self, edit rng: Rng) -> (Camera, Size, Flaws) {
@@ -55,17 +60,61 @@ fn Kind.draw(self, edit rng: Rng) -> (Camera, Size, Flaws) {
     :tilted_and_hidden => (Camera { ..frame, tilt: 0.03 * amount }, 60, hidden)
     :cropped_through_poor_lens => (poor_crop, 100, flawed)
     :cropped_through_poor_lens_and_hidden => (poor_crop, 60, hidden)
+    :top_third_over_faint_dots | :top_third_over_bright_dots => {
+      (lens, rng.between(30, 300), Flaws { ..exact, horizon: 1.0 / 3.0 })
+    }
+    :forty_stars_among_dots => (lens, 40, exact)
+    :over_lake => (lens, 300, Flaws { ..flawed, horizon: 0.3 + 0.45 * rng.float() })
+    :clustered => (lens, rng.between(300, 1000), exact)
   }
+}
+
+// Adds the false dots or the lake, for a kind that has them.
+fn Kind.photograph(
+  self,
+  edit rng: Rng,
+  camera: Camera,
+  stars: [Star],
+  count: Size,
+  flaws: Flaws,
+) -> List<Speck> {
+  if self == :over_lake {
+    seen = Lake { shore: flaws.horizon, dimming: 0.4 + rng.float() }.reflect(camera, stars)
+    return camera.photograph(edit rng, seen, count, Flaws { ..flaws, horizon: 1.0 })
+  }
+
+  var specks = camera.photograph(edit rng, stars, count, flaws)
+  match self {
+    :top_third_over_faint_dots => specks += camera.false_dots(edit rng, 700, below: flaws.horizon)
+    :top_third_over_bright_dots => {
+      for dot in camera.false_dots(edit rng, count, below: flaws.horizon) {
+        specks.insert(rng.below(specks.size + 1), dot)
+      }
+    }
+    :forty_stars_among_dots => specks += camera.false_dots(edit rng, 900)
+    else => {}
+  }
+
+  specks
+}
+
+fn catalog_of(stars: [Star]) -> Catalog {
+  Catalog(
+    stars.map(star => catalog.Star(star.name, Place { ra: star.ra, dec: star.dec }, star.magnitude))
+  )
 }
 
 fn main() {
   seed = Env.args().first()?.to_u64() else panic("give a seed")
   var rng = random.new(seed)
-  stars = made_up.scatter(edit rng, 240_000, 0.0, 0.0, 180.0)
-  known = Catalog(
-    stars.map(star => catalog.Star(star.name, Place { ra: star.ra, dec: star.dec }, star.magnitude))
-  )
+  var stars = made_up.scatter(edit rng, 240_000, 0.0, 0.0, 180.0)
+  var known = catalog_of(stars)
   for kind in Kind.all {
+    if kind == :clustered {
+      stars += made_up.scatter_clusters(edit rng)
+      known = catalog_of(stars)
+    }
+
     seeds = List.filled_by(pictures_per_kind, _ => rng.next())
     pictures = parallel.map(seeds, own => outcomes_of(kind, own, stars, known)).filter_map(o => o)
     spoiled = pictures.count(outcomes => outcomes.any(outcome => outcome.is_miss()))
@@ -95,7 +144,8 @@ fn summary(outcomes: [Outcome]) -> Text {
 fn outcomes_of(kind: Kind, seed: u64, stars: [Star], known: Catalog) -> List<Outcome>? {
   var rng = random.new(seed)
   (camera, count, flaws) = kind.draw(edit rng)
-  pixels = camera.photograph(edit rng, stars, count, flaws).map(speck => vec2(speck.x, speck.y))
+  specks = kind.photograph(edit rng, camera, stars, count, flaws)
+  pixels = specks.map(speck => vec2(speck.x, speck.y))
   picture = Picture(Side(camera.width), Side(camera.height), pixels) catch _ {
     panic("it's all in the frame")
   }
