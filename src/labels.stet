@@ -153,6 +153,7 @@ fn pair_every_star(found: Match, catalog: Catalog) -> Pairing {
   labels = labels_of(found, catalog, max_labels)
   var pairing = Pairing(found.pairs)
   for at, label in labels {
+    // Each label's pair is added in turn, and no earlier one has taken its star or its spot.
     invariant pairing.holds(found.pairs)
       and pairing.fits(found, catalog)
       and pairing.keeps(labels[..at])
@@ -169,6 +170,7 @@ fn pair_every_star(found: Match, catalog: Catalog) -> Pairing {
   }
 
   for star in catalog.stars {
+    // An offer adds only a pair that lines up, and takes none away.
     invariant pairing.holds(found.pairs) and pairing.fits(found, catalog) and pairing.keeps(labels)
 
     position = found.chart.position_of(star.direction) else continue
