@@ -100,7 +100,9 @@ fn leads_of(catalog: Catalog, picture: Picture, alignment: Alignment, count: Siz
 
   // The picture surely goes this deep. The faintest pairs of all may be accidents.
   faint = alignment.pairs[alignment.pairs.size * 3 / 4].star
-  depth = ranks.first_where(rank => catalog.stars[rank].name == faint.name) else 0
+  depth = ranks.first_where(rank => catalog.stars[rank].name == faint.name)
+    else ranks.last()  // A knot in the catalog can use up the count.
+    else return []
 
   indexes = Map.of_pairs(List.filled_by(ranks.size, index => (ranks[index], Size(index))))
   ranks.map(rank => {
@@ -196,10 +198,10 @@ fn support_from(testimonies: [F64]) -> Support {
   missing = testimonies.count(odds => odds < 0.5)
   if 4 * missing > 3 * testimonies.size { return :weak }
 
+  // These are their odds if the picture caught each with an even chance.
   var together = 1.0
-
-  // if the picture caught half its stars
   for odds in testimonies { together *= (1.0 + odds) / 2.0 }
+
   if 4 * missing <= testimonies.size and together >= min_odds_of_witnesses {
     :strong
   } else {
