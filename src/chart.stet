@@ -30,7 +30,7 @@ pub type Chart {
 }
 
 pub fn Chart.new(catalog: Catalog, picture: Picture, alignment: Alignment) -> Chart {
-  claim identical(result.picture, picture)
+  claim identical(result.picture, picture) and identical(result.pose, alignment.pose)
 
   samples = tracing.trace_warp(catalog, picture, alignment)
   (survey, tolerance) = (Survey(samples), picture.tolerance / picture.unit())

@@ -20,9 +20,16 @@ pub fn reply_to(
     } else {
       result is :ignored(told, _) and told == name
     }
-    :pixel(_) => result is :pixel(told, _) | :outside(told) and told == name
-    :label(_) => {
-      result is :labeled(told, labels) and told == name and agree_with(labels, found.pairs)
+    :pixel(place) => match found.chart.position_of(place.direction()) {
+      some(position) =>
+        result is :pixel(told, given) and told == name and identical(given, position)
+      none => result is :outside(told) and told == name
+    }
+    :label(count) => {
+      result is :labeled(told, labels)
+        and told == name
+        and identical(labels, labels_of(found, catalog, count))
+        and agree_with(labels, found.pairs)
     }
     :which(spot) => if spot <= found.chart.picture.pixels.size {
       result is :which(told, number, _, _, star)
