@@ -1,9 +1,9 @@
 # Notes
 
 ## Open questions
-- Should `which` name a star of mine when each catalog star that lines up with it is already another
-  of mine, as when I list one star twice? For now it's `unknown`, since rule 2 outranks "any catalog
-  star can be mine". For the same reason, a brighter star is preferred only if it's still free.
+- How little sky still counts as "showing the sky" in rule 12? It takes about six of its stars, among
+  my picture's 100 brightest, to tell a reflection from a mirrored picture with a few false dots. With
+  a thinner sliver, the reflection is solved as if it were alone. README.md has the rate.
 
 ## Rules that must always hold
 1. I'm told of a match only when enough stars beyond the first triangle also line up.
@@ -31,8 +31,9 @@
   accident. That's more stars where they're crowded or many are missing. So a picture that shows fewer
   than eight catalog stars is never solved, and a small cluster in an empty frame needs about a dozen.
 - A star lines up if it's within a 400th of the picture's diagonal, or 1.5 pixels if that's more. The
-  answer treats the picture as flat, so only the part that's that true gets `star` lines. A pair also
-  has to line up once the picture's warp is allowed for, or it gets no line and isn't one of the eight.
+  answer treats the picture as flat, so only the part that's that true gets `star` lines. A pair
+  also has to line up once the picture's warp is allowed for, or it gets no line and isn't one of the
+  eight. Where its position isn't sure, it's enough that some warp which the stars suggest lines it up.
 - A pose is given only if the picture's stars put the center within that distance, the scale within 2%
   and the rotation within 1.15 degrees (more, in a picture under 600 pixels from corner to corner).
   Otherwise the picture is unsolved, even if its stars could be named. That's an estimate, which
@@ -44,6 +45,8 @@
 - Many pictures that are both warped and partly hidden are unsolved. So are most corners of frames
   that are 50 degrees wide or more. A lone cluster near a corner is often unsolved until the picture
   is cropped around it.
+- A picture whose pixels are over 5% from square may be unsolved.
+- If a knocked tripod doubles every star, I may get either copy's pose.
 - The rotation is from north at the center that's given. Near a pole, north at the true center can be
   quite another way.
 - Stars in a row that would line up in a mirror too don't settle a pose. It takes a few off the row.
@@ -84,6 +87,9 @@
   takes a spot.
 - `which` gives the same pairs as the labels, and goes on in the same way through every catalog star
   in the picture, past the 1000 that can have labels. Equally bright stars go in the catalog's order.
+- A catalog star goes to just one of mine, even if I list it twice or a brighter dot lies on it. The
+  other is `unknown`, unless another catalog star that lines up with it is still free.
+- 1000 `which` questions take under 10 seconds on a connection with no search under way.
 - A picture's sides are whole numbers from 1 to 1,000,000. A star outside it gets it refused.
 - There are no accounts and no quotas. Anyone who can reach the port may search, so a few clients can
   hold every connection, or slow the rest with hard pictures.
