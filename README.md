@@ -27,11 +27,12 @@ The answer ends like this, after however many regions were tried before the hint
     solved m45 ra=56.74990 dec=24.12007 scale=6.00055 rotation=30.009 mirrored=no stars=13
 
 On a made-up catalog of 120,000 stars, trying the whole sky took 0.2 s for each picture. With 2.5
-million it took 3 s, after a start of 4 s, in 700 MB. The first question about a picture takes 6 ms if
-it has 300 stars, and 50 ms if it has 1000. After that, 1000 labels take about 10 ms. The first
-`which` goes through the whole catalog. That takes 50 ms with 240,000 stars, and 0.4 s with 2.5
-million of which 50,000 are in the picture. Each million in the picture adds about 4 s. After that,
-1000 of them take 40 ms in all.
+million it took 3 s, after a start of 4 s, in 700 MB. Checking a match and measuring its picture's
+warp add about 15 ms if it has 300 stars, and 50 ms if it has 1000. A lake whose sky is too thin to
+solve can take a few seconds, since its reflection is found again and again. 1000 labels take about 10
+ms. The first `which` goes through the whole catalog. That takes 50 ms with 240,000 stars, and 0.4 s
+with 2.5 million of which 50,000 are in the picture. Each million in the picture adds about 4 s. After
+that, 1000 of them take 40 ms in all.
 
 ## The protocol
 
@@ -71,6 +72,21 @@ lens that distorts, pixels that aren't square and a crop that's off center. `sur
 position is true to within the tolerance, which is a 400th of the diagonal, or 1.5 pixels if that's
 more. `sure=no` marks a best estimate, where the stars are too few or too far away.
 
+**`sure=yes` is for one exposure with a smooth warp.** The server doesn't follow these, and its sure
+positions can miss in them:
+- A mosaic. With everything right of x=3200 moved down by 40 pixels, 14% of them did, by up to 4
+  tolerances.
+- Refraction, in a picture with stars right down to the horizon.
+- A lens that distorts mostly in its corners.
+
+Stretched crops can miss too, though rarely. With the seed 41, slow/positions.stet had misses in 2 of
+669 of them, the worst by 7 tolerances. The last section has the rates for other kinds of picture.
+
+A picture that shows the sky and a fainter reflection, as in a lake, gets the sky's pose or
+`unsolved`, whatever the hints. **A reflection that's alone, or as bright as the sky, can't be told
+from a mirrored picture,** and may be solved as one. Nor can one with only a sliver of sky, which has
+fewer than about six of the picture's 100 brightest stars.
+
 `which` names a star of yours after a catalog star in the picture that's within the tolerance of it,
 whether or not that position is sure, and prefers the brighter. **A deep catalog can name a dot by
 accident.** With 5,000 catalog stars in the picture, about one stray dot in six gets a name, and with
@@ -84,9 +100,8 @@ NOTES.md has the finer rules and the limits.
 A *match* pairs some of a picture's stars with the catalog's, and its *pose* is the center, scale,
 rotation and mirroring that it gives. A *turn* is one search trying one region.
 
-**Nothing proves that a pose, a position or a star's name is the true one.** In a warped picture, a
-`star` line can name a neighbor of the right star. `label` and `which` then repeat that name, even if
-it's well beyond the tolerance, and the neighbor can be `unknown`. REVIEWS.md has an example.
+**Nothing proves that a pose, a position or a star's name is the true one.** The rules below tie names
+to the server's own positions. That those are true, and which of them are sure, is only tested.
 
 **Checked on every match.** A guess that fails one of these checks is passed over. It's proved that no
 match is announced without passing them.
@@ -94,8 +109,11 @@ match is announced without passing them.
 - A match has the three stars of its first triangle, and at least five more. Each pair is a star of
   the catalog and a star of that picture, within the tolerance of each other when the picture is
   treated as flat. Working out where a catalog star falls in the picture is only tested.
-- Its odds against an accident are at least a trillion to one, counting each pair once at most. The
-  formula for the odds, and finding the missing stars that count against it, are only tested.
+- No pair has a catalog star whose position, as `pixel` gives it, is sure and beyond the tolerance
+  from the picture's star.
+- Its odds against an accident are at least a trillion to one. They count each star that lines up in
+  the flat picture once at most, including any whose pair the last check drops. The formula for the
+  odds, and finding the missing stars that count against it, are only tested.
 - By the server's estimate, its stars settle the pose within the limits in NOTES.md. That estimate is
   only tested.
 
@@ -130,6 +148,9 @@ Questions:
 - Across a picture's `star` lines and one reply to `label`, no catalog star is paired with two picture
   stars, nor a picture star with two catalog stars. A star that has both lines has the same number in
   each.
+- Each pair that `label` or `which` gives is that of a `star` line, or else a catalog star of that name
+  has a position within the tolerance of the picture's star. That no two have the same name is part
+  of reading the catalog, which is only tested.
 - `which` never gives two of a picture's stars the same name, and never contradicts a pair in the
   `star` lines or in the reply to `label NAME 1000`.
 - A picture star is `unknown` only if each catalog star in the picture that's within the tolerance of
@@ -150,10 +171,12 @@ tolerance.
   below.
 - That unrelated stars reach odds of n to 1 at most once in n times, in clusters of many sizes. That's
   tried only up to 1000 to 1, and doesn't hold for a knot of just two or three spots.
+- That a reflection isn't taken for the sky. The next section measures that.
 - Every position, whether it's sure, and that the four questions agree. The last section measures
-  the first two.
+  the first two, also with clusters and false dots.
 - That `which` gives stars their own names. In test/which.stet it does for 99.7% of 40,000, in wide
-  frames of 1000 stars on a sky of 240,000.
+  frames of 1000 stars on a sky of 240,000. test/clusters.stet asks for 98% with clusters. In a knot
+  whose stars are nearer each other than they're measured, names are often swapped.
 - That one connection can't ask about another's pictures.
 - Reading the catalog.
 - That a connection keeps reading and taking turns until each search has its answer, even while its
