@@ -1,9 +1,9 @@
 # Notes
 
 ## Open questions
-- How little sky still counts as "showing the sky" in rule 12? It takes about six of its stars, among
-  my picture's 100 brightest, to tell a reflection from a mirrored picture with a few false dots. With
-  a thinner sliver, the reflection is solved as if it were alone. README.md has the rate.
+- How little sky still counts as "showing the sky" in rule 12? It takes six or more of its stars to
+  tell a reflection from a mirrored picture with a few false dots. So where the sky is under a tenth
+  of the frame, the reflection can be solved as if it were alone. README.md has the rate.
 
 ## Rules that must always hold
 1. I'm told of a match only when enough stars beyond the first triangle also line up.

@@ -80,12 +80,13 @@ positions can miss in them:
 - A lens that distorts mostly in its corners.
 
 Stretched crops can miss too, though rarely. With the seed 41, slow/positions.stet had misses in 2 of
-669 of them, the worst by 7 tolerances. The last section has the rates for other kinds of picture.
+669 of them, the worst by 7 tolerances. Measured again, it has one, by 1.3. The last section has the
+rates for other kinds of picture.
 
 A picture that shows the sky and a fainter reflection, as in a lake, gets the sky's pose or
 `unsolved`, whatever the hints. **A reflection that's alone, or as bright as the sky, can't be told
-from a mirrored picture,** and may be solved as one. Nor can one with only a sliver of sky, which has
-fewer than about six of the picture's 100 brightest stars.
+from a mirrored picture,** and may be solved as one. So can one that has only a sliver of sky, under a
+tenth of the frame. That happens to about one such picture in eight.
 
 `which` names a star of yours after a catalog star in the picture that's within the tolerance of it,
 whether or not that position is sure, and prefers the brighter. **A deep catalog can name a dot by
@@ -174,7 +175,7 @@ tolerance.
 - That a reflection isn't taken for the sky. The next section measures that.
 - Every position, whether it's sure, and that the four questions agree. The last section measures
   the first two, also with clusters and false dots.
-- That `which` gives stars their own names. In test/which.stet it does for 99.7% of 40,000, in wide
+- That `which` gives stars their own names. In test/which.stet it does for over 98% of 40,000, in wide
   frames of 1000 stars on a sky of 240,000. test/clusters.stet asks for 98% with clusters. In a knot
   whose stars are nearer each other than they're measured, names are often swapped.
 - That one connection can't ask about another's pictures.
@@ -194,18 +195,33 @@ are 20 to 54 degrees wide unless the row says otherwise, and stretches are up to
 | Not warped, and most of them partly hidden | 1701 | 0 |
 | The top left quarter of a frame 30 to 46 degrees wide | 1912 | 0 |
 | The same, 46 to 54 degrees wide | 640 | 0 |
-| A whole frame 10 degrees wide, stretched | 1807 | 0 |
+| A whole frame 10 degrees wide, stretched | 1806 | 0 |
 | Cropped and stretched | 1196 | 0 |
 | The same, with just 10 to 25 stars | 320 | 0 |
 | The same, with 60 stars but partly hidden | 349 | 0 |
 | Tilted by up to 3%, and partly hidden | 1425 | 0 |
 | Cropped, through a lens that distorts by up to 6%, and partly hidden | 717 | 10 |
+| A whole frame on a sky with clusters | 1962 | 6 |
+| A whole frame with 40 stars, and then 900 false dots | 2000 | 0 |
+| A true lens over a drawn lake, flipped about y=1600 and a magnitude fainter | 2000 | 0 |
+| A lake, with the sky in 30% to 75% of the frame | 1991 | 0 |
+| The same, with the sky in 10% to 30% | 986 | 1 |
+| The same, with the sky in 3% to 10% | 249 | 249 |
 
-So **a crop through a poor lens that's also partly hidden can still miss,** in about one pose of 70.
+The last six kinds are 10 to 40 degrees wide, through lenses that distort by up to 4% unless the row
+says otherwise. The clustered sky has 400 more clusters of 150 stars. The last three lakes are true
+reflections, 0.4 to 1.4 magnitudes fainter.
+
+**A crop through a poor lens that's also partly hidden can still miss,** in about one pose of 70.
 The worst here was 1.4 times as far off as is allowed, and other runs have reached twice.
 
-Other pictures can miss, more rarely, if their stars are too few or too bunched to show their warp.
-Another set that wasn't used for tuning had one miss in 397 poses of stretched pictures with 10 to 20
+**On a sky with clusters, about one pose in 300 misses,** at worst by 1.5 times the limit. The miss
+under 10% to 30% of sky was the sky's own pose, at 1.03 times. Only the last row has reflections'
+poses: so thin a sky is never solved itself, and one time in eight it has too few stars to give the
+reflection away.
+
+Other pictures can miss, more rarely, if their stars are too few or too bunched to show their warp. An
+earlier set that wasn't used for tuning had one miss in 397 poses of stretched pictures with 10 to 20
 stars, and one in 787 of tilted pictures, most of them partly hidden. The worse was 1.3 times the
 limit.
 
@@ -222,23 +238,31 @@ rows that say "flawed". There it's a pixel, a tenth of the stars are missed, and
 | Kind of picture | Solved | Sure | Sure ones that miss |
 |-|-:|-:|-:|
 | A whole frame, with 300 stars | 1000 | 100.0% | 0 of 100,000 |
-| The same, flawed, but measured to 3 pixels and with 60 false stars | 999 | 96.7% | 0 of 96,583 |
-| The same frame at 480 by 360, with 1000 stars | 1000 | 98.7% | 0 of 98,686 |
-| A whole frame with 10 to 25 stars, flawed | 894 | 44.1% | 0 of 39,402 |
-| The same, through a true lens | 937 | 42.9% | 0 of 40,212 |
+| The same, flawed, but measured to 3 pixels and with 60 false stars | 999 | 95.0% | 0 of 94,953 |
+| The same frame at 480 by 360, with 1000 stars | 1000 | 96.6% | 0 of 96,563 |
+| A whole frame with 10 to 25 stars, flawed | 894 | 43.8% | 0 of 39,130 |
+| The same, through a true lens | 937 | 42.6% | 0 of 39,911 |
 | 300 stars, all in the top third: in that third | 1000 | 100.0% | 0 of 40,000 |
-| The same: in the hidden part | | 27.7% | 0 of 16,602 |
-| 100 stars, all in the top third: in that third | 1000 | 99.7% | 0 of 39,894 |
-| The same: in the hidden part | | 20.2% | 0 of 12,115 |
-| A crop that's stretched by up to 5%, with 100 stars, flawed | 686 | 92.0% | 0 of 63,098 |
-| A frame with a true lens, tilted by up to 3%, partly hidden, with 60 stars, flawed: in view | 847 | 88.5% | 0 of 33,943 |
-| The same: in the hidden part | | 28.8% | 0 of 13,340 |
-| A crop through a lens that distorts by up to 6%, with 100 stars, flawed | 871 | 93.4% | 3 of 81,379 |
-| The same, partly hidden, with 60 stars: in view | 359 | 87.9% | 0 of 14,511 |
-| The same: in the hidden part | | 17.4% | 0 of 3,371 |
+| The same: in the hidden part | | 27.6% | 0 of 16,537 |
+| 100 stars, all in the top third: in that third | 1000 | 99.7% | 0 of 39,886 |
+| The same: in the hidden part | | 20.1% | 0 of 12,061 |
+| A crop that's stretched by up to 5%, with 100 stars, flawed | 686 | 91.5% | 0 of 62,783 |
+| A frame with a true lens, tilted by up to 3%, partly hidden, with 60 stars, flawed: in view | 847 | 86.6% | 0 of 33,211 |
+| The same: in the hidden part | | 26.8% | 0 of 12,425 |
+| A crop through a lens that distorts by up to 6%, with 100 stars, flawed | 871 | 93.3% | 1 of 81,270 |
+| The same, partly hidden, with 60 stars: in view | 359 | 86.7% | 0 of 14,317 |
+| The same: in the hidden part | | 16.6% | 0 of 3,210 |
+| A whole frame with 300 to 1000 stars, on a sky with 400 more clusters of 150 | 999 | 99.8% | 0 of 99,715 |
+| A whole frame with 40 stars, and then 900 false dots | 1000 | 89.1% | 0 of 89,084 |
+| 30 to 300 stars in the top third, over 700 fainter false dots: in that third | 1000 | 99.6% | 0 of 39,848 |
+| The same: among the dots | | 24.2% | 0 of 14,491 |
+| The same stars, over as many false dots that are as bright: in that third | 980 | 99.8% | 0 of 39,116 |
+| The same: among the dots | | 24.7% | 0 of 14,500 |
+| A lake, with the sky in 30% to 75% of the frame and 300 spots, flawed: in the sky | 996 | 99.9% | 0 of 52,718 |
+| The same: on the water | | 35.0% | 3 of 16,388 |
 
-The three misses were in one picture, and the worst was 1.3 times the tolerance. In the pictures that
-were used for tuning, one in 250 to 500 of the tilted ones and of the crops through poor lenses had a
-miss, and the worst was 6 times the tolerance. Those that were looked into mostly had a wrong pair far
-from the other stars. Every picture here has a smooth warp. A ripple or a seam, as in a mosaic, hasn't
-been tried.
+The crop's miss was 1.03 times the tolerance. The three on the water were in one picture, and the
+worst was 1.4 times. With the seed 41, three pictures had one miss each: a stretched crop by 1.3
+tolerances, a crop through a poor lens by 1.04, and 40 stars among false dots by 1.7. So **false dots
+can still make a wrong position sure, in up to about one picture of 1000.** Every picture here has a
+smooth warp.
