@@ -13,7 +13,10 @@ import /src/pose { Pose }
 import /src/regions { region_count }
 import /src/sky { Place }
 import /src/solver { Target }
-import /test/support/made_up { Camera, Flaws, Hidden, Lake, Speck, Star }
+import /test/support/cameras { Camera, Flaws, Hidden, Speck }
+import /test/support/errors { center_error, top_error }
+import /test/support/skies { Star }
+import /test/support/water { Lake }
 
 const pictures_per_kind = 2000
 
@@ -38,7 +41,7 @@ type Kind =
 fn Kind.draw(self, edit rng: Rng) -> (Camera, Size, Flaws) {
   share = rng.float()
   amount = 2.0 * rng.float() - 1.0
-  frame = made_up.any_frame(edit rng, 20.0 + 34.0 * share)
+  frame = cameras.any_frame(edit rng, 20.0 + 34.0 * share)
   crop = frame.cropped_at_random(edit rng)
   stretched_crop = Camera { ..crop, stretch: 0.05 * amount }
   exact = Flaws { position_error: 0.3 }  // as if rounded to the pixel
@@ -49,7 +52,7 @@ fn Kind.draw(self, edit rng: Rng) -> (Camera, Size, Flaws) {
     :corner_of_30_to_46_degrees => (corner(edit rng, 30.0 + 16.0 * share), 100, exact)
     :corner_of_46_to_54_degrees => (corner(edit rng, 46.0 + 8.0 * share), 100, exact)
     :stretched =>
-      (Camera { ..made_up.any_frame(edit rng, 10.0), stretch: 0.05 * amount }, 100, exact)
+      (Camera { ..cameras.any_frame(edit rng, 10.0), stretch: 0.05 * amount }, 100, exact)
     :cropped_and_stretched => (stretched_crop, 60, flawed)
     :cropped_and_stretched_with_few_stars => (stretched_crop, rng.between(10, 25), flawed)
     :cropped_and_stretched_and_hidden => (stretched_crop, 60, hidden)
@@ -58,10 +61,10 @@ fn Kind.draw(self, edit rng: Rng) -> (Camera, Size, Flaws) {
       distortion_power = 2 + 2 * rng.below(2)
       (Camera { ..crop, distortion: 0.06 * amount, distortion_power }, 60, hidden)
     }
-    :forty_stars_among_dots => (made_up.any_lens(edit rng), 40, exact)
-    :drawn_lake => (made_up.any_frame(edit rng, 10.0 + 30.0 * share), 300, Flaws {})
+    :forty_stars_among_dots => (cameras.any_lens(edit rng), 40, exact)
+    :drawn_lake => (cameras.any_frame(edit rng, 10.0 + 30.0 * share), 300, Flaws {})
     :lake_under_30_to_75_percent_sky | :lake_under_10_to_30_percent_sky
-      | :lake_under_3_to_10_percent_sky | :clustered => (made_up.any_lens(edit rng), 300, flawed)
+      | :lake_under_3_to_10_percent_sky | :clustered => (cameras.any_lens(edit rng), 300, flawed)
   }
 }
 
@@ -90,7 +93,7 @@ fn Kind.photograph(
 }
 
 fn corner(edit rng: Rng, degrees: F64) -> Camera {
-  made_up.any_frame(edit rng, degrees).cropped(0, 0, 2000, 1500)
+  cameras.any_frame(edit rng, degrees).cropped(0, 0, 2000, 1500)
 }
 
 fn catalog_of(stars: [Star]) -> Catalog {
@@ -102,11 +105,11 @@ fn catalog_of(stars: [Star]) -> Catalog {
 fn main() {
   seed = Env.args().first()?.to_u64() else panic("give a seed")
   var rng = random.new(seed)
-  var stars = made_up.scatter(edit rng, 120_000, 0.0, 0.0, 180.0)
+  var stars = skies.whole_sky(edit rng, 120_000)
   var known = catalog_of(stars)
   for kind in Kind.all {
     if kind == :clustered {
-      stars += made_up.scatter_clusters(edit rng)
+      stars += skies.scatter_clusters(edit rng)
       known = catalog_of(stars)
     }
 
@@ -136,8 +139,8 @@ fn error_of(kind: Kind, seed: u64, stars: [Star], known: Catalog) -> F64? {
   if pose.is_mirrored() != camera.is_mirrored { return F64.infinity() }
 
   center = sky.place_of(pose.center())
-  turn = camera.top_error(center.ra, center.dec, pose.rotation())
-  max(camera.center_error(center.ra, center.dec), turn / 1.15)
+  turn = top_error(camera, center.ra, center.dec, pose.rotation())
+  max(center_error(camera, center.ra, center.dec), turn / 1.15)
 }
 
 fn search_sky(known: Catalog, target: Target) -> Pose? {

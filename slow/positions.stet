@@ -13,7 +13,10 @@ import /src/picture { Picture, Side }
 import /src/regions
 import /src/sky { Place }
 import /src/solver { Target }
-import /test/support/made_up { Camera, Flaws, Hidden, Lake, Speck, Star }
+import /test/support/cameras { Camera, Flaws, Hidden, Speck }
+import /test/support/errors { error_at }
+import /test/support/skies { Star }
+import /test/support/water { Lake }
 
 const pictures_per_kind = 1000
 
@@ -39,9 +42,9 @@ type Kind =
 fn Kind.draw(self, edit rng: Rng) -> (Camera, Size, Flaws) {
   (share, amount) = (rng.float(), 2.0 * rng.float() - 1.0)
   distortion_power = 2 + 2 * rng.below(2)
-  frame = made_up.any_frame(edit rng, 10.0 + 30.0 * share)
+  frame = cameras.any_frame(edit rng, 10.0 + 30.0 * share)
   lens = Camera { ..frame, distortion: 0.04 * amount, distortion_power }
-  crop = made_up.any_frame(edit rng, 20.0 + 34.0 * share).cropped_at_random(edit rng)
+  crop = cameras.any_frame(edit rng, 20.0 + 34.0 * share).cropped_at_random(edit rng)
   poor_crop = Camera { ..crop, distortion: 0.06 * amount, distortion_power }
   exact = Flaws { position_error: 0.5 }
   flawed = Flaws { position_error: 1.0, magnitude_error: 0.25, missed: 0.1, false_stars: 4 }
@@ -107,11 +110,11 @@ fn catalog_of(stars: [Star]) -> Catalog {
 fn main() {
   seed = Env.args().first()?.to_u64() else panic("give a seed")
   var rng = random.new(seed)
-  var stars = made_up.scatter(edit rng, 240_000, 0.0, 0.0, 180.0)
+  var stars = skies.whole_sky(edit rng, 240_000)
   var known = catalog_of(stars)
   for kind in Kind.all {
     if kind == :clustered {
-      stars += made_up.scatter_clusters(edit rng)
+      stars += skies.scatter_clusters(edit rng)
       known = catalog_of(stars)
     }
 
@@ -158,7 +161,7 @@ fn outcomes_of(kind: Kind, seed: u64, stars: [Star], known: Catalog) -> List<Out
     Outcome {
       is_hidden: camera.is_hidden(flaws, pixel.x, pixel.y),
       is_sure,
-      error: camera.error_at(place.ra, place.dec, pixel.x, pixel.y),
+      error: error_at(camera, place.ra, place.dec, pixel.x, pixel.y),
     }
   })
 }

@@ -1,5 +1,6 @@
 import random
-import /test/support/made_up { Camera, Flaws, Star }
+import /test/support/cameras { Camera, Flaws }
+import /test/support/skies { Star }
 import ./fixtures { catalog_of, direction_of, picture_of }
 import ./pose { Pose, Sighting }
 
@@ -23,7 +24,7 @@ fn is_settled_as(believed: Camera, stars: [Star], flaws: Flaws = Flaws {}) -> Bo
 // The stars are within `radius` pixels of a point that's `height` pixels above the center.
 fn patch(height: F64, radius: F64) -> List<Star> {
   var rng = random.new(2)
-  made_up.scatter(edit rng, 12, camera.ra, camera.dec + height / 360.0, radius / 360.0)
+  skies.scatter(edit rng, 12, camera.ra, camera.dec + height / 360.0, radius / 360.0)
 }
 
 test "a pose is settled if it's turned by one degree, and not by 1.3" {

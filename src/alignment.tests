@@ -1,6 +1,7 @@
 import random
 import vectors { vec2 }
-import /test/support/made_up { Camera, Flaws }
+import /test/support/cameras { Camera, Flaws }
+import /test/support/skies
 import ./fixtures { catalog_of, direction_of, picture_of }
 import ./pose { Sighting }
 
@@ -8,7 +9,7 @@ import ./pose { Sighting }
 test "each bright star in the frame is a trial, whether or not the picture caught it" (seed: u8) {
   camera = Camera { ra: 120.0, dec: 30.0, scale: 10.0, rotation: F64(seed) }
   var rng = random.new(seed)
-  stars = made_up.scatter(edit rng, 200, camera.ra, camera.dec, 3.0)
+  stars = skies.scatter(edit rng, 200, camera.ra, camera.dec, 3.0)
   picture =
     picture_of(camera, camera.photograph(edit rng, stars, each(10, 100), Flaws { missed: 0.3 }))
 

@@ -1,5 +1,6 @@
 import random
-import /test/support/made_up { Camera, Flaws }
+import /test/support/cameras { Camera, Flaws }
+import /test/support/errors { error_at }
 import ./fixtures { catalog_of, chart_of, stars_around }
 import ./sky { Place }
 
@@ -7,7 +8,7 @@ const measured = Flaws { position_error: 0.5 }
 
 fn camera_of(seed: u8) -> Camera {
   var rng = random.new(seed)
-  made_up.any_lens(edit rng)
+  cameras.any_lens(edit rng)
 }
 
 fn chart_through(camera: Camera, count: Size, flaws: Flaws) -> Chart? {
@@ -22,7 +23,7 @@ fn Chart.grid(self) -> List<Vec2<F64>> {
 
 fn Chart.is_true_at(self, camera: Camera, pixel: Vec2<F64>) -> Bool {
   place = sky.place_of(@direction_at(pixel).0)
-  camera.error_at(place.ra, place.dec, pixel.x, pixel.y) <= 1.0
+  error_at(camera, place.ra, place.dec, pixel.x, pixel.y) <= 1.0
 }
 
 fn Chart.sure_pixels(self) -> List<Vec2<F64>> { @grid().filter(pixel => @direction_at(pixel).1) }
@@ -62,7 +63,7 @@ test "a small, crowded picture isn't fitted to just the stars that agree with it
   expect 0.4 < chart.cautious.noise * 200.0 * 200.0 < 0.8  // Half a pixel on each axis makes 0.5.
   for pixel in chart.sure_pixels() {
     place = sky.place_of(chart.direction_at(pixel).0)
-    expect camera.error_at(place.ra, place.dec, pixel.x, pixel.y) <= 1.5
+    expect error_at(camera, place.ra, place.dec, pixel.x, pixel.y) <= 1.5
   }
 }
 

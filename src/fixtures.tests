@@ -1,7 +1,8 @@
 // Turns made-up skies and photographs into the server's own types.
 import random { Rng }
 import vectors { vec2 }
-import /test/support/made_up { Camera, Speck, Star }
+import /test/support/cameras { Camera, Speck }
+import /test/support/skies { Star }
 import ./catalog { Catalog }
 import ./chart { Chart }
 import ./matching { Match }
@@ -40,5 +41,5 @@ pub fn chart_of(camera: Camera, known: Catalog, specks: [Speck]) -> Chart? {
 // Scatters about this many stars over a camera's whole frame, and more around it.
 pub fn stars_around(edit rng: Rng, camera: Camera, count: Size) -> List<Star> {
   corner = (camera.farthest_corner(camera.offset) * camera.scale / 3600.0).to_radians()
-  made_up.scatter(edit rng, 2 * count, camera.ra, camera.dec, (1.1 * corner).atan().to_degrees())
+  skies.scatter(edit rng, 2 * count, camera.ra, camera.dec, (1.1 * corner).atan().to_degrees())
 }

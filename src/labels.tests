@@ -1,6 +1,7 @@
 import random
 import vectors { vec2 }
-import /test/support/made_up { Camera, Flaws, Speck, Star }
+import /test/support/cameras { Camera, Flaws, Speck }
+import /test/support/skies { Star }
 import ./fixtures { catalog_of, direction_of, match_near, picture_of, stars_around }
 
 // The ticket's rule, by a scan of the whole catalog. `stars` is in the catalog's order.
@@ -27,10 +28,10 @@ fn plain_labels(found: Match, stars: [Star], specks: [Speck]) -> List<Label> {
 // Many stars are close doubles or equally bright, and many spots are measured twice.
 test "labels are those of a plain scan, and a smaller count gives the first of them" (seed: u8) {
   var rng = random.new(seed)
-  camera = Camera { ..made_up.any_frame(edit rng, 20.0), distortion: 0.06 * rng.float() - 0.03 }
+  camera = Camera { ..cameras.any_frame(edit rng, 20.0), distortion: 0.06 * rng.float() - 0.03 }
   var stars = stars_around(edit rng, camera, 60)
   stars += stars.first_items(60).map(star => Star {
-    ..made_up.scatter(edit rng, 1, star.ra, star.dec, 0.08)[0],
+    ..skies.scatter(edit rng, 1, star.ra, star.dec, 0.08)[0],
     name: "{star.name} B",
     magnitude: star.magnitude + rng.float(),
   })
@@ -52,7 +53,7 @@ test "labels are those of a plain scan, and a smaller count gives the first of t
 // theirs, with some measured twice, and then strays.
 test "a roster has the pairs of a plain scan, past the stars that can have labels" (seed: u8) {
   var rng = random.new(seed)
-  frame = made_up.any_frame(edit rng, 20.0)
+  frame = cameras.any_frame(edit rng, 20.0)
   camera = Camera { ..frame, width: 400, height: 300, scale: 10.0 * frame.scale, distortion: 0.02 }
   var stars = stars_around(edit rng, camera, 1500)
   faint = camera.photograph(edit rng, stars.last_items(300), 100, Flaws { position_error: 0.7 })
@@ -61,7 +62,7 @@ test "a roster has the pairs of a plain scan, past the stars that can have label
     + faint.first_items(30)
     + camera.photograph(edit rng, [], 0, Flaws { false_stars: 30 })
   stars += stars.last_items(300).map(star => Star {
-    ..made_up.scatter(edit rng, 1, star.ra, star.dec, 0.08)[0],
+    ..skies.scatter(edit rng, 1, star.ra, star.dec, 0.08)[0],
     name: "{star.name} B",
     magnitude: star.magnitude + 0.2 * rng.normal(),
   })

@@ -2,8 +2,9 @@
 import tasks
 import vectors
 import server/scenarios { Reply, checkpoint, run_command, send_sigterm, wait, write_bytes }
-import /test/support/made_up
+import /test/support/errors { error_at }
 import /test/support/reviewed { Scene }
+import /test/support/skies
 import ./flat
 import ./sky
 
@@ -692,7 +693,7 @@ test "clients that ask `which` at the same time each hear of their own latest pi
 }
 
 fn with_sky_of(scene: Scene, scenario: fn()) {
-  with_catalog(made_up.catalog_text(scene.stars), scenario)
+  with_catalog(skies.catalog_text(scene.stars), scenario)
 }
 
 fn solve_line(scene: Scene) -> Text {
@@ -754,7 +755,7 @@ test "lights in the foreground don't make a wrong position sure" with scenarios 
     for n in 0..100 {
       (x, y) = (F64(n % 10) * 4000.0 / 9.0, F64(n / 10) * 3000.0 / 9.0)
       line = ask("a", "sky p {x},{y}")
-      error = scene.camera.error_at(number_of(line, "ra"), number_of(line, "dec"), x, y)
+      error = error_at(scene.camera, number_of(line, "ra"), number_of(line, "dec"), x, y)
       expect line.ends_with(" sure=no") or error <= 1.0
     }
   })

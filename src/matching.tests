@@ -1,7 +1,8 @@
 import math
 import random
 import vectors { vec2 }
-import /test/support/made_up { Camera, Flaws, Speck, Star }
+import /test/support/cameras { Camera, Flaws, Speck }
+import /test/support/skies { Star }
 import ./fixtures { catalog_of, direction_of, picture_of }
 
 const camera = Camera { ra: 120.0, dec: 30.0, scale: 10.0, rotation: 70.0 }
@@ -9,7 +10,7 @@ const camera = Camera { ra: 120.0, dec: 30.0, scale: 10.0, rotation: 70.0 }
 // These are all in the camera's frame.
 fn stars(count: Size) -> List<Star> {
   var rng = random.new(3)
-  made_up.scatter(edit rng, count, camera.ra, camera.dec, 1.2)
+  skies.scatter(edit rng, count, camera.ra, camera.dec, 1.2)
 }
 
 fn photograph(sky: [Star], flaws: Flaws = Flaws {}) -> List<Speck> {
@@ -49,7 +50,7 @@ test "a star lines up only within the tolerance" {
 
 test "five aren't enough among a hundred, where they could be an accident" {
   var rng = random.new(5)
-  strangers = made_up.scatter(edit rng, 92, camera.ra, camera.dec, 1.2)
+  strangers = skies.scatter(edit rng, 92, camera.ra, camera.dec, 1.2)
   expect confirm_first_three(stars(100), photograph(stars(8)) + photograph(strangers)) is none
   expect confirm_first_three(stars(100), photograph(stars(30)) + photograph(strangers)) is not none
 }
@@ -70,8 +71,8 @@ test "stars in a hidden part of the frame count for little against a match" {
 
 test "one cluster isn't taken for another" (seed: u8) {
   var rng = random.new(seed)
-  cluster = made_up.scatter(edit rng, 200, camera.ra, camera.dec, 0.12)
-  another = made_up.scatter(edit rng, 200, camera.ra, camera.dec, 0.12)
+  cluster = skies.scatter(edit rng, 200, camera.ra, camera.dec, 0.12)
+  another = skies.scatter(edit rng, 200, camera.ra, camera.dec, 0.12)
   sky = stars(3) + cluster.map(star => Star { ..star, name: "C{star.name}", magnitude: 9.0 })
   expect confirm_first_three(sky, photograph(stars(3)) + photograph(another)) is none
 }
@@ -94,7 +95,7 @@ test "a fit to all the stars corrects a rough triangle" {
 
 test "a picture can reach 30 degrees from its center, and no further" {
   var rng = random.new(6)
-  sky = made_up.scatter(edit rng, 20, camera.ra, camera.dec, 15.0)
+  sky = skies.scatter(edit rng, 20, camera.ra, camera.dec, 15.0)
   (scale, is_flat) = each((158.0, true), (160.0, false))
   wide = Camera { ..camera, scale }
   expect (confirm_first_three(sky, wide.photograph(edit rng, sky, 20), wide) is not none) == is_flat
@@ -177,10 +178,10 @@ test "eight stars are enough until the odds fall under a trillion to one" {
 test "unrelated stars reach odds of n to 1 at most once in n times, even in clusters" {
   radius = each(1.2, 0.3)
   var rng = random.new(7), odds = List<F64>()
-  known = catalog_of(made_up.scatter(edit rng, 100, camera.ra, camera.dec, radius))
+  known = catalog_of(skies.scatter(edit rng, 100, camera.ra, camera.dec, radius))
   pose = (confirm_first_three(stars(8), photograph(stars(8))) else panic("no match")).alignment.pose
   for _ in 0..1000 {
-    strangers = made_up.scatter(edit rng, 60, camera.ra, camera.dec, radius)
+    strangers = skies.scatter(edit rng, 60, camera.ra, camera.dec, radius)
     trials = Alignment(known, picture_of(camera, photograph(strangers)), pose).trials
     odds.push(odds_of_match(trials, [0, 0, 0]))
   }
@@ -192,10 +193,10 @@ test "unrelated stars reach odds of n to 1 at most once in n times, even in clus
 // the catalog's stars fill a circle of `radius` degrees in the middle of the frame.
 fn count_accidents(seed: u8, spots: Size, radius: F64, tries: Size, levels: [Int]) -> List<Int> {
   var rng = random.new(seed), odds = List<F64>()
-  known = catalog_of(made_up.scatter(edit rng, 2 * spots, camera.ra, camera.dec, radius))
+  known = catalog_of(skies.scatter(edit rng, 2 * spots, camera.ra, camera.dec, radius))
   pose = (confirm_first_three(stars(8), photograph(stars(8))) else panic("no match")).alignment.pose
   for _ in 0..tries {
-    strangers = made_up.scatter(edit rng, spots, camera.ra, camera.dec, radius)
+    strangers = skies.scatter(edit rng, spots, camera.ra, camera.dec, radius)
     trials = Alignment(known, picture_of(camera, photograph(strangers)), pose).trials
     odds.push(odds_of_match(trials, [0, 0, 0]))
   }

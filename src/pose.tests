@@ -1,5 +1,6 @@
 import random
-import /test/support/made_up { Camera }
+import /test/support/cameras { Camera }
+import /test/support/skies
 
 test "a fit finds the camera's center, scale and rotation" {
   (ra, dec) = each((83.8, -5.4), (0.01, 40.0), (200.0, 89.5))
@@ -12,7 +13,7 @@ test "a fit finds the camera's center, scale and rotation" {
   }
 
   var rng = random.new(1)
-  sightings = made_up.scatter(edit rng, 9, ra, dec, camera.scale / 9.0).map(star => {
+  sightings = skies.scatter(edit rng, 9, ra, dec, camera.scale / 9.0).map(star => {
     (x, y) = camera.pixel_of(star) else panic("the stars are all in the frame")
     Sighting { direction: Place { ra: star.ra, dec: star.dec }.direction(), pixel: vec2(x, y) }
   })

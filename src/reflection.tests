@@ -1,6 +1,8 @@
 import random
 import vectors { vec2 }
-import /test/support/made_up { Camera, Lake, Speck, Star }
+import /test/support/cameras { Camera, Speck }
+import /test/support/skies { Star }
+import /test/support/water { Lake }
 import ./alignment { Alignment }
 import ./fixtures { catalog_of, direction_of, picture_of, stars_around }
 import ./pose { Sighting }

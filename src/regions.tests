@@ -1,5 +1,5 @@
 import random
-import /test/support/made_up
+import /test/support/skies
 
 test "each region holds its own center" {
   expect centers.map(center => Int(region_at(center))) == List.filled_by(region_count, i => i)
@@ -25,7 +25,7 @@ test "a hint's regions include every place within five degrees of it" (ra: u8, d
   hint = Place { ra: F64(ra) * 360.0 / 255.0, dec: F64(dec) * 180.0 / 255.0 - 90.0 }
   likely = likely_near(hint)
   var rng = random.new(1)
-  for star in made_up.scatter(edit rng, 200, hint.ra, hint.dec, 5.0) {
+  for star in skies.scatter(edit rng, 200, hint.ra, hint.dec, 5.0) {
     expect likely.has(region_at(Place { ra: star.ra, dec: star.dec }))
   }
 }

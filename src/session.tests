@@ -1,4 +1,4 @@
-import /test/support/made_up { Camera }
+import /test/support/cameras { Camera }
 import ./catalog { Catalog }
 import ./fixtures
 import ./regions { region_count }

@@ -1,5 +1,7 @@
 import random
-import /test/support/made_up { Camera, Flaws, Hidden, Speck, Star }
+import /test/support/cameras { Camera, Flaws, Hidden, Speck }
+import /test/support/errors { center_error, top_error }
+import /test/support/skies { Star }
 import ./fixtures { catalog_of, picture_of }
 import ./regions { region_count }
 import ./sky { Place }
@@ -39,14 +41,14 @@ test "a flawed picture is solved at any scale, either way round, even where regi
   scale = each(0.4, 8.0, 100.0)
   camera = Camera { ra, dec, scale, rotation: ra + scale, is_mirrored: each(false, true) }
   var rng = random.new(1)
-  stars = made_up.scatter(edit rng, 1500, ra, dec, scale / 2.0)
+  stars = skies.scatter(edit rng, 1500, ra, dec, scale / 2.0)
   expect_solved(edit rng, stars, camera, 40, ordinary)
 }
 
 test "a picture is solved when it goes much deeper than the catalog, or much less deep" {
   camera = Camera { ra: 10.0, dec: -60.0, scale: 5.0 }
   var rng = random.new(2)
-  stars = made_up.scatter(edit rng, 3000, camera.ra, camera.dec, 2.0)
+  stars = skies.scatter(edit rng, 3000, camera.ra, camera.dec, 2.0)
   expect_solved(edit rng, stars, camera, 12, Flaws { position_error: 0.3 })
   expect search_sky(catalog_of(stars[..100]), camera, camera.photograph(edit rng, stars, 500))
     is not none
@@ -55,7 +57,7 @@ test "a picture is solved when it goes much deeper than the catalog, or much les
 test "a picture is solved with part of its frame hidden" {
   camera = Camera { ra: 83.0, dec: -20.0, scale: 30.0, rotation: 40.0 }
   var rng = random.new(each(0..3))
-  stars = made_up.scatter(edit rng, 600, camera.ra, camera.dec, 7.5)
+  stars = skies.scatter(edit rng, 600, camera.ra, camera.dec, 7.5)
   expect_solved(edit rng, stars, camera, 60, Flaws { ..ordinary, hidden: each(Hidden.all) })
 }
 
@@ -78,7 +80,7 @@ fn camera_with_lens(seed: u8, distortion: F64, distortion_power: Int = 2) -> Cam
 
 fn search_field(seed: u8, camera: Camera, hidden: Hidden) -> Match? {
   var rng = random.new(seed)
-  stars = made_up.scatter(edit rng, 600, camera.ra, camera.dec, 7.5)
+  stars = skies.scatter(edit rng, 600, camera.ra, camera.dec, 7.5)
   specks = camera.photograph(edit rng, stars, 60, Flaws { ..ordinary, hidden })
   search_sky(catalog_of(stars), camera, specks)
 }
@@ -215,10 +217,10 @@ test "the corner of a frame that's 48 degrees wide gets its true rotation, or no
   frame = Camera { ra: 100.0, dec: 20.0, scale: 46.0, width: 4000, height: 3000 }
   camera = frame.cropped(0, 0, 2000, 1500)
   var rng = random.new(each(0..4)), error = 0.0
-  stars = made_up.scatter(edit rng, 1500, camera.ra, camera.dec, 30.0)
+  stars = skies.scatter(edit rng, 1500, camera.ra, camera.dec, 30.0)
   if search_sky(catalog_of(stars), camera, camera.photograph(edit rng, stars, 100)) is some(found) {
     center = sky.place_of(found.alignment.pose.center())
-    error = camera.top_error(center.ra, center.dec, found.alignment.pose.rotation())
+    error = top_error(camera, center.ra, center.dec, found.alignment.pose.rotation())
   }
 
   expect error <= 1.15
@@ -228,12 +230,12 @@ test "the corner of a frame that's 48 degrees wide gets its true rotation, or no
 // the limits in NOTES.md. Returns whether there was one.
 fn is_solved_truly(edit rng: random.Rng, camera: Camera, flaws: Flaws = Flaws {}) -> Bool {
   reach = (2500.0 * camera.scale / 3600.0).to_radians().atan()  // to a corner of the whole frame
-  stars = made_up.scatter(edit rng, 1500, camera.ra, camera.dec, reach.to_degrees())
+  stars = skies.scatter(edit rng, 1500, camera.ra, camera.dec, reach.to_degrees())
   specks = camera.photograph(edit rng, stars, 100, flaws)
   pose = (search_sky(catalog_of(stars), camera, specks) else return false).alignment.pose
   center = sky.place_of(pose.center())
-  expect camera.center_error(center.ra, center.dec) <= 1.0
-  expect camera.top_error(center.ra, center.dec, pose.rotation()) <= 1.15
+  expect center_error(camera, center.ra, center.dec) <= 1.0
+  expect top_error(camera, center.ra, center.dec, pose.rotation()) <= 1.15
   expect pose.is_mirrored() == camera.is_mirrored
 
   // A pixel covers less sky the further it is from the middle of the frame.
@@ -244,11 +246,11 @@ fn is_solved_truly(edit rng: random.Rng, camera: Camera, flaws: Flaws = Flaws {}
 }
 
 fn top_left_quarter(edit rng: random.Rng, degrees: F64) -> Camera {
-  made_up.any_frame(edit rng, degrees).cropped(0, 0, 2000, 1500)
+  cameras.any_frame(edit rng, degrees).cropped(0, 0, 2000, 1500)
 }
 
 fn stretched_frame(edit rng: random.Rng, stretch: F64) -> Camera {
-  Camera { ..made_up.any_frame(edit rng, 10.0), stretch }
+  Camera { ..cameras.any_frame(edit rng, 10.0), stretch }
 }
 
 test "the corner of a narrow frame, or a frame that's stretched by 1%, is always solved" (
@@ -289,7 +291,7 @@ test "stretched frames get only true poses, and most get one" {
 test "however a frame is cropped and stretched, a pose that's given is true" (seed: u8) {
   set_time_limit(120s)
   var rng = random.new(seed)
-  frame = made_up.any_frame(edit rng, 10.0 + 44.0 * rng.float())
+  frame = cameras.any_frame(edit rng, 10.0 + 44.0 * rng.float())
   camera = Camera { ..frame.cropped_at_random(edit rng), stretch: 0.1 * rng.float() - 0.05 }
   _ = is_solved_truly(edit rng, camera, if seed % 2 == 0 { Flaws {} } else { ordinary })
 }
@@ -298,7 +300,7 @@ test "a lone cluster in a corner gives the center only if the lens is true" {
   seed: u8 = each(0, 1)
   camera = camera_with_lens(seed, each(0.0, -0.02, 0.05))
   var rng = random.new(seed)
-  cluster = made_up.scatter(edit rng, 4000, camera.ra, camera.dec, 7.5)
+  cluster = skies.scatter(edit rng, 4000, camera.ra, camera.dec, 7.5)
     .filter(star => camera.pixel_of(star) is some((x, y)) and (x - 150.0).hypot(y - 150.0) < 120.0)
   specks = camera.photograph(edit rng, cluster, 60, Flaws { position_error: 0.3 })
   match search_sky(catalog_of(cluster), camera, specks) {
@@ -321,7 +323,7 @@ fn chain_of_stars(edit rng: random.Rng, camera: Camera, width: F64) -> List<Star
 test "a row of stars isn't taken for its mirror image" {
   camera = Camera { ra: 83.0, dec: 0.0, scale: 10.0, is_mirrored: each(false, true) }
   var rng = random.new(each(0..4))
-  stars = chain_of_stars(edit rng, camera, 0.0) + made_up.scatter(edit rng, 10, 83.0, 0.0, 1.2)
+  stars = chain_of_stars(edit rng, camera, 0.0) + skies.scatter(edit rng, 10, 83.0, 0.0, 1.2)
   expect_solved(edit rng, stars, camera, 60, Flaws { position_error: 0.3 })
 }
 
@@ -347,7 +349,7 @@ test "however thin a chain of stars is, and whatever is around it, a pose that's
   camera = Camera { ..camera_with_lens(seed, 0.0), scale: 10.0 }
   var rng = random.new(seed)
   width = [0.0, 0.001, 0.003, 0.03][seed / 2 % 4]
-  around = made_up.scatter(edit rng, [0, 3, 10, 30][seed / 8 % 4], camera.ra, camera.dec, 1.2)
+  around = skies.scatter(edit rng, [0, 3, 10, 30][seed / 8 % 4], camera.ra, camera.dec, 1.2)
   stars = chain_of_stars(edit rng, camera, width) + around
   flaws = Flaws { position_error: 0.3, false_stars: seed / 32 }
   if search_sky(catalog_of(stars), camera, camera.photograph(edit rng, stars, 60, flaws))
@@ -359,8 +361,8 @@ test "however thin a chain of stars is, and whatever is around it, a pose that's
 test "a picture of some other sky isn't solved" (seed: u8) {
   camera = Camera { ra: 10.0, dec: 20.0, scale: 5.0 }
   var rng = random.new(seed)
-  known = made_up.scatter(edit rng, 300, camera.ra, camera.dec, 1.5)
-  unknown = made_up.scatter(edit rng, 300, camera.ra, camera.dec, 1.5)
+  known = skies.scatter(edit rng, 300, camera.ra, camera.dec, 1.5)
+  unknown = skies.scatter(edit rng, 300, camera.ra, camera.dec, 1.5)
   expect search_sky(catalog_of(known), camera, camera.photograph(edit rng, unknown, Size(seed)))
     is none
 }
@@ -368,7 +370,7 @@ test "a picture of some other sky isn't solved" (seed: u8) {
 test "stars in a row, in a lattice or all in one place don't confuse it" {
   camera = Camera { ra: 10.0, dec: 20.0, scale: 5.0 }
   var rng = random.new(3)
-  stars = made_up.scatter(edit rng, 300, camera.ra, camera.dec, 1.5)
+  stars = skies.scatter(edit rng, 300, camera.ra, camera.dec, 1.5)
   twins = stars[..20].map(star => Star { ..star, name: "B{star.name}", ra: 10.0, dec: 20.0 })
   (columns, step) = each((100, 12.0), (10, 90.0), (10, 0.0))
   specks = List.filled_by(100, i => Speck {
@@ -383,7 +385,7 @@ test "stars in a row, in a lattice or all in one place don't confuse it" {
 test "a picture of nothing but a crowded cluster is solved" {
   camera = Camera { ra: 250.4, dec: 36.5, scale: 2.0, rotation: 200.0 }
   var rng = random.new(each(0..5))
-  stars = made_up.scatter(edit rng, 300, camera.ra, camera.dec, 0.06)
+  stars = skies.scatter(edit rng, 300, camera.ra, camera.dec, 0.06)
   expect search_sky(catalog_of(stars), camera, camera.photograph(edit rng, stars, 200, ordinary))
       is some(found)
     and found.alignment.pose.rotation().is_near(200.0, 0.5)
@@ -392,8 +394,8 @@ test "a picture of nothing but a crowded cluster is solved" {
 test "a tight knot of bright stars doesn't drown out the few around it" {
   camera = Camera { ra: 250.4, dec: 36.5, scale: 9.0 }
   var rng = random.new(each(0..5))
-  knot = made_up.scatter(edit rng, 100, camera.ra, camera.dec, 0.05)
-  field = made_up.scatter(edit rng, 20, camera.ra, camera.dec, 1.1)
+  knot = skies.scatter(edit rng, 100, camera.ra, camera.dec, 0.05)
+  field = skies.scatter(edit rng, 20, camera.ra, camera.dec, 1.1)
   stars =
     knot + field.map(star => Star { ..star, name: "F{star.name}", magnitude: star.magnitude + 2.0 })
   expect search_sky(catalog_of(stars), camera, camera.photograph(edit rng, stars, 200, ordinary))

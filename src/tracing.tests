@@ -1,6 +1,7 @@
 import random
 import vectors { vec2 }
-import /test/support/made_up { Camera, Flaws }
+import /test/support/cameras { Camera, Flaws }
+import /test/support/skies
 import ./fixtures { catalog_of, direction_of, match_near, picture_of }
 
 test "nearly all of a warped picture's stars are paired, and each with its own spot" {
@@ -11,7 +12,7 @@ test "nearly all of a warped picture's stars are paired, and each with its own s
     Camera { ..plain, stretch: 0.015, is_mirrored: true },
   )
   var rng = random.new(1)
-  stars = made_up.scatter(edit rng, 600, camera.ra, camera.dec, 7.5)
+  stars = skies.scatter(edit rng, 600, camera.ra, camera.dec, 7.5)
   specks = camera.photograph(edit rng, stars, 200, Flaws { position_error: 0.15, false_stars: 20 })
   (known, picture) = (catalog_of(stars), picture_of(camera, specks))
   found = match_near(camera, known, picture) else panic("the picture wasn't solved")

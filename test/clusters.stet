@@ -4,10 +4,11 @@
 import net
 import random { Rng }
 import settings
+import ./support/cameras { Flaws }
 import ./support/driver { expect_share }
 import ./support/examiner { Report, Shot, examine_all, examine_scenes, expect_true_if_sure }
-import ./support/made_up { Cluster, Flaws }
 import ./support/reviewed { Scene }
+import ./support/skies { Cluster }
 
 const measured = Flaws { position_error: 0.5 }
 
@@ -27,9 +28,9 @@ fn check_clusters(port: net.Port, edit rng: Rng) {
   expect_sure_and_true(in_corner)
   expect_share("named in a corner", in_corner.flat_map(report => report.are_named), 0.98)
 
-  stars = made_up.scatter(edit rng, 120_000, 0.0, 0.0, 180.0) + made_up.scatter_clusters(edit rng)
+  stars = skies.whole_sky(edit rng, 120_000) + skies.scatter_clusters(edit rng)
   on_sky = examine_all(port, stars, List.filled_by(100, n => {
-    camera = made_up.any_lens(edit rng)
+    camera = cameras.any_lens(edit rng)
     specks = camera.photograph(edit rng, stars, [300, 1000][n % 2], measured)
     Shot { camera, specks, hint: (camera.ra, camera.dec) }
   }))
@@ -44,9 +45,9 @@ fn check_clusters(port: net.Port, edit rng: Rng) {
 }
 
 fn knot_near_edge(edit rng: Rng) -> Scene {
-  camera = made_up.any_lens(edit rng)
+  camera = cameras.any_lens(edit rng)
   reach = (2750.0 * camera.scale / 3600.0).to_radians().atan().to_degrees()
-  var stars = made_up.scatter(edit rng, 2400, camera.ra, camera.dec, reach)
+  var stars = skies.scatter(edit rng, 2400, camera.ra, camera.dec, reach)
   middle = stars.first_where(star => {
     camera.pixel_of(star) is some((x, y)) and (x - 2000.0).hypot(y - 1500.0) > 1500.0
   })

@@ -4,10 +4,11 @@
 import net
 import random { Rng }
 import settings
+import ./support/cameras { Flaws }
 import ./support/driver { expect_share }
 import ./support/examiner { Report, Shot, examine_all, examine_scenes, expect_true_if_sure }
-import ./support/made_up { Flaws, Star }
 import ./support/reviewed
+import ./support/skies { Star }
 
 const measured = Flaws { position_error: 0.5 }
 
@@ -16,7 +17,7 @@ fn main() {
   check_top_thirds(examine_scenes(port, List.filled_by(100, seed => reviewed.lights(u32(seed)))))
 
   var rng = random.new(26)
-  stars = made_up.scatter(edit rng, 120_000, 0.0, 0.0, 180.0)
+  stars = skies.whole_sky(edit rng, 120_000)
   check_whole_frames(port, edit rng, stars)
   check_foregrounds(port, edit rng, stars)
 }
@@ -32,7 +33,7 @@ fn check_top_thirds(reports: [Report]) {
 
 fn check_whole_frames(port: net.Port, edit rng: Rng, stars: [Star]) {
   reports = examine_all(port, stars, List.filled_by(100, _ => {
-    camera = made_up.any_lens(edit rng)
+    camera = cameras.any_lens(edit rng)
     specks = camera.photograph(edit rng, stars, 40, measured) + camera.false_dots(edit rng, 900)
     Shot { camera, specks, hint: (camera.ra, camera.dec) }
   }))
@@ -46,7 +47,7 @@ fn check_whole_frames(port: net.Port, edit rng: Rng, stars: [Star]) {
 // There are few stars or many, and few dots or many. Up to 100 of the dots are as bright as stars.
 fn check_foregrounds(port: net.Port, edit rng: Rng, stars: [Star]) {
   reports = examine_all(port, stars, List.filled_by(100, _ => {
-    camera = made_up.any_lens(edit rng)
+    camera = cameras.any_lens(edit rng)
     count = rng.between(50, 300)
     var specks = camera.photograph(edit rng, stars, count, Flaws { ..measured, horizon: 1.0 / 3.0 })
     for dot in camera.false_dots(edit rng, rng.between(0, 100), below: 1.0 / 3.0) {

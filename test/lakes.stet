@@ -4,19 +4,22 @@
 import net
 import random { Rng }
 import settings
+import ./support/cameras { Flaws, Speck }
 import ./support/driver { expect_share, number_in }
+import ./support/errors { center_error, top_error }
 import ./support/examiner { Shot, examine_all, expect_true_if_sure }
-import ./support/made_up { Flaws, Lake, Speck, Star }
+import ./support/skies { Star }
+import ./support/water { Lake }
 
 const flawed = Flaws { position_error: 1.0, magnitude_error: 0.25, missed: 0.1, false_stars: 4 }
 
 fn main() {
   port = settings.port("PORT") else panic("PORT isn't set")
   var rng = random.new(26)
-  stars = made_up.scatter(edit rng, 120_000, 0.0, 0.0, 180.0)
+  stars = skies.whole_sky(edit rng, 120_000)
 
   drawn = List.filled_by(100, _ => {
-    camera = made_up.any_frame(edit rng, 10.0 + 30.0 * rng.float())
+    camera = cameras.any_frame(edit rng, 10.0 + 30.0 * rng.float())
     specks = Lake { shore: 1600.0 / 3000.0, dimming: 1.0 }.draw(camera, stars)
     Shot { camera, specks, hint: none }
   })
@@ -31,12 +34,12 @@ fn main() {
 // The sky has a fifth to three quarters of the frame, and there may be bright lights on the shore.
 // The hint is anywhere in the picture, so either the sky or the water may be tried first.
 fn any_lake(edit rng: Rng, stars: [Star]) -> Shot {
-  camera = made_up.any_lens(edit rng)
+  camera = cameras.any_lens(edit rng)
   lake = Lake { shore: 0.2 + 0.55 * rng.float(), dimming: 0.4 + rng.float() }
   lights = camera.false_dots(edit rng, 20 * rng.below(2))
     .map(dot => Speck { ..dot, y: 3000.0 * lake.shore + dot.y / 100.0 })
   specks = lights + camera.photograph(edit rng, lake.reflect(camera, stars), 300, flawed)
-  place = made_up.scatter(edit rng, 1, camera.ra, camera.dec, 1500.0 * camera.scale / 3600.0)[0]
+  place = skies.scatter(edit rng, 1, camera.ra, camera.dec, 1500.0 * camera.scale / 3600.0)[0]
   Shot { camera, specks, hint: (place.ra, place.dec) }
 }
 
@@ -47,8 +50,8 @@ fn check_poses(port: net.Port, stars: [Star], shots: [Shot]) -> List<Bool> {
     answer = reports[n]?.answer else continue
     (ra, dec) = (number_in(answer, "ra"), number_in(answer, "dec"))
     is_true = answer.contains("mirrored=yes") == shot.camera.is_mirrored
-      and shot.camera.center_error(ra, dec) <= 1.0
-      and shot.camera.top_error(ra, dec, number_in(answer, "rotation")) <= 1.15
+      and center_error(shot.camera, ra, dec) <= 1.0
+      and top_error(shot.camera, ra, dec, number_in(answer, "rotation")) <= 1.15
     if not is_true {
       panic("that isn't the sky's pose for {shot.camera}: {answer}")
     }

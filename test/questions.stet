@@ -5,8 +5,10 @@ import exec
 import net
 import random { Rng }
 import settings
+import ./support/cameras { Camera, Flaws }
 import ./support/driver { Client, expect_share, number_in, start_server }
-import ./support/made_up { Camera, Flaws, Star }
+import ./support/errors { error_at }
+import ./support/skies { Star }
 
 const catalog_size = 200_000  // A frame that's 10 degrees wide has over 300.
 const frames = 60
@@ -15,7 +17,7 @@ const measured = Flaws { position_error: 0.5 }
 fn main() {
   port = settings.port("PORT") else panic("PORT isn't set")
   var rng = random.new(7)
-  stars = made_up.scatter(edit rng, catalog_size, 0.0, 0.0, 180.0)
+  stars = skies.whole_sky(edit rng, catalog_size)
   server = start_server(port, stars)
 
   check_whole_frames(port, edit rng, stars)
@@ -30,7 +32,7 @@ type Answer { y: F64, is_sure: Bool, is_true: Bool }
 fn check_whole_frames(port: net.Port, edit rng: Rng, stars: [Star]) {
   var client = Client(port), answers = List<Answer>(), are_named = List<Bool>()
   for _ in 0..frames {
-    camera = made_up.any_lens(edit rng)
+    camera = cameras.any_lens(edit rng)
     specks = camera.photograph(edit rng, stars, 300, measured)
     client.solve_frame("p", camera, specks)
     answers.append(ask_on_grid(edit client, camera))
@@ -57,7 +59,7 @@ fn check_whole_frames(port: net.Port, edit rng: Rng, stars: [Star]) {
 fn check_top_thirds(port: net.Port, edit rng: Rng, stars: [Star]) {
   var client = Client(port), answers = List<Answer>()
   for _ in 0..frames {
-    camera = made_up.any_lens(edit rng)
+    camera = cameras.any_lens(edit rng)
     specks = camera.photograph(edit rng, stars, 300, measured).filter(speck => speck.y <= 1000.0)
     client.solve_frame("p", camera, specks)
     answers.append(ask_on_grid(edit client, camera))
@@ -71,7 +73,7 @@ fn check_top_thirds(port: net.Port, edit rng: Rng, stars: [Star]) {
 
 // Keeps as many pictures as it may, with as many stars as they use, and asks for all their labels.
 fn check_most_kept(port: net.Port, edit rng: Rng, stars: [Star]) {
-  camera = Camera { ..made_up.any_frame(edit rng, 30.0), distortion: -0.03 }
+  camera = Camera { ..cameras.any_frame(edit rng, 30.0), distortion: -0.03 }
   specks = camera.photograph(edit rng, stars, 1100, measured)
   var client = Client(port)
   for n in 0..256 { client.solve_frame("p{n}", camera, specks) }
@@ -107,5 +109,5 @@ fn read_labels(edit client: Client) -> List<Text> {
 }
 
 fn judge(camera: Camera, ra: F64, dec: F64, x: F64, y: F64, line: Str) -> Answer {
-  Answer { y, is_sure: line.contains("sure=yes"), is_true: camera.error_at(ra, dec, x, y) <= 1.0 }
+  Answer { y, is_sure: line.contains("sure=yes"), is_true: error_at(camera, ra, dec, x, y) <= 1.0 }
 }

@@ -5,8 +5,9 @@ import exec
 import net
 import random { Rng }
 import settings
+import ./support/cameras { Camera, Flaws, Hidden, Speck }
 import ./support/driver { Client, number_in, solve_line, start_server }
-import ./support/made_up { Camera, Flaws, Hidden, Speck, Star }
+import ./support/skies { Star }
 
 const catalog_size = 40_000
 const flaws = Flaws { position_error: 0.6, magnitude_error: 0.25, missed: 0.1, false_stars: 4 }
@@ -14,7 +15,7 @@ const flaws = Flaws { position_error: 0.6, magnitude_error: 0.25, missed: 0.1, f
 fn main() {
   port = settings.port("PORT") else panic("PORT isn't set")
   var rng = random.new(1)
-  stars = made_up.scatter(edit rng, catalog_size, 0.0, 0.0, 180.0)
+  stars = skies.whole_sky(edit rng, catalog_size)
   server = start_server(port, stars)
 
   check_full_batch(port, edit rng, stars)

@@ -5,8 +5,9 @@ import exec
 import net
 import random { Rng }
 import settings
+import ./support/cameras { Camera, Flaws, Speck }
 import ./support/driver { Client, start_server }
-import ./support/made_up { Camera, Flaws, Speck, Star }
+import ./support/skies
 
 const frames = 40
 const measured = Flaws { position_error: 0.5, magnitude_error: 0.3 }
@@ -19,11 +20,11 @@ fn main() {
 }
 
 fn check_whole_frames(port: net.Port, edit rng: Rng) {
-  stars = made_up.scatter(edit rng, 240_000, 0.0, 0.0, 180.0)
+  stars = skies.whole_sky(edit rng, 240_000)
   server = start_server(port, stars)
   var client = Client(port), named = 0
   for _ in 0..frames {
-    frame = made_up.any_frame(edit rng, 20.0 + 20.0 * rng.float())
+    frame = cameras.any_frame(edit rng, 20.0 + 20.0 * rng.float())
     camera = Camera {
       ..frame,
       distortion: 0.08 * rng.float() - 0.04,
@@ -46,8 +47,8 @@ fn check_whole_frames(port: net.Port, edit rng: Rng) {
 
 // Half of the picture's stars are strays, so its spots are never all taken by the bright stars.
 fn check_deep_frame(port: net.Port, edit rng: Rng) {
-  camera = Camera { ..made_up.any_frame(edit rng, 20.0), distortion: -0.03 }
-  stars = made_up.scatter(edit rng, 100_000, camera.ra, camera.dec, 13.5)
+  camera = Camera { ..cameras.any_frame(edit rng, 20.0), distortion: -0.03 }
+  stars = skies.scatter(edit rng, 100_000, camera.ra, camera.dec, 13.5)
   if stars.count(star => camera.pixel_of(star) is not none) < 50_000 {
     panic("too few are in view")
   }

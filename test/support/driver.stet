@@ -3,12 +3,13 @@ import exec
 import io
 import net
 import streams
-import ./made_up { Camera, Speck, Star }
+import ./cameras { Camera, Speck }
+import ./skies { Star }
 
 // Returns once it's listening.
 pub fn start_server(port: net.Port, stars: [Star]) -> exec.Child {
   program = Env.get("PROGRAM") else panic("PROGRAM isn't set")
-  io.save("stars.csv", made_up.catalog_text(stars))
+  io.save("stars.csv", skies.catalog_text(stars))
 
   command = exec.any_program(program, ["--listen", "127.0.0.1:{port}", "--catalog", "stars.csv"])
   :started(server) = exec.start(command, exec.Start { output: :pipe, error: :inherit })

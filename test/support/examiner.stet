@@ -1,9 +1,11 @@
 // Sends the built server pictures of 4000 by 3000, and judges all that it says of them.
 import exec
 import net
+import ./cameras { Camera, Speck }
 import ./driver { Client, expect_share, number_in, solve_line, start_server }
-import ./made_up { Camera, Speck, Star }
+import ./errors { error_at }
 import ./reviewed { Scene }
+import ./skies { Star }
 
 const tolerance = 12.5  // pixels
 
@@ -50,7 +52,7 @@ fn examine(edit client: Client, stars: [Star], shot: Shot) -> Report? {
   places = ask_each(edit client, grid.map(((x, y)) => "sky p {x},{y}"))
   var report = Report { answer: lines[lines.size - 1], positions: [], are_named: [] }
   for n, (x, y) in grid {
-    error = camera.error_at(number_in(places[n], "ra"), number_in(places[n], "dec"), x, y)
+    error = error_at(camera, number_in(places[n], "ra"), number_in(places[n], "dec"), x, y)
     report.positions.push(Position {
       y,
       is_sure: places[n].ends_with(" sure=yes"),

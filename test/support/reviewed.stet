@@ -1,6 +1,7 @@
 // The catalogs and pictures that the scripts in REVIEWS.md write, seed for seed.
-import ./made_up { Camera, Speck, Star }
+import ./cameras { Camera, Speck }
 import ./python_random { PythonRandom }
+import ./skies { Star }
 
 pub data Scene { camera: Camera, stars: List<Star>, specks: List<Speck> }
 

@@ -1,67 +1,7 @@
-// Made-up skies, and a camera to photograph them. It works in right ascension and declination, by
-// the textbook's formulas, and shares no code with the server.
+// Made-up cameras, and the photographs that they take. They work in right ascension and
+// declination, by the textbook's formulas, and share no code with the server.
 import random { Rng }
-import vectors { Vec3, vec3 }
-
-pub data Star { name: Text, ra: F64, dec: F64, magnitude: F64 }
-
-// Scatters stars evenly within `radius` degrees of a place. As in the real sky, each magnitude has
-// about three times as many as the one before. They come brightest first.
-pub fn scatter(edit rng: Rng, count: Size, ra: F64, dec: F64, radius: F64) -> List<Star> {
-  List.filled_by(count, i => {
-    away = (1.0 - rng.float() * (1.0 - radius.to_radians().cos())).acos()
-    star = Star { name: "S {i + 1}", ra, dec, magnitude: 2.0 * F64(i + 1).log10() }
-    star.moved(away, (360.0 * rng.float()).to_radians())
-  })
-}
-
-// Both angles are in radians.
-fn Star.moved(self, away: F64, bearing: F64) -> Star {
-  from = @dec.to_radians()
-  up = from.sin() * away.cos() + from.cos() * away.sin() * bearing.cos()
-  out = from.cos() * away.cos() - from.sin() * away.sin() * bearing.cos()
-  east = away.sin() * bearing.sin()
-  Star {
-    ..self,
-    ra: (@ra + east.atan2(out).to_degrees()).floor_mod(360.0),
-    dec: up.atan2(out.hypot(east)).to_degrees(),
-  }
-}
-
-// Its stars thin out from the middle, with a standard deviation of `spread` degrees. At any
-// brightness, it has one for every `rarity` that `scatter` gives.
-pub data Cluster { count: Size, spread: F64, rarity: F64 }
-
-pub fn Cluster.around(self, edit rng: Rng, middle: Star) -> List<Star> {
-  List.filled_by(@count, i => {
-    away = @spread.to_radians() * rng.normal().hypot(rng.normal())
-    Star {
-      ..middle.moved(away, (360.0 * rng.float()).to_radians()),
-      name: "{middle.name} C {i + 1}",
-      magnitude: 2.0 * ((F64(i + 1) - rng.float()) * @rarity).log10(),
-    }
-  })
-}
-
-// Returns 400 clusters of 150 stars, to add to a whole sky.
-pub fn scatter_clusters(edit rng: Rng) -> List<Star> {
-  scatter(edit rng, 400, 0.0, 0.0, 180.0).flat_map(middle => {
-    Cluster {
-      count: 150,
-      spread: 0.1 + 0.5 * rng.float(),
-      rarity: 30.0 + 300.0 * rng.float(),
-    }.around(edit rng, middle)
-  })
-}
-
-pub fn catalog_text(stars: [Star]) -> Text {
-  var text = "name,ra,dec,mag\n"
-  for star in stars {
-    text.add("{star.name},{star.ra},{star.dec},{star.magnitude}\n")
-  }
-
-  text
-}
+import ./skies { Star }
 
 pub data Camera {
   ra: F64,
@@ -128,13 +68,8 @@ pub fn Camera.pixel_of(self, star: Star) -> (F64, F64)? {
   if @contains(x, y) { (x, y) } else { none }
 }
 
-// Returns how far a place is from a pixel, in 400ths of the diagonal. It may be out of the frame.
-pub fn Camera.error_at(self, ra: F64, dec: F64, x: F64, y: F64) -> F64 {
-  (true_x, true_y) = @project(Star { name: "", ra, dec, magnitude: 0.0 }) else return F64.infinity()
-  400.0 * (true_x - x).hypot(true_y - y) / F64(@width).hypot(F64(@height))
-}
-
-fn Camera.project(self, star: Star) -> (F64, F64)? {
+// Returns where a star is drawn, which may be out of the frame.
+pub fn Camera.project(self, star: Star) -> (F64, F64)? {
   apart = (star.ra - @ra).to_radians()
   dec = star.dec.to_radians()
   center = @dec.to_radians()
@@ -171,28 +106,6 @@ fn Camera.through_lens(self, right: F64, down: F64) -> (F64, F64) {
 // Returns the distance to the farthest corner, from a point that's measured from the center.
 pub fn Camera.farthest_corner(self, point: (F64, F64)) -> F64 {
   (F64(@width) / 2.0 + point.0.abs()).hypot(F64(@height) / 2.0 + point.1.abs())
-}
-
-// Returns how far a place is from the picture's center, in 400ths of its diagonal.
-pub fn Camera.center_error(self, ra: F64, dec: F64) -> F64 {
-  (x, y) = @pixel_of(Star { name: "", ra, dec, magnitude: 0.0 }) else return F64.infinity()
-  (width, height) = (F64(@width), F64(@height))
-  400.0 * (x - width / 2.0).hypot(y - height / 2.0) / width.hypot(height)
-}
-
-// Returns how many degrees from the top of the picture a bearing points, from a place in it.
-pub fn Camera.top_error(self, ra: F64, dec: F64, bearing: F64) -> F64 {
-  here = Star { name: "", ra, dec, magnitude: 0.0 }
-  step = 1e-6
-  ahead = Star {
-    ..here,
-    ra: ra + step * bearing.to_radians().sin() / dec.to_radians().cos(),
-    dec: dec + step * bearing.to_radians().cos(),
-  }
-
-  (x, y) = @pixel_of(here) else return F64.infinity()
-  (next_x, next_y) = @pixel_of(ahead) else return F64.infinity()
-  (next_x - x).atan2(y - next_y).to_degrees().abs()
 }
 
 fn Camera.contains(self, x: F64, y: F64) -> Bool {
@@ -263,56 +176,4 @@ pub fn Camera.false_dots(self, edit rng: Rng, count: Size, below: F64 = 0.0) -> 
     x: rng.float() * F64(@width),
     y: (below + (1.0 - below) * rng.float()) * F64(@height),
   })
-}
-
-// Still water, whose far shore crosses the picture at this share of its height. It shows each star
-// fainter by `dimming` magnitudes.
-pub data Lake { shore: F64, dimming: F64 }
-
-// Returns the stars that are above the lake, and their nameless reflections, for a camera to take.
-pub fn Lake.reflect(self, camera: Camera, stars: [Star]) -> List<Star> {
-  pitch = ((@shore - 0.5) * F64(camera.height) * (camera.scale / 3600.0).to_radians()).atan()
-  center = Star { name: "", ra: camera.ra, dec: camera.dec, magnitude: 0.0 }
-  zenith = center.moved(90.0.to_radians() - pitch, camera.rotation.to_radians()).vector()
-  var seen = List<Star>()
-  for star in stars {
-    height = star.vector().dot(zenith)
-    if height <= 0.0 { continue }
-    image = star.vector() - zenith * (2.0 * height)
-    seen.push(star)
-    seen.push(Star {
-      name: "",
-      ra: image.y.atan2(image.x).to_degrees(),
-      dec: image.z.atan2(image.xy().length()).to_degrees(),
-      magnitude: star.magnitude + @dimming,
-    })
-  }
-
-  seen
-}
-
-fn Star.vector(self) -> Vec3<F64> {
-  (ra, dec) = (@ra.to_radians(), @dec.to_radians())
-  vec3(dec.cos() * ra.cos(), dec.cos() * ra.sin(), dec.sin())
-}
-
-// Flips the picture itself about the shore, with no perspective. It has up to 300 stars, from the
-// band whose whole reflection is in the frame.
-pub fn Lake.draw(self, camera: Camera, stars: [Star]) -> List<Speck> {
-  (shore, height) = (@shore * F64(camera.height), F64(camera.height))
-  var band = List<(F64, Speck)>()
-  for star in stars {
-    (x, y) = camera.pixel_of(star) else continue
-    if 2.0 * shore - height <= y <= shore {
-      band.push((star.magnitude, Speck { name: star.name, x, y }))
-    }
-  }
-
-  band.sort_by(entry => entry.0)
-  band.truncate(300)
-  images = band.map(((magnitude, speck)) => {
-    (magnitude + @dimming, Speck { name: "", x: speck.x, y: 2.0 * shore - speck.y })
-  })
-
-  (band + images).sorted_by(entry => entry.0).map(entry => entry.1)
 }
