@@ -13,8 +13,9 @@ import /src/pose { Pose }
 import /src/regions { region_count }
 import /src/sky { Place }
 import /src/solver { Target }
-import /test/support/cameras { Camera, Flaws, Hidden, Speck }
+import /test/support/cameras { Camera, Speck }
 import /test/support/errors { center_error, top_error }
+import /test/support/flaws { Flaws, Hidden, as_if_rounded, flawed }
 import /test/support/skies { Star }
 import /test/support/water { Lake }
 
@@ -44,15 +45,13 @@ fn Kind.draw(self, edit rng: Rng) -> (Camera, Size, Flaws) {
   frame = cameras.any_frame(edit rng, 20.0 + 34.0 * share)
   crop = frame.cropped_at_random(edit rng)
   stretched_crop = Camera { ..crop, stretch: 0.05 * amount }
-  exact = Flaws { position_error: 0.3 }  // as if rounded to the pixel
-  flawed = Flaws { position_error: 1.0, magnitude_error: 0.25, missed: 0.1, false_stars: 4 }
   hidden = Flaws { ..flawed, hidden: Hidden.all[rng.between(1, 3)] }
   match self {
     :unwarped => (frame, 60, Flaws { ..flawed, hidden: Hidden.all[rng.below(4)] })
-    :corner_of_30_to_46_degrees => (corner(edit rng, 30.0 + 16.0 * share), 100, exact)
-    :corner_of_46_to_54_degrees => (corner(edit rng, 46.0 + 8.0 * share), 100, exact)
+    :corner_of_30_to_46_degrees => (corner(edit rng, 30.0 + 16.0 * share), 100, as_if_rounded)
+    :corner_of_46_to_54_degrees => (corner(edit rng, 46.0 + 8.0 * share), 100, as_if_rounded)
     :stretched =>
-      (Camera { ..cameras.any_frame(edit rng, 10.0), stretch: 0.05 * amount }, 100, exact)
+      (Camera { ..cameras.any_frame(edit rng, 10.0), stretch: 0.05 * amount }, 100, as_if_rounded)
     :cropped_and_stretched => (stretched_crop, 60, flawed)
     :cropped_and_stretched_with_few_stars => (stretched_crop, rng.between(10, 25), flawed)
     :cropped_and_stretched_and_hidden => (stretched_crop, 60, hidden)
@@ -61,7 +60,7 @@ fn Kind.draw(self, edit rng: Rng) -> (Camera, Size, Flaws) {
       distortion_power = 2 + 2 * rng.below(2)
       (Camera { ..crop, distortion: 0.06 * amount, distortion_power }, 60, hidden)
     }
-    :forty_stars_among_dots => (cameras.any_lens(edit rng), 40, exact)
+    :forty_stars_among_dots => (cameras.any_lens(edit rng), 40, as_if_rounded)
     :drawn_lake => (cameras.any_frame(edit rng, 10.0 + 30.0 * share), 300, Flaws {})
     :lake_under_30_to_75_percent_sky | :lake_under_10_to_30_percent_sky
       | :lake_under_3_to_10_percent_sky | :clustered => (cameras.any_lens(edit rng), 300, flawed)

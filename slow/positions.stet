@@ -13,8 +13,9 @@ import /src/picture { Picture, Side }
 import /src/regions
 import /src/sky { Place }
 import /src/solver { Target }
-import /test/support/cameras { Camera, Flaws, Hidden, Speck }
+import /test/support/cameras { Camera, Speck }
 import /test/support/errors { error_at }
+import /test/support/flaws { Flaws, Hidden, flawed, half_pixel }
 import /test/support/skies { Star }
 import /test/support/water { Lake }
 
@@ -46,29 +47,27 @@ fn Kind.draw(self, edit rng: Rng) -> (Camera, Size, Flaws) {
   lens = Camera { ..frame, distortion: 0.04 * amount, distortion_power }
   crop = cameras.any_frame(edit rng, 20.0 + 34.0 * share).cropped_at_random(edit rng)
   poor_crop = Camera { ..crop, distortion: 0.06 * amount, distortion_power }
-  exact = Flaws { position_error: 0.5 }
-  flawed = Flaws { position_error: 1.0, magnitude_error: 0.25, missed: 0.1, false_stars: 4 }
   hidden = Flaws { ..flawed, hidden: Hidden.all[rng.between(1, 3)] }
   match self {
-    :whole => (lens, 300, exact)
-    :top_third => (lens, 300, Flaws { ..exact, horizon: 1.0 / 3.0 })
-    :top_third_with_100_stars => (lens, 100, Flaws { ..exact, horizon: 1.0 / 3.0 })
+    :whole => (lens, 300, half_pixel)
+    :top_third => (lens, 300, Flaws { ..half_pixel, horizon: 1.0 / 3.0 })
+    :top_third_with_100_stars => (lens, 100, Flaws { ..half_pixel, horizon: 1.0 / 3.0 })
     :few_stars => (lens, rng.between(10, 25), flawed)
     :few_stars_and_unwarped => (frame, rng.between(10, 25), flawed)
     :noisy => (lens, 300, Flaws { ..flawed, position_error: 3.0, false_stars: 60 })
     :small_and_crowded => {
-      (Camera { ..lens, width: 480, height: 360, scale: lens.scale / 0.12 }, 1000, exact)
+      (Camera { ..lens, width: 480, height: 360, scale: lens.scale / 0.12 }, 1000, half_pixel)
     }
     :cropped_and_stretched => (Camera { ..crop, stretch: 0.05 * amount }, 100, flawed)
     :tilted_and_hidden => (Camera { ..frame, tilt: 0.03 * amount }, 60, hidden)
     :cropped_through_poor_lens => (poor_crop, 100, flawed)
     :cropped_through_poor_lens_and_hidden => (poor_crop, 60, hidden)
     :top_third_over_faint_dots | :top_third_over_bright_dots => {
-      (lens, rng.between(30, 300), Flaws { ..exact, horizon: 1.0 / 3.0 })
+      (lens, rng.between(30, 300), Flaws { ..half_pixel, horizon: 1.0 / 3.0 })
     }
-    :forty_stars_among_dots => (lens, 40, exact)
+    :forty_stars_among_dots => (lens, 40, half_pixel)
     :over_lake => (lens, 300, Flaws { ..flawed, horizon: 0.3 + 0.45 * rng.float() })
-    :clustered => (lens, rng.between(300, 1000), exact)
+    :clustered => (lens, rng.between(300, 1000), half_pixel)
   }
 }
 

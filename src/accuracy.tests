@@ -1,5 +1,6 @@
 import random
-import /test/support/cameras { Camera, Flaws }
+import /test/support/cameras { Camera }
+import /test/support/flaws { Flaws }
 import /test/support/skies { Star }
 import ./fixtures { catalog_of, direction_of, picture_of }
 import ./pose { Pose, Sighting }

@@ -1,6 +1,7 @@
 import random
 import vectors { vec2 }
-import /test/support/cameras { Camera, Flaws }
+import /test/support/cameras { Camera }
+import /test/support/flaws { Flaws }
 import /test/support/skies
 import ./fixtures { catalog_of, direction_of, picture_of }
 import ./pose { Sighting }

@@ -1,10 +1,9 @@
 import random
-import /test/support/cameras { Camera, Flaws }
+import /test/support/cameras { Camera }
 import /test/support/errors { error_at }
+import /test/support/flaws { Flaws, half_pixel }
 import ./fixtures { catalog_of, chart_of, stars_around }
 import ./sky { Place }
-
-const measured = Flaws { position_error: 0.5 }
 
 fn camera_of(seed: u8) -> Camera {
   var rng = random.new(seed)
@@ -38,14 +37,14 @@ test "a whole frame is sure and true out to its corners, however it's warped" {
     Camera { ..plain, tilt: 0.02 },
     Camera { ..plain, distortion: -0.02 }.cropped(0, 0, 2600, 2000),
   )
-  chart = chart_through(camera, 200, measured) else panic("the picture wasn't solved")
+  chart = chart_through(camera, 200, half_pixel) else panic("the picture wasn't solved")
   expect chart.sure_pixels().size == 121
   expect chart.grid().all(pixel => chart.is_true_at(camera, pixel))
 }
 
 test "with stars in just the top third, that's sure, and the far side isn't" {
   camera = camera_of(each(1, 2, 3))
-  chart = chart_through(camera, 100, Flaws { ..measured, horizon: 1.0 / 3.0 })
+  chart = chart_through(camera, 100, Flaws { ..half_pixel, horizon: 1.0 / 3.0 })
     else panic("the picture wasn't solved")
   sure = chart.sure_pixels()
   expect sure.count(pixel => pixel.y < 1000.0) >= 42  // of 44
@@ -59,7 +58,7 @@ test "with stars in just the top third, that's sure, and the far side isn't" {
 test "a small, crowded picture isn't fitted to just the stars that agree with it" {
   lens = camera_of(each(1, 2))
   camera = Camera { ..lens, width: 320, height: 240, scale: lens.scale * 12.5 }
-  chart = chart_through(camera, 440, measured) else panic("the picture wasn't solved")
+  chart = chart_through(camera, 440, half_pixel) else panic("the picture wasn't solved")
   expect 0.4 < chart.cautious.noise * 200.0 * 200.0 < 0.8  // Half a pixel on each axis makes 0.5.
   for pixel in chart.sure_pixels() {
     place = sky.place_of(chart.direction_at(pixel).0)
@@ -78,7 +77,7 @@ test "no position is sure on the word of one lone pair" {
 test "a pixel's place is seen at that pixel, and as surely" (seed: u8) {
   camera = camera_of(seed)
   horizon = [1.0, 0.5, 0.35][seed % 3]
-  chart = chart_through(camera, [15, 50][seed % 2], Flaws { ..measured, horizon }) else return
+  chart = chart_through(camera, [15, 50][seed % 2], Flaws { ..half_pixel, horizon }) else return
   for pixel in chart.grid() {
     (direction, is_sure) = chart.direction_at(pixel)
     expect chart.position_of(direction) == Position { pixel, is_sure }

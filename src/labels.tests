@@ -1,6 +1,7 @@
 import random
 import vectors { vec2 }
-import /test/support/cameras { Camera, Flaws, Speck }
+import /test/support/cameras { Camera, Speck }
+import /test/support/flaws { Flaws }
 import /test/support/skies { Star }
 import ./fixtures { catalog_of, direction_of, match_near, picture_of, stars_around }
 

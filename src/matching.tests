@@ -1,7 +1,8 @@
 import math
 import random
 import vectors { vec2 }
-import /test/support/cameras { Camera, Flaws, Speck }
+import /test/support/cameras { Camera, Speck }
+import /test/support/flaws { Flaws }
 import /test/support/skies { Star }
 import ./fixtures { catalog_of, direction_of, picture_of }
 

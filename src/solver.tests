@@ -1,12 +1,11 @@
 import random
-import /test/support/cameras { Camera, Flaws, Hidden, Speck }
+import /test/support/cameras { Camera, Speck }
 import /test/support/errors { center_error, top_error }
+import /test/support/flaws { Flaws, Hidden, as_if_rounded, ordinary }
 import /test/support/skies { Star }
 import ./fixtures { catalog_of, picture_of }
 import ./regions { region_count }
 import ./sky { Place }
-
-const ordinary = Flaws { position_error: 0.6, magnitude_error: 0.25, missed: 0.1, false_stars: 4 }
 
 fn search_sky(catalog: Catalog, camera: Camera, specks: [Speck]) -> Match? {
   target = Target(picture_of(camera, specks))
@@ -49,7 +48,7 @@ test "a picture is solved when it goes much deeper than the catalog, or much les
   camera = Camera { ra: 10.0, dec: -60.0, scale: 5.0 }
   var rng = random.new(2)
   stars = skies.scatter(edit rng, 3000, camera.ra, camera.dec, 2.0)
-  expect_solved(edit rng, stars, camera, 12, Flaws { position_error: 0.3 })
+  expect_solved(edit rng, stars, camera, 12, as_if_rounded)
   expect search_sky(catalog_of(stars[..100]), camera, camera.photograph(edit rng, stars, 500))
     is not none
 }
@@ -302,7 +301,7 @@ test "a lone cluster in a corner gives the center only if the lens is true" {
   var rng = random.new(seed)
   cluster = skies.scatter(edit rng, 4000, camera.ra, camera.dec, 7.5)
     .filter(star => camera.pixel_of(star) is some((x, y)) and (x - 150.0).hypot(y - 150.0) < 120.0)
-  specks = camera.photograph(edit rng, cluster, 60, Flaws { position_error: 0.3 })
+  specks = camera.photograph(edit rng, cluster, 60, as_if_rounded)
   match search_sky(catalog_of(cluster), camera, specks) {
     some(found) => expect_true_pose(found, camera)
     none => expect camera.distortion != 0.0
@@ -324,7 +323,7 @@ test "a row of stars isn't taken for its mirror image" {
   camera = Camera { ra: 83.0, dec: 0.0, scale: 10.0, is_mirrored: each(false, true) }
   var rng = random.new(each(0..4))
   stars = chain_of_stars(edit rng, camera, 0.0) + skies.scatter(edit rng, 10, 83.0, 0.0, 1.2)
-  expect_solved(edit rng, stars, camera, 60, Flaws { position_error: 0.3 })
+  expect_solved(edit rng, stars, camera, 60, as_if_rounded)
 }
 
 const mirrored_row = """
@@ -351,7 +350,7 @@ test "however thin a chain of stars is, and whatever is around it, a pose that's
   width = [0.0, 0.001, 0.003, 0.03][seed / 2 % 4]
   around = skies.scatter(edit rng, [0, 3, 10, 30][seed / 8 % 4], camera.ra, camera.dec, 1.2)
   stars = chain_of_stars(edit rng, camera, width) + around
-  flaws = Flaws { position_error: 0.3, false_stars: seed / 32 }
+  flaws = Flaws { ..as_if_rounded, false_stars: seed / 32 }
   if search_sky(catalog_of(stars), camera, camera.photograph(edit rng, stars, 60, flaws))
       is some(found) {
     expect_true_pose(found, camera)

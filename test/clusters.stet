@@ -4,13 +4,12 @@
 import net
 import random { Rng }
 import settings
-import ./support/cameras { Flaws }
+import ./support/cameras
 import ./support/driver { expect_share }
 import ./support/examiner { Report, Shot, examine_all, examine_scenes, expect_true_if_sure }
+import ./support/flaws { Flaws, half_pixel }
 import ./support/reviewed { Scene }
 import ./support/skies { Cluster }
-
-const measured = Flaws { position_error: 0.5 }
 
 fn main() {
   port = settings.port("PORT") else panic("PORT isn't set")
@@ -31,7 +30,7 @@ fn check_clusters(port: net.Port, edit rng: Rng) {
   stars = skies.whole_sky(edit rng, 120_000) + skies.scatter_clusters(edit rng)
   on_sky = examine_all(port, stars, List.filled_by(100, n => {
     camera = cameras.any_lens(edit rng)
-    specks = camera.photograph(edit rng, stars, [300, 1000][n % 2], measured)
+    specks = camera.photograph(edit rng, stars, [300, 1000][n % 2], half_pixel)
     Shot { camera, specks, hint: (camera.ra, camera.dec) }
   }))
 

@@ -4,13 +4,12 @@
 import net
 import random { Rng }
 import settings
-import ./support/cameras { Flaws }
+import ./support/cameras
 import ./support/driver { expect_share }
 import ./support/examiner { Report, Shot, examine_all, examine_scenes, expect_true_if_sure }
+import ./support/flaws { Flaws, half_pixel }
 import ./support/reviewed
 import ./support/skies { Star }
-
-const measured = Flaws { position_error: 0.5 }
 
 fn main() {
   port = settings.port("PORT") else panic("PORT isn't set")
@@ -34,7 +33,7 @@ fn check_top_thirds(reports: [Report]) {
 fn check_whole_frames(port: net.Port, edit rng: Rng, stars: [Star]) {
   reports = examine_all(port, stars, List.filled_by(100, _ => {
     camera = cameras.any_lens(edit rng)
-    specks = camera.photograph(edit rng, stars, 40, measured) + camera.false_dots(edit rng, 900)
+    specks = camera.photograph(edit rng, stars, 40, half_pixel) + camera.false_dots(edit rng, 900)
     Shot { camera, specks, hint: (camera.ra, camera.dec) }
   }))
 
@@ -49,7 +48,8 @@ fn check_foregrounds(port: net.Port, edit rng: Rng, stars: [Star]) {
   reports = examine_all(port, stars, List.filled_by(100, _ => {
     camera = cameras.any_lens(edit rng)
     count = rng.between(50, 300)
-    var specks = camera.photograph(edit rng, stars, count, Flaws { ..measured, horizon: 1.0 / 3.0 })
+    var specks =
+      camera.photograph(edit rng, stars, count, Flaws { ..half_pixel, horizon: 1.0 / 3.0 })
     for dot in camera.false_dots(edit rng, rng.between(0, 100), below: 1.0 / 3.0) {
       specks.insert(rng.below(specks.size + 1), dot)
     }

@@ -4,14 +4,13 @@
 import net
 import random { Rng }
 import settings
-import ./support/cameras { Flaws, Speck }
+import ./support/cameras { Speck }
 import ./support/driver { expect_share, number_in }
 import ./support/errors { center_error, top_error }
 import ./support/examiner { Shot, examine_all, expect_true_if_sure }
+import ./support/flaws { flawed }
 import ./support/skies { Star }
 import ./support/water { Lake }
-
-const flawed = Flaws { position_error: 1.0, magnitude_error: 0.25, missed: 0.1, false_stars: 4 }
 
 fn main() {
   port = settings.port("PORT") else panic("PORT isn't set")

@@ -5,14 +5,14 @@ import exec
 import net
 import random { Rng }
 import settings
-import ./support/cameras { Camera, Flaws }
+import ./support/cameras { Camera }
 import ./support/driver { Client, expect_share, number_in, start_server }
 import ./support/errors { error_at }
+import ./support/flaws { half_pixel }
 import ./support/skies { Star }
 
 const catalog_size = 200_000  // A frame that's 10 degrees wide has over 300.
 const frames = 60
-const measured = Flaws { position_error: 0.5 }
 
 fn main() {
   port = settings.port("PORT") else panic("PORT isn't set")
@@ -33,7 +33,7 @@ fn check_whole_frames(port: net.Port, edit rng: Rng, stars: [Star]) {
   var client = Client(port), answers = List<Answer>(), are_named = List<Bool>()
   for _ in 0..frames {
     camera = cameras.any_lens(edit rng)
-    specks = camera.photograph(edit rng, stars, 300, measured)
+    specks = camera.photograph(edit rng, stars, 300, half_pixel)
     client.solve_frame("p", camera, specks)
     answers.append(ask_on_grid(edit client, camera))
 
@@ -60,7 +60,7 @@ fn check_top_thirds(port: net.Port, edit rng: Rng, stars: [Star]) {
   var client = Client(port), answers = List<Answer>()
   for _ in 0..frames {
     camera = cameras.any_lens(edit rng)
-    specks = camera.photograph(edit rng, stars, 300, measured).filter(speck => speck.y <= 1000.0)
+    specks = camera.photograph(edit rng, stars, 300, half_pixel).filter(speck => speck.y <= 1000.0)
     client.solve_frame("p", camera, specks)
     answers.append(ask_on_grid(edit client, camera))
   }
@@ -74,7 +74,7 @@ fn check_top_thirds(port: net.Port, edit rng: Rng, stars: [Star]) {
 // Keeps as many pictures as it may, with as many stars as they use, and asks for all their labels.
 fn check_most_kept(port: net.Port, edit rng: Rng, stars: [Star]) {
   camera = Camera { ..cameras.any_frame(edit rng, 30.0), distortion: -0.03 }
-  specks = camera.photograph(edit rng, stars, 1100, measured)
+  specks = camera.photograph(edit rng, stars, 1100, half_pixel)
   var client = Client(port)
   for n in 0..256 { client.solve_frame("p{n}", camera, specks) }
 

@@ -5,12 +5,12 @@ import exec
 import net
 import random { Rng }
 import settings
-import ./support/cameras { Camera, Flaws, Hidden, Speck }
+import ./support/cameras { Camera, Speck }
 import ./support/driver { Client, number_in, solve_line, start_server }
+import ./support/flaws { Flaws, Hidden, ordinary }
 import ./support/skies { Star }
 
 const catalog_size = 40_000
-const flaws = Flaws { position_error: 0.6, magnitude_error: 0.25, missed: 0.1, false_stars: 4 }
 
 fn main() {
   port = settings.port("PORT") else panic("PORT isn't set")
@@ -40,7 +40,7 @@ fn check_full_batch(port: net.Port, edit rng: Rng, stars: [Star]) {
     is_noise = n % 8 == 0
     cameras.push(if is_noise { none } else { camera })
     pictures.push(
-      if is_noise { noise(edit rng) } else { camera.photograph(edit rng, stars, 60, flaws) }
+      if is_noise { noise(edit rng) } else { camera.photograph(edit rng, stars, 60, ordinary) }
     )
   }
 
@@ -73,7 +73,7 @@ fn answers_to(port: net.Port, pictures: [List<Speck>]) -> List<Text> {
 fn check_late_hint(port: net.Port, edit rng: Rng, stars: [Star]) {
   camera = Camera { ra: 100.0, dec: -75.0, scale: 25.0 }
   var client = Client(port)
-  client.solve("south", camera.photograph(edit rng, stars, 60, flaws))
+  client.solve("south", camera.photograph(edit rng, stars, 60, ordinary))
   for n in 0..100 { client.solve("noise-{n}", noise(edit rng)) }
   _ = client.read_until("tried south 20/")
 
@@ -86,7 +86,7 @@ fn check_late_hint(port: net.Port, edit rng: Rng, stars: [Star]) {
 
 fn check_longest_line(port: net.Port, edit rng: Rng, stars: [Star]) {
   camera = Camera { ra: 300.0, dec: 40.0, scale: 150.0 }
-  var specks = camera.photograph(edit rng, stars, catalog_size, flaws)
+  var specks = camera.photograph(edit rng, stars, catalog_size, ordinary)
   while specks.size < 18_000 { specks.append(noise(edit rng)) }
 
   var client = Client(port)
@@ -107,7 +107,7 @@ fn check_poor_lenses(port: net.Port, edit rng: Rng, stars: [Star]) {
 
     hidden = Hidden.all[n % Hidden.all.size]
     cameras.push(camera)
-    pictures.push(camera.photograph(edit rng, stars, 60, Flaws { ..flaws, hidden }))
+    pictures.push(camera.photograph(edit rng, stars, 60, Flaws { ..ordinary, hidden }))
   }
 
   var unsolved = 0

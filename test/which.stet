@@ -5,12 +5,13 @@ import exec
 import net
 import random { Rng }
 import settings
-import ./support/cameras { Camera, Flaws, Speck }
+import ./support/cameras { Camera, Speck }
 import ./support/driver { Client, start_server }
+import ./support/flaws { Flaws, half_pixel }
 import ./support/skies
 
 const frames = 40
-const measured = Flaws { position_error: 0.5, magnitude_error: 0.3 }
+const out_of_order = Flaws { ..half_pixel, magnitude_error: 0.3 }
 
 fn main() {
   port = settings.port("PORT") else panic("PORT isn't set")
@@ -31,7 +32,7 @@ fn check_whole_frames(port: net.Port, edit rng: Rng) {
       distortion_power: 2 + 2 * rng.below(2),
     }
 
-    specks = camera.photograph(edit rng, stars, 1001, measured)
+    specks = camera.photograph(edit rng, stars, 1001, out_of_order)
     if specks.size != 1001 { panic("the frame has {specks.size} stars") }
     client.solve_frame("p", camera, specks)
     named += count_own_names(edit client, specks)
@@ -55,7 +56,7 @@ fn check_deep_frame(port: net.Port, edit rng: Rng) {
 
   server = start_server(port, stars)
   var client = Client(port)
-  specks = camera.photograph(edit rng, stars, 500, measured)
+  specks = camera.photograph(edit rng, stars, 500, out_of_order)
     + camera.photograph(edit rng, [], 0, Flaws { false_stars: 500 })
   client.solve_frame("p", camera, specks)
 

@@ -1,6 +1,7 @@
 // Made-up cameras, and the photographs that they take. They work in right ascension and
 // declination, by the textbook's formulas, and share no code with the server.
 import random { Rng }
+import ./flaws { Flaws }
 import ./skies { Star }
 
 pub data Camera {
@@ -115,9 +116,6 @@ fn Camera.contains(self, x: F64, y: F64) -> Bool {
 // A star as a picture's measurements give it. One that's no star has no name.
 pub data Speck { name: Text, x: F64, y: F64 }
 
-// The part of the frame that's behind a roof, a tree or the Moon.
-pub type Hidden = nothing | lower_half | all_but_a_quarter | middle
-
 pub fn Camera.is_hidden(self, flaws: Flaws, x: F64, y: F64) -> Bool {
   if y > flaws.horizon * F64(@height) { return true }
   (right, down) = (x - F64(@width) / 2.0, y - F64(@height) / 2.0)
@@ -127,16 +125,6 @@ pub fn Camera.is_hidden(self, flaws: Flaws, x: F64, y: F64) -> Bool {
     :all_but_a_quarter => down > 0.0 or right > 0.0
     :middle => right.hypot(down) < F64(@height) / 2.0
   }
-}
-
-// The default is a perfect picture.
-pub data Flaws {
-  position_error: F64 = 0.0,   // the standard deviation, in pixels
-  magnitude_error: F64 = 0.0,  // the same, in magnitudes
-  missed: F64 = 0.0,           // the share of the stars that aren't seen
-  false_stars: Size = 0,       // hot pixels and the like, of any brightness
-  hidden: Hidden = :nothing,
-  horizon: F64 = 1.0,  // All is hidden below this share of the height.
 }
 
 // Returns at most `count` specks, brightest first.
