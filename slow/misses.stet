@@ -6,15 +6,11 @@
 // To tune the check on a pose, use one seed, and then measure with another.
 import parallel
 import random { Rng }
-import vectors { vec2 }
 import /src/catalog { Catalog }
-import /src/picture { Picture, Side }
-import /src/pose { Pose }
-import /src/regions { region_count }
-import /src/sky { Place }
-import /src/solver { Target }
+import /src/sky
 import /test/support/cameras { Camera, Speck }
 import /test/support/errors { center_error, top_error }
+import /test/support/fixtures { catalog_of, match_anywhere }
 import /test/support/flaws { Flaws, Hidden, as_if_rounded, flawed }
 import /test/support/skies { Star }
 import /test/support/water { Lake }
@@ -95,12 +91,6 @@ fn corner(edit rng: Rng, degrees: F64) -> Camera {
   cameras.any_frame(edit rng, degrees).cropped(0, 0, 2000, 1500)
 }
 
-fn catalog_of(stars: [Star]) -> Catalog {
-  Catalog(
-    stars.map(star => catalog.Star(star.name, Place { ra: star.ra, dec: star.dec }, star.magnitude))
-  )
-}
-
 fn main() {
   seed = Env.args().first()?.to_u64() else panic("give a seed")
   var rng = random.new(seed)
@@ -129,23 +119,10 @@ fn error_of(kind: Kind, seed: u64, stars: [Star], known: Catalog) -> F64? {
   var rng = random.new(seed)
   (camera, count, flaws) = kind.draw(edit rng)
   specks = kind.photograph(edit rng, camera, stars, count, flaws)
-  pixels = specks.map(speck => vec2(speck.x, speck.y))
-  picture = Picture(Side(camera.width), Side(camera.height), pixels) catch _ {
-    panic("it's all in the frame")
-  }
-
-  pose = try search_sky(known, Target(picture))
+  pose = (try match_anywhere(known, camera, specks)).alignment.pose
   if pose.is_mirrored() != camera.is_mirrored { return F64.infinity() }
 
   center = sky.place_of(pose.center())
   turn = top_error(camera, center.ra, center.dec, pose.rotation())
   max(center_error(camera, center.ra, center.dec), turn / 1.15)
-}
-
-fn search_sky(known: Catalog, target: Target) -> Pose? {
-  for region in 0..region_count {
-    if target.search_region(known, region) is some(found) { return found.alignment.pose }
-  }
-
-  none
 }

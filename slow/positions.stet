@@ -8,13 +8,11 @@ import parallel
 import random { Rng }
 import vectors { vec2 }
 import /src/catalog { Catalog }
-import /src/chart { Chart }
-import /src/picture { Picture, Side }
-import /src/regions
-import /src/sky { Place }
-import /src/solver { Target }
+import /src/regions { Region }
+import /src/sky
 import /test/support/cameras { Camera, Speck }
 import /test/support/errors { error_at }
+import /test/support/fixtures { aim_of, catalog_of, every_region, match_in }
 import /test/support/flaws { Flaws, Hidden, flawed, half_pixel }
 import /test/support/skies { Star }
 import /test/support/water { Lake }
@@ -100,12 +98,6 @@ fn Kind.photograph(
   specks
 }
 
-fn catalog_of(stars: [Star]) -> Catalog {
-  Catalog(
-    stars.map(star => catalog.Star(star.name, Place { ra: star.ra, dec: star.dec }, star.magnitude))
-  )
-}
-
 fn main() {
   seed = Env.args().first()?.to_u64() else panic("give a seed")
   var rng = random.new(seed)
@@ -147,14 +139,9 @@ fn outcomes_of(kind: Kind, seed: u64, stars: [Star], known: Catalog) -> List<Out
   var rng = random.new(seed)
   (camera, count, flaws) = kind.draw(edit rng)
   specks = kind.photograph(edit rng, camera, stars, count, flaws)
-  pixels = specks.map(speck => vec2(speck.x, speck.y))
-  picture = Picture(Side(camera.width), Side(camera.height), pixels) catch _ {
-    panic("it's all in the frame")
-  }
-
-  chart = try chart_of(known, picture, Place { ra: camera.ra, dec: camera.dec })
+  chart = (try match_in(regions_in_reach(camera), known, camera, specks)).chart
   List.filled_by(100, n => {
-    pixel = picture.size.times(vec2(F64(n % 10), F64(n / 10)) / 9.0)
+    pixel = chart.picture.size.times(vec2(F64(n % 10), F64(n / 10)) / 9.0)
     (direction, is_sure) = chart.direction_at(pixel)
     place = sky.place_of(direction)
     Outcome {
@@ -165,16 +152,9 @@ fn outcomes_of(kind: Kind, seed: u64, stars: [Star], known: Catalog) -> List<Out
   })
 }
 
-// To save time, this searches only the regions that the picture could touch.
-fn chart_of(known: Catalog, picture: Picture, place: Place) -> Chart? {
-  target = Target(picture)
-  for region in 0..regions.region_count {
-    if sky.degrees_between(regions.centers[region].direction(), place.direction()) > 45.0 {
-      continue
-    }
-
-    if target.search_region(known, region) is some(found) { return found.chart }
-  }
-
-  none
+// To save time, only the regions that the picture could touch are searched.
+fn regions_in_reach(camera: Camera) -> List<Region> {
+  aim = aim_of(camera).direction()
+  every_region()
+    .filter(region => sky.degrees_between(regions.centers[region].direction(), aim) <= 45.0)
 }

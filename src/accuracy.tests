@@ -1,8 +1,8 @@
 import random
 import /test/support/cameras { Camera }
+import /test/support/fixtures { catalog_of, direction_of, picture_of }
 import /test/support/flaws { Flaws }
 import /test/support/skies { Star }
-import ./fixtures { catalog_of, direction_of, picture_of }
 import ./pose { Pose, Sighting }
 
 const camera = Camera { ra: 120.0, dec: 30.0, scale: 10.0 }

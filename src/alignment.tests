@@ -1,9 +1,9 @@
 import random
 import vectors { vec2 }
 import /test/support/cameras { Camera }
+import /test/support/fixtures { catalog_of, direction_of, picture_of }
 import /test/support/flaws { Flaws }
 import /test/support/skies
-import ./fixtures { catalog_of, direction_of, picture_of }
 import ./pose { Sighting }
 
 // A star that's left out of the trials wouldn't count against a wrong pose.

@@ -1,8 +1,8 @@
 import random
-import /test/support/cameras { Camera }
+import /test/support/cameras { Camera, stars_around }
 import /test/support/errors { error_at }
+import /test/support/fixtures { catalog_of, match_near }
 import /test/support/flaws { Flaws, half_pixel }
-import ./fixtures { catalog_of, chart_of, stars_around }
 import ./sky { Place }
 
 fn camera_of(seed: u8) -> Camera {
@@ -13,7 +13,7 @@ fn camera_of(seed: u8) -> Camera {
 fn chart_through(camera: Camera, count: Size, flaws: Flaws) -> Chart? {
   var rng = random.new(1)
   stars = stars_around(edit rng, camera, 4 * count)
-  chart_of(camera, catalog_of(stars), camera.photograph(edit rng, stars, count, flaws))
+  match_near(catalog_of(stars), camera, camera.photograph(edit rng, stars, count, flaws))?.chart
 }
 
 fn Chart.grid(self) -> List<Vec2<F64>> {

@@ -1,9 +1,9 @@
 import random
 import vectors { vec2 }
-import /test/support/cameras { Camera, Speck }
+import /test/support/cameras { Camera, Speck, stars_around }
+import /test/support/fixtures { catalog_of, direction_of, match_near }
 import /test/support/flaws { Flaws }
 import /test/support/skies { Star }
-import ./fixtures { catalog_of, direction_of, match_near, picture_of, stars_around }
 
 // The ticket's rule, by a scan of the whole catalog. `stars` is in the catalog's order.
 fn plain_labels(found: Match, stars: [Star], specks: [Speck]) -> List<Label> {
@@ -43,7 +43,7 @@ test "labels are those of a plain scan, and a smaller count gives the first of t
   specks += copy specks.first_items(10)
 
   known = catalog_of(stars)
-  found = match_near(camera, known, picture_of(camera, specks)) else return
+  found = match_near(known, camera, specks) else return
   expected = plain_labels(found, stars, specks)
   for count in [1, 7, 40, 1000] {
     expect labels_of(found, known, count) == expected.first_items(count)
@@ -72,8 +72,7 @@ test "a roster has the pairs of a plain scan, past the stars that can have label
   rng.shuffle(edit stars)
 
   known = catalog_of(stars)
-  found =
-    match_near(camera, known, picture_of(camera, specks)) else panic("the picture wasn't solved")
+  found = match_near(known, camera, specks) else panic("the picture wasn't solved")
   labels = plain_labels(found, stars, specks)
   expect labels[1000..].count(label => label.spot is not none) >= 50
 

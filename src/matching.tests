@@ -2,9 +2,9 @@ import math
 import random
 import vectors { vec2 }
 import /test/support/cameras { Camera, Speck }
+import /test/support/fixtures { catalog_of, direction_of, picture_of }
 import /test/support/flaws { Flaws }
 import /test/support/skies { Star }
-import ./fixtures { catalog_of, direction_of, picture_of }
 
 const camera = Camera { ra: 120.0, dec: 30.0, scale: 10.0, rotation: 70.0 }
 

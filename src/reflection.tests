@@ -1,10 +1,10 @@
 import random
 import vectors { vec2 }
-import /test/support/cameras { Camera, Speck }
+import /test/support/cameras { Camera, Speck, stars_around }
+import /test/support/fixtures { catalog_of, direction_of, picture_of }
 import /test/support/skies { Star }
 import /test/support/water { Lake }
 import ./alignment { Alignment }
-import ./fixtures { catalog_of, direction_of, picture_of, stars_around }
 import ./pose { Sighting }
 
 const camera = Camera { ra: 120.0, dec: 30.0, scale: 80.0, rotation: 70.0 }

@@ -1,6 +1,4 @@
-import /test/support/cameras { Camera }
 import ./catalog { Catalog }
-import ./fixtures
 import ./regions { region_count }
 
 fn Session.send(edit self, line: Str) -> Text { @handle(protocol.parse_request(line)).text() }
@@ -107,7 +105,7 @@ const solve_m45: [u8] = embed "../sample/picture.txt"
 
 fn sample_match(known: Catalog) -> Match {
   :solve(_, picture) = protocol.parse_request(solve_m45.trim()) else panic("it's a picture")
-  fixtures.match_near(Camera { ra: 57.0, dec: 24.0, scale: 6.0 }, known, picture)
+  Target(picture).search_region(known, regions.region_at(Place { ra: 57.0, dec: 24.0 }))
     else panic("the sample is solved")
 }
 

@@ -1,25 +1,15 @@
 import random
 import /test/support/cameras { Camera, Speck }
 import /test/support/errors { center_error, top_error }
+import /test/support/fixtures { catalog_of, match_anywhere }
 import /test/support/flaws { Flaws, Hidden, as_if_rounded, ordinary }
 import /test/support/skies { Star }
-import ./fixtures { catalog_of, picture_of }
-import ./regions { region_count }
 import ./sky { Place }
-
-fn search_sky(catalog: Catalog, camera: Camera, specks: [Speck]) -> Match? {
-  target = Target(picture_of(camera, specks))
-  for region in 0..region_count {
-    if target.search_region(catalog, region) is some(found) { return found }
-  }
-
-  none
-}
 
 // Photographs the stars, and expects the camera's own pose back, with the stars rightly named.
 fn expect_solved(edit rng: random.Rng, stars: [Star], camera: Camera, count: Size, flaws: Flaws) {
   specks = camera.photograph(edit rng, stars, count, flaws)
-  found = search_sky(catalog_of(stars), camera, specks) else panic("the picture wasn't solved")
+  found = match_anywhere(catalog_of(stars), camera, specks) else panic("the picture wasn't solved")
   pose = found.alignment.pose
   error = sky.degrees_between(pose.center(), Place { ra: camera.ra, dec: camera.dec }.direction())
   expect error * 3600.0 / camera.scale < 1.0
@@ -49,7 +39,7 @@ test "a picture is solved when it goes much deeper than the catalog, or much les
   var rng = random.new(2)
   stars = skies.scatter(edit rng, 3000, camera.ra, camera.dec, 2.0)
   expect_solved(edit rng, stars, camera, 12, as_if_rounded)
-  expect search_sky(catalog_of(stars[..100]), camera, camera.photograph(edit rng, stars, 500))
+  expect match_anywhere(catalog_of(stars[..100]), camera, camera.photograph(edit rng, stars, 500))
     is not none
 }
 
@@ -81,7 +71,7 @@ fn search_field(seed: u8, camera: Camera, hidden: Hidden) -> Match? {
   var rng = random.new(seed)
   stars = skies.scatter(edit rng, 600, camera.ra, camera.dec, 7.5)
   specks = camera.photograph(edit rng, stars, 60, Flaws { ..ordinary, hidden })
-  search_sky(catalog_of(stars), camera, specks)
+  match_anywhere(catalog_of(stars), camera, specks)
 }
 
 test "a picture is solved through a lens that distorts a little, even if it's partly hidden" {
@@ -175,7 +165,7 @@ fn read_stars(listing: Str) -> (List<Star>, List<Speck>) {
 
 fn is_near_or_unsolved(listing: Str, camera: Camera, degrees: F64) -> Bool {
   (stars, specks) = read_stars(listing)
-  pose = (search_sky(catalog_of(stars), camera, specks) else return true).alignment.pose
+  pose = (match_anywhere(catalog_of(stars), camera, specks) else return true).alignment.pose
   center = Place { ra: camera.ra, dec: camera.dec }.direction()
   sky.degrees_between(pose.center(), center) < degrees and not pose.is_mirrored()
 }
@@ -217,7 +207,8 @@ test "the corner of a frame that's 48 degrees wide gets its true rotation, or no
   camera = frame.cropped(0, 0, 2000, 1500)
   var rng = random.new(each(0..4)), error = 0.0
   stars = skies.scatter(edit rng, 1500, camera.ra, camera.dec, 30.0)
-  if search_sky(catalog_of(stars), camera, camera.photograph(edit rng, stars, 100)) is some(found) {
+  if match_anywhere(catalog_of(stars), camera, camera.photograph(edit rng, stars, 100))
+      is some(found) {
     center = sky.place_of(found.alignment.pose.center())
     error = top_error(camera, center.ra, center.dec, found.alignment.pose.rotation())
   }
@@ -231,7 +222,7 @@ fn is_solved_truly(edit rng: random.Rng, camera: Camera, flaws: Flaws = Flaws {}
   reach = (2500.0 * camera.scale / 3600.0).to_radians().atan()  // to a corner of the whole frame
   stars = skies.scatter(edit rng, 1500, camera.ra, camera.dec, reach.to_degrees())
   specks = camera.photograph(edit rng, stars, 100, flaws)
-  pose = (search_sky(catalog_of(stars), camera, specks) else return false).alignment.pose
+  pose = (match_anywhere(catalog_of(stars), camera, specks) else return false).alignment.pose
   center = sky.place_of(pose.center())
   expect center_error(camera, center.ra, center.dec) <= 1.0
   expect top_error(camera, center.ra, center.dec, pose.rotation()) <= 1.15
@@ -302,7 +293,7 @@ test "a lone cluster in a corner gives the center only if the lens is true" {
   cluster = skies.scatter(edit rng, 4000, camera.ra, camera.dec, 7.5)
     .filter(star => camera.pixel_of(star) is some((x, y)) and (x - 150.0).hypot(y - 150.0) < 120.0)
   specks = camera.photograph(edit rng, cluster, 60, as_if_rounded)
-  match search_sky(catalog_of(cluster), camera, specks) {
+  match match_anywhere(catalog_of(cluster), camera, specks) {
     some(found) => expect_true_pose(found, camera)
     none => expect camera.distortion != 0.0
   }
@@ -339,7 +330,7 @@ test "one spot off a row of stars doesn't settle the mirroring" {
   (row, specks) = read_stars(mirrored_row)
   missed = Star { name: "S 14", ra: 83.5, dec: 0.056, magnitude: 14.0 }
   hot_pixel = Speck { name: "", x: 420.0, y: 430.0 }
-  expect search_sky(catalog_of(row + [missed]), camera, specks + [hot_pixel]) is none
+  expect match_anywhere(catalog_of(row + [missed]), camera, specks + [hot_pixel]) is none
 }
 
 test "however thin a chain of stars is, and whatever is around it, a pose that's given is true" (
@@ -351,7 +342,7 @@ test "however thin a chain of stars is, and whatever is around it, a pose that's
   around = skies.scatter(edit rng, [0, 3, 10, 30][seed / 8 % 4], camera.ra, camera.dec, 1.2)
   stars = chain_of_stars(edit rng, camera, width) + around
   flaws = Flaws { ..as_if_rounded, false_stars: seed / 32 }
-  if search_sky(catalog_of(stars), camera, camera.photograph(edit rng, stars, 60, flaws))
+  if match_anywhere(catalog_of(stars), camera, camera.photograph(edit rng, stars, 60, flaws))
       is some(found) {
     expect_true_pose(found, camera)
   }
@@ -362,7 +353,7 @@ test "a picture of some other sky isn't solved" (seed: u8) {
   var rng = random.new(seed)
   known = skies.scatter(edit rng, 300, camera.ra, camera.dec, 1.5)
   unknown = skies.scatter(edit rng, 300, camera.ra, camera.dec, 1.5)
-  expect search_sky(catalog_of(known), camera, camera.photograph(edit rng, unknown, Size(seed)))
+  expect match_anywhere(catalog_of(known), camera, camera.photograph(edit rng, unknown, Size(seed)))
     is none
 }
 
@@ -378,16 +369,18 @@ test "stars in a row, in a lattice or all in one place don't confuse it" {
     y: F64(i / columns) * step,
   })
 
-  expect search_sky(catalog_of(stars + twins), camera, specks) is none
+  expect match_anywhere(catalog_of(stars + twins), camera, specks) is none
 }
 
 test "a picture of nothing but a crowded cluster is solved" {
   camera = Camera { ra: 250.4, dec: 36.5, scale: 2.0, rotation: 200.0 }
   var rng = random.new(each(0..5))
   stars = skies.scatter(edit rng, 300, camera.ra, camera.dec, 0.06)
-  expect search_sky(catalog_of(stars), camera, camera.photograph(edit rng, stars, 200, ordinary))
-      is some(found)
-    and found.alignment.pose.rotation().is_near(200.0, 0.5)
+  expect match_anywhere(
+    catalog_of(stars),
+    camera,
+    camera.photograph(edit rng, stars, 200, ordinary),
+  ) is some(found) and found.alignment.pose.rotation().is_near(200.0, 0.5)
 }
 
 test "a tight knot of bright stars doesn't drown out the few around it" {
@@ -397,6 +390,9 @@ test "a tight knot of bright stars doesn't drown out the few around it" {
   field = skies.scatter(edit rng, 20, camera.ra, camera.dec, 1.1)
   stars =
     knot + field.map(star => Star { ..star, name: "F{star.name}", magnitude: star.magnitude + 2.0 })
-  expect search_sky(catalog_of(stars), camera, camera.photograph(edit rng, stars, 200, ordinary))
-    is not none
+  expect match_anywhere(
+    catalog_of(stars),
+    camera,
+    camera.photograph(edit rng, stars, 200, ordinary),
+  ) is not none
 }

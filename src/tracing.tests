@@ -1,9 +1,9 @@
 import random
 import vectors { vec2 }
 import /test/support/cameras { Camera }
+import /test/support/fixtures { catalog_of, direction_of, match_near, picture_of }
 import /test/support/flaws { Flaws }
 import /test/support/skies
-import ./fixtures { catalog_of, direction_of, match_near, picture_of }
 
 test "nearly all of a warped picture's stars are paired, and each with its own spot" {
   plain = Camera { ra: 83.0, dec: 10.0, scale: 30.0, rotation: 20.0 }
@@ -16,7 +16,7 @@ test "nearly all of a warped picture's stars are paired, and each with its own s
   stars = skies.scatter(edit rng, 600, camera.ra, camera.dec, 7.5)
   specks = camera.photograph(edit rng, stars, 200, Flaws { position_error: 0.15, false_stars: 20 })
   (known, picture) = (catalog_of(stars), picture_of(camera, specks))
-  found = match_near(camera, known, picture) else panic("the picture wasn't solved")
+  found = match_near(known, camera, specks) else panic("the picture wasn't solved")
   expect found.alignment.pairs.size < 90
 
   truth = specks.filter_map(speck => {

@@ -105,12 +105,18 @@ fn Camera.through_lens(self, right: F64, down: F64) -> (F64, F64) {
 }
 
 // Returns the distance to the farthest corner, from a point that's measured from the center.
-pub fn Camera.farthest_corner(self, point: (F64, F64)) -> F64 {
+fn Camera.farthest_corner(self, point: (F64, F64)) -> F64 {
   (F64(@width) / 2.0 + point.0.abs()).hypot(F64(@height) / 2.0 + point.1.abs())
 }
 
 fn Camera.contains(self, x: F64, y: F64) -> Bool {
   0.0 <= x <= F64(@width) and 0.0 <= y <= F64(@height)
+}
+
+// Scatters about this many stars over a camera's whole frame, and more around it.
+pub fn stars_around(edit rng: Rng, camera: Camera, count: Size) -> List<Star> {
+  corner = (camera.farthest_corner(camera.offset) * camera.scale / 3600.0).to_radians()
+  skies.scatter(edit rng, 2 * count, camera.ra, camera.dec, (1.1 * corner).atan().to_degrees())
 }
 
 // A star as a picture's measurements give it. One that's no star has no name.
