@@ -5,6 +5,7 @@ import server/scenarios { Reply, checkpoint, run_command, send_sigterm, wait, wr
 import /test/support/errors { error_at }
 import /test/support/reviewed { Scene }
 import /test/support/skies
+import /test/support/wire { field_in, number_in, pixels_from, solve_line }
 import ./flat
 import ./sky
 
@@ -343,11 +344,6 @@ fn ask(connection: Str, question: Str) -> Text {
   line
 }
 
-fn field_of(line: Str, name: Str) -> Text {
-  line.words().filter_map(word => word.strip_prefix("{name}=")).first()
-    else panic("no {name}: {line}")
-}
-
 const m45_center = "sky m45 ra=56.74990 dec=24.12007 sure=yes"
 
 fn expect_m45_answers() {
@@ -363,8 +359,8 @@ test "a solved picture gives the place at a pixel, and the pixel of a place" wit
     expect_m45_answers()
     for (x, y) in [(0, 0), (1200, 900), (0, 900), (1200, 0)] {
       place = ask("a", "sky m45 {x},{y}")
-      expect field_of(place, "sure") == "no"
-      expect ask("a", "pixel m45 {field_of(place, "ra")} {field_of(place, "dec")}")
+      expect field_in(place, "sure") == "no"
+      expect ask("a", "pixel m45 {field_in(place, "ra")} {field_in(place, "dec")}")
         == "pixel m45 x={x}.0 y={y}.0 sure=no"
     }
   })
@@ -545,10 +541,6 @@ const barrel_stars = """
   1736,1115,101.422,21.922 47,1416,110.575,20.112 2302,795,98.349,23.525 3197,2111,93.703,16.817
   """
 
-fn number_of(line: Str, name: Str) -> F64 {
-  field_of(line, name).to_float() else panic("no number")
-}
-
 test "positions and labels follow a lens that `solved` treats as flat" with scenarios {
   stars = barrel_stars.words().map(word => word.split(',').list())
   rows = List.filled_by(40, i => "S {i + 1},{stars[i][2]},{stars[i][3]},{i + 1}\n")
@@ -567,7 +559,7 @@ test "positions and labels follow a lens that `solved` treats as flat" with scen
       ("111.2 26.9", 50.0, 82.2),
     ] {
       line = ask("a", "pixel p {place}")
-      expect (number_of(line, "x") - x).hypot(number_of(line, "y") - y) <= 12.5
+      expect pixels_from(line, x, y) <= 12.5
     }
 
     expect ask("a", "pixel p 112.5 20") == "outside p"
@@ -696,19 +688,16 @@ fn with_sky_of(scene: Scene, scenario: fn()) {
   with_catalog(skies.catalog_text(scene.stars), scenario)
 }
 
-fn solve_line(scene: Scene) -> Text {
-  "solve p 4000 3000 {scene.specks.map(speck => "{speck.x},{speck.y}").join(" ")}\n"
-}
-
-fn pixels_from(line: Str, x: F64, y: F64) -> F64 {
-  (number_of(line, "x") - x).hypot(number_of(line, "y") - y)
+// Sends the scene's picture on "a" under the name p, along with any hint.
+fn send_picture(scene: Scene, hint: Str = "") -> List<Text> {
+  send("a", "{solve_line("p", scene.camera.width, scene.camera.height, scene.specks)}\n{hint}")
 }
 
 // The flat pose puts S142 on the spot of S4, which is 29 pixels from its own.
 test "a star in a warped corner isn't given its neighbor's name" with scenarios {
   scene = reviewed.barrel(186)
   with_sky_of(scene, () => {
-    lines = send("a", solve_line(scene))
+    lines = send_picture(scene)
     expect lines.last() is some(answer) and answer.starts_with("solved p ")
     expect not lines.has("star p 4 S142")
 
@@ -725,7 +714,7 @@ test "a star in a warped corner isn't given its neighbor's name" with scenarios 
 test "a cluster in a warped corner gets true positions and its own names" with scenarios {
   scene = reviewed.cluster(65)
   with_sky_of(scene, () => {
-    expect send("a", solve_line(scene)).last() is some(answer) and answer.starts_with("solved p ")
+    expect send_picture(scene).last() is some(answer) and answer.starts_with("solved p ")
 
     position = ask("a", "pixel p 167.14053 -9.66806")
     expect position.ends_with(" sure=yes") and pixels_from(position, 3661.2, 2771.6) <= 12.5
@@ -737,7 +726,7 @@ test "a cluster in a warped corner gets true positions and its own names" with s
 }
 
 fn degrees_from(line: Str, ra: F64, dec: F64) -> F64 {
-  place = sky.Place { ra: number_of(line, "ra"), dec: number_of(line, "dec") }
+  place = sky.Place { ra: number_in(line, "ra"), dec: number_in(line, "dec") }
   sky.degrees_between(place.direction(), sky.Place { ra, dec }.direction())
 }
 
@@ -745,7 +734,7 @@ fn degrees_from(line: Str, ra: F64, dec: F64) -> F64 {
 test "lights in the foreground don't make a wrong position sure" with scenarios {
   scene = reviewed.lights(each(14, 1, 10))
   with_sky_of(scene, () => {
-    expect send("a", solve_line(scene)).last() is some(answer) and answer.starts_with("solved p ")
+    expect send_picture(scene).last() is some(answer) and answer.starts_with("solved p ")
     for index, speck in scene.specks[..scene.specks.size - 300] {
       expect ask("a", "which p {index + 1}").ends_with(" {speck.name}")
     }
@@ -755,7 +744,7 @@ test "lights in the foreground don't make a wrong position sure" with scenarios 
     for n in 0..100 {
       (x, y) = (F64(n % 10) * 4000.0 / 9.0, F64(n / 10) * 3000.0 / 9.0)
       line = ask("a", "sky p {x},{y}")
-      error = error_at(scene.camera, number_of(line, "ra"), number_of(line, "dec"), x, y)
+      error = error_at(scene.camera, number_in(line, "ra"), number_in(line, "dec"), x, y)
       expect line.ends_with(" sure=no") or error <= 1.0
     }
   })
@@ -765,10 +754,10 @@ test "a sky over a lake gets its own pose, whatever the hint" with scenarios {
   scene = reviewed.lake(4)
   hint = each("hint p 180 2\n", "", "hint p 180 -5\n")
   with_sky_of(scene, () => {
-    answer = send("a", solve_line(scene) + hint).last() else panic("no answer")
-    expect answer.starts_with("solved p ") and field_of(answer, "mirrored") == "no"
+    answer = send_picture(scene, hint).last() else panic("no answer")
+    expect answer.starts_with("solved p ") and field_in(answer, "mirrored") == "no"
     expect degrees_from(answer, 180.0, 2.0) <= 0.09
-    expect number_of(answer, "rotation").to_radians().cos() >= 1.15.to_radians().cos()
+    expect number_in(answer, "rotation").to_radians().cos() >= 1.15.to_radians().cos()
     expect ask("a", "which p 1").ends_with(" S1")
   })
 }

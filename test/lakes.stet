@@ -5,12 +5,13 @@ import net
 import random { Rng }
 import settings
 import ./support/cameras { Speck }
-import ./support/driver { expect_share, number_in }
+import ./support/driver { expect_share }
 import ./support/errors { center_error, top_error }
 import ./support/examiner { Shot, examine_all, expect_true_if_sure }
 import ./support/flaws { flawed }
 import ./support/skies { Star }
 import ./support/water { Lake }
+import ./support/wire { number_in }
 
 fn main() {
   port = settings.port("PORT") else panic("PORT isn't set")

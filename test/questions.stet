@@ -6,10 +6,11 @@ import net
 import random { Rng }
 import settings
 import ./support/cameras { Camera }
-import ./support/driver { Client, expect_share, number_in, start_server }
+import ./support/driver { Client, expect_share, start_server }
 import ./support/errors { error_at }
 import ./support/flaws { half_pixel }
 import ./support/skies { Star }
+import ./support/wire { number_in }
 
 const catalog_size = 200_000  // A frame that's 10 degrees wide has over 300.
 const frames = 60

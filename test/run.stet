@@ -6,9 +6,10 @@ import net
 import random { Rng }
 import settings
 import ./support/cameras { Camera, Speck }
-import ./support/driver { Client, number_in, solve_line, start_server }
+import ./support/driver { Client, start_server }
 import ./support/flaws { Flaws, Hidden, ordinary }
 import ./support/skies { Star }
+import ./support/wire { number_in, solve_line }
 
 const catalog_size = 40_000
 
@@ -90,7 +91,9 @@ fn check_longest_line(port: net.Port, edit rng: Rng, stars: [Star]) {
   while specks.size < 18_000 { specks.append(noise(edit rng)) }
 
   var client = Client(port)
-  client.socket.add("{solve_line("deep", specks).pad_end(256 << 10)}\n".bytes)
+  client.socket.add(
+    "{solve_line("deep", camera.width, camera.height, specks).pad_end(256 << 10)}\n".bytes
+  )
   check_solution(client.read_until("solved deep "), camera)
 }
 

@@ -5,6 +5,7 @@ import net
 import streams
 import ./cameras { Camera, Speck }
 import ./skies { Star }
+import ./wire { solve_line }
 
 // Returns once it's listening.
 pub fn start_server(port: net.Port, stars: [Star]) -> exec.Child {
@@ -18,15 +19,6 @@ pub fn start_server(port: net.Port, stars: [Star]) -> exec.Child {
   server
 }
 
-pub fn solve_line(name: Str, specks: [Speck], size: Str = "1200 900") -> Text {
-  "solve {name} {size} {specks.map(speck => "{speck.x.to_fixed(2)},{speck.y.to_fixed(2)}").join(" ")}"
-}
-
-pub fn number_in(line: Str, field: Str) -> F64 {
-  word = line.words().filter_map(word => word.strip_prefix("{field}=")).first()
-  word?.to_float() else panic("no {field} in: {line}")
-}
-
 pub unique type Client { pub socket: net.Conn, lines: streams.LineReader }
 
 pub fn Client.new(port: net.Port) -> Client {
@@ -34,13 +26,13 @@ pub fn Client.new(port: net.Port) -> Client {
 }
 
 pub fn Client.solve(self, name: Str, specks: [Speck]) {
-  @socket.add("{solve_line(name, specks)}\n".bytes)
+  @socket.add("{solve_line(name, 1200, 900, specks)}\n".bytes)
 }
 
 // Solves a picture of 4000 by 3000, with a hint at where its camera points.
 pub fn Client.solve_frame(edit self, name: Str, camera: Camera, specks: [Speck]) {
   @socket.add(
-    "{solve_line(name, specks, "4000 3000")}\nhint {name} {camera.ra} {camera.dec}\n".bytes
+    "{solve_line(name, camera.width, camera.height, specks)}\nhint {name} {camera.ra} {camera.dec}\n".bytes
   )
 
   // The hint can come too late, and then its reply follows the answer.

@@ -2,10 +2,11 @@
 import exec
 import net
 import ./cameras { Camera, Speck }
-import ./driver { Client, expect_share, number_in, solve_line, start_server }
+import ./driver { Client, expect_share, start_server }
 import ./errors { error_at }
 import ./reviewed { Scene }
 import ./skies { Star }
+import ./wire { number_in, pixels_from, solve_line }
 
 const tolerance = 12.5  // pixels
 
@@ -72,7 +73,7 @@ fn examine(edit client: Client, stars: [Star], shot: Shot) -> Report? {
 // Returns the lines that came, with the answer last.
 fn solve(edit client: Client, shot: Shot) -> List<Text> {
   hint = if shot.hint is some((ra, dec)) { "hint p {ra} {dec}\n" } else { "" }
-  client.socket.add("{solve_line("p", shot.specks, "4000 3000")}\n{hint}".bytes)
+  client.socket.add("{solve_line("p", 4000, 3000, shot.specks)}\n{hint}".bytes)
   lines = read_through(edit client, "solved ")
 
   // The hint can come too late, and then its reply follows the answer.
@@ -95,7 +96,7 @@ fn check_pairs(edit client: Client, stars: [Star], specks: [Speck], lines: [Text
     if not position.ends_with(" sure=yes") { continue }
     speck = specks[number - 1]
     (x, y) = (speck.x.round_to(2), speck.y.round_to(2))  // as they were sent
-    if (number_in(position, "x") - x).hypot(number_in(position, "y") - y) > tolerance {
+    if pixels_from(position, x, y) > tolerance {
       panic("{speck} was paired with {name}, but: {position}")
     }
   }

@@ -1,0 +1,23 @@
+// Writes a client's lines and takes the server's apart, without using the server's code.
+import ./cameras { Speck }
+
+// This has no newline.
+pub fn solve_line(name: Str, width: Int, height: Int, specks: [Speck]) -> Text {
+  pixels = specks.map(speck => "{speck.x.to_fixed(2)},{speck.y.to_fixed(2)}")
+  "solve {name} {width} {height} {pixels.join(" ")}"
+}
+
+// Returns what follows `field=`.
+pub fn field_in(line: Str, field: Str) -> Text {
+  line.words().filter_map(word => word.strip_prefix("{field}=")).first()
+    else panic("no {field} in: {line}")
+}
+
+pub fn number_in(line: Str, field: Str) -> F64 {
+  field_in(line, field).to_float() else panic("{field} isn't a number in: {line}")
+}
+
+// Returns how far a pixel is from the position in a `pixel` or `label` line.
+pub fn pixels_from(line: Str, x: F64, y: F64) -> F64 {
+  (number_in(line, "x") - x).hypot(number_in(line, "y") - y)
+}
