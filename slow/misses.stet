@@ -7,10 +7,9 @@
 import parallel
 import random { Rng }
 import /src/catalog { Catalog }
-import /src/sky
 import /test/support/cameras { Camera, Speck }
-import /test/support/errors { center_error, top_error }
-import /test/support/fixtures { catalog_of, match_anywhere }
+import /test/support/errors { error_in_picture, promised_limits }
+import /test/support/fixtures { catalog_of, given_pose, match_anywhere }
 import /test/support/flaws { Flaws, Hidden, as_if_rounded, flawed }
 import /test/support/skies { Star }
 import /test/support/water { Lake }
@@ -119,10 +118,9 @@ fn error_of(kind: Kind, seed: u64, stars: [Star], known: Catalog) -> F64? {
   var rng = random.new(seed)
   (camera, count, flaws) = kind.draw(edit rng)
   specks = kind.photograph(edit rng, camera, stars, count, flaws)
-  pose = (try match_anywhere(known, camera, specks)).alignment.pose
-  if pose.is_mirrored() != camera.is_mirrored { return F64.infinity() }
+  error = error_in_picture(camera, given_pose(try match_anywhere(known, camera, specks)))
+  if error.is_flipped { return F64.infinity() }
 
-  center = sky.place_of(pose.center())
-  turn = top_error(camera, center.ra, center.dec, pose.rotation())
-  max(center_error(camera, center.ra, center.dec), turn / 1.15)
+  limits = promised_limits(camera)
+  max(error.center / limits.center, error.rotation / limits.rotation)
 }

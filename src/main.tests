@@ -2,10 +2,10 @@
 import tasks
 import vectors
 import server/scenarios { Reply, checkpoint, run_command, send_sigterm, wait, write_bytes }
-import /test/support/errors { error_at }
+import /test/support/errors { Limits, error_at, error_from_aim }
 import /test/support/reviewed { Scene }
-import /test/support/skies
-import /test/support/wire { field_in, number_in, pixels_from, solve_line }
+import /test/support/skies { point_at }
+import /test/support/wire { field_in, number_in, pixels_from, pose_in, solve_line }
 import ./flat
 import ./sky
 
@@ -725,11 +725,6 @@ test "a cluster in a warped corner gets true positions and its own names" with s
   })
 }
 
-fn degrees_from(line: Str, ra: F64, dec: F64) -> F64 {
-  place = sky.Place { ra: number_in(line, "ra"), dec: number_in(line, "dec") }
-  sky.degrees_between(place.direction(), sky.Place { ra, dec }.direction())
-}
-
 // Below the horizon, a few of the catalog's stars land on lights by accident.
 test "lights in the foreground don't make a wrong position sure" with scenarios {
   scene = reviewed.lights(each(14, 1, 10))
@@ -740,7 +735,8 @@ test "lights in the foreground don't make a wrong position sure" with scenarios 
     }
 
     place = ask("a", "sky p 500,2900")
-    expect place.ends_with(" sure=no") or degrees_from(place, 191.30993, -10.37269) <= 0.09
+    given = point_at(number_in(place, "ra"), number_in(place, "dec"))
+    expect place.ends_with(" sure=no") or given.degrees_from(191.30993, -10.37269) <= 0.09
     for n in 0..100 {
       (x, y) = (F64(n % 10) * 4000.0 / 9.0, F64(n / 10) * 3000.0 / 9.0)
       line = ask("a", "sky p {x},{y}")
@@ -755,9 +751,9 @@ test "a sky over a lake gets its own pose, whatever the hint" with scenarios {
   hint = each("hint p 180 2\n", "", "hint p 180 -5\n")
   with_sky_of(scene, () => {
     answer = send_picture(scene, hint).last() else panic("no answer")
-    expect answer.starts_with("solved p ") and field_in(answer, "mirrored") == "no"
-    expect degrees_from(answer, 180.0, 2.0) <= 0.09
-    expect number_in(answer, "rotation").to_radians().cos() >= 1.15.to_radians().cos()
+    limits = Limits { center: 0.09 * 3600.0 / scene.camera.scale, rotation: 1.15 }
+    expect answer.starts_with("solved p ")
+    expect error_from_aim(scene.camera, pose_in(answer)).is_within(limits)
     expect ask("a", "which p 1").ends_with(" S1")
   })
 }

@@ -1,21 +1,16 @@
 import random
 import /test/support/cameras { Camera, Speck }
-import /test/support/errors { center_error, top_error }
-import /test/support/fixtures { catalog_of, match_anywhere }
+import /test/support/errors { Limits, error_from_aim, error_in_picture, promised_limits }
+import /test/support/fixtures { catalog_of, given_pose, match_anywhere }
 import /test/support/flaws { Flaws, Hidden, as_if_rounded, ordinary }
 import /test/support/skies { Star }
-import ./sky { Place }
 
 // Photographs the stars, and expects the camera's own pose back, with the stars rightly named.
 fn expect_solved(edit rng: random.Rng, stars: [Star], camera: Camera, count: Size, flaws: Flaws) {
   specks = camera.photograph(edit rng, stars, count, flaws)
   found = match_anywhere(catalog_of(stars), camera, specks) else panic("the picture wasn't solved")
-  pose = found.alignment.pose
-  error = sky.degrees_between(pose.center(), Place { ra: camera.ra, dec: camera.dec }.direction())
-  expect error * 3600.0 / camera.scale < 1.0
-  expect (pose.arcseconds_per_pixel() / camera.scale).is_near(1.0, 0.002)
-  expect (pose.rotation() - camera.rotation).to_radians().cos() > 0.2.to_radians().cos()
-  expect pose.is_mirrored() == camera.is_mirrored
+  limits = Limits { center: 1.0, rotation: 0.2, scales: (0.998, 1.002) }
+  expect error_from_aim(camera, given_pose(found)).is_within(limits)
 
   // A spot can be a blend of two stars, so its name may be either's.
   for pair in found.pairs {
@@ -52,14 +47,9 @@ test "a picture is solved with part of its frame hidden" {
 
 // A lens that distorts has a range of scales, from its center's to the average out to a corner.
 fn expect_true_pose(found: Match, camera: Camera) {
-  pose = found.alignment.pose
-  error = sky.degrees_between(pose.center(), Place { ra: camera.ra, dec: camera.dec }.direction())
-  expect error * 3600.0 / camera.scale < 3.75  // a 400th of the diagonal
-
-  stretch = camera.scale / pose.arcseconds_per_pixel() - 1.0
-  expect min(camera.distortion, 0.0) - 0.005 < stretch < max(camera.distortion, 0.0) + 0.005
-  expect (pose.rotation() - camera.rotation).to_radians().cos() > 0.4.to_radians().cos()
-  expect pose.is_mirrored() == camera.is_mirrored
+  (least, most) = (min(camera.distortion, 0.0) - 0.005, max(camera.distortion, 0.0) + 0.005)
+  limits = Limits { center: 3.75, rotation: 0.4, scales: (1.0 / (1.0 + most), 1.0 / (1.0 + least)) }
+  expect error_from_aim(camera, given_pose(found)).is_within(limits)
 }
 
 fn camera_with_lens(seed: u8, distortion: F64, distortion_power: Int = 2) -> Camera {
@@ -106,14 +96,9 @@ test "whatever the lens and however much is hidden, a pose that's given is true"
 
 // These have no one scale, so they're held to the limits in NOTES.md, around the scales they have.
 fn expect_fair_pose(found: Match, camera: Camera) {
-  pose = found.alignment.pose
-  error = sky.degrees_between(pose.center(), Place { ra: camera.ra, dec: camera.dec }.direction())
-  expect error * 3600.0 / camera.scale < 3.75
-
-  range = camera.stretch.abs() + camera.tilt.abs() + camera.distortion.abs()
-  expect (pose.arcseconds_per_pixel() / camera.scale).is_near(1.0, range + 0.02)
-  expect (pose.rotation() - camera.rotation).to_radians().cos() > 1.15.to_radians().cos()
-  expect pose.is_mirrored() == camera.is_mirrored
+  range = camera.stretch.abs() + camera.tilt.abs() + camera.distortion.abs() + 0.02
+  limits = Limits { ..promised_limits(camera), scales: (1.0 - range, 1.0 + range) }
+  expect error_from_aim(camera, given_pose(found)).is_within(limits)
 }
 
 test "a picture whose pixels aren't square gets its true center, or none" {
@@ -165,9 +150,9 @@ fn read_stars(listing: Str) -> (List<Star>, List<Speck>) {
 
 fn is_near_or_unsolved(listing: Str, camera: Camera, degrees: F64) -> Bool {
   (stars, specks) = read_stars(listing)
-  pose = (match_anywhere(catalog_of(stars), camera, specks) else return true).alignment.pose
-  center = Place { ra: camera.ra, dec: camera.dec }.direction()
-  sky.degrees_between(pose.center(), center) < degrees and not pose.is_mirrored()
+  found = match_anywhere(catalog_of(stars), camera, specks) else return true
+  error = error_from_aim(camera, given_pose(found))
+  error.center * camera.scale / 3600.0 < degrees and not error.is_flipped
 }
 
 const corner_of_a_wide_frame = """
@@ -209,8 +194,7 @@ test "the corner of a frame that's 48 degrees wide gets its true rotation, or no
   stars = skies.scatter(edit rng, 1500, camera.ra, camera.dec, 30.0)
   if match_anywhere(catalog_of(stars), camera, camera.photograph(edit rng, stars, 100))
       is some(found) {
-    center = sky.place_of(found.alignment.pose.center())
-    error = top_error(camera, center.ra, center.dec, found.alignment.pose.rotation())
+    error = error_in_picture(camera, given_pose(found)).rotation
   }
 
   expect error <= 1.15
@@ -222,16 +206,13 @@ fn is_solved_truly(edit rng: random.Rng, camera: Camera, flaws: Flaws = Flaws {}
   reach = (2500.0 * camera.scale / 3600.0).to_radians().atan()  // to a corner of the whole frame
   stars = skies.scatter(edit rng, 1500, camera.ra, camera.dec, reach.to_degrees())
   specks = camera.photograph(edit rng, stars, 100, flaws)
-  pose = (match_anywhere(catalog_of(stars), camera, specks) else return false).alignment.pose
-  center = sky.place_of(pose.center())
-  expect center_error(camera, center.ra, center.dec) <= 1.0
-  expect top_error(camera, center.ra, center.dec, pose.rotation()) <= 1.15
-  expect pose.is_mirrored() == camera.is_mirrored
+  found = match_anywhere(catalog_of(stars), camera, specks) else return false
 
   // A pixel covers less sky the further it is from the middle of the frame.
-  scale = pose.arcseconds_per_pixel() / camera.scale
   tall = 1.0 / (1.0 + camera.stretch)
-  expect 0.98 * min(tall, 1.0) * reach.cos().powi(2) <= scale <= 1.02 * max(tall, 1.0)
+  scales = (0.98 * min(tall, 1.0) * reach.cos().powi(2), 1.02 * max(tall, 1.0))
+  limits = Limits { ..promised_limits(camera), scales }
+  expect error_in_picture(camera, given_pose(found)).is_within(limits)
   true
 }
 

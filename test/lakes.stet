@@ -6,12 +6,12 @@ import random { Rng }
 import settings
 import ./support/cameras { Speck }
 import ./support/driver { expect_share }
-import ./support/errors { center_error, top_error }
+import ./support/errors { error_in_picture, promised_limits }
 import ./support/examiner { Shot, examine_all, expect_true_if_sure }
 import ./support/flaws { flawed }
 import ./support/skies { Star }
 import ./support/water { Lake }
-import ./support/wire { number_in }
+import ./support/wire { pose_in }
 
 fn main() {
   port = settings.port("PORT") else panic("PORT isn't set")
@@ -48,11 +48,7 @@ fn check_poses(port: net.Port, stars: [Star], shots: [Shot]) -> List<Bool> {
   reports = examine_all(port, stars, shots)
   for n, shot in shots {
     answer = reports[n]?.answer else continue
-    (ra, dec) = (number_in(answer, "ra"), number_in(answer, "dec"))
-    is_true = answer.contains("mirrored=yes") == shot.camera.is_mirrored
-      and center_error(shot.camera, ra, dec) <= 1.0
-      and top_error(shot.camera, ra, dec, number_in(answer, "rotation")) <= 1.15
-    if not is_true {
+    if not error_in_picture(shot.camera, pose_in(answer)).is_within(promised_limits(shot.camera)) {
       panic("that isn't the sky's pose for {shot.camera}: {answer}")
     }
   }

@@ -7,9 +7,10 @@ import random { Rng }
 import settings
 import ./support/cameras { Camera, Speck }
 import ./support/driver { Client, start_server }
+import ./support/errors { Limits, error_in_picture }
 import ./support/flaws { Flaws, Hidden, ordinary }
 import ./support/skies { Star }
-import ./support/wire { number_in, solve_line }
+import ./support/wire { pose_in, solve_line }
 
 const catalog_size = 40_000
 
@@ -149,24 +150,11 @@ const through_true_lens = Slack { center: 1.0, scale: 0.002, rotation: 0.2 }
 const through_poor_lens = Slack { center: 3.75, scale: 0.005, rotation: 0.4 }
 
 fn check_solution(line: Str, camera: Camera, slack: Slack = through_true_lens) {
-  center = Star { name: "", ra: number_in(line, "ra"), dec: number_in(line, "dec"), magnitude: 0.0 }
-
   // A lens that distorts has a range of scales, from its center's to the average out to a corner.
-  scale = number_in(line, "scale") / camera.scale
   at_corner = 1.0 / (1.0 + camera.distortion)
-  is_right = camera.pixel_of(center) is some((x, y))
-    and (x - 600.0).hypot(y - 450.0) < slack.center
-    and min(at_corner, 1.0) - slack.scale < scale < max(at_corner, 1.0) + slack.scale
-    and top_error(number_in(line, "rotation"), center, camera) < slack.rotation
-    and line.contains("mirrored=yes") == camera.is_mirrored
-  if not is_right { panic("wrong solution for {camera}: {line}") }
+  scales = (min(at_corner, 1.0) - slack.scale, max(at_corner, 1.0) + slack.scale)
+  limits = Limits { center: slack.center, rotation: slack.rotation, scales }
+  if not error_in_picture(camera, pose_in(line)).is_within(limits) {
+    panic("wrong solution for {camera}: {line}")
+  }
 }
-
-// Returns how far off a rotation is, in degrees. Near a pole, north itself turns with a small error
-// in the center, so that's allowed for.
-fn top_error(rotation: F64, center: Star, camera: Camera) -> F64 {
-  turn_of_north = half_turn(center.ra - camera.ra) * camera.dec.to_radians().sin()
-  half_turn(rotation - camera.rotation - turn_of_north).abs()
-}
-
-fn half_turn(degrees: F64) -> F64 { (degrees + 180.0).floor_mod(360.0) - 180.0 }

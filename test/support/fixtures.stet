@@ -7,6 +7,7 @@ import /src/regions { Region, region_count }
 import /src/sky { Direction, Place }
 import /src/solver { Target }
 import ./cameras { Camera, Speck }
+import ./errors { GivenPose }
 import ./skies { Star }
 
 fn place_of(star: Star) -> Place { Place { ra: star.ra, dec: star.dec } }
@@ -45,4 +46,16 @@ pub fn match_anywhere(known: Catalog, camera: Camera, specks: [Speck]) -> Match?
 // Searches just the regions around where the camera points.
 pub fn match_near(known: Catalog, camera: Camera, specks: [Speck]) -> Match? {
   match_in(regions.likely_near(aim_of(camera)), known, camera, specks)
+}
+
+pub fn given_pose(found: Match) -> GivenPose {
+  pose = found.alignment.pose
+  center = sky.place_of(pose.center())
+  GivenPose {
+    ra: center.ra,
+    dec: center.dec,
+    scale: pose.arcseconds_per_pixel(),
+    rotation: pose.rotation(),
+    is_mirrored: pose.is_mirrored(),
+  }
 }

@@ -4,9 +4,17 @@ import vectors { Vec3, vec3 }
 
 pub data Star { name: Text, ra: F64, dec: F64, magnitude: F64 }
 
+// Stands for a place where there needn't be a star.
+pub fn point_at(ra: F64, dec: F64) -> Star { Star { name: "", ra, dec, magnitude: 0.0 } }
+
 pub fn Star.vector(self) -> Vec3<F64> {
   (ra, dec) = (@ra.to_radians(), @dec.to_radians())
   vec3(dec.cos() * ra.cos(), dec.cos() * ra.sin(), dec.sin())
+}
+
+pub fn Star.degrees_from(self, ra: F64, dec: F64) -> F64 {
+  (here, there) = (@vector(), point_at(ra, dec).vector())
+  here.cross(there).length().atan2(here.dot(there)).to_degrees()
 }
 
 // Both angles are in radians.

@@ -1,6 +1,6 @@
 // Made-up lakes, which add the sky's reflection to a photograph.
 import ./cameras { Camera, Speck }
-import ./skies { Star }
+import ./skies { Star, point_at }
 
 // Still water, whose far shore crosses the picture at this share of its height. It shows each star
 // fainter by `dimming` magnitudes.
@@ -9,7 +9,7 @@ pub data Lake { shore: F64, dimming: F64 }
 // Returns the stars that are above the lake, and their nameless reflections, for a camera to take.
 pub fn Lake.reflect(self, camera: Camera, stars: [Star]) -> List<Star> {
   pitch = ((@shore - 0.5) * F64(camera.height) * (camera.scale / 3600.0).to_radians()).atan()
-  center = Star { name: "", ra: camera.ra, dec: camera.dec, magnitude: 0.0 }
+  center = point_at(camera.ra, camera.dec)
   zenith = center.moved(90.0.to_radians() - pitch, camera.rotation.to_radians()).vector()
   var seen = List<Star>()
   for star in stars {

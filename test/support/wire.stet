@@ -1,5 +1,6 @@
 // Writes a client's lines and takes the server's apart, without using the server's code.
 import ./cameras { Speck }
+import ./errors { GivenPose }
 
 // This has no newline.
 pub fn solve_line(name: Str, width: Int, height: Int, specks: [Speck]) -> Text {
@@ -17,7 +18,26 @@ pub fn number_in(line: Str, field: Str) -> F64 {
   field_in(line, field).to_float() else panic("{field} isn't a number in: {line}")
 }
 
+pub fn says_yes(line: Str, field: Str) -> Bool {
+  match field_in(line, field) {
+    "yes" => true
+    "no" => false
+    else => panic("{field} isn't yes or no in: {line}")
+  }
+}
+
 // Returns how far a pixel is from the position in a `pixel` or `label` line.
 pub fn pixels_from(line: Str, x: F64, y: F64) -> F64 {
   (number_in(line, "x") - x).hypot(number_in(line, "y") - y)
+}
+
+// Reads a `solved` line.
+pub fn pose_in(line: Str) -> GivenPose {
+  GivenPose {
+    ra: number_in(line, "ra"),
+    dec: number_in(line, "dec"),
+    scale: number_in(line, "scale"),
+    rotation: number_in(line, "rotation"),
+    is_mirrored: says_yes(line, "mirrored"),
+  }
 }
