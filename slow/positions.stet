@@ -4,7 +4,6 @@
 //     stet run slow/positions.stet -- SEED
 //
 // To tune the charts, use one seed, and then measure with another.
-import parallel
 import random { Rng }
 import vectors { vec2 }
 import /src/catalog { Catalog }
@@ -12,10 +11,9 @@ import /src/regions { Region }
 import /src/sky
 import /test/support/cameras { Camera, Speck }
 import /test/support/errors { error_at }
-import /test/support/fixtures { aim_of, catalog_of, every_region, match_in }
+import /test/support/fixtures { aim_of, every_region, match_in }
 import /test/support/flaws { Flaws, Hidden, flawed, half_pixel }
-import /test/support/skies { Star }
-import /test/support/water { Lake }
+import ./support/bench { Bench, Setup }
 
 const pictures_per_kind = 1000
 
@@ -37,8 +35,7 @@ type Kind =
   | over_lake
   | clustered  // This comes last, since it changes the sky.
 
-// Returns a camera, how many stars it measures, and how well.
-fn Kind.draw(self, edit rng: Rng) -> (Camera, Size, Flaws) {
+fn Kind.draw(self, edit rng: Rng) -> Setup {
   (share, amount) = (rng.float(), 2.0 * rng.float() - 1.0)
   distortion_power = 2 + 2 * rng.below(2)
   frame = cameras.any_frame(edit rng, 10.0 + 30.0 * share)
@@ -46,71 +43,34 @@ fn Kind.draw(self, edit rng: Rng) -> (Camera, Size, Flaws) {
   crop = cameras.any_frame(edit rng, 20.0 + 34.0 * share).cropped_at_random(edit rng)
   poor_crop = Camera { ..crop, distortion: 0.06 * amount, distortion_power }
   hidden = Flaws { ..flawed, hidden: Hidden.all[rng.between(1, 3)] }
+  in_top_third = Flaws { ..half_pixel, horizon: 1.0 / 3.0 }
   match self {
-    :whole => (lens, 300, half_pixel)
-    :top_third => (lens, 300, Flaws { ..half_pixel, horizon: 1.0 / 3.0 })
-    :top_third_with_100_stars => (lens, 100, Flaws { ..half_pixel, horizon: 1.0 / 3.0 })
-    :few_stars => (lens, rng.between(10, 25), flawed)
-    :few_stars_and_unwarped => (frame, rng.between(10, 25), flawed)
-    :noisy => (lens, 300, Flaws { ..flawed, position_error: 3.0, false_stars: 60 })
+    :whole => Setup(lens, 300, half_pixel)
+    :top_third => Setup(lens, 300, in_top_third)
+    :top_third_with_100_stars => Setup(lens, 100, in_top_third)
+    :few_stars => Setup(lens, rng.between(10, 25), flawed)
+    :few_stars_and_unwarped => Setup(frame, rng.between(10, 25), flawed)
+    :noisy => Setup(lens, 300, Flaws { ..flawed, position_error: 3.0, false_stars: 60 })
     :small_and_crowded => {
-      (Camera { ..lens, width: 480, height: 360, scale: lens.scale / 0.12 }, 1000, half_pixel)
+      Setup(Camera { ..lens, width: 480, height: 360, scale: lens.scale / 0.12 }, 1000, half_pixel)
     }
-    :cropped_and_stretched => (Camera { ..crop, stretch: 0.05 * amount }, 100, flawed)
-    :tilted_and_hidden => (Camera { ..frame, tilt: 0.03 * amount }, 60, hidden)
-    :cropped_through_poor_lens => (poor_crop, 100, flawed)
-    :cropped_through_poor_lens_and_hidden => (poor_crop, 60, hidden)
-    :top_third_over_faint_dots | :top_third_over_bright_dots => {
-      (lens, rng.between(30, 300), Flaws { ..half_pixel, horizon: 1.0 / 3.0 })
-    }
-    :forty_stars_among_dots => (lens, 40, half_pixel)
-    :over_lake => (lens, 300, Flaws { ..flawed, horizon: 0.3 + 0.45 * rng.float() })
-    :clustered => (lens, rng.between(300, 1000), half_pixel)
+    :cropped_and_stretched => Setup(Camera { ..crop, stretch: 0.05 * amount }, 100, flawed)
+    :tilted_and_hidden => Setup(Camera { ..frame, tilt: 0.03 * amount }, 60, hidden)
+    :cropped_through_poor_lens => Setup(poor_crop, 100, flawed)
+    :cropped_through_poor_lens_and_hidden => Setup(poor_crop, 60, hidden)
+    :top_third_over_faint_dots => Setup(lens, rng.between(30, 300), in_top_third, :faint_dots(700))
+    :top_third_over_bright_dots => Setup(lens, rng.between(30, 300), in_top_third, :bright_dots)
+    :forty_stars_among_dots => Setup(lens, 40, half_pixel, :dots_all_over(900))
+    :over_lake => Setup(lens, 300, Flaws { ..flawed, horizon: 0.3 + 0.45 * rng.float() }, :lake)
+    :clustered => Setup(lens, rng.between(300, 1000), half_pixel)
   }
-}
-
-// Adds the false dots or the lake, for a kind that has them.
-fn Kind.photograph(
-  self,
-  edit rng: Rng,
-  camera: Camera,
-  stars: [Star],
-  count: Size,
-  flaws: Flaws,
-) -> List<Speck> {
-  if self == :over_lake {
-    seen = Lake { shore: flaws.horizon, dimming: 0.4 + rng.float() }.reflect(camera, stars)
-    return camera.photograph(edit rng, seen, count, Flaws { ..flaws, horizon: 1.0 })
-  }
-
-  var specks = camera.photograph(edit rng, stars, count, flaws)
-  match self {
-    :top_third_over_faint_dots => specks += camera.false_dots(edit rng, 700, below: flaws.horizon)
-    :top_third_over_bright_dots => {
-      for dot in camera.false_dots(edit rng, count, below: flaws.horizon) {
-        specks.insert(rng.below(specks.size + 1), dot)
-      }
-    }
-    :forty_stars_among_dots => specks += camera.false_dots(edit rng, 900)
-    else => {}
-  }
-
-  specks
 }
 
 fn main() {
-  seed = Env.args().first()?.to_u64() else panic("give a seed")
-  var rng = random.new(seed)
-  var stars = skies.whole_sky(edit rng, 240_000)
-  var known = catalog_of(stars)
+  var bench = Bench(240_000)
   for kind in Kind.all {
-    if kind == :clustered {
-      stars += skies.scatter_clusters(edit rng)
-      known = catalog_of(stars)
-    }
-
-    seeds = List.filled_by(pictures_per_kind, _ => rng.next())
-    pictures = parallel.map(seeds, own => outcomes_of(kind, own, stars, known)).filter_map(o => o)
+    if kind == :clustered { bench.add_clusters() }
+    pictures = bench.measure(pictures_per_kind, rng => kind.draw(edit rng), outcomes_of)
     spoiled = pictures.count(outcomes => outcomes.any(outcome => outcome.is_miss()))
     Console.print("{kind.name}: {pictures.size} solved, {spoiled} with a sure position that misses")
 
@@ -135,17 +95,15 @@ fn summary(outcomes: [Outcome]) -> Text {
 }
 
 // Asks for the place at each point of a grid. Returns none if the picture is unsolved.
-fn outcomes_of(kind: Kind, seed: u64, stars: [Star], known: Catalog) -> List<Outcome>? {
-  var rng = random.new(seed)
-  (camera, count, flaws) = kind.draw(edit rng)
-  specks = kind.photograph(edit rng, camera, stars, count, flaws)
+fn outcomes_of(known: Catalog, setup: Setup, specks: [Speck]) -> List<Outcome>? {
+  camera = setup.camera
   chart = (try match_in(regions_in_reach(camera), known, camera, specks)).chart
   List.filled_by(100, n => {
     pixel = chart.picture.size.times(vec2(F64(n % 10), F64(n / 10)) / 9.0)
     (direction, is_sure) = chart.direction_at(pixel)
     place = sky.place_of(direction)
     Outcome {
-      is_hidden: camera.is_hidden(flaws, pixel.x, pixel.y),
+      is_hidden: camera.is_hidden(setup.flaws, pixel.x, pixel.y),
       is_sure,
       error: error_at(camera, place.ra, place.dec, pixel.x, pixel.y),
     }

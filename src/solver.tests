@@ -1,5 +1,5 @@
 import random
-import /test/support/cameras { Camera, Speck }
+import /test/support/cameras { Camera, Speck, top_left_quarter }
 import /test/support/errors { Limits, error_from_aim, error_in_picture, promised_limits }
 import /test/support/fixtures { catalog_of, given_pose, match_anywhere }
 import /test/support/flaws { Flaws, Hidden, as_if_rounded, ordinary }
@@ -214,10 +214,6 @@ fn is_solved_truly(edit rng: random.Rng, camera: Camera, flaws: Flaws = Flaws {}
   limits = Limits { ..promised_limits(camera), scales }
   expect error_in_picture(camera, given_pose(found)).is_within(limits)
   true
-}
-
-fn top_left_quarter(edit rng: random.Rng, degrees: F64) -> Camera {
-  cameras.any_frame(edit rng, degrees).cropped(0, 0, 2000, 1500)
 }
 
 fn stretched_frame(edit rng: random.Rng, stretch: F64) -> Camera {

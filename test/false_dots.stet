@@ -4,7 +4,7 @@
 import net
 import random { Rng }
 import settings
-import ./support/cameras
+import ./support/cameras { mixed_in }
 import ./support/driver { expect_share }
 import ./support/examiner { Report, Shot, examine_all, examine_scenes, expect_true_if_sure }
 import ./support/flaws { Flaws, half_pixel }
@@ -48,13 +48,10 @@ fn check_foregrounds(port: net.Port, edit rng: Rng, stars: [Star]) {
   reports = examine_all(port, stars, List.filled_by(100, _ => {
     camera = cameras.any_lens(edit rng)
     count = rng.between(50, 300)
-    var specks =
-      camera.photograph(edit rng, stars, count, Flaws { ..half_pixel, horizon: 1.0 / 3.0 })
-    for dot in camera.false_dots(edit rng, rng.between(0, 100), below: 1.0 / 3.0) {
-      specks.insert(rng.below(specks.size + 1), dot)
-    }
-
-    specks += camera.false_dots(edit rng, rng.between(0, 600), below: 1.0 / 3.0)
+    seen = camera.photograph(edit rng, stars, count, Flaws { ..half_pixel, horizon: 1.0 / 3.0 })
+    bright_dots = camera.false_dots(edit rng, rng.between(0, 100), below: 1.0 / 3.0)
+    specks = mixed_in(edit rng, bright_dots, seen)
+      + camera.false_dots(edit rng, rng.between(0, 600), below: 1.0 / 3.0)
     Shot { camera, specks, hint: (camera.ra, camera.dec) }
   }))
 

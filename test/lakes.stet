@@ -20,7 +20,7 @@ fn main() {
 
   drawn = List.filled_by(100, _ => {
     camera = cameras.any_frame(edit rng, 10.0 + 30.0 * rng.float())
-    specks = Lake { shore: 1600.0 / 3000.0, dimming: 1.0 }.draw(camera, stars)
+    specks = Lake { shore: 1600.0 / 3000.0, dimming: 1.0 }.draw(camera, stars, 300)
     Shot { camera, specks, hint: none }
   })
 

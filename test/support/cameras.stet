@@ -45,6 +45,11 @@ pub fn any_lens(edit rng: Rng) -> Camera {
   Camera { ..frame, distortion: 0.08 * rng.float() - 0.04, distortion_power: 2 + 2 * rng.below(2) }
 }
 
+// Takes the top left quarter of any frame that's this many degrees wide.
+pub fn top_left_quarter(edit rng: Rng, degrees: F64) -> Camera {
+  any_frame(edit rng, degrees).cropped(0, 0, 2000, 1500)
+}
+
 pub fn Camera.cropped(self, left: Int, top: Int, width: Int, height: Int) -> Camera {
   offset = (F64(2 * left + width - @width) / 2.0, F64(2 * top + height - @height) / 2.0)
   Camera { ..self, width, height, offset }
@@ -170,4 +175,10 @@ pub fn Camera.false_dots(self, edit rng: Rng, count: Size, below: F64 = 0.0) -> 
     x: rng.float() * F64(@width),
     y: (below + (1.0 - below) * rng.float()) * F64(@height),
   })
+}
+
+// Puts each dot anywhere in the list, and so gives it any brightness.
+pub fn mixed_in(edit rng: Rng, dots: [Speck], take specks: List<Speck>) -> List<Speck> {
+  for dot in dots { specks.insert(rng.below(specks.size + 1), dot) }
+  specks
 }

@@ -28,9 +28,9 @@ pub fn Lake.reflect(self, camera: Camera, stars: [Star]) -> List<Star> {
   seen
 }
 
-// Flips the picture itself about the shore, with no perspective. It has up to 300 stars, from the
-// band whose whole reflection is in the frame.
-pub fn Lake.draw(self, camera: Camera, stars: [Star]) -> List<Speck> {
+// Flips the picture itself about the shore, with no perspective. It has up to `count` stars, from
+// the band whose whole reflection is in the frame.
+pub fn Lake.draw(self, camera: Camera, stars: [Star], count: Size) -> List<Speck> {
   (shore, height) = (@shore * F64(camera.height), F64(camera.height))
   var band = List<(F64, Speck)>()
   for star in stars {
@@ -41,7 +41,7 @@ pub fn Lake.draw(self, camera: Camera, stars: [Star]) -> List<Speck> {
   }
 
   band.sort_by(entry => entry.0)
-  band.truncate(300)
+  band.truncate(count)
   images = band.map(((magnitude, speck)) => {
     (magnitude + @dimming, Speck { name: "", x: speck.x, y: 2.0 * shore - speck.y })
   })
