@@ -1,9 +1,5 @@
 // Asks the built server about warped pictures, most of them with clusters.
-//
-// It's run in an empty folder, with the program's path in PROGRAM and a free port in PORT.
-import net
 import random { Rng }
-import settings
 import ./support/cameras
 import ./support/driver { expect_share }
 import ./support/examiner { Report, Shot, examine_all, examine_scenes, expect_true_if_sure }
@@ -12,23 +8,22 @@ import ./support/reviewed { Scene }
 import ./support/skies { Cluster }
 
 fn main() {
-  port = settings.port("PORT") else panic("PORT isn't set")
   var rng = random.new(26)
-  check_barrels(port)
-  check_clusters(port, edit rng)
+  check_barrels()
+  check_clusters(edit rng)
 }
 
-fn check_barrels(port: net.Port) {
-  _ = examine_scenes(port, List.filled_by(100, seed => reviewed.barrel(u32(seed))))
+fn check_barrels() {
+  _ = examine_scenes(List.filled_by(100, seed => reviewed.barrel(u32(seed))))
 }
 
-fn check_clusters(port: net.Port, edit rng: Rng) {
-  in_corner = examine_scenes(port, List.filled_by(100, seed => reviewed.cluster(u32(seed))))
+fn check_clusters(edit rng: Rng) {
+  in_corner = examine_scenes(List.filled_by(100, seed => reviewed.cluster(u32(seed))))
   expect_sure_and_true(in_corner)
   expect_share("named in a corner", in_corner.flat_map(report => report.are_named), 0.98)
 
   stars = skies.whole_sky(edit rng, 120_000) + skies.scatter_clusters(edit rng)
-  on_sky = examine_all(port, stars, List.filled_by(100, n => {
+  on_sky = examine_all(stars, List.filled_by(100, n => {
     camera = cameras.any_lens(edit rng)
     specks = camera.photograph(edit rng, stars, [300, 1000][n % 2], half_pixel)
     Shot { camera, specks, hint: (camera.ra, camera.dec) }
@@ -40,7 +35,7 @@ fn check_clusters(port: net.Port, edit rng: Rng) {
   expect_share("named among clusters", solved.flat_map(report => report.are_named), 0.98)
 
   // A knot's stars can be nearer each other than they're measured, so their names aren't counted.
-  expect_sure_and_true(examine_scenes(port, List.filled_by(100, _ => knot_near_edge(edit rng))))
+  expect_sure_and_true(examine_scenes(List.filled_by(100, _ => knot_near_edge(edit rng))))
 }
 
 fn knot_near_edge(edit rng: Rng) -> Scene {

@@ -1,9 +1,5 @@
 // Asks the built server about pictures that are full of lights or hot pixels.
-//
-// It's run in an empty folder, with the program's path in PROGRAM and a free port in PORT.
-import net
 import random { Rng }
-import settings
 import ./support/cameras { mixed_in }
 import ./support/driver { expect_share }
 import ./support/examiner { Report, Shot, examine_all, examine_scenes, expect_true_if_sure }
@@ -12,13 +8,12 @@ import ./support/reviewed
 import ./support/skies { Star }
 
 fn main() {
-  port = settings.port("PORT") else panic("PORT isn't set")
-  check_top_thirds(examine_scenes(port, List.filled_by(100, seed => reviewed.lights(u32(seed)))))
+  check_top_thirds(examine_scenes(List.filled_by(100, seed => reviewed.lights(u32(seed)))))
 
   var rng = random.new(26)
   stars = skies.whole_sky(edit rng, 120_000)
-  check_whole_frames(port, edit rng, stars)
-  check_foregrounds(port, edit rng, stars)
+  check_whole_frames(edit rng, stars)
+  check_foregrounds(edit rng, stars)
 }
 
 fn check_top_thirds(reports: [Report]) {
@@ -30,8 +25,8 @@ fn check_top_thirds(reports: [Report]) {
   expect_share("named", reports.flat_map(report => report.are_named), 0.98)
 }
 
-fn check_whole_frames(port: net.Port, edit rng: Rng, stars: [Star]) {
-  reports = examine_all(port, stars, List.filled_by(100, _ => {
+fn check_whole_frames(edit rng: Rng, stars: [Star]) {
+  reports = examine_all(stars, List.filled_by(100, _ => {
     camera = cameras.any_lens(edit rng)
     specks = camera.photograph(edit rng, stars, 40, half_pixel) + camera.false_dots(edit rng, 900)
     Shot { camera, specks, hint: (camera.ra, camera.dec) }
@@ -44,8 +39,8 @@ fn check_whole_frames(port: net.Port, edit rng: Rng, stars: [Star]) {
 }
 
 // There are few stars or many, and few dots or many. Up to 100 of the dots are as bright as stars.
-fn check_foregrounds(port: net.Port, edit rng: Rng, stars: [Star]) {
-  reports = examine_all(port, stars, List.filled_by(100, _ => {
+fn check_foregrounds(edit rng: Rng, stars: [Star]) {
+  reports = examine_all(stars, List.filled_by(100, _ => {
     camera = cameras.any_lens(edit rng)
     count = rng.between(50, 300)
     seen = camera.photograph(edit rng, stars, count, Flaws { ..half_pixel, horizon: 1.0 / 3.0 })

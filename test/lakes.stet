@@ -1,9 +1,5 @@
 // Sends the built server pictures of the sky with its reflection in a lake.
-//
-// It's run in an empty folder, with the program's path in PROGRAM and a free port in PORT.
-import net
 import random { Rng }
-import settings
 import ./support/cameras { Speck }
 import ./support/driver { expect_share }
 import ./support/errors { error_in_picture, promised_limits }
@@ -14,7 +10,6 @@ import ./support/water { Lake }
 import ./support/wire { pose_in }
 
 fn main() {
-  port = settings.port("PORT") else panic("PORT isn't set")
   var rng = random.new(26)
   stars = skies.whole_sky(edit rng, 120_000)
 
@@ -24,11 +19,11 @@ fn main() {
     Shot { camera, specks, hint: none }
   })
 
-  expect_share("solved when drawn", check_poses(port, stars, drawn), 0.9)
+  expect_share("solved when drawn", check_poses(stars, drawn), 0.9)
 
   // The less sky there is, the more often it's unsolved.
   shots = List.filled_by(100, _ => any_lake(edit rng, stars))
-  expect_share("solved over any lake", check_poses(port, stars, shots), 0.8)
+  expect_share("solved over any lake", check_poses(stars, shots), 0.8)
 }
 
 // The sky has a fifth to three quarters of the frame, and there may be bright lights on the shore.
@@ -44,8 +39,8 @@ fn any_lake(edit rng: Rng, stars: [Star]) -> Shot {
 }
 
 // Any pose that's given has to be the camera's. Returns whether each picture got one.
-fn check_poses(port: net.Port, stars: [Star], shots: [Shot]) -> List<Bool> {
-  reports = examine_all(port, stars, shots)
+fn check_poses(stars: [Star], shots: [Shot]) -> List<Bool> {
+  reports = examine_all(stars, shots)
   for n, shot in shots {
     answer = reports[n]?.answer else continue
     if not error_in_picture(shot.camera, pose_in(answer)).is_within(promised_limits(shot.camera)) {

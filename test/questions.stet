@@ -1,12 +1,7 @@
 // Asks the built server about solved pictures, on real sockets, with a catalog of the whole sky.
-//
-// It's run in an empty folder, with the program's path in PROGRAM and a free port in PORT.
-import exec
-import net
 import random { Rng }
-import settings
 import ./support/cameras { Camera }
-import ./support/driver { Client, expect_share, start_server }
+import ./support/driver { Client, Server, expect_share }
 import ./support/errors { error_at }
 import ./support/flaws { half_pixel }
 import ./support/skies { Star }
@@ -16,22 +11,21 @@ const catalog_size = 200_000  // A frame that's 10 degrees wide has over 300.
 const frames = 60
 
 fn main() {
-  port = settings.port("PORT") else panic("PORT isn't set")
   var rng = random.new(7)
   stars = skies.whole_sky(edit rng, catalog_size)
-  server = start_server(port, stars)
+  server = Server.start(stars)
 
-  check_whole_frames(port, edit rng, stars)
-  check_top_thirds(port, edit rng, stars)
-  check_most_kept(port, edit rng, stars)
-  if exec.stop(server, :term, 10s) is not :exited(0) { panic("the server didn't stop cleanly") }
+  check_whole_frames(server, edit rng, stars)
+  check_top_thirds(server, edit rng, stars)
+  check_most_kept(server, edit rng, stars)
+  server.stop()
 }
 
 // What the server says of a pixel, and whether it's within the tolerance of the truth.
 type Answer { y: F64, is_sure: Bool, is_true: Bool }
 
-fn check_whole_frames(port: net.Port, edit rng: Rng, stars: [Star]) {
-  var client = Client(port), answers = List<Answer>(), are_named = List<Bool>()
+fn check_whole_frames(server: Server, edit rng: Rng, stars: [Star]) {
+  var client = server.connect(), answers = List<Answer>(), are_named = List<Bool>()
   for _ in 0..frames {
     camera = cameras.any_lens(edit rng)
     specks = camera.photograph(edit rng, stars, 300, half_pixel)
@@ -57,8 +51,8 @@ fn check_whole_frames(port: net.Port, edit rng: Rng, stars: [Star]) {
   if are_named.size < frames * 295 { panic("only {are_named.size} of the stars have labels") }
 }
 
-fn check_top_thirds(port: net.Port, edit rng: Rng, stars: [Star]) {
-  var client = Client(port), answers = List<Answer>()
+fn check_top_thirds(server: Server, edit rng: Rng, stars: [Star]) {
+  var client = server.connect(), answers = List<Answer>()
   for _ in 0..frames {
     camera = cameras.any_lens(edit rng)
     specks = camera.photograph(edit rng, stars, 300, half_pixel).filter(speck => speck.y <= 1000.0)
@@ -73,10 +67,10 @@ fn check_top_thirds(port: net.Port, edit rng: Rng, stars: [Star]) {
 }
 
 // Keeps as many pictures as it may, with as many stars as they use, and asks for all their labels.
-fn check_most_kept(port: net.Port, edit rng: Rng, stars: [Star]) {
+fn check_most_kept(server: Server, edit rng: Rng, stars: [Star]) {
   camera = Camera { ..cameras.any_frame(edit rng, 30.0), distortion: -0.03 }
   specks = camera.photograph(edit rng, stars, 1100, half_pixel)
-  var client = Client(port)
+  var client = server.connect()
   for n in 0..256 { client.solve_frame("p{n}", camera, specks) }
 
   client.socket.add(List.filled_by(256, n => "label p{n} 1000\n").join("").bytes)

@@ -1,12 +1,7 @@
 // Tries the built server on real sockets, with a catalog of the whole sky.
-//
-// It's run in an empty folder, with the program's path in PROGRAM and a free port in PORT.
-import exec
-import net
 import random { Rng }
-import settings
 import ./support/cameras { Camera, Speck }
-import ./support/driver { Client, start_server }
+import ./support/driver { Server }
 import ./support/errors { Limits, error_in_picture }
 import ./support/flaws { Flaws, Hidden, ordinary }
 import ./support/skies { Star }
@@ -15,27 +10,26 @@ import ./support/wire { pose_in, solve_line }
 const catalog_size = 40_000
 
 fn main() {
-  port = settings.port("PORT") else panic("PORT isn't set")
   var rng = random.new(1)
   stars = skies.whole_sky(edit rng, catalog_size)
-  server = start_server(port, stars)
+  server = Server.start(stars)
 
-  check_full_batch(port, edit rng, stars)
-  check_late_hint(port, edit rng, stars)
-  check_longest_line(port, edit rng, stars)
-  check_poor_lenses(port, edit rng, stars)
+  check_full_batch(server, edit rng, stars)
+  check_late_hint(server, edit rng, stars)
+  check_longest_line(server, edit rng, stars)
+  check_poor_lenses(server, edit rng, stars)
 
   // A shutdown doesn't wait for searches, even those of a client that has finished sending.
-  var client = Client(port)
+  var client = server.connect()
   for n in 0..100 { client.solve("noise-{n}", noise(edit rng)) }
   Net.shutdown(client.socket)
   _ = client.read_until("tried noise-99 ")
-  if exec.stop(server, :term, 10s) is not :exited(0) { panic("the server didn't stop cleanly") }
+  server.stop()
   if client.read_until("bye ") != "bye the server is shutting down" { panic("no goodbye") }
 }
 
 // Sends as many pictures as may be under way. Every eighth is noise.
-fn check_full_batch(port: net.Port, edit rng: Rng, stars: [Star]) {
+fn check_full_batch(server: Server, edit rng: Rng, stars: [Star]) {
   var pictures = List<List<Speck>>(), cameras = List<Camera?>()
   for n in 0..256 {
     camera = any_camera(edit rng)
@@ -46,7 +40,7 @@ fn check_full_batch(port: net.Port, edit rng: Rng, stars: [Star]) {
     )
   }
 
-  for n, answer in answers_to(port, pictures) {
+  for n, answer in answers_to(server, pictures) {
     match cameras[n] {
       some(camera) => check_solution(answer, camera)
       none => if answer != "unsolved p{n}" { panic("noise was taken for stars: {answer}") }
@@ -55,8 +49,8 @@ fn check_full_batch(port: net.Port, edit rng: Rng, stars: [Star]) {
 }
 
 // Sends all the pictures and then stops sending. Each has to get one answer.
-fn answers_to(port: net.Port, pictures: [List<Speck>]) -> List<Text> {
-  var client = Client(port), answers = Map<Text, Text>()
+fn answers_to(server: Server, pictures: [List<Speck>]) -> List<Text> {
+  var client = server.connect(), answers = Map<Text, Text>()
   for n, specks in pictures { client.solve("p{n}", specks) }
   Net.shutdown(client.socket)
   while client.read_line() is some(line) {
@@ -72,9 +66,9 @@ fn answers_to(port: net.Port, pictures: [List<Speck>]) -> List<Text> {
 
 // The picture is in one of the last regions, and the noise slows its search, so the hint is in
 // time.
-fn check_late_hint(port: net.Port, edit rng: Rng, stars: [Star]) {
+fn check_late_hint(server: Server, edit rng: Rng, stars: [Star]) {
   camera = Camera { ra: 100.0, dec: -75.0, scale: 25.0 }
-  var client = Client(port)
+  var client = server.connect()
   client.solve("south", camera.photograph(edit rng, stars, 60, ordinary))
   for n in 0..100 { client.solve("noise-{n}", noise(edit rng)) }
   _ = client.read_until("tried south 20/")
@@ -86,12 +80,12 @@ fn check_late_hint(port: net.Port, edit rng: Rng, stars: [Star]) {
   check_solution(client.read_until("solved south "), camera)
 }
 
-fn check_longest_line(port: net.Port, edit rng: Rng, stars: [Star]) {
+fn check_longest_line(server: Server, edit rng: Rng, stars: [Star]) {
   camera = Camera { ra: 300.0, dec: 40.0, scale: 150.0 }
   var specks = camera.photograph(edit rng, stars, catalog_size, ordinary)
   while specks.size < 18_000 { specks.append(noise(edit rng)) }
 
-  var client = Client(port)
+  var client = server.connect()
   client.socket.add(
     "{solve_line("deep", camera.width, camera.height, specks).pad_end(256 << 10)}\n".bytes
   )
@@ -100,7 +94,7 @@ fn check_longest_line(port: net.Port, edit rng: Rng, stars: [Star]) {
 
 // Sends pictures through lenses that distort by up to 6%, most of them partly hidden. Some can't be
 // solved, but no answer may be wrong.
-fn check_poor_lenses(port: net.Port, edit rng: Rng, stars: [Star]) {
+fn check_poor_lenses(server: Server, edit rng: Rng, stars: [Star]) {
   var pictures = List<List<Speck>>(), cameras = List<Camera>()
   for n in 0..100 {
     camera = Camera {
@@ -115,7 +109,7 @@ fn check_poor_lenses(port: net.Port, edit rng: Rng, stars: [Star]) {
   }
 
   var unsolved = 0
-  for n, answer in answers_to(port, pictures) {
+  for n, answer in answers_to(server, pictures) {
     if answer == "unsolved p{n}" {
       unsolved += 1
     } else {

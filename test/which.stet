@@ -1,12 +1,7 @@
 // Asks the built server which star each of a wide frame's is, on real sockets, with a deep catalog.
-//
-// It's run in an empty folder, with the program's path in PROGRAM and a free port in PORT.
-import exec
-import net
 import random { Rng }
-import settings
 import ./support/cameras { Camera, Speck }
-import ./support/driver { Client, start_server }
+import ./support/driver { Client, Server }
 import ./support/flaws { Flaws, half_pixel }
 import ./support/skies
 
@@ -14,16 +9,15 @@ const frames = 40
 const out_of_order = Flaws { ..half_pixel, magnitude_error: 0.3 }
 
 fn main() {
-  port = settings.port("PORT") else panic("PORT isn't set")
   var rng = random.new(17)
-  check_whole_frames(port, edit rng)
-  check_deep_frame(port, edit rng)
+  check_whole_frames(edit rng)
+  check_deep_frame(edit rng)
 }
 
-fn check_whole_frames(port: net.Port, edit rng: Rng) {
+fn check_whole_frames(edit rng: Rng) {
   stars = skies.whole_sky(edit rng, 240_000)
-  server = start_server(port, stars)
-  var client = Client(port), named = 0
+  server = Server.start(stars)
+  var client = server.connect(), named = 0
   for _ in 0..frames {
     frame = cameras.any_frame(edit rng, 20.0 + 20.0 * rng.float())
     camera = Camera {
@@ -43,19 +37,19 @@ fn check_whole_frames(port: net.Port, edit rng: Rng) {
     panic("only {named} of {1000 * frames} stars have their own names")
   }
 
-  if exec.stop(server, :term, 10s) is not :exited(0) { panic("the server didn't stop cleanly") }
+  server.stop()
 }
 
 // Half of the picture's stars are strays, so its spots are never all taken by the bright stars.
-fn check_deep_frame(port: net.Port, edit rng: Rng) {
+fn check_deep_frame(edit rng: Rng) {
   camera = Camera { ..cameras.any_frame(edit rng, 20.0), distortion: -0.03 }
   stars = skies.scatter(edit rng, 100_000, camera.ra, camera.dec, 13.5)
   if stars.count(star => camera.pixel_of(star) is not none) < 50_000 {
     panic("too few are in view")
   }
 
-  server = start_server(port, stars)
-  var client = Client(port)
+  server = Server.start(stars)
+  var client = server.connect()
   specks = camera.photograph(edit rng, stars, 500, out_of_order)
     + camera.photograph(edit rng, [], 0, Flaws { false_stars: 500 })
   client.solve_frame("p", camera, specks)
@@ -65,7 +59,7 @@ fn check_deep_frame(port: net.Port, edit rng: Rng) {
   spent = Clock.monotonic() - start
   if spent >= 10s { panic("1000 questions took {spent}") }
   if named < 490 { panic("only {named} of 500 stars have their own names") }
-  if exec.stop(server, :term, 10s) is not :exited(0) { panic("the server didn't stop cleanly") }
+  server.stop()
 }
 
 // Asks about the first 1000 stars, one at a time. No name may come twice, or differ from a label's.

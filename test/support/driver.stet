@@ -1,28 +1,38 @@
 // Starts the built server, and talks to it over a real socket.
+//
+// A script is run in an empty folder, with the program's path in PROGRAM and a free port in PORT.
 import exec
 import io
 import net
+import settings
 import streams
 import ./cameras { Camera, Speck }
 import ./skies { Star }
 import ./wire { solve_line }
 
-// Returns once it's listening.
-pub fn start_server(port: net.Port, stars: [Star]) -> exec.Child {
+pub unique type Server { process: exec.Child, port: net.Port }
+
+// Returns once it's listening. There's one port, so only one server can run at a time.
+pub fn Server.start(stars: [Star]) -> Server {
+  port = settings.port("PORT") else panic("PORT isn't set")
   program = Env.get("PROGRAM") else panic("PROGRAM isn't set")
   io.save("stars.csv", skies.catalog_text(stars))
 
   command = exec.any_program(program, ["--listen", "127.0.0.1:{port}", "--catalog", "stars.csv"])
-  :started(server) = exec.start(command, exec.Start { output: :pipe, error: :inherit })
+  :started(process) = exec.start(command, exec.Start { output: :pipe, error: :inherit })
     else panic("the server didn't start")
-  if Exec.stream(server, :output)?.next() is none { panic("the server didn't start") }
-  server
+  if Exec.stream(process, :output)?.next() is none { panic("the server didn't start") }
+  Server { process, port }
+}
+
+pub fn Server.stop(take self) {
+  if exec.stop(@process, :term, 10s) is not :exited(0) { panic("the server didn't stop cleanly") }
 }
 
 pub unique type Client { pub socket: net.Conn, lines: streams.LineReader }
 
-pub fn Client.new(port: net.Port) -> Client {
-  Client { socket: net.connect("127.0.0.1", port), lines: streams.LineReader.new_fail_fast(1024) }
+pub fn Server.connect(self) -> Client {
+  Client { socket: net.connect("127.0.0.1", @port), lines: streams.LineReader.new_fail_fast(1024) }
 }
 
 pub fn Client.solve(self, name: Str, specks: [Speck]) {

@@ -1,8 +1,6 @@
 // Sends the built server pictures of 4000 by 3000, and judges all that it says of them.
-import exec
-import net
 import ./cameras { Camera, Speck }
-import ./driver { Client, expect_share, start_server }
+import ./driver { Client, Server, expect_share }
 import ./errors { error_at }
 import ./reviewed { Scene }
 import ./skies { Star }
@@ -23,19 +21,18 @@ pub fn expect_true_if_sure(positions: [Position], least: F64) {
 }
 
 // Each scene has a catalog of its own, and has to be solved.
-pub fn examine_scenes(port: net.Port, scenes: [Scene]) -> List<Report> {
+pub fn examine_scenes(scenes: [Scene]) -> List<Report> {
   scenes.map(scene => {
-    examine_all(port, scene.stars, [
-      Shot { camera: scene.camera, specks: scene.specks, hint: none },
-    ])[0] else panic("it wasn't solved: {scene.camera}")
+    examine_all(scene.stars, [Shot { camera: scene.camera, specks: scene.specks, hint: none }])[0]
+      else panic("it wasn't solved: {scene.camera}")
   })
 }
 
-pub fn examine_all(port: net.Port, stars: [Star], shots: [Shot]) -> List<Report?> {
-  server = start_server(port, stars)
-  var client = Client(port)
+pub fn examine_all(stars: [Star], shots: [Shot]) -> List<Report?> {
+  server = Server.start(stars)
+  var client = server.connect()
   reports = shots.map(shot => examine(edit client, stars, shot))
-  if exec.stop(server, :term, 10s) is not :exited(0) { panic("the server didn't stop cleanly") }
+  server.stop()
   reports
 }
 
