@@ -1,8 +1,10 @@
 // Asks the built server about warped pictures, most of them with clusters.
 import random { Rng }
 import ./support/cameras
-import ./support/driver { expect_share }
-import ./support/examiner { Report, Shot, examine_all, examine_scenes, expect_true_if_sure }
+import ./support/driver { Shot }
+import ./support/examiner {
+  Report, examine_all, examine_scenes, expect_share, expect_sure, expect_true_if_sure,
+}
 import ./support/flaws { Flaws, half_pixel }
 import ./support/reviewed { Scene }
 import ./support/skies { Cluster }
@@ -26,7 +28,7 @@ fn check_clusters(edit rng: Rng) {
   on_sky = examine_all(stars, List.filled_by(100, n => {
     camera = cameras.any_lens(edit rng)
     specks = camera.photograph(edit rng, stars, [300, 1000][n % 2], half_pixel)
-    Shot { camera, specks, hint: (camera.ra, camera.dec) }
+    Shot.with_true_hint(camera, specks)
   }))
 
   expect_share("solved among clusters", on_sky.map(report => report is not none), 0.95)
@@ -58,6 +60,6 @@ fn knot_near_edge(edit rng: Rng) -> Scene {
 
 fn expect_sure_and_true(reports: [Report]) {
   positions = reports.flat_map(report => report.positions)
-  expect_share("sure", positions.map(position => position.is_sure), 0.95)
+  expect_sure(positions, 0.95)
   expect_true_if_sure(positions, 0.999)
 }

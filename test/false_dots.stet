@@ -1,8 +1,10 @@
 // Asks the built server about pictures that are full of lights or hot pixels.
 import random { Rng }
 import ./support/cameras { mixed_in }
-import ./support/driver { expect_share }
-import ./support/examiner { Report, Shot, examine_all, examine_scenes, expect_true_if_sure }
+import ./support/driver { Shot }
+import ./support/examiner {
+  Report, examine_all, examine_scenes, expect_share, expect_sure, expect_true_if_sure,
+}
 import ./support/flaws { Flaws, half_pixel }
 import ./support/reviewed
 import ./support/skies { Star }
@@ -19,7 +21,7 @@ fn main() {
 fn check_top_thirds(reports: [Report]) {
   positions = reports.flat_map(report => report.positions)
   in_view = positions.filter(position => position.y <= 1000.0)
-  expect_share("sure in view", in_view.map(position => position.is_sure), 0.9)
+  expect_sure(in_view, 0.9)
   expect_true_if_sure(in_view, 0.999)
   expect_true_if_sure(positions.filter(position => position.y > 1000.0), 0.99)
   expect_share("named", reports.flat_map(report => report.are_named), 0.98)
@@ -29,7 +31,7 @@ fn check_whole_frames(edit rng: Rng, stars: [Star]) {
   reports = examine_all(stars, List.filled_by(100, _ => {
     camera = cameras.any_lens(edit rng)
     specks = camera.photograph(edit rng, stars, 40, half_pixel) + camera.false_dots(edit rng, 900)
-    Shot { camera, specks, hint: (camera.ra, camera.dec) }
+    Shot.with_true_hint(camera, specks)
   }))
 
   expect_share("solved", reports.map(report => report is not none), 0.95)
@@ -47,7 +49,7 @@ fn check_foregrounds(edit rng: Rng, stars: [Star]) {
     bright_dots = camera.false_dots(edit rng, rng.between(0, 100), below: 1.0 / 3.0)
     specks = mixed_in(edit rng, bright_dots, seen)
       + camera.false_dots(edit rng, rng.between(0, 600), below: 1.0 / 3.0)
-    Shot { camera, specks, hint: (camera.ra, camera.dec) }
+    Shot.with_true_hint(camera, specks)
   }))
 
   expect_share("solved over a foreground", reports.map(report => report is not none), 0.9)

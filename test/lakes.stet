@@ -1,9 +1,9 @@
 // Sends the built server pictures of the sky with its reflection in a lake.
 import random { Rng }
 import ./support/cameras { Speck }
-import ./support/driver { expect_share }
+import ./support/driver { Shot }
 import ./support/errors { error_in_picture, promised_limits }
-import ./support/examiner { Shot, examine_all, expect_true_if_sure }
+import ./support/examiner { examine_all, expect_share, expect_true_if_sure }
 import ./support/flaws { flawed }
 import ./support/skies { Star }
 import ./support/water { Lake }

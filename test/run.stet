@@ -1,7 +1,7 @@
 // Tries the built server on real sockets, with a catalog of the whole sky.
 import random { Rng }
 import ./support/cameras { Camera, Speck }
-import ./support/driver { Server }
+import ./support/driver { Client, Server }
 import ./support/errors { Limits, error_in_picture }
 import ./support/flaws { Flaws, Hidden, ordinary }
 import ./support/skies { Star }
@@ -21,11 +21,16 @@ fn main() {
 
   // A shutdown doesn't wait for searches, even those of a client that has finished sending.
   var client = server.connect()
-  for n in 0..100 { client.solve("noise-{n}", noise(edit rng)) }
+  for n in 0..100 { send_picture(client, "noise-{n}", noise(edit rng)) }
   Net.shutdown(client.socket)
   _ = client.read_until("tried noise-99 ")
   server.stop()
   if client.read_until("bye ") != "bye the server is shutting down" { panic("no goodbye") }
+}
+
+// Every picture here is 1200 by 900. This doesn't wait for the answer.
+fn send_picture(client: Client, name: Str, specks: [Speck]) {
+  client.send([solve_line(name, 1200, 900, specks)])
 }
 
 // Sends as many pictures as may be under way. Every eighth is noise.
@@ -51,9 +56,9 @@ fn check_full_batch(server: Server, edit rng: Rng, stars: [Star]) {
 // Sends all the pictures and then stops sending. Each has to get one answer.
 fn answers_to(server: Server, pictures: [List<Speck>]) -> List<Text> {
   var client = server.connect(), answers = Map<Text, Text>()
-  for n, specks in pictures { client.solve("p{n}", specks) }
+  for n, specks in pictures { send_picture(client, "p{n}", specks) }
   Net.shutdown(client.socket)
-  while client.read_line() is some(line) {
+  while client.read_line_or_end() is some(line) {
     [verb, name, ..] = line.words().list() else panic("that's no notice: {line}")
     if verb is "searching" | "tried" | "star" { continue }
     if answers.has(name) { panic("a second answer: {line}") }
@@ -69,11 +74,11 @@ fn answers_to(server: Server, pictures: [List<Speck>]) -> List<Text> {
 fn check_late_hint(server: Server, edit rng: Rng, stars: [Star]) {
   camera = Camera { ra: 100.0, dec: -75.0, scale: 25.0 }
   var client = server.connect()
-  client.solve("south", camera.photograph(edit rng, stars, 60, ordinary))
-  for n in 0..100 { client.solve("noise-{n}", noise(edit rng)) }
+  send_picture(client, "south", camera.photograph(edit rng, stars, 60, ordinary))
+  for n in 0..100 { send_picture(client, "noise-{n}", noise(edit rng)) }
   _ = client.read_until("tried south 20/")
 
-  client.socket.add("hint south 101 -74\n".bytes)
+  client.send(["hint south 101 -74"])
   _ = client.read_until("hinted south ")
   next = client.read_until("tried south ")
   if not next.ends_with(" ra=100.0 dec=-75.0") { panic("the hint wasn't followed: {next}") }
@@ -86,9 +91,7 @@ fn check_longest_line(server: Server, edit rng: Rng, stars: [Star]) {
   while specks.size < 18_000 { specks.append(noise(edit rng)) }
 
   var client = server.connect()
-  client.socket.add(
-    "{solve_line("deep", camera.width, camera.height, specks).pad_end(256 << 10)}\n".bytes
-  )
+  client.send([solve_line("deep", camera.width, camera.height, specks).pad_end(256 << 10)])
   check_solution(client.read_until("solved deep "), camera)
 }
 

@@ -1,9 +1,10 @@
 // Asks the built server which star each of a wide frame's is, on real sockets, with a deep catalog.
 import random { Rng }
 import ./support/cameras { Camera, Speck }
-import ./support/driver { Client, Server }
+import ./support/driver { Client, Server, Shot }
 import ./support/flaws { Flaws, half_pixel }
 import ./support/skies
+import ./support/wire { pair_in, verb_of }
 
 const frames = 40
 const out_of_order = Flaws { ..half_pixel, magnitude_error: 0.3 }
@@ -28,9 +29,9 @@ fn check_whole_frames(edit rng: Rng) {
 
     specks = camera.photograph(edit rng, stars, 1001, out_of_order)
     if specks.size != 1001 { panic("the frame has {specks.size} stars") }
-    client.solve_frame("p", camera, specks)
+    client.expect_solved("p", Shot.with_true_hint(camera, specks))
     named += count_own_names(edit client, specks)
-    if not ask(edit client, "which p 1001").starts_with("ignored p ") { panic("1001 was answered") }
+    if not client.ask("which p 1001").starts_with("ignored p ") { panic("1001 was answered") }
   }
 
   if named < 980 * frames {
@@ -52,7 +53,7 @@ fn check_deep_frame(edit rng: Rng) {
   var client = server.connect()
   specks = camera.photograph(edit rng, stars, 500, out_of_order)
     + camera.photograph(edit rng, [], 0, Flaws { false_stars: 500 })
-  client.solve_frame("p", camera, specks)
+  client.expect_solved("p", Shot.with_true_hint(camera, specks))
 
   start = Clock.monotonic()
   named = count_own_names(edit client, specks)
@@ -66,30 +67,20 @@ fn check_deep_frame(edit rng: Rng) {
 fn count_own_names(edit client: Client, specks: [Speck]) -> Int {
   var spots = Map<Text, Int>(), count = 0
   for spot in 1..=1000 {
-    line = ask(edit client, "which p {spot}")
-    if line.starts_with("unknown p {spot} ") { continue }
-    if not line.starts_with("which p {spot} ") { panic("that's no answer for {spot}: {line}") }
+    line = client.ask("which p {spot}")
+    if not line.starts_with("{verb_of(line)} p {spot} ") {
+      panic("that's no answer for {spot}: {line}")
+    }
 
-    star = line.words().list()[6..].join(" ")
+    star = pair_in(line)?.star else continue
     if spots.has(star) { panic("{star} was named twice") }
     spots[star] = spot
     if star == specks[spot - 1].name { count += 1 }
   }
 
-  var label = ask(edit client, "label p 1000")
-  while not label.starts_with("labeled p ") {
-    (spot, star) = (label.cut_text("spot=").1 else panic("no spot: {label}")).cut(' ')
-    if spots.get(star else panic("no star: {label}")) != spot.to_int() {
-      panic("`which` disagrees with: {label}")
-    }
-
-    label = client.read_line() else panic("the connection closed")
+  for label in client.ask_for_labels("p") {
+    if spots.get(label.star) != label.spot { panic("`which` and `label` disagree on {label.star}") }
   }
 
   count
-}
-
-fn ask(edit client: Client, question: Str) -> Text {
-  client.socket.add("{question}\n".bytes)
-  client.read_line() else panic("the connection closed")
 }

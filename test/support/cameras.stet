@@ -118,6 +118,13 @@ fn Camera.contains(self, x: F64, y: F64) -> Bool {
   0.0 <= x <= F64(@width) and 0.0 <= y <= F64(@height)
 }
 
+// Returns evenly spaced pixels, row by row, from one corner to the other.
+pub fn Camera.grid(self, columns: Size, rows: Size) -> List<(F64, F64)> {
+  List.filled_by(columns * rows, n => {
+    (F64(n % columns * @width) / F64(columns - 1), F64(n / columns * @height) / F64(rows - 1))
+  })
+}
+
 // Scatters about this many stars over a camera's whole frame, and more around it.
 pub fn stars_around(edit rng: Rng, camera: Camera, count: Size) -> List<Star> {
   corner = (camera.farthest_corner(camera.offset) * camera.scale / 3600.0).to_radians()

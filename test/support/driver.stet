@@ -8,7 +8,7 @@ import settings
 import streams
 import ./cameras { Camera, Speck }
 import ./skies { Star }
-import ./wire { solve_line }
+import ./wire { Label, Pair, label_in, pair_in, solve_line, verb_of }
 
 pub unique type Server { process: exec.Child, port: net.Port }
 
@@ -35,40 +35,86 @@ pub fn Server.connect(self) -> Client {
   Client { socket: net.connect("127.0.0.1", @port), lines: streams.LineReader.new_fail_fast(1024) }
 }
 
-pub fn Client.solve(self, name: Str, specks: [Speck]) {
-  @socket.add("{solve_line(name, 1200, 900, specks)}\n".bytes)
+pub fn Client.send(self, lines: [Text]) {
+  @socket.add(lines.map(line => "{line}\n").join("").bytes)
 }
 
-// Solves a picture of 4000 by 3000, with a hint at where its camera points.
-pub fn Client.solve_frame(edit self, name: Str, camera: Camera, specks: [Speck]) {
-  @socket.add(
-    "{solve_line(name, camera.width, camera.height, specks)}\nhint {name} {camera.ra} {camera.dec}\n".bytes
-  )
-
-  // The hint can come too late, and then its reply follows the answer.
-  var is_solved = false, is_hinted = false
-  while not (is_solved and is_hinted) {
-    line = @read_line() else panic("the connection closed")
-    if line.starts_with("unsolved ") { panic("it wasn't solved: {camera}") }
-    if line.starts_with("solved ") { is_solved = true }
-    if line.starts_with("hinted ") or line.starts_with("ignored ") { is_hinted = true }
-  }
-}
-
-pub fn Client.read_line(edit self) -> Text? {
+pub fn Client.read_line_or_end(edit self) -> Text? {
   if @socket.next_line(edit @lines) { @lines.line().utf8_lossy() } else { none }
 }
 
+fn Client.read_line(edit self) -> Text { @read_line_or_end() else panic("the connection closed") }
+
+// Skips to the line that starts like this, and returns it.
 pub fn Client.read_until(edit self, start: Str) -> Text {
   loop {
-    line = @read_line() else panic("the connection closed before: {start}")
+    line = @read_line_or_end() else panic("the connection closed before: {start}")
     if line.starts_with(start) { return line }
   }
 }
 
-pub fn expect_share(what: Str, outcomes: [Bool], least: F64) {
-  count = outcomes.count(is_so => is_so)
-  if outcomes.is_empty() or F64(count) < least * F64(outcomes.size) {
-    panic("only {count} of {outcomes.size} are {what}")
+// A picture to send, and the RA and the DEC of any hint that goes with it.
+pub data Shot { camera: Camera, specks: List<Speck>, hint: (F64, F64)? }
+
+// Its hint is where the camera points.
+pub fn Shot.with_true_hint(camera: Camera, take specks: List<Speck>) -> Shot {
+  Shot { camera, specks, hint: (camera.ra, camera.dec) }
+}
+
+// A picture's `star` lines, and its `solved` line.
+pub data Solution { pairs: List<Pair>, answer: Text }
+
+// Returns none if the picture is unsolved. No other search may be under way on this connection.
+pub fn Client.solve(edit self, name: Str, shot: Shot) -> Solution? {
+  var request: List<Text> = [solve_line(name, shot.camera.width, shot.camera.height, shot.specks)]
+  if shot.hint is some((ra, dec)) { request.push("hint {name} {ra} {dec}") }
+  @send(request)
+
+  var pairs = List<Pair>(), solution: Solution? = none, is_hint_pending = shot.hint is not none
+  loop {
+    line = @read_line()
+    match verb_of(line) {
+      "searching" | "tried" => {}
+      "hinted" => is_hint_pending = false
+      "star" => pairs.push(pair_in(line) else panic("no pair in: {line}"))
+      "solved" => {
+        solution = Solution { pairs, answer: line }
+        break
+      }
+      "unsolved" => break
+      else => panic("that's no part of a search: {line}")
+    }
+  }
+
+  // The hint can come too late, and then its reply follows the answer.
+  if is_hint_pending { _ = @read_until("ignored {name} ") }
+  solution
+}
+
+pub fn Client.expect_solved(edit self, name: Str, shot: Shot) {
+  if @solve(name, shot) is none { panic("it wasn't solved: {shot.camera}") }
+}
+
+// Sends the questions all at once, and returns the one line that each gets.
+pub fn Client.ask_each(edit self, questions: [Text]) -> List<Text> {
+  @send(questions)
+  questions.map(_ => @read_line())
+}
+
+pub fn Client.ask(edit self, take question: Text) -> Text { @ask_each([question])[0] }
+
+pub fn Client.ask_for_labels(edit self, name: Str) -> List<Label> {
+  @send(["label {name} 1000"])
+  @read_labels(name)
+}
+
+// Reads the reply to a `label` that has been sent.
+pub fn Client.read_labels(edit self, name: Str) -> List<Label> {
+  var labels = List<Label>()
+  loop {
+    line = @read_line()
+    if line == "labeled {name} stars={labels.size}" { return labels }
+    if not line.starts_with("label {name} ") { panic("that's no label of {name}'s: {line}") }
+    labels.push(label_in(line))
   }
 }

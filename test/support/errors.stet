@@ -57,7 +57,7 @@ pub fn promised_limits(camera: Camera) -> Limits {
 }
 
 // This is in pixels. It's less than the server allows a picture whose diagonal is under 600.
-fn tolerance_of(camera: Camera) -> F64 { F64(camera.width).hypot(F64(camera.height)) / 400.0 }
+pub fn tolerance_of(camera: Camera) -> F64 { F64(camera.width).hypot(F64(camera.height)) / 400.0 }
 
 // Returns how many degrees from the top of the picture a bearing points, from a place in it.
 fn top_error(camera: Camera, ra: F64, dec: F64, bearing: F64) -> F64 {
