@@ -5,7 +5,9 @@ import /test/support/fixtures { catalog_of, direction_of, match_near }
 import /test/support/flaws { Flaws }
 import /test/support/skies { Star }
 
-// The ticket's rule, by a scan of the whole catalog. `stars` is in the catalog's order.
+// A plain model of the labels, which guards against the tree skipping or reordering a star. Going
+// brightest first, a star keeps its `star` line's spot, or else takes the nearest free one within
+// the tolerance. `stars` is in the catalog's order, which settles ties in brightness.
 fn plain_labels(found: Match, stars: [Star], specks: [Speck]) -> List<Label> {
   var taken = found.pairs.map(pair => pair.spot.number), labels = List<Label>()
   for star in stars.sorted_by(star => star.magnitude) {

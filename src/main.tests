@@ -3,7 +3,7 @@ import tasks
 import vectors
 import server/scenarios { Reply, checkpoint, run_command, send_sigterm, wait, write_bytes }
 import /test/support/errors { Limits, error_at, error_from_aim }
-import /test/support/reviewed { Scene }
+import /test/support/pitfalls { Scene }
 import /test/support/skies { point_at }
 import /test/support/wire { field_in, number_in, pixels_from, pose_in, solve_line }
 import ./flat
@@ -695,7 +695,7 @@ fn send_picture(scene: Scene, hint: Str = "") -> List<Text> {
 
 // The flat pose puts S142 on the spot of S4, which is 29 pixels from its own.
 test "a star in a warped corner isn't given its neighbor's name" with scenarios {
-  scene = reviewed.barrel(186)
+  scene = pitfalls.barrel(186)
   with_sky_of(scene, () => {
     lines = send_picture(scene)
     expect lines.last() is some(answer) and answer.starts_with("solved p ")
@@ -712,7 +712,7 @@ test "a star in a warped corner isn't given its neighbor's name" with scenarios 
 
 // The flat pose is 45 pixels off at the cluster, where most of its stars land on some other's spot.
 test "a cluster in a warped corner gets true positions and its own names" with scenarios {
-  scene = reviewed.cluster(65)
+  scene = pitfalls.cluster(65)
   with_sky_of(scene, () => {
     expect send_picture(scene).last() is some(answer) and answer.starts_with("solved p ")
 
@@ -727,7 +727,7 @@ test "a cluster in a warped corner gets true positions and its own names" with s
 
 // Below the horizon, a few of the catalog's stars land on lights by accident.
 test "lights in the foreground don't make a wrong position sure" with scenarios {
-  scene = reviewed.lights(each(14, 1, 10))
+  scene = pitfalls.lights(each(14, 1, 10))
   with_sky_of(scene, () => {
     expect send_picture(scene).last() is some(answer) and answer.starts_with("solved p ")
     for index, speck in scene.specks[..scene.specks.size - 300] {
@@ -747,7 +747,7 @@ test "lights in the foreground don't make a wrong position sure" with scenarios 
 }
 
 test "a sky over a lake gets its own pose, whatever the hint" with scenarios {
-  scene = reviewed.lake(4)
+  scene = pitfalls.lake(4)
   hint = each("hint p 180 2\n", "", "hint p 180 -5\n")
   with_sky_of(scene, () => {
     answer = send_picture(scene, hint).last() else panic("no answer")

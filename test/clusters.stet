@@ -6,7 +6,7 @@ import ./support/examiner {
   Report, examine_all, examine_scenes, expect_share, expect_sure, expect_true_if_sure,
 }
 import ./support/flaws { Flaws, half_pixel }
-import ./support/reviewed { Scene }
+import ./support/pitfalls { Scene }
 import ./support/skies { Cluster }
 
 fn main() {
@@ -15,12 +15,16 @@ fn main() {
   check_clusters(edit rng)
 }
 
+// The examiner stops at any line that gives a star the name of a neighbor that's surely elsewhere.
+// That takes sure positions, and stars with names.
 fn check_barrels() {
-  _ = examine_scenes(List.filled_by(100, seed => reviewed.barrel(u32(seed))))
+  reports = examine_scenes(List.filled_by(100, seed => pitfalls.barrel(u32(seed))))
+  expect_sure_and_true(reports)
+  expect_share("named through a barrel", reports.flat_map(report => report.are_named), 0.98)
 }
 
 fn check_clusters(edit rng: Rng) {
-  in_corner = examine_scenes(List.filled_by(100, seed => reviewed.cluster(u32(seed))))
+  in_corner = examine_scenes(List.filled_by(100, seed => pitfalls.cluster(u32(seed))))
   expect_sure_and_true(in_corner)
   expect_share("named in a corner", in_corner.flat_map(report => report.are_named), 0.98)
 

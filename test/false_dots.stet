@@ -6,11 +6,11 @@ import ./support/examiner {
   Report, examine_all, examine_scenes, expect_share, expect_sure, expect_true_if_sure,
 }
 import ./support/flaws { Flaws, half_pixel }
-import ./support/reviewed
+import ./support/pitfalls
 import ./support/skies { Star }
 
 fn main() {
-  check_top_thirds(examine_scenes(List.filled_by(100, seed => reviewed.lights(u32(seed)))))
+  check_top_thirds(examine_scenes(List.filled_by(100, seed => pitfalls.lights(u32(seed)))))
 
   var rng = random.new(26)
   stars = skies.whole_sky(edit rng, 120_000)

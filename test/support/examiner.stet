@@ -2,7 +2,7 @@
 import ./cameras { Camera }
 import ./driver { Client, Server, Shot }
 import ./errors { error_at, tolerance_of }
-import ./reviewed { Scene }
+import ./pitfalls { Scene }
 import ./skies { Star }
 import ./wire { Pair, number_in, pair_in, pixels_from, says_yes }
 

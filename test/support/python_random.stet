@@ -1,5 +1,5 @@
-// Python's `random.Random`, so that a test can draw the very pictures of the scripts in REVIEWS.md.
-// It's the Mersenne Twister.
+// The Mersenne Twister, seeded and drawn from as in Python's `random.Random`. The seeds that give
+// misleading pictures in pitfalls.stet were found in Python, and need its very numbers.
 import math
 
 const size = 624

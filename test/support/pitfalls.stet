@@ -1,4 +1,7 @@
-// The catalogs and pictures that the scripts in REVIEWS.md write, seed for seed.
+// Four kinds of picture that can mislead the server, each with a catalog of its own.
+//
+// Only some seeds give a misleading picture, and tests name those seeds and their stars. So don't
+// change how these are drawn or rounded, or a test could pass without meeting its pitfall.
 import ./cameras { Camera, Speck }
 import ./python_random { PythonRandom }
 import ./skies { Star }
@@ -31,7 +34,8 @@ fn Scene.add_through_barrel(edit self, number: Int, x: F64, y: F64) {
   @specks.push(Speck { name: "S{number}", x: right, y: down })
 }
 
-// 300 scattered stars, through a barrel lens.
+// 300 scattered stars, through a barrel lens. Near a corner, the flat pose can put a star on its
+// neighbor's spot, which mustn't then get its name.
 pub fn barrel(seed: u32) -> Scene {
   var rng = PythonRandom(seed), scene = Scene { camera: barrel_lens, stars: [], specks: [] }
   for number in 1..=300 {
@@ -41,7 +45,8 @@ pub fn barrel(seed: u32) -> Scene {
   scene
 }
 
-// Every third of 300 stars is in a cluster near a corner, through a barrel lens.
+// Every third of 300 stars is in a cluster near a corner, through a barrel lens. The cluster's
+// stars land on each other's spots under a wrong warp too, which mustn't make that warp look sure.
 pub fn cluster(seed: u32) -> Scene {
   var rng = PythonRandom(seed), scene = Scene { camera: barrel_lens, stars: [], specks: [] }
   for number in 1..=300 {
@@ -57,7 +62,8 @@ pub fn cluster(seed: u32) -> Scene {
   scene
 }
 
-// About 100 stars fill the top third, and 300 fainter lights lie below.
+// About 100 stars fill the top third, and 300 fainter lights lie below. Some of the hidden stars
+// land on lights by accident, which mustn't bend the warp or make a position there sure.
 pub fn lights(seed: u32) -> Scene {
   var rng = PythonRandom(seed), scene = Scene { camera: true_lens, stars: [], specks: [] }
   for number in 1..=3000 {
@@ -83,7 +89,8 @@ pub fn lights(seed: u32) -> Scene {
   scene
 }
 
-// The horizon is the equator, and still water shows each star a magnitude fainter.
+// The horizon is the equator, and still water shows each star a magnitude fainter. The reflection
+// lines up with the catalog too, and its pose mustn't be given.
 pub fn lake(seed: u32) -> Scene {
   camera = Camera { ..true_lens, dec: 2.0 }
   var rng = PythonRandom(seed), stars = List<Star>(), seen = List<(F64, Speck)>()
