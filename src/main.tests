@@ -1,44 +1,29 @@
 // These tests run the real main on a simulated network and clock.
 import tasks
 import vectors
-import server/scenarios { Reply, checkpoint, run_command, send_sigterm, wait, write_bytes }
+import server/listener
+import server/scenarios { checkpoint, run_command, send_sigterm, wait, write_bytes }
+import /src/catalog
+import /src/flat
+import /src/scenarios/client { ask, receive, send, send_without_reading, without_progress }
+import /src/scenarios/sample {
+  m45_center, m45_solved, many_dark_pictures, mirrored_solved, pleiades, solve_m45, solve_mirrored,
+  solve_with_hint, with_m45_among, with_m45_solved, with_server,
+}
+import /src/sky
+import /src/talk
 import /test/support/errors { Limits, error_at, error_from_aim }
 import /test/support/pitfalls { Scene }
 import /test/support/skies { point_at }
 import /test/support/wire { field_in, number_in, pixels_from, pose_in, solve_line }
-import ./flat
-import ./sky
 
-const pleiades: [u8] = embed "../sample/pleiades.csv"
-
-// This was worked out for 56.75, +24.12, at 6 arcseconds a pixel and turned by 30 degrees, and then
-// rounded to whole pixels. Its fifth star is a hot pixel.
-const solve_m45: [u8] = embed "../sample/picture.txt"
-
-const m45_solved =
-  "solved m45 ra=56.74990 dec=24.12007 scale=6.00055 rotation=30.009 mirrored=no stars=13"
-
-fn with_server(scenario: fn()) { with_catalog(pleiades, scenario) }
-
-fn with_catalog(stars: [u8], scenario: fn()) {
+pub fn with_catalog(stars: [u8], scenario: fn()) {
   scenarios.run(
     main,
     settings: ["--listen", "127.0.0.1:8090", "--catalog", "stars.csv"],
     files: [("stars.csv", stars)],
     scenario,
   )
-}
-
-// Sends text on the named connection, which stays open, and returns the lines that arrive until
-// the server pauses. A simulation delays each of a search's notices, so they can take seconds.
-fn send(connection: Str, text: [u8]) -> List<Text> { lines_of(write_bytes(connection, text, 10s)) }
-
-fn receive(connection: Str) -> List<Text> { lines_of(write_bytes(connection, "", 1s)) }
-
-fn lines_of(reply: Reply) -> List<Text> { reply.bytes().utf8_lossy().lines().map(line => "{line}") }
-
-fn without_progress(lines: [Text]) -> List<Text> {
-  lines.filter(line => not line.starts_with("tried "))
 }
 
 test "the Pleiades are recognized and named" with scenarios {
@@ -60,22 +45,6 @@ test "pictures with the same name on different connections each get their own an
 
     expect answers == [[m45_solved], ["unsolved m45"], [m45_solved]]
   })
-}
-
-// This is the Pleiades as a mirror shows them, and without the hot pixel.
-fn solve_mirrored(name: Str) -> Text {
-  words = solve_m45.utf8_lossy().words().map(word => "{word}")
-  var pixels = words[4..].map(word => {
-    (x, y) = word.cut(',')
-    "{(words[2].to_int() else panic("no width")) - (x.to_int() else panic("no x"))},{y else ""}"
-  })
-
-  pixels.remove(4)
-  "solve {name} {words[2]} {words[3]} {pixels.join(" ")}\n"
-}
-
-fn mirrored_solved(name: Str) -> Text {
-  m45_solved.replace("m45", name).replace("mirrored=no", "mirrored=yes")
 }
 
 test "two pictures of the same stars on one connection each get their own pose and numbers"
@@ -135,15 +104,6 @@ test "a search reports each region of the sky before it gives up" with scenarios
     expect Set.of(lines[1..413].map(line => "{line.cut('=').1 else ""}")).size == 412
   })
 }
-
-// Sends text and doesn't read the replies, so the server stops once 64 KB of them are waiting.
-// That's how a scene, where work takes no time, catches searches while they're under way.
-fn send_without_reading(connection: Str, text: [u8]) {
-  expect write_bytes(connection, text, 1ms).bytes().is_empty()
-  wait(1s)
-}
-
-fn many_dark_pictures() -> Text { List.filled_by(50, n => "solve dark-{n} 800 600\n").join("") }
 
 test "a late hint redirects a search that's under way" with scenarios {
   with_server(() => {
@@ -326,26 +286,6 @@ test "the server doesn't start with a bad catalog" with scenarios {
   })
 }
 
-// The sample catalog with a close double and a star that the picture missed, and m45 solved on "a".
-fn with_m45_solved(scenario: fn()) {
-  with_m45_among("Companion,56.8715,24.105,7\nUnseen,57.0,24.6,7\n", scenario)
-}
-
-fn with_m45_among(more_rows: Str, scenario: fn()) {
-  with_catalog(concat([pleiades, more_rows]), () => {
-    expect send("a", concat([solve_m45, "hint m45 57 24\n"])).last() == m45_solved
-    scenario()
-  })
-}
-
-// Returns the one line that a question gets.
-fn ask(connection: Str, question: Str) -> Text {
-  [line] = send(connection, "{question}\n") else panic("{question} didn't get one line")
-  line
-}
-
-const m45_center = "sky m45 ra=56.74990 dec=24.12007 sure=yes"
-
 fn expect_m45_answers() {
   expect ask("a", "sky m45 600,450") == m45_center
   expect ask("a", "sky m45 700,400") == "sky m45 ra=56.63729 dec=24.27556 sure=yes"
@@ -422,10 +362,6 @@ test "a refused picture leaves the kept one, and an accepted one ends it at once
     expect lines.last() == "unsolved m45"
     expect ask("a", "sky m45 600,450") == "ignored m45 no such picture is kept"
   })
-}
-
-fn solve_with_hint(name: Str) -> Text {
-  solve_m45.utf8_lossy().replace("m45", name) + "hint {name} 57 24\n"
 }
 
 test "the oldest of 257 pictures goes, though it was asked about last" with scenarios {
