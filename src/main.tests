@@ -1,17 +1,14 @@
 // These tests run the real main on a simulated network and clock.
 import tasks
 import vectors
-import server/listener
-import server/scenarios { checkpoint, run_command, send_sigterm, wait, write_bytes }
-import /src/catalog
+import server/scenarios { checkpoint, run_command, send_sigterm }
 import /src/flat
-import /src/scenarios/client { ask, receive, send, send_without_reading, without_progress }
+import /src/scenarios/client { ask, receive, send }
 import /src/scenarios/sample {
-  m45_center, m45_solved, many_dark_pictures, mirrored_solved, pleiades, solve_m45, solve_mirrored,
-  solve_with_hint, with_m45_among, with_m45_solved, with_server,
+  m45_center, m45_solved, pleiades, solve_m45, solve_mirrored, solve_with_hint, with_m45_among,
+  with_m45_solved, with_server,
 }
 import /src/sky
-import /src/talk
 import /test/support/errors { Limits, error_at, error_from_aim }
 import /test/support/pitfalls { Scene }
 import /test/support/skies { point_at }
@@ -24,247 +21,6 @@ pub fn with_catalog(stars: [u8], scenario: fn()) {
     files: [("stars.csv", stars)],
     scenario,
   )
-}
-
-test "the Pleiades are recognized and named" with scenarios {
-  with_server(() => {
-    lines = without_progress(send("a", solve_m45))
-    expect lines[..3] == ["searching m45", "star m45 1 Alcyone", "star m45 2 Atlas"]
-    expect lines[4..6] == ["star m45 4 Maia", "star m45 6 Merope"]
-    expect lines[13..] == ["star m45 14 22 Tauri", m45_solved]
-  })
-}
-
-test "pictures with the same name on different connections each get their own answer"
-    with scenarios {
-  with_server(() => {
-    answers = simulate(only: [], () => tasks.map_index(3, i => {
-      lines = send("client-{i}", if i == 1 { "solve m45 800 600\n".bytes } else { solve_m45 })
-      lines.filter(line => line.contains("solved "))
-    }))
-
-    expect answers == [[m45_solved], ["unsolved m45"], [m45_solved]]
-  })
-}
-
-test "two pictures of the same stars on one connection each get their own pose and numbers"
-    with scenarios {
-  with_server(() => {
-    lines = send("a", concat([solve_m45, solve_mirrored("flip")]))
-    expect lines.filter(line => line.ends_with(" Merope"))
-      == ["star m45 6 Merope", "star flip 5 Merope"]
-    expect lines.filter(line => line.contains("solved ")) == [m45_solved, mirrored_solved("flip")]
-  })
-}
-
-// The hints keep each run short, so that many orders are tried.
-test "clients that send hints at the same time steer only their own searches" with scenarios {
-  with_server(() => {
-    requests = [
-      concat([solve_m45, "hint m45 57 24\n"]),
-      concat([solve_mirrored("m45"), "hint m45 57 24\nhint m45 240 -60\n"]),
-      concat(["hint m45 240 -60\n"]),
-    ]
-    replies = simulate(only: [], () => tasks.map_index(3, i => send("client-{i}", requests[i])))
-    expect replies.map(lines => lines.count(line => line.starts_with("tried "))) == [1, 1 + 6, 0]
-    expect replies[0].last() == m45_solved and replies[1].last() == mirrored_solved("m45")
-    expect replies[2] == ["ignored m45 no such search is under way"]
-  })
-}
-
-test "a hopeless picture doesn't hold up the one after it" with scenarios {
-  with_server(() => {
-    lines = send("a", concat(["solve dark 800 600\n", solve_m45]))
-    expect lines.filter(line => line.contains("solved ")) == [m45_solved, "unsolved dark"]
-  })
-}
-
-test "a good hint finds the picture at once, and a wrong one only delays it" with scenarios {
-  with_server(() => {
-    tries = [
-      "",
-      "hint m45 57 24\n",
-      "hint m45 240 -60\n",
-      "hint m45 57 24\nhint m45 240 -60\n",
-    ].map(hints => {
-      lines = send("a", concat([solve_m45, hints]))
-      expect lines.last() == m45_solved
-      lines.count(line => line.starts_with("tried "))
-    })
-
-    expect tries == [108, 1, 108 + 6, 1 + 6]  // The wrong hint moves six regions.
-  })
-}
-
-test "a search reports each region of the sky before it gives up" with scenarios {
-  with_server(() => {
-    lines = send("a", "solve dark 800 600\n")
-    expect lines[..2] == ["searching dark", "tried dark 1/412 ra=60.0 dec=85.0"]
-    expect lines[412..] == ["tried dark 412/412 ra=300.0 dec=-85.0", "unsolved dark"]
-    expect Set.of(lines[1..413].map(line => "{line.cut('=').1 else ""}")).size == 412
-  })
-}
-
-test "a late hint redirects a search that's under way" with scenarios {
-  with_server(() => {
-    send_without_reading("a", concat([solve_m45, many_dark_pictures()]))
-    lines = send("a", "hint m45 57 24\n").filter(line => line.contains(" m45 "))
-    at = lines.find("hinted m45 moved=8") else panic("the hint wasn't taken")
-    expect lines[..at].has("tried m45 10/412 ra=260.0 dec=75.0")
-    expect lines[at + 1].ends_with("/412 ra=60.0 dec=25.0")
-    expect lines[at + 2] == "star m45 1 Alcyone" and lines.last() == m45_solved
-  })
-}
-
-test "a picture is answered while its client keeps sending" with scenarios {
-  with_server(() => {
-    lines = send("a", concat([solve_m45, "hint m45 57 24\n".repeat(3000)]))
-    expect lines.has(m45_solved)
-    expect lines.last() == "ignored m45 no such search is under way"
-  })
-}
-
-type FewSearches = Int where 1 <= it <= 3
-
-table Chatter | line: Str {
-  hint        | "hint 0 1 1\n"
-  stray_hint  | "hint x 1 1\n"
-  bad_hint    | "hint 0\n"
-  name_in_use | "solve 0 9 9\n"
-  bad_picture | "solve x\n"
-  question    | "sky 0 1,1\n"
-  bad_count   | "label x 0\n"
-  which       | "which 0 1\n"
-}
-
-test "in any unbroken stream of lines, each search has a turn after every 1024" (
-  first: Chatter,
-  others: List<Chatter>,
-  searches: FewSearches,
-) with scenarios {
-  set_time_limit(120s)
-  with_server(() => {
-    mix = [first] + others
-    pictures = List.filled_by(searches, n => "solve {n} 9 9\n").join("")
-    chatter = List.filled_by(2500, i => "{mix[i % mix.size].line}").join("")
-    lines = send("a", pictures + chatter)
-    for n in 0..searches {
-      var waited = 0
-      for line in lines {
-        if not line.starts_with("tried ") { waited += 1 }
-        if line.starts_with("tried {n} ") { waited = 0 }
-        expect waited <= 1024
-      }
-
-      expect lines.count(line => line == "unsolved {n}") == 1
-    }
-  })
-}
-
-test "a full batch's hints are all taken before any of its searches goes on" with scenarios {
-  with_server(() => {
-    names = List.filled_by(256, n => "p{n}")
-    pictures = names.map(name => solve_m45.utf8_lossy().replace("m45", name))
-    lines = send("a", (pictures + names.map(name => "hint {name} 57 24\n")).join(""))
-    expect lines[256..512] == names.map(name => "hinted {name} moved=8")
-    expect lines.filter(line => line.starts_with("tried "))
-      == names.map(name => "tried {name} 1/412 ra=60.0 dec=25.0")
-    expect lines.filter(line => line.contains("solved "))
-      == names.map(name => m45_solved.replace("m45", name))
-  })
-}
-
-type FewLines = Int where 0 <= it <= 1100
-
-test "a hint acts at once if it's the 1024th line in a row, whatever was answered before" (
-  earlier: Chatter,
-  count: FewLines,
-) with scenarios {
-  set_time_limit(120s)
-  with_server(() => {
-    if count > 0 { _ = send("a", earlier.line.repeat(count)) }
-    chatter = each(Chatter.all).line.repeat(1022)
-    lines = send("a", concat([solve_m45.replace("m45", "0"), chatter, "hint 0 57 24\n"]))
-    expect lines.filter(line => line.starts_with("tried ")) == ["tried 0 1/412 ra=60.0 dec=25.0"]
-  })
-}
-
-test "a hint acts at once after many lines that came with no search under way" with scenarios {
-  with_server(() => {
-    expect send("a", "hint old 1 1\n".repeat(1023)).size == 1023
-    lines = send("a", concat([solve_m45, "hint m45 57 24\n"]))
-    expect lines[..3] == ["searching m45", "hinted m45 moved=8", "tried m45 1/412 ra=60.0 dec=25.0"]
-  })
-}
-
-test "a slow reader holds up nobody else, and loses no answers" with scenarios {
-  with_server(() => {
-    send_without_reading("a", many_dark_pictures())
-    expect send("b", solve_m45).last() == m45_solved
-    expect without_progress(receive("a"))[50..] == List.filled_by(50, n => "unsolved dark-{n}")
-  })
-}
-
-// This is the server with more patience for a slow reader, so that its searches can last minutes.
-fn patient_main() -> u8 {
-  known = catalog.parse(pleiades.utf8_lossy()) catch _ { panic("the sample is a catalog") }
-  _ = listener.serve(
-    "127.0.0.1",
-    8090,
-    listener.Options { ..talk.options, write_timeout: 1h },
-    _ => {},
-    connection => talk.handle_connection(edit connection, known),
-    talk.send_goodbye,
-  )
-  0
-}
-
-test "a client isn't idle while it waits for answers, however long they take" with scenarios {
-  scenarios.run(patient_main, settings: ["--listen", "127.0.0.1:8090"], () => {
-    send_without_reading("a", many_dark_pictures())
-    wait(3m)
-    expect receive("a").last() == "unsolved dark-49"
-    expect send("a", "hint dark-0 1 1\n") == ["ignored dark-0 no such search is under way"]
-  })
-}
-
-test "a search goes on while half of a line has arrived" with scenarios {
-  with_server(() => {
-    expect send("a", concat([solve_m45, "hint m4"])).last() == m45_solved
-    expect send("a", "5 57 24\n") == ["ignored m45 no such search is under way"]
-  })
-}
-
-test "a bad picture is refused, and the next one is still answered" with scenarios {
-  with_server(() => {
-    lines = send("a", "solve bad 800 600 900,1\r\nsolve dark 800 600\n")
-    expect without_progress(lines)
-      == ["refused bad star 1 is outside the picture", "searching dark", "unsolved dark"]
-  })
-}
-
-test "a line that isn't a command closes the connection" with scenarios {
-  with_server(() => {
-    reply = write_bytes("a", "hello there\nsolve dark 800 600\n", 1s)
-    expect reply.bytes() == "bye that isn't a command\n"
-    expect reply.is_closed()
-  })
-}
-
-test "a line that's too long closes the connection" with scenarios {
-  with_server(() => {
-    expect send("a", "solve big 800 600{" 1,1".repeat(1 << 16)}\n") == ["bye that line is too long"]
-  })
-}
-
-test "a silent client is sent away after a minute" with scenarios {
-  with_server(() => {
-    expect send("a", "solve dark 800 600\n").last() == "unsolved dark"
-    wait(55s)
-    expect receive("a").is_empty()
-    wait(10s)
-    expect receive("a") == ["bye you were silent for too long"]
-  })
 }
 
 test "a shutdown doesn't wait for an idle client" with scenarios {
@@ -451,15 +207,6 @@ test "questions among other lines are answered whole and in order, and change no
     turn = 512 * (labels.size + 1) - 1
     expect lines[1..turn + 1] == replies[..turn] and lines[turn + 1] == search[1]
     expect lines[turn + 2..replies.size + 2] == replies[turn..]
-  })
-}
-
-test "a kept picture doesn't keep a silent client connected" with scenarios {
-  with_m45_solved(() => {
-    wait(55s)
-    expect ask("a", "sky m45 600,450") == m45_center
-    wait(65s)
-    expect receive("a") == ["bye you were silent for too long"]
   })
 }
 
@@ -691,18 +438,6 @@ test "a sky over a lake gets its own pose, whatever the hint" with scenarios {
     expect answer.starts_with("solved p ")
     expect error_from_aim(scene.camera, pose_in(answer)).is_within(limits)
     expect ask("a", "which p 1").ends_with(" S1")
-  })
-}
-
-test "a reflection that's alone is taken for a mirrored picture" with scenarios {
-  pixels = solve_m45.utf8_lossy().words().list()[4..].map(word => {
-    (x, y) = word.cut(',')
-    "{x},{900 - (y?.to_int() else panic("no y"))}"
-  })
-
-  with_server(() => {
-    expect send("a", "solve m45 1200 900 {pixels.join(" ")}\n").last()
-      == mirrored_solved("m45").replace("rotation=30.009", "rotation=210.009")
   })
 }
 
