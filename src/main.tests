@@ -1,8 +1,8 @@
 // Runs the real main on a simulated network and clock. These tests are of starting and stopping,
 // and the rest are in scenarios/.
 import server/scenarios { checkpoint, run_command, send_sigterm }
-import /src/scenarios/client { receive, send }
-import /src/scenarios/sample { with_server }
+import ./scenarios/client { receive, send }
+import ./scenarios/sample { with_server }
 
 pub fn with_catalog(stars: [u8], scenario: fn()) {
   scenarios.run(

@@ -1,5 +1,6 @@
 import ./catalog { Catalog }
 import ./regions { region_count }
+import ./scenarios/sample { pleiades, solve_m45 }
 
 fn Session.send(edit self, line: Str) -> Text { @handle(protocol.parse_request(line)).text() }
 
@@ -99,9 +100,6 @@ fn Session.take_checked_turn(edit self, edit looked: Map<Text, Set<Int>>) {
     == if count == 412 { "unsolved {name}\n" } else { "" }
   if count == 412 { looked.swap_remove(name) }
 }
-
-const pleiades: [u8] = embed "../sample/pleiades.csv"
-const solve_m45: [u8] = embed "../sample/picture.txt"
 
 fn sample_match(known: Catalog) -> Match {
   :solve(_, picture) = protocol.parse_request(solve_m45.trim()) else panic("it's a picture")

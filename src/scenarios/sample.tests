@@ -1,5 +1,4 @@
 // The sample catalog and its picture, m45, which most scenarios use, and the answers that it gets.
-import server/scenarios
 import /src/main { with_catalog }
 import ./client { send }
 
@@ -18,16 +17,20 @@ pub fn solve_with_hint(name: Str) -> Text {
   solve_m45.utf8_lossy().replace("m45", name) + "hint {name} 57 24\n"
 }
 
+// Returns the sample picture's stars as X,Y, each where `move` takes it.
+pub fn m45_pixels(move: fn(Int, Int) -> (Int, Int)) -> List<Text> {
+  solve_m45.utf8_lossy().words().list()[4..].map(word => {
+    [x, y] = word.split(',').filter_map(part => part.to_int()) else panic("{word} isn't X,Y")
+    (right, down) = move(x, y)
+    "{right},{down}"
+  })
+}
+
 // This is the Pleiades as a mirror shows them, and without the hot pixel.
 pub fn solve_mirrored(name: Str) -> Text {
-  words = solve_m45.utf8_lossy().words().map(word => "{word}")
-  var pixels = words[4..].map(word => {
-    (x, y) = word.cut(',')
-    "{(words[2].to_int() else panic("no width")) - (x.to_int() else panic("no x"))},{y else ""}"
-  })
-
+  var pixels = m45_pixels((x, y) => (1200 - x, y))
   pixels.remove(4)
-  "solve {name} {words[2]} {words[3]} {pixels.join(" ")}\n"
+  "solve {name} 1200 900 {pixels.join(" ")}\n"
 }
 
 pub fn mirrored_solved(name: Str) -> Text {

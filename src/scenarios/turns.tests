@@ -30,6 +30,17 @@ test "a good hint finds the picture at once, and a wrong one only delays it" wit
   })
 }
 
+test "the latest hint's regions go first, and the earlier one's follow" with scenarios {
+  with_server(() => {
+    lines = send("a", "solve dark 800 600\nhint dark 359 -88\nhint dark 1 4\n")
+    expect lines[..3] == ["searching dark", "hinted dark moved=7", "hinted dark moved=7"]
+    expect lines[3] == "tried dark 1/412 ra=5.0 dec=5.0"
+    expect lines[10] == "tried dark 8/412 ra=300.0 dec=-85.0"
+    expect lines[3..415].all(line => line.starts_with("tried dark "))
+    expect lines[415..] == ["unsolved dark"]
+  })
+}
+
 test "a late hint redirects a search that's under way" with scenarios {
   with_server(() => {
     send_without_reading("a", concat([solve_m45, many_dark_pictures()]))

@@ -12,11 +12,13 @@ import ./wire { Label, Pair, label_in, pair_in, solve_line, verb_of }
 
 pub unique type Server { process: exec.Child, port: net.Port }
 
+pub fn Server.start(stars: [Star]) -> Server { Server.start_with_csv(skies.catalog_text(stars)) }
+
 // Returns once it's listening. There's one port, so only one server can run at a time.
-pub fn Server.start(stars: [Star]) -> Server {
+pub fn Server.start_with_csv(csv: [u8]) -> Server {
   port = settings.port("PORT") else panic("PORT isn't set")
   program = Env.get("PROGRAM") else panic("PROGRAM isn't set")
-  io.save("stars.csv", skies.catalog_text(stars))
+  io.save("stars.csv", csv)
 
   command = exec.any_program(program, ["--listen", "127.0.0.1:{port}", "--catalog", "stars.csv"])
   :started(process) = exec.start(command, exec.Start { output: :pipe, error: :inherit })
