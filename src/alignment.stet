@@ -1,7 +1,7 @@
 // Lays the catalog over a picture in one pose, and pairs the stars that line up.
-import math
 import vectors { Vec2 }
 import ./catalog { Catalog, Star }
+import ./crowd { Crowd }
 import ./picture { Picture, Spot }
 import ./pose { Pose }
 import ./star_tree { Rank }
@@ -54,9 +54,11 @@ pub fn Alignment.new(catalog: Catalog, picture: Picture, pose: Pose) -> Alignmen
   // so neither gets over twice as many as the other has.
   ranks = visible_stars(catalog, picture, pose, 2 * picture.spots.size)
   spots = picture.spots.first_items(2 * ranks.size)
+  pixels = spots.map(spot => spot.pixel)
+  crowd = Crowd(pixels, picture)
 
   var alignment = Alignment { pose, tolerance: picture.tolerance }
-  for rank in ranks { alignment.offer(catalog.stars[rank], spots, picture.size) }
+  for rank in ranks { alignment.offer(catalog.stars[rank], spots, crowd) }
   alignment
 }
 
@@ -77,10 +79,10 @@ pub fn visible_stars(catalog: Catalog, picture: Picture, pose: Pose, count: Size
 }
 
 // Pairs the star with a spot that lines up with it, unless one of the two is already paired.
-fn Alignment.offer(edit self, star: Star, spots: [Spot], frame: Vec2<F64>) {
+fn Alignment.offer(edit self, star: Star, spots: [Spot], crowd: Crowd) {
   pixel = @pose.pixel_of(star.direction) else return
-  chance = chance_of_a_spot(pixel, spots, frame, @tolerance)
-  is_among_spots = chance > chance_anywhere(spots, frame, @tolerance)
+  chance = crowd.chance_at(pixel)
+  is_among_spots = chance > crowd.chance_anywhere()
   var trial = Trial { chance, spot: none, is_among_spots }
   if spots.first_where(spot => (spot.pixel - pixel).length() <= @tolerance) is some(spot)
       and @pairs.all(pair => pair.star.name != star.name and pair.spot.number != spot.number) {
@@ -91,31 +93,4 @@ fn Alignment.offer(edit self, star: Star, spots: [Spot], frame: Vec2<F64>) {
   }
 
   @trials.push(trial)
-}
-
-// Estimates how likely it is that some spot lines up with a pixel by accident. Stars come in
-// clusters, so this counts the crowd around the pixel as well as the whole frame's.
-pub fn chance_of_a_spot(pixel: Vec2<F64>, spots: [Spot], frame: Vec2<F64>, tolerance: F64) -> F64 {
-  // Areas are counted in targets, which are discs with the tolerance as their radius.
-  reach = 8.0
-  var crowd = 0, nearest = F64.infinity(), second = F64.infinity()
-  for spot in spots {
-    area = (spot.pixel - pixel).length_squared() / (tolerance * tolerance)
-    if area <= 1.0 { continue }
-    if area <= reach * reach { crowd += 1 }
-    second = min(second, max(nearest, area))
-    nearest = min(nearest, area)
-  }
-
-  counted = chance_anywhere(spots, frame, tolerance) + F64(crowd) / (reach * reach)
-
-  // That crowd misses a loose cluster, and dilutes a knot. The two nearest spots measure a cluster
-  // of any size, by the room that they share. It leaves out the four targets in which they'd blend
-  // with a spot that lines up.
-  max(counted, 2.0 / max(second - 4.0, 2.0))
-}
-
-// Returns that chance as it would be if the spots were spread evenly over the frame.
-fn chance_anywhere(spots: [Spot], frame: Vec2<F64>, tolerance: F64) -> F64 {
-  F64(spots.size) * math.pi * tolerance * tolerance / (frame.x * frame.y)
 }

@@ -28,21 +28,3 @@ test "each bright star in the frame is a trial, whether or not the picture caugh
       picture.spots.first_where(spot => (spot.pixel - star.pixel).length() <= 3.75)?.number
     })
 }
-
-test "the chance of an accident is that of the whole frame, and of the crowd around the pixel" {
-  spots = [1.0, 3.0, 15.0, 17.0].map(x => Spot { number: 1, pixel: vec2(x, 0.0) })
-  frame = vec2(100.0, 50.0)
-  anywhere = 4.0 * math.pi * 2.0 * 2.0 / 5000.0
-  expect chance_of_a_spot(vec2(90.0, 40.0), spots, frame, 2.0).is_near(anywhere, 1e-12)
-
-  // The first spot is the one that lines up, and the last is too far away to be in the crowd.
-  expect chance_of_a_spot(vec2(0.0, 0.0), spots, frame, 2.0).is_near(anywhere + 2.0 / 64.0, 1e-12)
-}
-
-test "the chance of an accident is at least what the two nearest spots make it, near or far" {
-  (second, chance) = each((40.0, 2.0 / 396.0), (8.0, 2.0 / 12.0), (4.5, 1.0))
-  spots = [vec2(500.0, 0.0), vec2(0.0, second), vec2(0.0, 0.0), vec2(0.9 * second, 0.0)].map(
-    pixel => Spot { number: 1, pixel }
-  )
-  expect chance_of_a_spot(vec2(0.0, 0.0), spots, vec2(900.0, 900.0), 2.0).is_near(chance, 1e-12)
-}

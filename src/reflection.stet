@@ -4,10 +4,11 @@
 // the spots that it leaves over: reflected in some horizon, they land on the same catalog stars,
 // and they're the brighter.
 import vectors { Vec2, vec2 }
-import ./alignment { chance_of_a_spot, visible_stars }
+import ./alignment { visible_stars }
 import ./catalog { Catalog }
+import ./crowd { Crowd }
 import ./disc_grid { Disc, DiscGrid }
-import ./picture { Picture, Spot }
+import ./picture { Picture }
 import ./pose { Pose }
 import ./sky { Direction }
 
@@ -65,13 +66,13 @@ pub fn is_reflection(
 fn View.new(catalog: Catalog, picture: Picture, pose: Pose) -> View {
   ranks = visible_stars(catalog, picture, pose, sites_per_spot * picture.spots.size)
   pixels = ranks.filter_map(rank => pose.pixel_of(catalog.stars[rank].direction))
-  crowd = List.filled_by(pixels.size, i => Spot { number: i + 1, pixel: pixels[i] })
+  crowd = Crowd(pixels, picture)
   discs = pixels.map(center => Disc { center, radius: picture.tolerance })
   View {
     pose,
     sites: pixels.map(pixel => Site {
       direction: pose.direction_at(pixel),
-      chance: chance_of_a_spot(pixel, crowd, picture.size, picture.tolerance),
+      chance: crowd.chance_at(pixel),
     }),
     grid: DiscGrid(discs, vec2(0.0, 0.0), picture.size),
   }

@@ -4,8 +4,8 @@
 // That rule has no scale in it, so the picture and the catalog make the same triangles whether the
 // picture is of a constellation or a cluster. Two triangles with the same shape make a guess.
 import vectors { Vec2, vec2 }
-import ./alignment
 import ./catalog { Anchor, Catalog }
+import ./crowd { Crowd }
 import ./disc_grid { Disc, DiscGrid }
 import ./flat { Plane, Similarity, quotient, reflect_if }
 import ./matching { Guess, Match, is_match_of }
@@ -58,14 +58,14 @@ pub fn Target.new(take picture: Picture) -> Target {
     }
   }
 
-  spots = picture.spots.map(spot => Disc { center: spot.pixel, radius: picture.tolerance })
+  pixels = picture.spots.map(spot => spot.pixel)
+  crowd = Crowd(pixels, picture)
+  spots = pixels.map(center => Disc { center, radius: picture.tolerance })
   Target {
     triangles,
     shapes: DiscGrid(shapes, vec2(-1.0, -1.0), vec2(1.0, 1.0)),
     spots: DiscGrid(spots, vec2(0.0, 0.0), picture.size),
-    chances: picture.spots.map(spot => {
-      alignment.chance_of_a_spot(spot.pixel, picture.spots, picture.size, picture.tolerance)
-    }),
+    chances: pixels.map(pixel => crowd.chance_at(pixel)),
     picture,
   }
 }

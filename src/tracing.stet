@@ -7,7 +7,8 @@ import math
 import vectors { Vec2 }
 import ./alignment { Alignment }
 import ./catalog { Catalog }
-import ./picture { Picture, Spot }
+import ./crowd { Crowd }
+import ./picture { Picture }
 import ./warp { Fit, Sample, Survey }
 
 // Noise puts a spot further off than this, in variances, about once in a thousand times.
@@ -124,11 +125,11 @@ fn leads_of(catalog: Catalog, picture: Picture, alignment: Alignment, count: Siz
 // Returns them from left to right.
 fn candidates_of(picture: Picture, count: Size) -> List<Candidate> {
   pixels = picture.pixels.first_items(count)
-  spots = List.filled_by(pixels.size, i => Spot { number: i + 1, pixel: pixels[i] })
+  crowd = Crowd(pixels, picture)
   target = math.pi * (picture.tolerance / picture.unit()).powi(2)
   pixels.sorted_by(pixel => pixel.x).map(pixel => {
     // That chance leaves out the spots within the tolerance. Any beyond a double make a knot.
-    chance = alignment.chance_of_a_spot(pixel, spots, picture.size, picture.tolerance)
+    chance = crowd.chance_at(pixel)
     knot = pixels.count(other => (other - pixel).length_squared() <= picture.tolerance.powi(2)) - 2
     Candidate { point: picture.from_center(pixel), crowding: max(chance, F64(knot)) / target }
   })
