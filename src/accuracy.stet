@@ -49,16 +49,7 @@ fn Warp.move(self, point: Vec2<F64>) -> Vec2<F64> {
 }
 
 pub fn is_settled(alignment: Alignment, picture: Picture) -> Bool {
-  var patch = List<Sample>()
-  for pair in alignment.pairs {
-    pixel = alignment.pose.pixel_of(pair.star.direction) else return false
-    patch.push(Sample {
-      predicted: picture.from_center(pixel),
-      measured: picture.from_center(pair.spot.pixel),
-    })
-  }
-
-  tolerance = alignment.tolerance / picture.unit()
+  (patch, tolerance) = (alignment.samples(picture), picture.tolerance_in_units())
   if lines_up_in_a_mirror(patch, stray_count(patch), tolerance) { return false }
   doubt = (LensFit.of(without_strays(patch), [:even]) else return false).doubt()
   if not doubt.is_within(tolerance) { return false }

@@ -5,6 +5,7 @@ import ./crowd { Crowd }
 import ./picture { Picture, Spot }
 import ./pose { Pose }
 import ./star_tree { Rank }
+import ./warp { Sample }
 
 pub data Pair { star: Star, spot: Spot }
 
@@ -60,6 +61,14 @@ pub fn Alignment.new(catalog: Catalog, picture: Picture, pose: Pose) -> Alignmen
   var alignment = Alignment { pose, tolerance: picture.tolerance }
   for rank in ranks { alignment.offer(catalog.stars[rank], spots, crowd) }
   alignment
+}
+
+// Returns the pairs in the form that a warp is fitted to.
+pub fn Alignment.samples(self, picture: Picture) -> List<Sample> {
+  @pairs.map(pair => {
+    pixel = @pose.pixel_of(pair.star.direction) else panic("a star that lines up has a pixel")
+    Sample { predicted: picture.from_center(pixel), measured: picture.from_center(pair.spot.pixel) }
+  })
 }
 
 // Returns the brightest stars in the frame. Like the picture, it leaves out any that would blend

@@ -33,7 +33,7 @@ pub fn Chart.new(catalog: Catalog, picture: Picture, alignment: Alignment) -> Ch
   claim identical(result.picture, picture) and identical(result.pose, alignment.pose)
 
   samples = tracing.trace_warp(catalog, picture, alignment)
-  (survey, tolerance) = (Survey(samples), picture.tolerance / picture.unit())
+  (survey, tolerance) = (Survey(samples), picture.tolerance_in_units())
   fits = Optics.all.map(optics => survey.fit(optics, tolerance))
   (warp, reach) = likeliest_warp(fits, picture)
   pose = alignment.pose

@@ -78,6 +78,8 @@ pub fn Picture.blends(self, a: Vec2<F64>, b: Vec2<F64>) -> Bool {
 // Warps are measured from the center, in units that put a corner at a distance of 1.
 pub fn Picture.unit(self) -> F64 { (@size / 2.0).length() }
 
+pub fn Picture.tolerance_in_units(self) -> F64 { @tolerance / @unit() }
+
 pub fn Picture.from_center(self, pixel: Vec2<F64>) -> Vec2<F64> { (pixel - @size / 2.0) / @unit() }
 
 pub fn Picture.pixel_at(self, point: Vec2<F64>) -> Vec2<F64> { @size / 2.0 + point * @unit() }

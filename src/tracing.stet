@@ -71,12 +71,7 @@ pub fn trace_warp(catalog: Catalog, picture: Picture, alignment: Alignment) -> L
   var leads = leads_of(catalog, picture, alignment, 3 * picture.pixels.size)
   candidates = candidates_of(picture, 2 * leads.size)
 
-  var samples = alignment.pairs.filter_map(pair => Sample {
-    predicted: picture.from_center(try alignment.pose.pixel_of(pair.star.direction)),
-    measured: picture.from_center(pair.spot.pixel),
-  })
-
-  var most = 0, stalls = 0
+  var samples = alignment.samples(picture), most = 0, stalls = 0
   while stalls < max_stalls {
     samples = pair_again(edit leads, samples, candidates, picture, :reaching)
     stalls = if samples.size > most { 0 } else { stalls + 1 }
@@ -126,7 +121,7 @@ fn leads_of(catalog: Catalog, picture: Picture, alignment: Alignment, count: Siz
 fn candidates_of(picture: Picture, count: Size) -> List<Candidate> {
   pixels = picture.pixels.first_items(count)
   crowd = Crowd(pixels, picture)
-  target = math.pi * (picture.tolerance / picture.unit()).powi(2)
+  target = math.pi * picture.tolerance_in_units().powi(2)
   pixels.sorted_by(pixel => pixel.x).map(pixel => {
     // That chance leaves out the spots within the tolerance. Any beyond a double make a knot.
     chance = crowd.chance_at(pixel)
@@ -143,7 +138,7 @@ fn pair_again(
   picture: Picture,
   stage: Stage,
 ) -> List<Sample> {
-  fit = Survey(samples).fit(:any, picture.tolerance / picture.unit())
+  fit = Survey(samples).fit(:any, picture.tolerance_in_units())
   findings = leads.map(lead => lead.look(fit, candidates))
   testimonies = findings.map(finding => {
     found = try finding
