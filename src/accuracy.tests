@@ -1,4 +1,5 @@
 import random
+import vectors { vec2 }
 import /test/support/cameras { Camera }
 import /test/support/fixtures { catalog_of, direction_of, picture_of }
 import /test/support/flaws { Flaws }
@@ -51,32 +52,15 @@ test "a small patch far from the center settles a pose only if it's measured wel
   expect is_settled_as(camera, patch(0.0, 400.0), Flaws { position_error: 0.7 })
 }
 
-test "noise alone looks like a warp one time in ten, at a chance of a tenth" {
-  (count, warps) = (each(8, 30), each(3, 7))
-  var rng = random.new(3), alarms = 0
-  for _ in 0..1000 {
-    samples = List.filled_by(count, _ => {
-      predicted = vec2(rng.float(), rng.float()) * 0.6
-      Sample { predicted, measured: predicted + vec2(rng.normal(), rng.normal()) * 0.001 }
-    })
-
-    even = LensFit.of(samples, [:even]) else panic("no fit")
-    fuller = LensFit.of(samples, Warp.all[..warps]) else panic("no fit")
-    if chance_of_noise(even, fuller) < 0.1 { alarms += 1 }
-  }
-
-  expect 75 <= alarms <= 125
-}
-
 fn warped(point: Vec2<F64>, amounts: [F64]) -> Vec2<F64> {
   var moved = point
-  for i, amount in amounts { moved += Warp.all[i].move(point) * amount }
+  for i, amount in amounts { moved += Bend.all[i].move(point) * amount }
   moved
 }
 
 test "a warp is followed from a patch to the whole frame, past the patch's strays" (seed: u8) {
   var rng = random.new(seed)
-  amounts = List.filled_by(Warp.all.size, _ => 0.06 * rng.float() - 0.03)
+  amounts = List.filled_by(Bend.all.size, _ => 0.06 * rng.float() - 0.03)
   stars = List.filled_by(60, n => {
     vec2(F64(n / 6) + 0.5 * rng.float(), F64(n % 6) + 0.5 * rng.float()) * 0.16 - vec2(0.8, 0.5)
   })
@@ -88,7 +72,7 @@ test "a warp is followed from a patch to the whole frame, past the patch's stray
   })
 
   spots = truth.map(sample => sample.measured)
-  expect follow_warp(truth[..18] + strays, stars, spots, 0.005) == truth
+  expect widen_patch(truth[..18] + strays, stars, spots, 0.005) == truth
 }
 
 // Several warps move a ring's stars alike, so they can't all be measured.

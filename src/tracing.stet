@@ -65,6 +65,9 @@ type Finding {
 }
 
 // Returns the pairs that measure the warp. They're for fitting, and name no star to a client.
+//
+// Sure positions rest on them, out to the corners. So this goes through the faint stars too, and
+// weighs the odds of each pair, which makes it far slower than accuracy.stet's `widen_patch`.
 pub fn trace_warp(catalog: Catalog, picture: Picture, alignment: Alignment) -> List<Sample> {
   // As in an alignment, neither side gets over twice as many as the other has. The margin holds
   // about a third of the catalog's, which are extra.

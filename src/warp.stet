@@ -3,6 +3,8 @@
 // Points are complex numbers, and a warp moves a point z by a sum of terms: powers of z times
 // powers of its conjugate. It's fitted by least squares, with each term held near the size that
 // cameras give it. So a few stars still give a fit, which is vague wherever there are none.
+//
+// A chart's positions come from this fit. lens_fit.stet says why a pose is judged by another.
 import vectors { Vec2, vec2 }
 import ./flat { product }
 
