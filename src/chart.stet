@@ -103,9 +103,9 @@ pub spec fn Chart.allows(self, direction: Direction, pixel: Vec2<F64>) -> Bool {
   }
 }
 
-// Whether a star lines up with a pixel once the warp is allowed for. Where its position isn't sure,
-// either estimate will do.
-pub fn Chart.lines_up(self, direction: Direction, pixel: Vec2<F64>) -> Bool {
+// Whether a star is still within the tolerance of a pixel once the warp is allowed for. Where its
+// position isn't sure, either estimate will do.
+pub fn Chart.bears_out(self, direction: Direction, pixel: Vec2<F64>) -> Bool {
   claim if result { @allows(direction, pixel) }
 
   if @position_of(direction) is some(position) and position.is_sure {

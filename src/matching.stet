@@ -81,7 +81,7 @@ pub fn confirm(catalog: Catalog, picture: Picture, guess: Guess) -> Match? {
   }
 
   // Where a picture is warped, the flat pose can put a star on its neighbor's spot.
-  pairs = alignment.pairs.filter(pair => chart.lines_up(pair.star.direction, pair.spot.pixel))
+  pairs = alignment.pairs.filter(pair => chart.bears_out(pair.star.direction, pair.spot.pixel))
   if not has_enough(pairs, guess) { return none }
   Match { alignment, chart, pairs, triangle: guess.triangle }
 }

@@ -26,8 +26,8 @@ const min_triangle_length = 16.0
 
 // Before a guess gets a full check, this many of the anchor's other neighbors have to land on
 // spots. That's easy in a crowd, where it takes as many as make an accident this unlikely.
-const min_witnesses = 2
-const max_chance_of_witnesses = 1e-3
+const min_landings = 2
+const max_chance_of_landings = 1e-3
 
 // These are indexes of spots. `near` is no further from the anchor than `far` is.
 type Triangle { anchor: Size, near: Size, far: Size }
@@ -140,7 +140,7 @@ fn Target.guess(
   triangle: Triangle,
   similarity: Similarity,
 ) -> Guess? {
-  if not @has_witnesses(anchor, triangle, similarity) { return none }
+  if not @neighbors_land(anchor, triangle, similarity) { return none }
 
   plane = Plane(catalog.stars[anchor.rank].direction)
   var sightings: List<Sighting> = [Sighting { direction: plane.center, pixel: similarity.origin }]
@@ -157,16 +157,16 @@ fn Target.guess(
   Guess { triangle: numbers, sightings, is_mirrored: similarity.is_mirrored }
 }
 
-fn Target.has_witnesses(self, anchor: Anchor, triangle: Triangle, similarity: Similarity) -> Bool {
-  var witnesses = List<Size>(), chance = 1.0
+fn Target.neighbors_land(self, anchor: Anchor, triangle: Triangle, similarity: Similarity) -> Bool {
+  var landed_on = List<Size>(), chance = 1.0
   for point in anchor.neighbors {
     index = @spot_at(similarity, point.to_f64()) else continue
-    if triangle.corners().has(index) or witnesses.has(index) { continue }
-    witnesses.push(index)
+    if triangle.corners().has(index) or landed_on.has(index) { continue }
+    landed_on.push(index)
     chance *= @chances[index]
   }
 
-  witnesses.size >= min_witnesses and chance <= max_chance_of_witnesses
+  landed_on.size >= min_landings and chance <= max_chance_of_landings
 }
 
 fn Target.spot_at(self, similarity: Similarity, point: Vec2<F64>) -> Size? {
