@@ -100,11 +100,11 @@ fn outcomes_of(known: Catalog, setup: Setup, specks: [Speck]) -> List<Outcome>? 
   chart = (try match_in(regions_in_reach(camera), known, camera, specks)).chart
   List.filled_by(100, n => {
     pixel = chart.picture.size.times(vec2(F64(n % 10), F64(n / 10)) / 9.0)
-    (direction, is_sure) = chart.direction_at(pixel)
-    place = sky.place_of(direction)
+    seen = chart.sky_at(pixel)
+    place = sky.place_of(seen.direction)
     Outcome {
       is_hidden: camera.is_hidden(setup.flaws, pixel.x, pixel.y),
-      is_sure,
+      is_sure: seen.is_sure,
       error: error_at(camera, place.ra, place.dec, pixel.x, pixel.y),
     }
   })

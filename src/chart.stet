@@ -19,6 +19,7 @@ const max_steps_on_grid = 100
 const max_steps = 1000
 
 pub data Position { pixel: Vec2<F64>, is_sure: Bool }
+pub data SkyPosition { direction: Direction, is_sure: Bool }
 
 pub type Chart {
   pub readonly picture: Picture,
@@ -75,11 +76,14 @@ fn reach_of(warp: Warp, picture: Picture) -> F64? {
   reach
 }
 
-// Returns the direction that's seen at a pixel of the picture, and whether that's sure.
-pub fn Chart.direction_at(self, pixel: Vec2<F64>) -> (Direction, Bool) {
+// Returns what's seen at a pixel of the picture.
+pub fn Chart.sky_at(self, pixel: Vec2<F64>) -> SkyPosition {
   point = @warp.undo(@picture.from_center(pixel), max_steps)
-    else return (@pose.direction_at(pixel), false)
-  (@pose.direction_at(@picture.pixel_at(point)), @is_sure_at(point))
+    else return SkyPosition { direction: @pose.direction_at(pixel), is_sure: false }
+  SkyPosition {
+    direction: @pose.direction_at(@picture.pixel_at(point)),
+    is_sure: @is_sure_at(point),
+  }
 }
 
 // Returns where a direction is seen, to one decimal, or none if that's outside the picture.

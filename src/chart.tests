@@ -21,11 +21,11 @@ fn Chart.grid(self) -> List<Vec2<F64>> {
 }
 
 fn Chart.is_true_at(self, camera: Camera, pixel: Vec2<F64>) -> Bool {
-  place = sky.place_of(@direction_at(pixel).0)
+  place = sky.place_of(@sky_at(pixel).direction)
   error_at(camera, place.ra, place.dec, pixel.x, pixel.y) <= 1.0
 }
 
-fn Chart.sure_pixels(self) -> List<Vec2<F64>> { @grid().filter(pixel => @direction_at(pixel).1) }
+fn Chart.sure_pixels(self) -> List<Vec2<F64>> { @grid().filter(pixel => @sky_at(pixel).is_sure) }
 
 test "a whole frame is sure and true out to its corners, however it's warped" {
   plain = Camera { ra: 200.0, dec: 85.0, scale: 30.0, rotation: 50.0, width: 4000, height: 3000 }
@@ -61,7 +61,7 @@ test "a small, crowded picture isn't fitted to just the stars that agree with it
   chart = chart_through(camera, 440, half_pixel) else panic("the picture wasn't solved")
   expect 0.4 < chart.cautious.noise * 200.0 * 200.0 < 0.8  // Half a pixel on each axis makes 0.5.
   for pixel in chart.sure_pixels() {
-    place = sky.place_of(chart.direction_at(pixel).0)
+    place = sky.place_of(chart.sky_at(pixel).direction)
     expect error_at(camera, place.ra, place.dec, pixel.x, pixel.y) <= 1.5
   }
 }
@@ -79,7 +79,7 @@ test "a pixel's place is seen at that pixel, and as surely" (seed: u8) {
   horizon = [1.0, 0.5, 0.35][seed % 3]
   chart = chart_through(camera, [15, 50][seed % 2], Flaws { ..half_pixel, horizon }) else return
   for pixel in chart.grid() {
-    (direction, is_sure) = chart.direction_at(pixel)
+    SkyPosition { direction, is_sure } = chart.sky_at(pixel)
     expect chart.position_of(direction) == Position { pixel, is_sure }
     expect (direction - chart.pose.center()).length() <= chart.radius
   }

@@ -76,7 +76,7 @@ pub fn confirm(catalog: Catalog, picture: Picture, guess: Guess) -> Match? {
   }
 
   chart = Chart(catalog, picture, alignment)
-  if is_reflection(catalog, picture, alignment.pose, pixel => chart.direction_at(pixel).0) {
+  if is_reflection(catalog, picture, alignment.pose, pixel => chart.sky_at(pixel).direction) {
     return none
   }
 

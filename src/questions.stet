@@ -48,8 +48,8 @@ pub fn reply_to(
         return :ignored(name, "that pixel is outside the picture")
       }
 
-      (direction, is_sure) = found.chart.direction_at(pixel)
-      :sky(name, sky.place_of(direction), is_sure)
+      seen = found.chart.sky_at(pixel)
+      :sky(name, sky.place_of(seen.direction), seen.is_sure)
     }
     :pixel(place) =>
       :pixel(name, found.chart.position_of(place.direction()) else return :outside(name))
@@ -57,9 +57,9 @@ pub fn reply_to(
     :which(spot) => {
       pixel = found.chart.picture.pixels.get(spot - 1)
         else return :ignored(name, "the picture doesn't have that many stars")
-      (direction, is_sure) = found.chart.direction_at(pixel)
+      seen = found.chart.sky_at(pixel)
       star = (roster else panic("`which` is asked with a roster")).star_of(spot, catalog)
-      :which(name, spot, sky.place_of(direction), is_sure, star)
+      :which(name, spot, sky.place_of(seen.direction), seen.is_sure, star)
     }
   }
 }
