@@ -5,7 +5,7 @@ import ./catalog { Catalog }
 import ./chart { Chart }
 import ./picture { Picture }
 import ./pose { Pose, Sighting }
-import ./reflection { is_reflection }
+import ./reflection { is_reflection_by_chart, is_reflection_by_pose }
 
 const min_extra_stars = 5
 
@@ -53,7 +53,19 @@ pub fn confirm(catalog: Catalog, picture: Picture, guess: Guess) -> Match? {
   claim if result is some(found) { is_match_of(found, catalog, picture) }
   claim if result is some(found) { found.triangle == guess.triangle }
 
-  // A small triangle places only the stars near it. Each fit to those reaches further out.
+  alignment = try grow(catalog, picture, guess)
+  if not is_convincing(alignment, picture, guess) { return none }
+  chart = try chart_unless_reflected(catalog, picture, alignment)
+
+  // Where a picture is warped, the flat pose can put a star on its neighbor's spot. Without those
+  // pairs, there may no longer be enough.
+  pairs = alignment.pairs.filter(pair => chart.bears_out(pair.star.direction, pair.spot.pixel))
+  if not has_enough(pairs, guess) { return none }
+  Match { alignment, chart, pairs, triangle: guess.triangle }
+}
+
+// A small triangle places only the stars near it. Each fit to those reaches further out.
+fn grow(catalog: Catalog, picture: Picture, guess: Guess) -> Alignment? {
   var alignment = try align(catalog, picture, guess.sightings, guess.is_mirrored)
   var is_growing = true
   while is_growing and has_triangle(alignment.pairs, guess.triangle) {
@@ -66,35 +78,7 @@ pub fn confirm(catalog: Catalog, picture: Picture, guess: Guess) -> Match? {
     is_growing = alignment.pairs.size > sightings.size
   }
 
-  if not has_enough(alignment.pairs, guess) { return none }
-  if not (odds_of_match(alignment.trials, guess.triangle) >= min_odds) { return none }
-  if not accuracy.is_settled(alignment, picture) { return none }
-
-  // A lake gives hundreds of guesses, and a chart is slow to make, so this looks without one first.
-  if is_reflection(catalog, picture, alignment.pose, pixel => alignment.pose.direction_at(pixel)) {
-    return none
-  }
-
-  chart = Chart(catalog, picture, alignment)
-  if is_reflection(catalog, picture, alignment.pose, pixel => chart.sky_at(pixel).direction) {
-    return none
-  }
-
-  // Where a picture is warped, the flat pose can put a star on its neighbor's spot.
-  pairs = alignment.pairs.filter(pair => chart.bears_out(pair.star.direction, pair.spot.pixel))
-  if not has_enough(pairs, guess) { return none }
-  Match { alignment, chart, pairs, triangle: guess.triangle }
-}
-
-fn has_triangle(pairs: [Pair], triangle: [Int; 3]) -> Bool {
-  triangle.all(corner => pairs.any(pair => pair.spot.number == corner))
-}
-
-fn has_enough(pairs: [Pair], guess: Guess) -> Bool {
-  claim if result { pairs.size >= 8 }
-
-  has_triangle(pairs, guess.triangle)
-    and pairs.count(pair => not guess.triangle.has(pair.spot.number)) >= min_extra_stars
+  alignment
 }
 
 fn align(
@@ -106,6 +90,24 @@ fn align(
   pose = try Pose.fit(sightings, picture.size / 2.0, is_mirrored)
   corner = (picture.size.length() / 2.0 * pose.radians_per_pixel()).atan().to_degrees()
   if corner <= max_corner_degrees { Alignment(catalog, picture, pose) } else { none }
+}
+
+// Nearly every guess is wrong, so the quickest checks come first.
+fn is_convincing(alignment: Alignment, picture: Picture, guess: Guess) -> Bool {
+  has_enough(alignment.pairs, guess)
+    and odds_of_match(alignment.trials, guess.triangle) >= min_odds
+    and accuracy.is_settled(alignment, picture)
+}
+
+fn has_triangle(pairs: [Pair], triangle: [Int; 3]) -> Bool {
+  triangle.all(corner => pairs.any(pair => pair.spot.number == corner))
+}
+
+fn has_enough(pairs: [Pair], guess: Guess) -> Bool {
+  claim if result { pairs.size >= 8 }
+
+  has_triangle(pairs, guess.triangle)
+    and pairs.count(pair => not guess.triangle.has(pair.spot.number)) >= min_extra_stars
 }
 
 // Returns how much likelier the trials are if the pose is right than if it's wrong. A star that
@@ -131,4 +133,15 @@ fn odds_of_match(trials: [Trial], triangle: [Int; 3]) -> F64 {
   }
 
   total / F64(shares.size)
+}
+
+// A lake gives hundreds of guesses, and a chart is slow to make, so this looks without one first.
+fn chart_unless_reflected(catalog: Catalog, picture: Picture, alignment: Alignment) -> Chart? {
+  claim if result is some(made) {
+    identical(made.picture, picture) and identical(made.pose, alignment.pose)
+  }
+
+  if is_reflection_by_pose(catalog, picture, alignment.pose) { return none }
+  chart = Chart(catalog, picture, alignment)
+  if is_reflection_by_chart(catalog, chart) { none } else { chart }
 }

@@ -6,6 +6,7 @@
 import vectors { Vec2, vec2 }
 import ./alignment { visible_stars }
 import ./catalog { Catalog }
+import ./chart { Chart }
 import ./crowd { Crowd }
 import ./disc_grid { Disc, DiscGrid }
 import ./picture { Picture }
@@ -34,8 +35,17 @@ type Stranger { number: Int, direction: Direction }
 
 type View { pose: Pose, sites: List<Site>, grid: DiscGrid }
 
-// `direction_at` says what's seen at a pixel, by the pose or by something better.
-pub fn is_reflection(
+// This treats the picture as flat, so a warp can hide the sky's stars from it.
+pub fn is_reflection_by_pose(catalog: Catalog, picture: Picture, pose: Pose) -> Bool {
+  is_reflection(catalog, picture, pose, pixel => pose.direction_at(pixel))
+}
+
+pub fn is_reflection_by_chart(catalog: Catalog, chart: Chart) -> Bool {
+  is_reflection(catalog, chart.picture, chart.pose, pixel => chart.sky_at(pixel).direction)
+}
+
+// `direction_at` says what's seen at a pixel.
+fn is_reflection(
   catalog: Catalog,
   picture: Picture,
   pose: Pose,

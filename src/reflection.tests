@@ -26,7 +26,7 @@ fn is_taken_for_reflection(
   pose = Pose.fit(sightings, picture.size / 2.0, is_mirrored) else panic("no fit")
   known = catalog_of(stars)
   expect Alignment(known, picture, pose).pairs.size >= 8
-  is_reflection(known, picture, pose, pixel => pose.direction_at(pixel))
+  is_reflection_by_pose(known, picture, pose)
 }
 
 test "the fainter side of a horizon is the reflection, and the brighter isn't" (seed: u8) {
