@@ -48,7 +48,7 @@ pub type Alignment {
   claim @trials.filter_map(trial => trial.spot) == @pairs.map(pair => pair.spot.number)
 
 pub fn Alignment.new(catalog: Catalog, picture: Picture, pose: Pose) -> Alignment {
-  claim identical(result.tolerance, picture.tolerance)
+  claim identical(result.pose, pose) and identical(result.tolerance, picture.tolerance)
   claim is_drawn_from(result.pairs, catalog.stars, picture.spots)
 
   // Either may go much fainter than the other. Its faint stars could then only line up by chance,

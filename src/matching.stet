@@ -24,29 +24,27 @@ pub data Guess {
 
 // Only `confirm` makes one of these, and it takes one to announce a solution.
 pub type Match {
-  pub readonly alignment: Alignment,  // which treats the picture as flat
-  pub readonly chart: Chart,
-  pub readonly pairs: List<Pair>,  // those of the alignment's that are announced
+  pub readonly chart: Chart,       // which has the picture and its pose
+  pub readonly pairs: List<Pair>,  // one for each `star` line
   pub readonly triangle: [Int; 3],
 }
   claim is_one_to_one(@pairs)
-  claim every pair in @pairs { lines_up(pair, @alignment.pose, @alignment.tolerance) }
+  claim every pair in @pairs { lines_up(pair, @chart.pose, @chart.picture.tolerance) }
   claim every pair in @pairs { @chart.allows(pair.star.direction, pair.spot.pixel) }
   claim every corner in @triangle {
     any pair in @pairs { pair.spot.number == corner }
   }
   claim @pairs.count(pair => not @triangle.has(pair.spot.number)) >= 5
   claim @pairs.size >= 8
-  claim odds_of_match(@alignment.trials, @triangle) >= 1e12
 
-// Whether a match is made of this catalog's stars and this picture's, within its tolerance, and
-// settles where this picture's center is.
+// Whether a match is made of this catalog's stars and this picture's. Laid over each other in its
+// pose, the two also have to be far from an accident, and settle where the picture's center is.
 pub spec fn is_match_of(found: Match, catalog: Catalog, picture: Picture) -> Bool {
-  identical(found.alignment.tolerance, picture.tolerance)
-    and identical(found.chart.picture, picture)
-    and is_drawn_from(found.alignment.pairs, catalog.stars, picture.spots)
+  alignment = Alignment(catalog, picture, found.chart.pose)
+  identical(found.chart.picture, picture)
     and is_drawn_from(found.pairs, catalog.stars, picture.spots)
-    and accuracy.is_settled(found.alignment, picture)
+    and odds_of_match(alignment.trials, found.triangle) >= 1e12
+    and accuracy.is_settled(alignment, picture)
 }
 
 pub fn confirm(catalog: Catalog, picture: Picture, guess: Guess) -> Match? {
@@ -61,11 +59,17 @@ pub fn confirm(catalog: Catalog, picture: Picture, guess: Guess) -> Match? {
   // pairs, there may no longer be enough.
   pairs = alignment.pairs.filter(pair => chart.bears_out(pair.star.direction, pair.spot.pixel))
   if not has_enough(pairs, guess) { return none }
-  Match { alignment, chart, pairs, triangle: guess.triangle }
+  Match { chart, pairs, triangle: guess.triangle }
 }
 
 // A small triangle places only the stars near it. Each fit to those reaches further out.
 fn grow(catalog: Catalog, picture: Picture, guess: Guess) -> Alignment? {
+  claim if result is some(grown) {
+    identical(grown, Alignment(catalog, picture, grown.pose))
+      and identical(grown.tolerance, picture.tolerance)
+      and is_drawn_from(grown.pairs, catalog.stars, picture.spots)
+  }
+
   var alignment = try align(catalog, picture, guess.sightings, guess.is_mirrored)
   var is_growing = true
   while is_growing and has_triangle(alignment.pairs, guess.triangle) {
@@ -104,6 +108,10 @@ fn has_triangle(pairs: [Pair], triangle: [Int; 3]) -> Bool {
 }
 
 fn has_enough(pairs: [Pair], guess: Guess) -> Bool {
+  claim if result {
+    pairs.count(pair => not guess.triangle.has(pair.spot.number)) >= 5
+  }
+
   claim if result { pairs.size >= 8 }
 
   has_triangle(pairs, guess.triangle)

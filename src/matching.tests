@@ -90,8 +90,8 @@ test "a fit to all the stars corrects a rough triangle" {
   found = confirm_first_three(stars(60), photograph(stars(60), Flaws { position_error: 1.0 }))
     else panic("no match")
   expect found.pairs.size >= 55
-  expect found.alignment.pose.arcseconds_per_pixel().is_near(10.0, 0.02)
-  expect found.alignment.pose.rotation().is_near(70.0, 0.1)
+  expect found.chart.pose.arcseconds_per_pixel().is_near(10.0, 0.02)
+  expect found.chart.pose.rotation().is_near(70.0, 0.1)
 }
 
 test "a picture can reach 30 degrees from its center, and no further" {
@@ -180,7 +180,7 @@ test "unrelated stars reach odds of n to 1 at most once in n times, even in clus
   radius = each(1.2, 0.3)
   var rng = random.new(7), odds = List<F64>()
   known = catalog_of(skies.scatter(edit rng, 100, camera.ra, camera.dec, radius))
-  pose = (confirm_first_three(stars(8), photograph(stars(8))) else panic("no match")).alignment.pose
+  pose = (confirm_first_three(stars(8), photograph(stars(8))) else panic("no match")).chart.pose
   for _ in 0..1000 {
     strangers = skies.scatter(edit rng, 60, camera.ra, camera.dec, radius)
     trials = Alignment(known, picture_of(camera, photograph(strangers)), pose).trials
@@ -195,7 +195,7 @@ test "unrelated stars reach odds of n to 1 at most once in n times, even in clus
 fn count_accidents(seed: u8, spots: Size, radius: F64, tries: Size, levels: [Int]) -> List<Int> {
   var rng = random.new(seed), odds = List<F64>()
   known = catalog_of(skies.scatter(edit rng, 2 * spots, camera.ra, camera.dec, radius))
-  pose = (confirm_first_three(stars(8), photograph(stars(8))) else panic("no match")).alignment.pose
+  pose = (confirm_first_three(stars(8), photograph(stars(8))) else panic("no match")).chart.pose
   for _ in 0..tries {
     strangers = skies.scatter(edit rng, spots, camera.ra, camera.dec, radius)
     trials = Alignment(known, picture_of(camera, photograph(strangers)), pose).trials

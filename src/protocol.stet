@@ -195,11 +195,18 @@ pub fn text_of(notices: [Notice]) -> Text {
   notices.map(notice => notice.text()).join("")
 }
 
+// Whether a notice's text is its `star` lines, and then a `solved` line with this pose.
+pub spec fn Notice.announces(self, pose: Pose) -> Bool {
+  self is :solved(name, found)
+    and @text()
+      == star_lines(name, found.pairs).join("") + solved_line(name, pose, found.pairs.size)
+}
+
 pub fn Notice.text(self) -> Text {
   claim if self is :solved(name, found) {
     result
       == star_lines(name, found.pairs).join("")
-        + solved_line(name, found.alignment.pose, found.pairs.size)
+        + solved_line(name, found.chart.pose, found.pairs.size)
   }
 
   claim if self is :labeled(name, labels) {
@@ -222,7 +229,7 @@ pub fn Notice.text(self) -> Text {
     // The stars come first, so that a client can stop reading at `solved`.
     :solved(name, found) => {
       pairs = found.pairs
-      star_lines(name, pairs).join("") + solved_line(name, found.alignment.pose, pairs.size)
+      star_lines(name, pairs).join("") + solved_line(name, found.chart.pose, pairs.size)
     }
     :unsolved(name) => "unsolved {name}\n"
     :refused(name, reason) => "refused {name} {reason}\n"

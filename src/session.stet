@@ -179,6 +179,11 @@ pub fn Session.take_turn<E>(
     }
   }
 
+  // The chart that's kept, and so answers the questions, has the pose that the client was told.
+  claim if succeeds and result.last() is some(answer) and answer is :solved(_, _) {
+    @kept.last() is some(newest) and answer.announces(newest.found.chart.pose)
+  }
+
   region = @searches[0].itinerary.waiting[0]
   outcome = search_region(@searches[0].target, region)
 

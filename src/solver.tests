@@ -357,7 +357,7 @@ test "a picture of nothing but a crowded cluster is solved" {
     catalog_of(stars),
     camera,
     camera.photograph(edit rng, stars, 200, ordinary),
-  ) is some(found) and found.alignment.pose.rotation().is_near(200.0, 0.5)
+  ) is some(found) and found.chart.pose.rotation().is_near(200.0, 0.5)
 }
 
 test "a tight knot of bright stars doesn't drown out the few around it" {

@@ -17,17 +17,18 @@ test "nearly all of a warped picture's stars are paired, and each with its own s
   specks = camera.photograph(edit rng, stars, 200, Flaws { position_error: 0.15, false_stars: 20 })
   (known, picture) = (catalog_of(stars), picture_of(camera, specks))
   found = match_near(known, camera, specks) else panic("the picture wasn't solved")
-  expect found.alignment.pairs.size < 90
+  alignment = Alignment(known, picture, found.chart.pose)
+  expect alignment.pairs.size < 90
 
   truth = specks.filter_map(speck => {
     star = try stars.first_where(star => star.name == speck.name)
     Sample {
-      predicted: picture.from_center(try found.alignment.pose.pixel_of(direction_of(star))),
+      predicted: picture.from_center(try alignment.pose.pixel_of(direction_of(star))),
       measured: picture.from_center(vec2(speck.x, speck.y)),
     }
   })
 
-  samples = trace_warp(known, picture, found.alignment)
+  samples = trace_warp(known, picture, alignment)
   expect samples.size >= 195 and samples.all(sample => truth.has(sample))
 }
 

@@ -49,7 +49,7 @@ pub fn match_near(known: Catalog, camera: Camera, specks: [Speck]) -> Match? {
 }
 
 pub fn given_pose(found: Match) -> GivenPose {
-  pose = found.alignment.pose
+  pose = found.chart.pose
   center = sky.place_of(pose.center())
   GivenPose {
     ra: center.ra,
