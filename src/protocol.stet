@@ -12,10 +12,10 @@ import ./sky { Place }
 // The name that a client gives a picture. It's echoed, so it can't hold a space or a control byte.
 pub type Name = Text where 1 <= it.size <= 255, it.bytes.all(byte => byte > ' ' and byte != 0x7f)
 
-pub type Request =
-  | solve(name: Name, picture: Picture)
-  | hint(name: Name, place: Place)
-  | ask(name: Name, question: Question)
+// A request starts or steers a search. A question is about a picture that has been solved.
+pub type Command = request(Request) | question(name: Name, question: Question)
+
+pub type Request = solve(name: Name, picture: Picture) | hint(name: Name, place: Place)
 
 pub type LabelCount = Int where 1 <= it <= max_labels
 pub type SpotNumber = Int where 1 <= it <= max_pixels
@@ -43,23 +43,23 @@ pub type Notice =
 // A command with bad values gets a notice, and the connection carries on.
 pub type BadLine = not_a_command | bad_values(Notice)
 
-pub fn parse_request(line: [u8]) -> Request fails BadLine {
+pub fn parse_command(line: [u8]) -> Command fails BadLine {
   claim if fails BadLine.bad_values(notice) { notice is :refused(_, _) | :ignored(_, _) }
 
   parse_words((line.utf8() else fail BadLine.not_a_command).words().list())
 }
 
-fn parse_words(words: [Str]) -> Request fails BadLine {
+fn parse_words(words: [Str]) -> Command fails BadLine {
   claim if fails BadLine.bad_values(notice) { notice is :refused(_, _) | :ignored(_, _) }
 
-  // A request has the verb and the name that the client wrote, and is made from the words after
+  // A command has the verb and the name that the client wrote, and is made from the words after
   // them.
   claim if succeeds {
     words is [first, second, ..] and match result {
-      :solve(name, picture) => {
+      :request(:solve(name, picture)) => {
         first == "solve" and name == second and is_read_from(picture, words[2..])
       }
-      :hint(name, place) => {
+      :request(:hint(name, place)) => {
         first == "hint"
           and name == second
           and words is [_, _, ra, dec]
@@ -68,10 +68,11 @@ fn parse_words(words: [Str]) -> Request fails BadLine {
           and dec.to_float() is some(up)
           and identical(place.dec, up)
       }
-      :ask(name, :which(spot)) => {
+      :question(name, :which(spot)) => {
         first == "which" and name == second and words is [_, _, number] and number.to_int() == spot
       }
-      :ask(name, _) => (first == "sky" or first == "pixel" or first == "label") and name == second
+      :question(name, _) =>
+        (first == "sky" or first == "pixel" or first == "label") and name == second
     }
   }
 
@@ -82,30 +83,30 @@ fn parse_words(words: [Str]) -> Request fails BadLine {
   [verb, word, ..] = words else fail BadLine.not_a_command
   name = Name.of(word) else fail BadLine.not_a_command
   match verb {
-    "solve" => :solve(name, parse_picture(name, words[2..]))
+    "solve" => :request(:solve(name, parse_picture(name, words[2..])))
     "hint" => {
       place = parse_place(words[2..])
         else fail ignoring(name, "a hint is an RA from 0 to 360 and a DEC from -90 to 90")
-      :hint(name, place)
+      :request(:hint(name, place))
     }
     "sky" => {
       pixel = parse_only_pixel(words[2..]) else fail ignoring(name, "a pixel is written as X,Y")
-      :ask(name, :sky(pixel))
+      :question(name, :sky(pixel))
     }
     "pixel" => {
       place = parse_place(words[2..])
         else fail ignoring(name, "a place is an RA from 0 to 360 and a DEC from -90 to 90")
-      :ask(name, :pixel(place))
+      :question(name, :pixel(place))
     }
     "label" => {
       count =
         parse_count(words[2..]) else fail ignoring(name, "a count is a whole number from 1 to 1000")
-      :ask(name, :label(count))
+      :question(name, :label(count))
     }
     "which" => {
       spot = parse_spot(words[2..])
         else fail ignoring(name, "a star's number is a whole number from 1 to 1000")
-      :ask(name, :which(spot))
+      :question(name, :which(spot))
     }
     else => fail BadLine.not_a_command
   }

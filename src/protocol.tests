@@ -1,6 +1,6 @@
 // Returns what a client is told about a line that can't be run.
 fn complaint(line: [u8]) -> Text {
-  _ = parse_request(line) catch e {
+  _ = parse_command(line) catch e {
     return match e {
       :not_a_command => "not a command"
       :bad_values(notice) => notice.text().trim_end()
@@ -11,8 +11,8 @@ fn complaint(line: [u8]) -> Text {
 }
 
 test "a picture is read with its size and its stars" {
-  :solve(name, picture) =
-    parse_request("solve m45.jpg 800 600 10.5,20 700,1e2") else panic("not a picture")
+  :request(:solve(name, picture)) =
+    parse_command("solve m45.jpg 800 600 10.5,20 700,1e2") else panic("not a picture")
   expect name == "m45.jpg" and picture.size == vec2(800.0, 600.0)
   expect picture.spots.map(spot => spot.pixel) == [vec2(10.5, 20.0), vec2(700.0, 100.0)]
 }
@@ -30,7 +30,7 @@ test "a bad star is refused by its number" {
 }
 
 test "a hint has to be a place on the sky" {
-  expect parse_request("hint a 83.8 -5.4") is :hint(_, place)
+  expect parse_command("hint a 83.8 -5.4") is :request(:hint(_, place))
     and place == Place { ra: 83.8, dec: -5.4 }
   expect complaint("hint a {each("", "10", "10 20 30", "361 0", "0 -91", "NaN 0", "5h 20")}")
     == "ignored a a hint is an RA from 0 to 360 and a DEC from -90 to 90"

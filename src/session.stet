@@ -6,6 +6,7 @@ import ./labels { Roster }
 import ./matching { Match }
 import ./picture { Picture }
 import ./protocol { Name, Notice, Request }
+import ./questions { Kept }
 import ./regions { Region }
 import ./sky { Place }
 import ./solver { Target }
@@ -14,9 +15,6 @@ pub const max_searches = 256
 pub const max_kept = 256
 
 pub data Search { name: Name, target: Target, itinerary: Itinerary }
-
-// A roster takes far longer than a hinted search does, so it waits for the first `which`.
-pub data Kept { name: Name, found: Match, roster: Roster? = none }
 
 pub type Session {
   pub readonly searches: List<Search> = [],  // The first has the next turn.
@@ -37,8 +35,6 @@ pub fn Session.new() -> Session { Session {} }
 pub fn Session.is_busy(self) -> Bool { not @searches.is_empty() }
 
 pub fn Session.handle(edit self, take request: Request) -> Notice {
-  proved require request is not :ask(_, _)
-
   // No request ends a search, changes its picture or takes a region out of it.
   claim @searches.size >= (old @searches).size
   claim every at, before in old @searches {
@@ -90,7 +86,6 @@ pub fn Session.handle(edit self, take request: Request) -> Notice {
   match take request {
     :solve(name, picture) => @start(name, picture)
     :hint(name, place) => @hint(name, place)
-    :ask(_, _) => panic("a question goes to `ask`")
   }
 }
 
@@ -109,17 +104,7 @@ fn Session.hint(edit self, name: Name, place: Place) -> Notice {
   :hinted(name, @searches[at].itinerary.promote(regions.likely_near(place)))
 }
 
-// Replies from the match of a kept picture. `reply` may fill in its roster.
-pub fn Session.ask<E>(
-  edit self,
-  name: Name,
-  reply: fn(Match, edit Roster?) -> Notice fails E,
-) -> Notice fails E {
-  at = @kept.find_where(picture => picture.name == name)
-    else return :ignored(name, "no such picture is kept")
-  edit kept = @kept[at]
-  reply(kept.found, edit kept.roster)
-}
+pub fn Session.save_roster(edit self, at: Size, take roster: Roster) { @kept[at].roster = roster }
 
 // Has the first search try its next region, and then sends it to the back unless it's over.
 pub fn Session.take_turn<E>(

@@ -2,7 +2,10 @@ import ./catalog { Catalog }
 import ./regions { region_count }
 import ./scenarios/sample { pleiades, solve_m45 }
 
-fn Session.send(edit self, line: Str) -> Text { @handle(protocol.parse_request(line)).text() }
+fn Session.send(edit self, line: Str) -> Text {
+  :request(request) = protocol.parse_command(line) else panic("that's a question")
+  @handle(request).text()
+}
 
 // Takes a turn that finds nothing.
 fn Session.turn(edit self) -> Text {
@@ -102,7 +105,8 @@ fn Session.take_checked_turn(edit self, edit looked: Map<Text, Set<Int>>) {
 }
 
 fn sample_match(known: Catalog) -> Match {
-  :solve(_, picture) = protocol.parse_request(solve_m45.trim()) else panic("it's a picture")
+  :request(:solve(_, picture)) =
+    protocol.parse_command(solve_m45.trim()) else panic("it's a picture")
   Target(picture).search_region(known, regions.region_at(Place { ra: 57.0, dec: 24.0 }))
     else panic("the sample is solved")
 }

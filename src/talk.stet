@@ -7,9 +7,9 @@ import ./catalog { Catalog }
 import ./labels { Roster }
 import ./matching { is_match_of }
 import ./protocol { Name, Notice, Question }
-import ./questions { reply_to }
+import ./questions { Kept, reply_to, roster_of }
 import ./regions { region_at }
-import ./session { Kept, Session }
+import ./session { Session }
 
 const max_line_size = 256 << 10     // Over ten thousand stars fit.
 const bytes_per_search = 170 << 10  // as measured, with a thousand stars
@@ -140,48 +140,69 @@ fn answer(edit session: Session, catalog: Catalog, line: [u8]) -> Notice? {
   claim if succeeds { result is not some(:solved(_, _) | :unsolved(_)) }
 
   // The session gets each request as it was read, and the client gets the session's reply.
-  claim before protocol.parse_request(given) { given == line }
+  claim before protocol.parse_command(given) { given == line }
   claim before Session.handle(_, handled) {
-    last protocol.parse_request returned parsed and identical(parsed, handled)
+    last protocol.parse_command returned parsed
+      and parsed is :request(request)
+      and identical(request, handled)
   }
 
-  claim before ask(_, known, name, question) {
+  claim before answer_question(_, known, name, question) {
     identical(known, catalog)
-      and last protocol.parse_request returned parsed
-      and parsed is :ask(named, asked)
+      and last protocol.parse_command returned parsed
+      and parsed is :question(named, asked)
       and named == name
       and identical(asked, question)
   }
 
-  claim after protocol.parse_request(_) returned _ { Session.handle called or ask called }
-  claim Session.handle.calls.size + ask.calls.size <= 1
+  claim after protocol.parse_command(_) returned _ {
+    Session.handle called or answer_question called
+  }
+
+  claim Session.handle.calls.size + answer_question.calls.size <= 1
   claim if last Session.handle returned reply {
     succeeds and result is some(told) and identical(told, reply)
   }
 
-  claim if last ask returned reply { succeeds and result is some(told) and identical(told, reply) }
-  claim if Session.handle never called and ask never called { identical(session, old session) }
+  claim if last answer_question returned reply {
+    succeeds and result is some(told) and identical(told, reply)
+  }
 
-  request = protocol.parse_request(line) catch e {
+  claim if Session.handle never called and answer_question never called {
+    identical(session, old session)
+  }
+
+  command = protocol.parse_command(line) catch e {
     return match e {
       :bad_values(notice) => notice
       :not_a_command => none
     }
   }
 
-  if request is :ask(name, question) { return ask(edit session, catalog, name, question) }
-  session.handle(request)
+  match take command {
+    :request(request) => session.handle(request)
+    :question(name, question) => answer_question(edit session, catalog, name, question)
+  }
 }
 
-// Like a search, this works on another core, so that it doesn't hold up other connections.
-fn ask(edit session: Session, catalog: Catalog, name: Name, question: Question) -> Notice {
+// Finds the kept picture, and has its reply worked out on another core, so that it doesn't hold up
+// other connections.
+fn answer_question(
+  edit session: Session,
+  catalog: Catalog,
+  name: Name,
+  question: Question,
+) -> Notice {
   claim if succeeds { result is not (:solved(_, _) | :unsolved(_)) }
 
   // The reply is that of the picture that's kept under this name, whatever was asked before.
   claim if succeeds {
     every kept in old session.kept {
       if kept.name == name {
-        identical(result, reply_to(name, question, kept.found, roster_of(kept, catalog), catalog))
+        identical(
+          result,
+          reply_to(question, Kept { ..kept, roster: roster_of(kept, catalog) }, catalog),
+        )
       }
     }
   }
@@ -199,19 +220,17 @@ fn ask(edit session: Session, catalog: Catalog, name: Name, question: Question) 
       and identical(roster_of(session.kept[at], catalog), roster_of(before, catalog))
   }
 
-  session.ask(name, (found, roster) => {
-    if question is :which(_) and roster is none {
-      roster = cores.compute(() => Roster(found, catalog)) else fail listener.EndReason.aborted
-    }
+  at = session.kept.find_where(kept => kept.name == name)
+    else return :ignored(name, "no such picture is kept")
 
-    cores.compute(() => reply_to(name, question, found, roster, catalog))
+  if question is :which(_) and session.kept[at].roster is none {
+    roster = cores.compute(() => Roster(session.kept[at].found, catalog))
       else fail listener.EndReason.aborted
-  })
-}
+    session.save_roster(at, roster)
+  }
 
-// The roster that a kept picture has, or will have once `which` is asked.
-spec fn roster_of(kept: Kept, catalog: Catalog) -> Roster {
-  kept.roster else Roster(kept.found, catalog)
+  cores.compute(() => reply_to(question, session.kept[at], catalog))
+    else fail listener.EndReason.aborted
 }
 
 // The listener calls this whenever a connection ends, unless handle_connection returned normally.
