@@ -1,48 +1,87 @@
 # Which Stars Are These
 
-A TCP server that identifies a photograph's patch of sky from the positions of its stars. It compares
-the picture's triangles with a catalog's, one region of the sky at a time, and answers with the
-picture's center, scale and rotation, and the names of its stars. It needs no guess at the scale. A
-hint, sent at any time, moves the likely regions to the front. Once a picture is solved, you can ask
-what's where in it.
+This is a TCP server that works out which patch of sky a photograph shows. You send it the positions
+of the picture's stars, and it compares their triangles with those of a catalog. It tells you where
+the telescope pointed and what the stars are called, and it needs no guess at the scale. Once a picture
+is solved, you can ask what's where in it.
+
+It has been tried on made-up skies and one small sample, and never yet on a real photograph.
+
+## Words that are used here
+
+- A *place* is a point on the sky. It's given by its right ascension (RA) and its declination (DEC),
+  which are the sky's longitude and latitude. Both are in degrees.
+- The *catalog* lists the known stars, each with a name, a place and a magnitude. The brighter a star
+  is, the lower its magnitude.
+- A *spot* is one of the stars that you list for a picture. Spots are numbered from 1, in your order.
+  One that isn't really a star, such as a lamp or a hot pixel, is a *false dot*.
+- The *tolerance* is a 400th of the picture's diagonal, or 1.5 pixels if that's more. A catalog star
+  *lines up* with a spot if it falls that near to it.
+- A *position* is the server's estimate of the pixel at which a place is seen, or of the place at a
+  pixel. It's *sure* if the picture's stars settle it to within the tolerance.
+- A *pose* says how a picture lies on the sky. It has the picture's center, its scale, its rotation,
+  and whether it's mirrored.
+- A *match* is a pose, along with the *pairs* of a spot and a catalog star that line up in it.
+- A pose treats a picture as *flat*, as if a perfect camera had taken it. The *warp* is how the real
+  picture differs, because its lens distorts, its pixels aren't square or it was cropped off center.
+- The sky is cut into 412 *regions*, each about 10 degrees square. A search tries one region in each
+  *turn*. A *hint* is your guess at a place, which moves the regions around it to the front.
 
 ## Running it
+
+Build the server, and start it with a catalog:
 
     stet build
     tmp/main --listen 127.0.0.1:9000 --catalog sample/pleiades.csv
 
-The catalog is a CSV file with the columns `name`, `ra`, `dec` (both in degrees) and `mag`. The sample
-has only rough positions for 13 of the Pleiades. This sends a picture of them, and a hint:
+The catalog is a CSV file with the columns `name`, `ra`, `dec` and `mag`. The sample has only rough
+places for 13 of the Pleiades, and sample/picture.txt is a picture of them, named m45.
 
-    (cat sample/picture.txt; echo "hint m45 57 24") | bash -c \
-      'exec 3<>/dev/tcp/127.0.0.1/9000; cat >&3; sed "/solved/q" <&3'
+Paste these lines into bash, in another terminal. They send that picture, print its answer without
+the notices of progress, and then ask three questions.
 
-The answer ends like this, after however many regions were tried before the hint arrived:
+    exec 3<>/dev/tcp/127.0.0.1/9000
+    cat sample/picture.txt >&3
+    sed '/^tried /d; /^solved /q' <&3
+    printf 'which m45 1\nwhich m45 5\nsky m45 700,400\n' >&3
+    head -n 3 <&3
+    exec 3>&-
 
-    tried m45 1/412 ra=60.0 dec=25.0
+They print this:
+
+    searching m45
     star m45 1 Alcyone
     star m45 2 Atlas
-    ...
+    star m45 3 Electra
+    star m45 4 Maia
+    star m45 6 Merope
+    star m45 7 Taygeta
+    star m45 8 Pleione
+    star m45 9 HD 23753
+    star m45 10 Celaeno
+    star m45 11 18 Tauri
+    star m45 12 Asterope
+    star m45 13 HD 23923
     star m45 14 22 Tauri
     solved m45 ra=56.74990 dec=24.12007 scale=6.00055 rotation=30.009 mirrored=no stars=13
+    which m45 1 ra=56.87077 dec=24.10442 sure=yes Alcyone
+    unknown m45 5 ra=56.42412 dec=25.00815 sure=no
+    sky m45 ra=56.63729 dec=24.27556 sure=yes
 
-On a made-up catalog of 120,000 stars, trying the whole sky took 0.2 s for each picture. With 2.5
-million it took 3 s, after a start of 4 s, in 700 MB. Checking a match and measuring its picture's
-warp add about 15 ms if it has 300 stars, and 50 ms if it has 1000. A lake whose sky is too thin to
-solve can take a few seconds, since its reflection is found again and again. 1000 labels take about 10
-ms. The first `which` goes through the whole catalog. That takes 50 ms with 240,000 stars, and 0.4 s
-with 2.5 million of which 50,000 are in the picture. Each million in the picture adds about 4 s. After
-that, 1000 of them take 40 ms in all.
+Each `star` line names a spot, and the `solved` line gives the pose. The last three lines say that the
+first spot is Alcyone, that the fifth is none of the catalog's stars, and what place is at the pixel
+700,400.
 
 ## The protocol
 
 Each message is one line of UTF-8, of words separated by spaces. A client can have 256 pictures under
-way on one connection, each with a NAME of its choice, and should keep reading while it sends.
+way on one connection, each with a NAME of its choice, which other connections can't see. Their
+searches take turns, so the answers can come in any order. A client should keep reading while it sends.
 
 | The client sends | Meaning |
 |-|-|
 | `solve NAME WIDTH HEIGHT X,Y X,Y ...` | Search for a picture. List its stars **brightest first**, in pixels right and down from the top left corner. |
-| `hint NAME RA DEC` | The picture may be near here, in degrees. Try that region next, and then its neighbors. |
+| `hint NAME RA DEC` | The picture may be near here, in degrees. Try that region next, and then its neighbors. A hint can be sent at any time during the search. |
 | `sky NAME X,Y` | What place is at this pixel of a solved picture? A connection keeps the 256 that it solved last. |
 | `pixel NAME RA DEC` | At what pixel is this place? |
 | `label NAME COUNT` | Which are the COUNT brightest catalog stars in it? COUNT is from 1 to 1000. |
@@ -67,21 +106,20 @@ way on one connection, each with a NAME of its choice, and should keep reading w
 | `unknown NAME N ra=… dec=… sure=…` | It's none of the catalog's. |
 | `bye WHY` | The server is closing the connection, and dropping its searches and its kept pictures. |
 
-`solved` treats a picture as flat. The answers to questions follow its own stars, and so allow for a
-lens that distorts, pixels that aren't square and a crop that's off center. `sure=yes` says that a
-position is true to within the tolerance, which is a 400th of the diagonal, or 1.5 pixels if that's
-more. `sure=no` marks a best estimate, where the stars are too few or too far away.
+`solved` treats a picture as flat. The answers to questions allow for its warp, so they may differ from
+what the pose would give. `sure=yes` says that a position is true to within the tolerance. `sure=no`
+marks a best estimate, where the stars are too few or too far away.
 
-**`sure=yes` is for one exposure with a smooth warp.** The server doesn't follow these, and its sure
-positions can miss in them:
-- A mosaic. With everything right of x=3200 moved down by 40 pixels, 14% of them did, by up to 4
-  tolerances.
-- Refraction, in a picture with stars right down to the horizon.
-- A lens that distorts mostly in its corners.
+NOTES.md has the finer rules and the limits.
 
-Stretched crops can miss too, though rarely. With the seed 41, slow/positions.stet had misses in 2 of
-669 of them, the worst by 7 tolerances. Measured again, it has one, by 1.3. The last section has the
-rates for other kinds of picture.
+## When an answer can be wrong
+
+**`sure=yes` is for one exposure with a smooth warp.** The server doesn't follow the seams of a mosaic,
+refraction in a picture with stars right down to the horizon, or a lens that distorts mostly in its
+corners. Sure positions can miss in all of those. In a mosaic with everything right of x=3200 moved down
+by 40 pixels, 14% of them did, by up to 4 tolerances.
+
+In other pictures, a pose or a sure position misses only rarely. The tables below have the rates.
 
 A picture that shows the sky and a fainter reflection, as in a lake, gets the sky's pose or
 `unsolved`, whatever the hints. **A reflection that's alone, or as bright as the sky, can't be told
@@ -90,16 +128,11 @@ tenth of the frame. That happens to about one such picture in eight.
 
 `which` names a star of yours after a catalog star in the picture that's within the tolerance of it,
 whether or not that position is sure, and prefers the brighter. **A deep catalog can name a dot by
-accident.** With 5,000 catalog stars in the picture, about one stray dot in six gets a name, and with
+accident.** With 5,000 catalog stars in the picture, about one false dot in six gets a name, and with
 50,000 most do. So a name doesn't rule out a comet. Nor does `unknown` prove one: a catalog star is
 given to just one of yours, so if you list a star twice, one of the two can be unknown.
 
-NOTES.md has the finer rules and the limits.
-
 ## What's proved, and what's only tested
-
-A *match* pairs some of a picture's stars with the catalog's, and its *pose* is the center, scale,
-rotation and mirroring that it gives. A *turn* is one search trying one region.
 
 **Nothing proves that a pose, a position or a star's name is the true one.** The rules below tie names
 to the server's own positions. That those are true, and which of them are sure, is only tested.
@@ -107,9 +140,10 @@ to the server's own positions. That those are true, and which of them are sure, 
 **Checked on every match.** A guess that fails one of these checks is passed over. It's proved that no
 match is announced without passing them.
 - No catalog star is paired with two picture stars, and no picture star with two catalog stars.
-- A match has the three stars of its first triangle, and at least five more. Each pair is a star of
-  the catalog and a star of that picture, within the tolerance of each other when the picture is
-  treated as flat. Working out where a catalog star falls in the picture is only tested.
+- A match has the three stars of its first triangle, and at least five more, so a picture that shows
+  fewer than eight catalog stars is never solved. Each pair is a star of the catalog and a star of that
+  picture, which line up in the match's pose. Working out where a catalog star falls in the picture is
+  only tested.
 - No pair has a catalog star whose position, as `pixel` gives it, is sure and beyond the tolerance
   from the picture's star.
 - Its odds against an accident are at least a trillion to one. They count each star that lines up in
@@ -121,11 +155,11 @@ match is announced without passing them.
 **Proved, for every input.** These don't rule out a crash, or say how long an answer takes. Splitting
 a line into words, reading its numbers, and the wording and numbers of most replies are only tested.
 
-Searches:
+These rules are proved of searches:
 - A well-formed picture is accepted just when its name is free and there's room. It's searched for with
   the name and the size that were sent, and its stars are numbered as in the client's list. Choosing
   which of them to use is only tested.
-- No request ends a search, changes its picture or touches a search with another name.
+- No `solve` or `hint` ends a search, changes its picture or touches a search with another name.
 - Whatever the hints, no region is dropped or tried twice, and a search gives up only after all 412.
 - After a hint is accepted, the region that it points to is the next that its search tries, unless it
   was tried already. Which hints are accepted, and the order of that region's neighbors, are only
@@ -139,10 +173,11 @@ Searches:
 - `solved` and `unsolved` come only from turns, and each turn's lines are sent once. A match is written
   as one `star` line for each of its pairs and no others, and then a `solved` line.
 
-Questions:
-- A solved picture is kept under its name, with the match that was announced. While the connection
-  lasts, it goes just when another is accepted under that name, or it's the oldest of 256 and another
-  is solved. No name stands for two pictures on a connection, whether kept or being searched for.
+These are proved of questions:
+- A solved picture is kept under its name, with the match that was announced, so its questions start
+  from the pose in its `solved` line. While the connection lasts, it goes just when another is accepted
+  under that name, or it's the oldest of 256 and another is solved. No name stands for two pictures on
+  a connection, whether kept or being searched for.
 - A question's reply depends only on the catalog and the picture that's kept under its name, and not on
   what was asked before. With no such picture, it's ignored. It changes no search, and doesn't change
   what's kept or for how long.
@@ -163,26 +198,35 @@ listed and in what order, that a smaller COUNT gives the first of the same label
 catalog star with no `star` line, brightest first, takes the nearest free picture star within the
 tolerance.
 
-**Only tested,** on made-up skies and the sample, and never yet on a real photograph:
-- That real matches are found, with the right center, scale and rotation, despite noise, missing
-  stars, false stars and mirroring, and that noise and the wrong cluster aren't matched.
-- That a pose, if one is given, is right through a lens that distorts by up to 10%, and with up to
-  three quarters of the frame hidden. The same for stars in a row, and for a picture that's stretched
-  by up to 5%, tilted, or cropped anywhere from a frame up to 54 degrees wide, apart from the misses
-  below.
-- That unrelated stars reach odds of n to 1 at most once in n times, in clusters of many sizes. That's
+**Only tested.** The tests check these on made-up skies and the sample:
+- Real matches are found, with the right center, scale and rotation, despite noise, missing stars,
+  false dots and mirroring. Noise and the wrong cluster aren't matched.
+- A pose, if one is given, is right through a lens that distorts by up to 10%, and with up to three
+  quarters of the frame hidden. So it is for stars in a row, and for a picture that's stretched by up
+  to 5%, tilted, or cropped anywhere from a frame up to 54 degrees wide, apart from the misses below.
+- Unrelated stars reach odds of n to 1 at most once in n times, in clusters of many sizes. That's
   tried only up to 1000 to 1, and doesn't hold for a knot of just two or three spots.
-- That a reflection isn't taken for the sky. The next section measures that.
-- Every position, whether it's sure, and that the four questions agree. The last section measures
-  the first two, also with clusters and false dots.
-- That `which` gives stars their own names. In test/which.stet it does for over 98% of 40,000, in wide
+- A reflection isn't taken for the sky. The next section measures that.
+- Sure positions are true, also among clusters and false dots, and the four questions agree.
+- `which` gives stars their own names. In test/which.stet it does for over 98% of 40,000, in wide
   frames of 1000 stars on a sky of 240,000. test/clusters.stet asks for 98% with clusters. In a knot
   whose stars are nearer each other than they're measured, names are often swapped.
-- That one connection can't ask about another's pictures.
-- Reading the catalog.
-- That a connection keeps reading and taking turns until each search has its answer, even while its
-  client keeps sending, and that it reads up to 1024 lines that have arrived before the next turn.
-- Late hints, several clients at once, slow and half-closed connections, and shutting down.
+- One connection can't ask about another's pictures.
+- The catalog is read as it was written, and a bad one is refused.
+- A connection keeps reading and taking turns until each search has its answer, even while its client
+  keeps sending. It reads up to 1024 lines that have arrived before the next turn.
+- The server copes with late hints, several clients at once, slow and half-closed connections, and
+  being shut down.
+
+## How fast it is
+
+On a made-up catalog of 120,000 stars, trying the whole sky took 0.2 s for each picture. With 2.5
+million it took 3 s, after a start of 4 s, in 700 MB. Checking a match and measuring its picture's
+warp add about 15 ms if it has 300 stars, and 50 ms if it has 1000. A lake whose sky is too thin to
+solve can take a few seconds, since its reflection is found again and again. 1000 labels take about 10
+ms. The first `which` goes through the whole catalog. That takes 50 ms with 240,000 stars, and 0.4 s
+with 2.5 million of which 50,000 are in the picture. Each million in the picture adds about 4 s. After
+that, 1000 of them take 40 ms in all.
 
 ## How often a pose misses its limits
 
@@ -213,17 +257,14 @@ says otherwise. The clustered sky has 400 more clusters of 150 stars. The last t
 reflections, 0.4 to 1.4 magnitudes fainter.
 
 **A crop through a poor lens that's also partly hidden can still miss,** in about one pose of 70.
-The worst here was 1.4 times as far off as is allowed, and other runs have reached twice.
+The worst here was 1.4 times as far off as is allowed, and such a miss can reach twice the limit.
 
 **On a sky with clusters, about one pose in 300 misses,** at worst by 1.5 times the limit. The miss
 under 10% to 30% of sky was the sky's own pose, at 1.03 times. Only the last row has reflections'
 poses: so thin a sky is never solved itself, and one time in eight it has too few stars to give the
 reflection away.
 
-Other pictures can miss, more rarely, if their stars are too few or too bunched to show their warp. An
-earlier set that wasn't used for tuning had one miss in 397 poses of stretched pictures with 10 to 20
-stars, and one in 787 of tilted pictures, most of them partly hidden. The worse was 1.3 times the
-limit.
+Other pictures can miss, more rarely, if their stars are too few or too bunched to show their warp.
 
 ## How often a position is sure, and how often a sure one misses
 
@@ -262,7 +303,20 @@ rows that say "flawed". There it's a pixel, a tenth of the stars are missed, and
 | The same: on the water | | 35.0% | 3 of 16,388 |
 
 The crop's miss was 1.03 times the tolerance. The three on the water were in one picture, and the
-worst was 1.4 times. With the seed 41, three pictures had one miss each: a stretched crop by 1.3
-tolerances, a crop through a poor lens by 1.04, and 40 stars among false dots by 1.7. So **false dots
-can still make a wrong position sure, in up to about one picture of 1000.** Every picture here has a
-smooth warp.
+worst was 1.4 times. Every picture here has a smooth warp.
+
+A row with no misses can still have rare ones. With the seed 41, three pictures have one miss each: one
+of 669 stretched crops by 1.3 tolerances, a crop through a poor lens by 1.04, and 40 stars among false
+dots by 1.7. So **false dots can still make a wrong position sure, in up to about one picture of 1000.**
+
+## Working on it
+
+`stet prove` checks the proofs, and `stet test --scripts` runs all the tests.
+
+In src/, talk.stet reads a connection's lines, and session.stet holds its searches and its kept
+pictures. solver.stet makes guesses from triangles, and matching.stet decides which is a match.
+chart.stet then gives that picture's positions, from which questions.stet answers.
+
+Each module's own tests are beside it, and those in src/scenarios/ run the whole server on a simulated
+network. The scripts in test/ try the built server on real sockets, and those in slow/ measure the
+tables above. They all take their made-up skies and cameras from test/support/.
