@@ -13,7 +13,7 @@ import ./session { Session }
 
 const max_line_size = 256 << 10     // Over ten thousand stars fit.
 const bytes_per_search = 170 << 10  // as measured, with a thousand stars
-const bytes_per_kept = 102 << 10    // the same, with its match and its roster
+const bytes_per_kept = 102 << 10    // ample for such a picture's match and its roster
 const max_lines_in_a_row = 1024     // A full batch of pictures fits, with a few hints for each.
 const max_silence = 60s
 const never_woken = tasks.Notify.new()

@@ -15,8 +15,8 @@ fn main() {
   check_clusters(edit rng)
 }
 
-// The examiner stops at any line that gives a star the name of a neighbor that's surely elsewhere.
-// That takes sure positions, and stars with names.
+// `examine_scenes` fails if a spot is named after a neighbor that's surely somewhere else. The
+// other two checks keep a server from passing by being sure of nothing, or by naming nothing.
 fn check_barrels() {
   reports = examine_scenes(List.filled_by(100, seed => pitfalls.barrel(u32(seed))))
   expect_sure_and_true(reports)
